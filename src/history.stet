@@ -1,0 +1,102 @@
+// What the program remembers of one file, and how each new look at it changes that.
+//
+// A file's own timestamps are only ever compared for equality, as hints. Its age comes from this
+// program's clock and from the digest of its contents.
+import system { FileTime }
+
+pub type Inode = Int
+pub type Digest = [u8; 32]
+
+// The metadata that moves when a file is written. An owner can set `modified` to anything, but
+// doing so moves `status_changed` (ctime), which only the kernel sets.
+pub data Stamp { size: Int, modified: FileTime, status_changed: FileTime }
+
+// What was learned by opening and reading a file.
+pub data Reading {
+  // The birth time, in nanoseconds, if the disk has one. It tells apart two files that have had
+  // the same inode number.
+  born: Int?,
+  digest: Digest,
+  // False if the stamp was so recent that another write might not have moved it.
+  is_settled: Bool,
+}
+
+// One look at a file.
+pub data Sighting { owner: Int, stamp: Stamp, reading: Reading }
+
+pub type Record {
+  pub readonly latest: Sighting,
+  pub readonly first_seen: Moment,
+  // When its present contents were first seen. Its age counts from here.
+  pub readonly changed: Moment,
+  // When a scan first failed to find it, unless one has found it since.
+  pub readonly missing_since: Moment?,
+}
+  claim @first_seen <= @changed
+
+// Whether a sighting of this record's inode number is of the same file.
+pub fn Record.is_same_file(self, seen: Sighting) -> Bool {
+  if @latest.reading.born is some(born) and seen.reading.born is some(seen_born) {
+    return born == seen_born
+  }
+
+  // A file that went missing may have been deleted, and its number given to a fresh copy.
+  @missing_since is none or @latest.stamp.status_changed == seen.stamp.status_changed
+}
+
+// Whether the sighting is of the same file, with the same contents.
+pub fn Record.is_unchanged(self, seen: Sighting) -> Bool {
+  @is_same_file(seen) and @latest.reading.digest == seen.reading.digest
+}
+
+// Returns the record of a file that has just been seen. `known` is its inode number's record.
+pub fn observe(known: Record?, seen: Sighting, now: Moment) -> Record {
+  claim result.latest == seen and result.missing_since is none
+  claim follows(known, seen, now, result)
+
+  if known is some(record) and record.is_same_file(seen) {
+    changed = if record.is_unchanged(seen) { record.changed } else { max(record.changed, now) }
+    return Record { latest: seen, first_seen: record.first_seen, changed, missing_since: none }
+  }
+
+  Record { latest: seen, first_seen: now, changed: now, missing_since: none }
+}
+
+// The rule of ages: an unchanged file keeps its age, and any other is no older than this look.
+pub spec fn follows(known: Record?, seen: Sighting, now: Moment, next: Record) -> Bool {
+  if known is some(record) and record.is_same_file(seen) {
+    next.first_seen == record.first_seen
+      and if record.latest.reading.digest == seen.reading.digest {
+        next.changed == record.changed
+      } else {
+        next.changed >= now
+      }
+  } else {
+    next.first_seen == now and next.changed == now
+  }
+}
+
+// No timestamps at all can make a file younger, or older.
+pub proof fn touching_changes_no_age(record: Record, stamp: Stamp, now: Moment) {
+  require record.missing_since is none or record.latest.reading.born is not none
+  claim observe(record, Sighting { ..record.latest, stamp }, now).changed == record.changed
+}
+
+// A fresh copy that gets a deleted file's inode number, bytes and dates doesn't get its age.
+pub proof fn a_new_file_inherits_no_age(record: Record, seen: Sighting, now: Moment) {
+  require record.latest.reading.born is not none and seen.reading.born is not none
+  require record.latest.reading.born != seen.reading.born
+  claim observe(record, seen, now).changed == now
+}
+
+// Returns the record of a file that a scan didn't find.
+pub fn Record.missed(self, now: Moment) -> Record {
+  claim result.first_seen == @first_seen and result.changed == @changed
+
+  Record { ..self, missing_since: @missing_since else now }
+}
+
+// Returns the earlier reading, if a file with this stamp needn't be read again.
+pub fn Sighting.reading_for(self, stamp: Stamp) -> Reading? {
+  if @reading.is_settled and @stamp == stamp { @reading } else { none }
+}

@@ -1,0 +1,15 @@
+// Values that the tests of several modules share.
+import system { FileTime }
+import ./history { Reading, Sighting, Stamp }
+
+pub fn day(number: Int) -> Moment { Moment.from_seconds(1_800_000_000) + 24h * number }
+
+// A look at a file whose times were all set on the day `stamped`.
+pub fn sighting(contents: u8 = 0, stamped: Int = 0, born: Int? = 1, owner: Int = 1000) -> Sighting {
+  time = FileTime.of(day(stamped))
+  Sighting {
+    owner,
+    stamp: Stamp { size: 100, modified: time, status_changed: time },
+    reading: Reading { born, digest: [contents; 32], is_settled: true },
+  }
+}
