@@ -1,6 +1,7 @@
 // Values that the tests of several modules share.
 import system { FileTime }
 import ./history { Reading, Sighting, Stamp }
+import ./policy { Policy }
 
 pub fn day(number: Int) -> Moment { Moment.from_seconds(1_800_000_000) + 24h * number }
 
@@ -13,3 +14,5 @@ pub fn sighting(contents: u8 = 0, stamped: Int = 0, born: Int? = 1, owner: Int =
     reading: Reading { born, digest: [contents; 32], is_settled: true },
   }
 }
+
+pub const sample_policy = Policy { keep: 24h * 60, notice: 24h * 14, depth: 2 }

@@ -1,0 +1,85 @@
+// Groups of files that stay or go together, and the rule for when they go.
+import ./history { Inode, Record }
+import ./policy { Policy }
+
+pub type Records = Map<Inode, Record>
+
+// One name of a file. A warning belongs to the name and not to the file, so that a hard link in
+// another dataset gets a notice of its own.
+pub data Member { path: Text, inode: Inode, warned: Moment? = none }
+
+pub data Dataset {
+  name: Text,
+  members: List<Member> = [],
+  // False if the latest scan couldn't examine some part of it.
+  is_complete: Bool = true,
+}
+
+pub fn Member.record(self, records: Records) -> Record {
+  records.get(@inode) else panic("every member has a record")
+}
+
+// Whether every file is known to have stayed the same for the whole keep period.
+pub fn Dataset.has_expired(self, records: Records, policy: Policy, now: Moment) -> Bool {
+  claim result
+    == (@is_complete and every member in @members {
+      records.get(member.inode) is some(record) and now - record.changed >= policy.keep
+    })
+
+  @is_complete and @members.all(member => member.has_expired(records, policy, now))
+}
+
+fn Member.has_expired(self, records: Records, policy: Policy, now: Moment) -> Bool {
+  records.get(@inode) is some(record) and now - record.changed >= policy.keep
+}
+
+// Whether the dataset may be removed. A warning counts only if its file had expired by then, so
+// one that was about earlier contents never does.
+pub fn Dataset.is_due(self, records: Records, policy: Policy, now: Moment) -> Bool {
+  claim result
+    == (@is_complete and every member in @members {
+      records.get(member.inode) is some(record)
+        and member.warned is some(warned)
+        and warned - record.changed >= policy.keep
+        and now - warned >= policy.notice
+    })
+
+  claim if result { @has_expired(records, policy, now) }
+
+  // Whatever its dates, a file gets both periods in full from when it was first seen.
+  claim if result {
+    every member in @members {
+      records.get(member.inode) is some(record)
+        and now - record.first_seen >= policy.keep + policy.notice
+    }
+  }
+
+  @is_complete and @members.all(member => {
+    member.warned is some(warned)
+      and member.has_expired(records, policy, warned)
+      and now - warned >= policy.notice
+  })
+}
+
+// When any file's contents last changed, or none if it has no files.
+pub fn Dataset.last_change(self, records: Records) -> Moment? {
+  @members.map(member => member.record(records).changed).max()
+}
+
+// When its notice ends, or none unless every file has been warned of.
+pub fn Dataset.deadline(self, policy: Policy) -> Moment? {
+  if @members.any(member => member.warned is none) { return none }
+  @members.filter_map(member => member.warned).max().map(warned => warned + policy.notice)
+}
+
+// The size of its files in bytes. Sparse files can add up to more than an Int holds.
+pub fn Dataset.size(self, records: Records) -> i128 {
+  var counted = Set<Inode>(), total: i128 = 0
+  for member in @members {
+    if counted.has(member.inode) { continue }
+    counted.add(member.inode)
+    total += member.record(records).latest.stamp.size
+  }
+
+  total
+}
