@@ -1,7 +1,9 @@
 // Values that the tests of several modules share.
 import system { FileTime }
+import ./datasets { Member }
 import ./history { Reading, Sighting, Stamp }
 import ./policy { Policy }
+import ./survey { Survey }
 
 pub fn day(number: Int) -> Moment { Moment.from_seconds(1_800_000_000) + 24h * number }
 
@@ -16,3 +18,14 @@ pub fn sighting(contents: u8 = 0, stamped: Int = 0, born: Int? = 1, owner: Int =
 }
 
 pub const sample_policy = Policy { keep: 24h * 60, notice: 24h * 14, depth: 2 }
+
+// A survey that found each of these paths, with its inode number.
+pub fn survey_of(found: [(Str, Int, Sighting)]) -> Survey {
+  var survey = Survey {}
+  for (path, inode, seen) in found {
+    survey.names.push(Member { path, inode })
+    survey.files[inode] = seen
+  }
+
+  survey
+}

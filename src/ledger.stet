@@ -1,0 +1,49 @@
+// The program's own record of a scratch folder, and each way that it changes.
+import ./datasets { Dataset, Records }
+import ./history { Inode, Sighting }
+import ./policy { Policy }
+import ./survey { Survey }
+
+pub type Ledger {
+  // The scratch folder's absolute path.
+  pub readonly scratch: Text,
+  pub readonly policy: Policy,
+  // The time of the latest change to this ledger.
+  pub readonly updated: Moment,
+  pub readonly records: Records = Map(),
+  pub readonly datasets: List<Dataset> = [],
+}
+
+pub fn Ledger.new(scratch: Str, policy: Policy, now: Moment) -> Ledger {
+  Ledger { scratch, policy, updated: now }
+}
+
+// Takes in a survey. `now` is when it ended, so that nothing is dated before it was seen.
+pub fn Ledger.record_scan(edit self, survey: Survey, now: Moment) {
+  claim every inode, seen in survey.files {
+    @records.get(inode) is some(record)
+      and history.follows((old @records).get(inode), seen, now, record)
+  }
+
+  update_records(edit @records, survey.files, @policy, now)
+  @datasets = survey.datasets(@policy)
+  @updated = now
+}
+
+// Records are found by inode number and never by name, which is how renames are followed.
+fn update_records(edit records: Records, files: Map<Inode, Sighting>, policy: Policy, now: Moment) {
+  claim every inode, seen in files {
+    records.get(inode) is some(record)
+      and history.follows((old records).get(inode), seen, now, record)
+  }
+
+  // A scan misses a file that's renamed under it, so a missing file is remembered for a while.
+  var next: Records = Map()
+  for inode, record in records {
+    is_long_gone = record.missing_since is some(since) and now - since >= policy.keep
+    if not files.has(inode) and not is_long_gone { next[inode] = record.missed(now) }
+  }
+
+  for inode, seen in files { next[inode] = history.observe(records.get(inode), seen, now) }
+  records = next
+}
