@@ -1,0 +1,154 @@
+// Looks at the scratch folder. Its users may change it meanwhile, or plant things in it, so all
+// access is through open folders. No link is followed, and no other mount is entered.
+import cores
+import file_details
+import file_trees
+import io
+import sha256 { Sha256 }
+import system { FsError }
+import unix { FileInfo, Metadata }
+import ./datasets { Member }
+import ./history { Digest, Inode, Reading, Sighting, Stamp }
+import ./survey { Cause, Gap, Survey }
+
+const read_buffer_bytes = 1 << 18
+
+// Longer than a tick of any disk's clock. Lustre's is a second.
+const settling_time = 2s
+
+// A file that the walk found, and that has yet to be read.
+data Unread { path: Text, metadata: Metadata }
+
+type Outcome = seen(Sighting) | unseen(Cause)
+
+// Surveys all that's below `top`. A file is read unless `recall` has a reading for it.
+pub fn scan(top: io.Folder, recall: fn(Inode, Stamp) -> Reading?) -> Survey {
+  mount = mount_of(top)
+  var found = Survey {}, unread = List<Unread>(), queued = Set<Inode>()
+  file_trees.walk_in(top, entry => {
+    path = system.decode_file_name(entry.relative_path)
+    if entry.event is :failed(reason) {
+      if path.is_empty() { fail top.error("", reason) }
+      found.gaps.push(Gap { path, is_folder: true, cause: cause_of(reason) })
+    }
+
+    :found(kind) = entry.event else return :skip
+    metadata = (file_trees.metadata_of(entry) else fail top.error(path, :missing)) catch e {
+      found.gaps.push(Gap { path, is_folder: kind is :folder, cause: cause_of(e.reason) })
+      return :skip
+    }
+
+    if metadata.kind is :folder {
+      cause = obstacle_at(top, path, mount) else return :enter
+      found.gaps.push(Gap { path, is_folder: true, cause })
+    } else if metadata.device != mount.device {
+      found.gaps.push(Gap { path, is_folder: false, cause: :mount_point })
+    } else {
+      found.names.push(Member { path, inode: metadata.inode })
+      if recall(metadata.inode, stamp_of(metadata)) is some(reading) {
+        found.files[metadata.inode] = sighting_of(metadata, reading)
+      } else if not queued.has(metadata.inode) {
+        queued.add(metadata.inode)
+        unread.push(Unread { path, metadata })
+      }
+    }
+
+    :skip
+  })
+
+  read_files(top, unread, edit found)
+  found
+}
+
+// Adds these files to the survey. Each name of one that can't be read becomes a gap.
+fn read_files(top: io.Folder, unread: [Unread], edit found: Survey) {
+  var causes = Map<Inode, Cause>()
+  for index, outcome in cores.map(unread, file => try_to_read(top, file)) {
+    inode = unread[index].metadata.inode
+    match outcome {
+      :seen(sighting) => found.files[inode] = sighting
+      :unseen(cause) => causes[inode] = cause
+    }
+  }
+
+  for name in found.names {
+    if causes.get(name.inode) is some(cause) {
+      found.gaps.push(Gap { path: name.path, is_folder: false, cause })
+    }
+  }
+
+  found.names.retain(name => not causes.has(name.inode))
+}
+
+fn try_to_read(top: io.Folder, file: Unread) -> Outcome {
+  :seen(read_file(top, file.path, file.metadata) catch e { return :unseen(cause_of(e.reason)) })
+}
+
+// Reads the file that was found at `path` with the metadata `listed`. A link's contents are its
+// target, and a pipe, a socket or a device has none.
+fn read_file(folder: io.Folder, path: Str, listed: Metadata) -> Sighting {
+  started = Clock.now()
+  var hash = Sha256.new(), metadata = listed, born: Int? = none
+  hash.add("{listed.kind.name}\n")
+  if listed.kind is :link { hash.add(file_details.link_target_in(folder, path)) }
+  if listed.kind is :file {
+    file = folder.open(path)
+
+    // The stamp is from before the read, so a write during it makes the next scan read again.
+    metadata = file_details.metadata_of(file)
+    if not metadata.is_same_file(listed) { fail file.error(:changed) }
+    born = identity_of(file.handle, file.name)?.created
+    add_contents(edit hash, file, metadata.size)
+  }
+
+  is_settled = started - metadata.changed.moment() > settling_time
+  sighting_of(metadata, Reading { born, digest: hash.digest(), is_settled })
+}
+
+// Stops at `size`, so that a growing file can't hold up the scan, or sooner if it has been cut.
+fn add_contents(edit hash: Sha256, file: io.File, size: Int) {
+  var buffer = List.filled(min(size, read_buffer_bytes), u8(0)), at = 0
+  while at < size {
+    count = file.read_at(at, edit buffer)
+    if count == 0 { return }
+    hash.add(buffer[..count])
+    at += count
+  }
+}
+
+fn stamp_of(metadata: Metadata) -> Stamp {
+  Stamp { size: metadata.size, modified: metadata.modified, status_changed: metadata.changed }
+}
+
+fn sighting_of(metadata: Metadata, reading: Reading) -> Sighting {
+  Sighting { owner: metadata.user, stamp: stamp_of(metadata), reading }
+}
+
+// A bind mount has its source's device, and a Btrfs subvolume its parent's id, so both count.
+data Mount { device: Int, id: Int? }
+
+fn mount_of(folder: io.Folder) -> Mount {
+  Mount {
+    device: file_details.metadata_of(folder).device,
+    id: identity_of(folder.handle, folder.name)?.mount,
+  }
+}
+
+// Returns why the folder at `path` can't be entered, if it can't.
+fn obstacle_at(top: io.Folder, path: Str, mount: Mount) -> Cause? {
+  found = mount_of(top.subfolder(path)) catch e { return cause_of(e.reason) }
+  if found == mount { none } else { :mount_point }
+}
+
+fn identity_of(handle: system.OpenFile, name: Str) -> unix.FileIdentity? {
+  match FileInfo.id_of(handle) {
+    :ok(identity) => identity
+    :unsupported => none
+    :failed(reason) => fail io.Error { path: name, reason }
+  }
+}
+
+fn cause_of(reason: FsError) -> Cause {
+  was_replaced = reason is :missing | :changed | :link | :not_file | :not_folder | :is_folder
+  if was_replaced { :moved } else { :failed(reason) }
+}

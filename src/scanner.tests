@@ -1,0 +1,67 @@
+import system { FakeDisk }
+import tasks
+
+fn disk_with_files() -> FakeDisk {
+  var disk = FakeDisk.new()
+  disk.write_file("scratch/p/a/x", "same")
+  disk.write_file("scratch/p/b/y", "same")
+  disk.write_file("scratch/z", "other")
+  disk
+}
+
+with Fs, Disk, FileInfo, FileControl = disk_with_files()
+
+fn scan_afresh() -> Survey { scan(io.Folder.open_to_read("scratch"), (_, _) => none) }
+
+fn paths(found: Survey) -> List<Text> { found.names.map(name => copy name.path) }
+
+fn reading_at(found: Survey, path: Str) -> Reading? {
+  name = try found.names.first_where(name => name.path == path)
+  found.files.get(name.inode)?.reading
+}
+
+test "files have the same digest if they have the same contents" {
+  found = scan_afresh()
+  expect paths(found) == ["p/a/x", "p/b/y", "z"] and found.gaps.is_empty()
+  expect reading_at(found, "p/a/x")?.digest == reading_at(found, "p/b/y")?.digest
+  expect reading_at(found, "p/a/x")?.digest != reading_at(found, "z")?.digest
+}
+
+test "the last byte of a long file counts" {
+  var contents = List.filled(read_buffer_bytes + each(0, 1), u8(0))
+  io.save("scratch/long", contents)
+  before = reading_at(scan_afresh(), "long")?.digest
+  contents[contents.size - 1] = 1
+  io.save("scratch/long", contents)
+  expect reading_at(scan_afresh(), "long")?.digest != before
+}
+
+test "a link is a file of its own, and isn't followed" {
+  Fs.write_file("home/secret", "")
+  file_details.make_symlink("../home", "scratch/link")
+  expect paths(scan_afresh()) == ["link", "p/a/x", "p/b/y", "z"]
+}
+
+test "a mount point, and what can't be read, are gaps" {
+  Fs.mount("scratch/p/a")
+  file_details.chmod("scratch/p/b", 0)
+  file_details.chmod("scratch/z", 0)
+  found = scan_afresh()
+  expect found.names.is_empty()
+  expect found.gaps == [
+    Gap { path: "p/a", is_folder: true, cause: :mount_point },
+    Gap { path: "p/b", is_folder: true, cause: :failed(:denied) },
+    Gap { path: "z", is_folder: false, cause: :failed(:denied) },
+  ]
+}
+
+test "a file isn't read if its reading is recalled" {
+  recalled = Reading { born: 7, digest: [7; 32], is_settled: true }
+  expect reading_at(scan(io.Folder.open_to_read("scratch"), (_, _) => recalled), "z") == recalled
+}
+
+test "a stamp settles once the disk's clock has moved on" {
+  expect reading_at(scan_afresh(), "z")?.is_settled == false
+  _ = tasks.sleep(3s)
+  expect reading_at(scan_afresh(), "z")?.is_settled == true
+}
