@@ -2,6 +2,7 @@
 //
 // A file's own timestamps are only ever compared for equality, as hints. Its age comes from this
 // program's clock and from the digest of its contents.
+import bytes { Bytes }
 import system { FileTime }
 
 pub type Inode = Int
@@ -33,6 +34,8 @@ pub type Record {
   pub readonly missing_since: Moment?,
 }
   claim @first_seen <= @changed
+
+pub Record is Bytes
 
 // Whether a sighting of this record's inode number is of the same file.
 pub fn Record.is_same_file(self, seen: Sighting) -> Bool {

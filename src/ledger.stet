@@ -1,4 +1,5 @@
 // The program's own record of a scratch folder, and each way that it changes.
+import bytes { Bytes }
 import ./datasets { Dataset, Records }
 import ./history { Inode, Sighting }
 import ./policy { Policy }
@@ -13,6 +14,8 @@ pub type Ledger {
   pub readonly records: Records = Map(),
   pub readonly datasets: List<Dataset> = [],
 }
+
+pub Ledger is Bytes { is_saved = true }
 
 pub fn Ledger.new(scratch: Str, policy: Policy, now: Moment) -> Ledger {
   Ledger { scratch, policy, updated: now }

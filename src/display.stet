@@ -1,0 +1,25 @@
+// How names and times are written for people.
+import system
+import time
+
+// Writes each byte of a backslash, a control character or invalid UTF-8 as \xhh. So a name can't
+// forge a line or steer a terminal, and `printf %b` gives it back exactly.
+pub fn name(path: Str) -> Text {
+  var shown = ""
+  for char in path.chars {
+    if char == '\\' or char.is_unsafe_to_print() {
+      for byte in system.raw_name_bytes("{char}") { shown.add("\\x{byte.hex(2)}") }
+    } else {
+      shown.push_char(char)
+    }
+  }
+
+  shown
+}
+
+// Rounds down, so that a deadline is never shown later than it is.
+pub fn moment(when: Moment) -> Text { time.Timestamp.of(when.round_down(1s)).text() }
+
+expect name("é b\n\\") == `é b\x0a\x5c`
+expect name(system.decode_file_name([0xff, 'a'])) == `\xffa`
+expect moment(Moment.from_ms(1999)) == "1970-01-01T00:00:01Z"
