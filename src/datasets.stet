@@ -66,10 +66,24 @@ pub fn Dataset.last_change(self, records: Records) -> Moment? {
   @members.map(member => member.record(records).changed).max()
 }
 
-// When its notice ends, or none unless every file has been warned of.
-pub fn Dataset.deadline(self, policy: Policy) -> Moment? {
+// When its notice began, or none unless every file has been warned of.
+pub fn Dataset.warned(self) -> Moment? {
   if @members.any(member => member.warned is none) { return none }
-  @members.filter_map(member => member.warned).max().map(warned => warned + policy.notice)
+  @members.filter_map(member => member.warned).max()
+}
+
+// When its notice ends, if that has begun.
+pub fn Dataset.deadline(self, policy: Policy) -> Moment? { (try @warned()) + policy.notice }
+
+// Begins its notice, unless that has begun. All files get the same date, so that deleting the
+// last to be warned of can't bring the deadline forward.
+pub fn Dataset.warn(edit self, now: Moment) {
+  since = @warned() else now
+  for edit member in @members { member.warned = since }
+}
+
+pub fn Dataset.withdraw_warning(edit self) {
+  for edit member in @members { member.warned = none }
 }
 
 // The size of its files in bytes. Sparse files can add up to more than an Int holds.

@@ -2,6 +2,7 @@
 import bytes { Bytes }
 import ./datasets { Dataset, Records }
 import ./history { Inode, Sighting }
+import ./notices
 import ./policy { Policy }
 import ./survey { Survey }
 
@@ -28,8 +29,34 @@ pub fn Ledger.record_scan(edit self, survey: Survey, now: Moment) {
       and history.follows((old @records).get(inode), seen, now, record)
   }
 
+  var found = survey.datasets(@policy)
+  notices.carry_over(@datasets, edit found, inode => {
+    @records.get(inode) is some(record)
+      and survey.files.get(inode) is some(seen)
+      and record.is_unchanged(seen)
+      and record.latest.owner == seen.owner
+  })
+
   update_records(edit @records, survey.files, @policy, now)
-  @datasets = survey.datasets(@policy)
+  for edit dataset in found {
+    if not dataset.has_expired(@records, @policy, now) { dataset.withdraw_warning() }
+  }
+
+  @datasets = found
+  @updated = now
+}
+
+// The datasets that the warning lists name: those that had expired at the latest scan.
+pub fn Ledger.is_listed(self, dataset: Dataset) -> Bool {
+  dataset.has_expired(@records, @policy, @updated)
+}
+
+// Starts the notice periods. `now` is a time when the warning lists were already on the disk.
+pub fn Ledger.record_warnings(edit self, now: Moment) {
+  for index in 0..@datasets.size {
+    if @is_listed(@datasets[index]) { @datasets[index].warn(now) }
+  }
+
   @updated = now
 }
 

@@ -37,3 +37,67 @@ test "a gap makes just its own dataset incomplete" {
   expect found.datasets(sample_policy).map(dataset => "{dataset.name} {dataset.is_complete}")
     == ["p/. true", "p/a false"]
 }
+
+// The same, warned of on day 60, so that its deadline is day 74.
+fn warned_ledger() -> Ledger {
+  var ledger = ledger_with_one_file()
+  ledger.record_scan(survey_of([("p/a/x", 1, sighting())]), day(60))
+  ledger.record_warnings(day(60))
+  ledger
+}
+
+fn Ledger.deadlines(self) -> List<Moment?> { @datasets.map(dataset => dataset.deadline(@policy)) }
+
+test "a dataset that expires while the lists are written isn't on them, so it isn't warned" {
+  var ledger = ledger_with_one_file()
+  ledger.record_scan(survey_of([("p/a/x", 1, sighting())]), day(60) - 1us)
+  ledger.record_warnings(day(60))
+  expect ledger.deadlines() == [none]
+}
+
+test "a touch, a rename or a second warning doesn't put off the deadline" {
+  var ledger = warned_ledger()
+  path = each("p/a/x", "p/a/y", "q/b/x")
+  ledger.record_scan(survey_of([(path, 1, sighting(stamped: 65))]), day(65))
+  ledger.record_warnings(day(65))
+  expect ledger.deadlines() == [day(74)]
+}
+
+test "new contents, a new file in its place or a new owner withdraws the warning" {
+  var ledger = warned_ledger()
+  seen = each(sighting(contents: 1), sighting(born: 2), sighting(owner: 1001))
+  ledger.record_scan(survey_of([("p/a/x", 1, seen)]), day(65))
+  expect ledger.deadlines() == [none]
+}
+
+test "a warning that a new file withdrew doesn't come back when that file goes" {
+  var ledger = warned_ledger()
+  ledger.record_scan(survey_of([("p/a/x", 1, sighting()), ("p/a/y", 2, sighting())]), day(65))
+  ledger.record_scan(survey_of([("p/a/x", 1, sighting())]), day(66))
+  expect ledger.deadlines() == [none]
+}
+
+test "a new hard link is covered by the warning only in the same dataset" {
+  var ledger = warned_ledger()
+  link = ("p/b/x", 1, sighting())
+  ledger.record_scan(survey_of([("p/a/x", 1, sighting()), ("p/a/y", 1, sighting()), link]), day(65))
+  expect ledger.deadlines() == [day(74), none]
+
+  // Nor does the unwarned link get the warning when the other names go, even if it moves too.
+  ledger.record_scan(survey_of([(each("p/b/x", "p/c/x"), 1, sighting())]), day(66))
+  expect ledger.deadlines() == [none]
+}
+
+test "an old file that joins a warned dataset gives all of it a later deadline, for good" {
+  x = ("p/a/x", 1, sighting())
+  y = ("p/a/y", 2, sighting())
+  var ledger = Ledger("/scratch", sample_policy, day(0))
+  ledger.record_scan(survey_of([x, y]), day(0))
+  ledger.record_scan(survey_of([x]), day(60))
+  ledger.record_warnings(day(60))
+  ledger.record_scan(survey_of([x, y]), day(65))
+  expect ledger.deadlines() == [none]
+  ledger.record_warnings(day(65))
+  ledger.record_scan(survey_of([x]), day(66))
+  expect ledger.deadlines() == [day(79)]
+}
