@@ -7,6 +7,7 @@ import ./policy { Policy }
 import ./scanner
 import ./store
 import ./survey { Gap }
+import ./warning_lists
 
 // Whether a command did all of its work, or reported some trouble and did the rest.
 pub type Completion = whole | partial
@@ -25,6 +26,26 @@ pub fn scan(state: Path, scratch: Path) -> Completion {
   var ledger = store.load(state)
   completion = refresh(edit ledger, open_scratch(state, scratch, ledger))
   store.save(state, ledger)
+  completion
+}
+
+pub fn warn(state: Path, scratch: Path) -> Completion {
+  // No notice begins unless the lists have been written.
+  claim before Ledger.record_warnings(_, _) { warning_lists.publish returned _ }
+
+  _lock = store.lock(state)
+  var ledger = store.load(state)
+  completion = refresh(edit ledger, open_scratch(state, scratch, ledger))
+
+  // Withdrawn warnings are saved before the lists and new ones after them, so that a crash never
+  // leaves a warning standing that's on no list.
+  store.save(state, ledger)
+  warning_lists.publish(state, ledger)
+  ledger.record_warnings(Clock.now())
+  store.save(state, ledger)
+
+  warned = ledger.datasets.count(dataset => dataset.warned() is not none)
+  Console.print("{warned.with_noun("dataset is", "datasets are")} on the warning lists")
   completion
 }
 

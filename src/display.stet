@@ -20,6 +20,12 @@ pub fn name(path: Str) -> Text {
 // Rounds down, so that a deadline is never shown later than it is.
 pub fn moment(when: Moment) -> Text { time.Timestamp.of(when.round_down(1s)).text() }
 
+pub fn period(length: Duration) -> Text {
+  is_whole_days = length.round_down(24h) == length
+  if is_whole_days { (length / 24h).with_noun("day", "days") } else { time.format_duration(length) }
+}
+
+expect period(48h) == "2 days" and period(90m) == "1h30m0s"
 expect name("é b\n\\") == `é b\x0a\x5c`
 expect name(system.decode_file_name([0xff, 'a'])) == `\xffa`
 expect moment(Moment.from_ms(1999)) == "1970-01-01T00:00:01Z"

@@ -14,6 +14,7 @@ data Options {
 type Command =
   | init(scratch: cli.File, Terms)  // start a ledger for a scratch folder
   | scan(scratch: cli.File)         // record what has appeared or changed
+  | warn(scratch: cli.File)         // scan, and write the warning lists
 
 data Terms {
   keep: Period,    // how long contents may stay the same, as in 60d
@@ -31,6 +32,7 @@ fn run(options: Options) -> Completion {
   match options.command {
     :init(scratch, terms) => commands.init(state, scratch.path(), terms.policy())
     :scan(scratch) => return commands.scan(state, scratch.path())
+    :warn(scratch) => return commands.warn(state, scratch.path())
   }
 
   :whole

@@ -1,6 +1,8 @@
 // These tests run the real main on a simulated machine.
 import file_details
-import server/scenarios { CommandResult, main_host, read_file_bytes, run_command, write_file }
+import server/scenarios {
+  CommandResult, main_host, move_clock, read_file, read_file_bytes, run_command, write_file,
+}
 
 // Starts with three files in two datasets, and a ledger that has yet to see them.
 fn with_scratch(scene: fn()) {
@@ -16,6 +18,17 @@ fn purge(command: Str) -> Text {
   ran = run_command("--state state {command}")
   expect (ran.exit_code, ran.stderr) == (0, "")
   ran.stdout
+}
+
+fn pass_days(days: Int) { move_clock(24h * days) }
+
+// Starts on the day that both datasets expire, before any warning.
+fn with_expired_scratch(scene: fn()) {
+  with_scratch(() => {
+    _ = purge("scan scratch")
+    pass_days(60)
+    scene()
+  })
 }
 
 fn refusal(message: Str) -> CommandResult {
@@ -67,5 +80,26 @@ test "a damaged ledger is refused" (position: u16, is_cut: Bool) with scenarios 
     write_file("state/ledger", saved)
     expect run_command("-s state scan scratch")
       == refusal("the ledger is damaged, or is from a newer version")
+  })
+}
+
+test "each owner is warned of their own files, until the dataset changes" with scenarios {
+  with_expired_scratch(() => {
+    main_host().run_function(() => file_details.chown("scratch/p/a/x", 1001, none))
+    expect purge("warn scratch").ends_with("2 datasets are on the warning lists\n")
+    expect read_file("state/warnings/1001.txt") == """
+      These files of yours in /here/scratch are going to be removed.
+      Nothing in their datasets has changed its contents for 60 days.
+      Touching or renaming them won't keep them. Copy what you need to other storage.
+
+      p/a goes on or after 2027-05-14T09:00:00Z
+        p/a/x
+
+      """
+    expect read_file("state/warnings/0.txt")?.contains("p/a/x") == false
+
+    write_file("scratch/p/a/sub/y", "new results")
+    expect purge("warn scratch").ends_with("1 dataset is on the warning lists\n")
+    expect read_file("state/warnings/1001.txt") is none
   })
 }
