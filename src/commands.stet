@@ -1,9 +1,12 @@
 // The commands. Each that changes the ledger holds the state folder's lock throughout.
 import error
 import io
+import ./datasets { Dataset }
 import ./display
+import ./history { Inode }
 import ./ledger { Ledger }
 import ./policy { Policy }
+import ./removal
 import ./scanner
 import ./store
 import ./survey { Gap }
@@ -49,6 +52,75 @@ pub fn warn(state: Path, scratch: Path) -> Completion {
   completion
 }
 
+pub fn remove(state: Path, scratch: Path, is_dry_run: Bool) -> Completion {
+  claim if is_dry_run {
+    removal.remove_dataset never called and store.save never called
+  }
+
+  _lock = store.lock(state)
+  var ledger = store.load(state)
+  top = open_scratch(state, scratch, ledger)
+
+  // A write through a memory mapping may move no timestamp, so all that may go is read again.
+  now = Clock.now()
+  var completion = refresh(edit ledger, top, ledger.files_past_notice(now))
+  if not is_dry_run { store.save(state, ledger) }
+
+  var removed = Map<Text, Set<Inode>>()
+  for dataset in ledger.datasets {
+    if not dataset.is_due(ledger.records, ledger.policy, now) { continue }
+    if is_dry_run {
+      Console.print("would remove {summary(ledger, dataset)}")
+    } else {
+      edit files = removed.get_or_insert(dataset.name, Set())
+      if remove_and_report(top, ledger, dataset, now, edit files) is :partial {
+        completion = :partial
+      }
+    }
+  }
+
+  if not is_dry_run and not removed.is_empty() {
+    ledger.record_removals(removed)
+    store.save(state, ledger)
+  }
+
+  completion
+}
+
+fn remove_and_report(
+  top: io.Folder,
+  ledger: Ledger,
+  dataset: Dataset,
+  now: Moment,
+  edit removed: Set<Inode>,
+) -> Completion {
+  proved require dataset.is_due(ledger.records, ledger.policy, now)
+
+  removal.remove_dataset(top, ledger, dataset, now, edit removed) catch failure {
+    kept = "kept {if removed.is_empty() { "" } else { "the rest of " }}{display.name(dataset.name)}"
+    match failure {
+      removal.Hold(hold) => {
+        Console.print("{kept}: {hold.reason}")
+        return :whole
+      }
+      io.Error(cause) => {
+        io.print_error("purge: {kept}: {cause}")
+        return :partial
+      }
+    }
+  }
+
+  // A later kill mustn't lose this line. If it can't be written, the runtime reports that at exit.
+  Console.print("removed {summary(ledger, dataset)}")
+  _ = Stdout.flush()
+  :whole
+}
+
+fn summary(ledger: Ledger, dataset: Dataset) -> Text {
+  files = dataset.members.size.with_noun("file", "files")
+  "{display.name(dataset.name)} ({files}, {display.size(dataset.size(ledger.records))})"
+}
+
 fn check_apart(state: Path, scratch: Path) {
   if io.is_within(state, scratch) or io.is_within(scratch, state) {
     fail error.other("the state folder and the scratch folder must be outside each other")
@@ -64,10 +136,12 @@ fn open_scratch(state: Path, scratch: Path, ledger: Ledger) -> io.Folder {
   io.Folder.open_to_edit(scratch)
 }
 
-// Scans the scratch folder into the ledger.
-fn refresh(edit ledger: Ledger, top: io.Folder) -> Completion {
-  found =
-    scanner.scan(top, (inode, stamp) => (try ledger.records.get(inode)).latest.reading_for(stamp))
+// Scans the scratch folder into the ledger. It reads those in `read_again` whatever their stamps.
+fn refresh(edit ledger: Ledger, top: io.Folder, read_again: Set<Inode> = Set()) -> Completion {
+  found = scanner.scan(top, datasets.everything, (inode, stamp) => {
+    if read_again.has(inode) { none } else { ledger.recall(inode, stamp) }
+  })
+
   ledger.record_scan(found, Clock.now())
   for gap in found.gaps { report_gap(gap) }
   files = found.names.size.with_noun("file", "files")

@@ -15,6 +15,17 @@ pub data Dataset {
   is_complete: Bool = true,
 }
 
+// A part of the scratch folder: the files in `folder`, and perhaps all that's below it.
+pub data Extent { folder: Text, has_subfolders: Bool }
+
+pub const everything = Extent { folder: "", has_subfolders: true }
+
+// Where the dataset's files are. This undoes `Policy.dataset_of_folder`.
+pub fn Dataset.extent(self) -> Extent {
+  loose_in = if @name == "." { "" } else { @name.strip_suffix("/.") }
+  Extent { folder: loose_in else @name, has_subfolders: loose_in is none }
+}
+
 pub fn Member.record(self, records: Records) -> Record {
   records.get(@inode) else panic("every member has a record")
 }

@@ -1,4 +1,5 @@
-// How names and times are written for people.
+// How names, times and sizes are written for people.
+import printf
 import system
 import time
 
@@ -25,6 +26,11 @@ pub fn period(length: Duration) -> Text {
   if is_whole_days { (length / 24h).with_noun("day", "days") } else { time.format_duration(length) }
 }
 
+pub fn size(bytes: i128) -> Text {
+  if Int.of(bytes) is some(count) { printf.format_size(count, :binary) } else { "{bytes} B" }
+}
+
+expect size(1536) == "1.5 KiB" and size(i128(Int.max_value()) + 1) == "9223372036854775808 B"
 expect period(48h) == "2 days" and period(90m) == "1h30m0s"
 expect name("é b\n\\") == `é b\x0a\x5c`
 expect name(system.decode_file_name([0xff, 'a'])) == `\xffa`

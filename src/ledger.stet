@@ -1,7 +1,7 @@
 // The program's own record of a scratch folder, and each way that it changes.
 import bytes { Bytes }
 import ./datasets { Dataset, Records }
-import ./history { Inode, Sighting }
+import ./history { Inode, Reading, Sighting, Stamp }
 import ./notices
 import ./policy { Policy }
 import ./survey { Survey }
@@ -22,6 +22,18 @@ pub fn Ledger.new(scratch: Str, policy: Policy, now: Moment) -> Ledger {
   Ledger { scratch, policy, updated: now }
 }
 
+// Returns a file's earlier reading, if its stamp shows that it needn't be read again.
+pub fn Ledger.recall(self, inode: Inode, stamp: Stamp) -> Reading? {
+  (try @records.get(inode)).latest.reading_for(stamp)
+}
+
+// Whether this is a recorded file, with the same contents and owner.
+pub fn Ledger.is_as_recorded(self, inode: Inode, seen: Sighting) -> Bool {
+  @records.get(inode) is some(record)
+    and record.is_unchanged(seen)
+    and record.latest.owner == seen.owner
+}
+
 // Takes in a survey. `now` is when it ended, so that nothing is dated before it was seen.
 pub fn Ledger.record_scan(edit self, survey: Survey, now: Moment) {
   claim every inode, seen in survey.files {
@@ -31,10 +43,7 @@ pub fn Ledger.record_scan(edit self, survey: Survey, now: Moment) {
 
   var found = survey.datasets(@policy)
   notices.carry_over(@datasets, edit found, inode => {
-    @records.get(inode) is some(record)
-      and survey.files.get(inode) is some(seen)
-      and record.is_unchanged(seen)
-      and record.latest.owner == seen.owner
+    survey.files.get(inode) is some(seen) and @is_as_recorded(inode, seen)
   })
 
   update_records(edit @records, survey.files, @policy, now)
@@ -58,6 +67,39 @@ pub fn Ledger.record_warnings(edit self, now: Moment) {
   }
 
   @updated = now
+}
+
+// The files whose notice has ended in some dataset. Only they can be due at `now`.
+pub fn Ledger.files_past_notice(self, now: Moment) -> Set<Inode> {
+  var files = Set<Inode>()
+  for dataset in @datasets {
+    for member in dataset.members {
+      if member.warned is some(warned) and now - warned >= @policy.notice {
+        files.add(member.inode)
+      }
+    }
+  }
+
+  files
+}
+
+// Forgets the files that were removed from each dataset, so that nothing that gets their inode
+// numbers can be taken for them.
+pub fn Ledger.record_removals(edit self, removed: Map<Text, Set<Inode>>) {
+  var gone = Set<Inode>()
+  for edit dataset in @datasets {
+    files = removed.get(dataset.name) else continue
+    dataset.members.retain(member => not files.has(member.inode))
+    gone.add_all(files)
+  }
+
+  // A file may still have a hard link in another dataset.
+  for dataset in @datasets {
+    for member in dataset.members { _ = gone.swap_remove(member.inode) }
+  }
+
+  @records.retain((inode, _) => not gone.has(inode))
+  @datasets.retain(dataset => not dataset.members.is_empty() or not dataset.is_complete)
 }
 
 // Records are found by inode number and never by name, which is how renames are followed.

@@ -12,9 +12,14 @@ data Options {
 }
 
 type Command =
-  | init(scratch: cli.File, Terms)  // start a ledger for a scratch folder
-  | scan(scratch: cli.File)         // record what has appeared or changed
-  | warn(scratch: cli.File)         // scan, and write the warning lists
+  | init(scratch: cli.File, Terms)     // start a ledger for a scratch folder
+  | scan(scratch: cli.File)            // record what has appeared or changed
+  | warn(scratch: cli.File)            // scan, and write the warning lists
+  | remove(scratch: cli.File, Remove)  // scan, and remove the datasets whose notice has ended
+
+data Remove {
+  dry_run: Bool,  // only say what would go
+}
 
 data Terms {
   keep: Period,    // how long contents may stay the same, as in 60d
@@ -23,6 +28,7 @@ data Terms {
 }
 
 Options is cli.Cli { state as "-s --state FOLDER", command as "COMMAND" }
+Remove is cli.Cli
 Terms is cli.Cli
 
 fn Terms.policy(self) -> Policy { Policy { keep: @keep, notice: @notice, depth: @depth } }
@@ -33,6 +39,7 @@ fn run(options: Options) -> Completion {
     :init(scratch, terms) => commands.init(state, scratch.path(), terms.policy())
     :scan(scratch) => return commands.scan(state, scratch.path())
     :warn(scratch) => return commands.warn(state, scratch.path())
+    :remove(scratch, remove) => return commands.remove(state, scratch.path(), remove.dry_run)
   }
 
   :whole

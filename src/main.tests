@@ -1,5 +1,6 @@
 // These tests run the real main on a simulated machine.
 import file_details
+import system { FileTime }
 import server/scenarios {
   CommandResult, main_host, move_clock, read_file, read_file_bytes, run_command, write_file,
 }
@@ -28,6 +29,32 @@ fn with_expired_scratch(scene: fn()) {
     _ = purge("scan scratch")
     pass_days(60)
     scene()
+  })
+}
+
+// Starts on the day that both datasets' notice ends.
+fn with_due_scratch(scene: fn()) {
+  with_expired_scratch(() => {
+    _ = purge("warn scratch")
+    pass_days(14)
+    scene()
+  })
+}
+
+// All the files and folders in the scratch folder.
+fn tree() -> List<Text> {
+  main_host().run_function(() => io.walk("scratch", _ => true).map(entry => copy entry.name))
+}
+
+fn in_scratch(change: fn(io.Folder) fails io.Error) {
+  main_host().run_function(() => change(io.Folder.open_to_edit("scratch")))
+}
+
+// Sets a file's times, to the present unless another is given.
+fn touch(path: Str, to: Moment? = none) {
+  in_scratch(top => {
+    time = FileTime.of(to else Clock.now())
+    file_details.set_metadata(top, path, modified: time, accessed: time)
   })
 }
 
@@ -101,5 +128,62 @@ test "each owner is warned of their own files, until the dataset changes" with s
     write_file("scratch/p/a/sub/y", "new results")
     expect purge("warn scratch").ends_with("1 dataset is on the warning lists\n")
     expect read_file("state/warnings/1001.txt") is none
+  })
+}
+
+test "touched and renamed data goes on time, and data with ancient dates stays" with scenarios {
+  with_expired_scratch(() => {
+    write_file("scratch/p/unpacked/old", "from an archive")
+    touch("p/unpacked/old", Moment.epoch())
+    touch("p/a/x")
+    _ = purge("warn scratch")
+
+    pass_days(13)
+    touch("p/a/sub/y")
+    in_scratch(top => top.rename("p/a", "p/renamed"))
+    expect purge("remove scratch") == "scanned 4 files in 3 datasets\n"
+
+    pass_days(1)
+    expect purge("remove scratch").lines() == [
+      "scanned 4 files in 3 datasets",
+      "removed p/b (1 file, 5 B)",
+      "removed p/renamed (2 files, 14 B)",
+    ]
+    expect tree() == ["p", "p/unpacked", "p/unpacked/old"]
+  })
+}
+
+test "loose files go without the datasets below their folder" with scenarios {
+  with_scratch(() => {
+    for path in ["scratch/loose", "scratch/p/loose"] { write_file(path, "") }
+    _ = purge("scan scratch")
+    pass_days(60)
+    write_file("scratch/p/b/z", "new results")
+    _ = purge("warn scratch")
+    pass_days(14)
+    _ = purge("remove scratch")
+    expect tree() == ["p", "p/b", "p/b/z"]
+  })
+}
+
+test "a dry run changes nothing" with scenarios {
+  with_due_scratch(() => {
+    before = (tree(), read_file_bytes("state/ledger"))
+    expect purge("remove scratch --dry-run").contains("would remove p/a (2 files, 14 B)\n")
+    expect (tree(), read_file_bytes("state/ledger")) == before
+  })
+}
+
+test "a dataset that can't be removed doesn't stop the others, and is finished later"
+    with scenarios {
+  with_due_scratch(() => {
+    in_scratch(top => file_details.set_metadata(top, "p/a", mode: 0o500))
+    ran = run_command("-s state remove scratch")
+    expect ran.exit_code == 1 and ran.stderr.contains("purge: kept the rest of p/a: ")
+    expect tree() == ["p", "p/a", "p/a/sub", "p/a/x"]
+
+    in_scratch(top => file_details.set_metadata(top, "p/a", mode: 0o700))
+    _ = purge("remove scratch")
+    expect tree() == ["p"]
   })
 }

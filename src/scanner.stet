@@ -7,7 +7,7 @@ import io
 import sha256 { Sha256 }
 import system { FsError }
 import unix { FileInfo, Metadata }
-import ./datasets { Member }
+import ./datasets { Extent, Member }
 import ./history { Digest, Inode, Reading, Sighting, Stamp }
 import ./survey { Cause, Gap, Survey }
 
@@ -21,14 +21,21 @@ data Unread { path: Text, metadata: Metadata }
 
 type Outcome = seen(Sighting) | unseen(Cause)
 
-// Surveys all that's below `top`. A file is read unless `recall` has a reading for it.
-pub fn scan(top: io.Folder, recall: fn(Inode, Stamp) -> Reading?) -> Survey {
+// Surveys a part of the scratch folder `top`. A file is read unless `recall` has a reading for it.
+pub fn scan(top: io.Folder, extent: Extent, recall: fn(Inode, Stamp) -> Reading?) -> Survey {
   mount = mount_of(top)
   var found = Survey {}, unread = List<Unread>(), queued = Set<Inode>()
-  file_trees.walk_in(top, entry => {
-    path = system.decode_file_name(entry.relative_path)
+  var subfolder: io.Folder? = none, prefix = ""
+  if not extent.folder.is_empty() {
+    if not try_to_enter(top, extent.folder, mount, edit found) { return found }
+    subfolder = top.subfolder(extent.folder)
+    prefix = "{extent.folder}/"
+  }
+
+  file_trees.walk_in(subfolder else top, entry => {
+    path = prefix + system.decode_file_name(entry.relative_path)
     if entry.event is :failed(reason) {
-      if path.is_empty() { fail top.error("", reason) }
+      if entry.relative_path.is_empty() { fail top.error(extent.folder, reason) }
       found.gaps.push(Gap { path, is_folder: true, cause: cause_of(reason) })
     }
 
@@ -39,8 +46,7 @@ pub fn scan(top: io.Folder, recall: fn(Inode, Stamp) -> Reading?) -> Survey {
     }
 
     if metadata.kind is :folder {
-      cause = obstacle_at(top, path, mount) else return :enter
-      found.gaps.push(Gap { path, is_folder: true, cause })
+      if extent.has_subfolders and try_to_enter(top, path, mount, edit found) { return :enter }
     } else if metadata.device != mount.device {
       found.gaps.push(Gap { path, is_folder: false, cause: :mount_point })
     } else {
@@ -58,6 +64,23 @@ pub fn scan(top: io.Folder, recall: fn(Inode, Stamp) -> Reading?) -> Survey {
 
   read_files(top, unread, edit found)
   found
+}
+
+// Looks at one file, as `scan` does. Returns none if `name` isn't that inode's any more, or if the
+// file changes while it's read.
+pub fn look_at(
+  folder: io.Folder,
+  name: Str,
+  inode: Inode,
+  recall: fn(Stamp) -> Reading?,
+) -> Sighting? {
+  metadata = try file_details.metadata_in(folder, name)
+  if metadata.inode != inode { return none }
+  if recall(stamp_of(metadata)) is some(reading) { return sighting_of(metadata, reading) }
+
+  seen = read_file(folder, name, metadata)
+  afterward = try file_details.metadata_in(folder, name)
+  if afterward.is_same_file(metadata) and stamp_of(afterward) == seen.stamp { seen } else { none }
 }
 
 // Adds these files to the survey. Each name of one that can't be read becomes a gap.
@@ -134,7 +157,17 @@ fn mount_of(folder: io.Folder) -> Mount {
   }
 }
 
-// Returns why the folder at `path` can't be entered, if it can't.
+// Adds the folder to the survey, or else adds it as a gap and returns false.
+fn try_to_enter(top: io.Folder, path: Str, mount: Mount, edit found: Survey) -> Bool {
+  if obstacle_at(top, path, mount) is some(cause) {
+    found.gaps.push(Gap { path, is_folder: true, cause })
+    return false
+  }
+
+  found.folders.push(path)
+  true
+}
+
 fn obstacle_at(top: io.Folder, path: Str, mount: Mount) -> Cause? {
   found = mount_of(top.subfolder(path)) catch e { return cause_of(e.reason) }
   if found == mount { none } else { :mount_point }

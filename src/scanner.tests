@@ -11,7 +11,9 @@ fn disk_with_files() -> FakeDisk {
 
 with Fs, Disk, FileInfo, FileControl = disk_with_files()
 
-fn scan_afresh() -> Survey { scan(io.Folder.open_to_read("scratch"), (_, _) => none) }
+fn scan_afresh() -> Survey {
+  scan(io.Folder.open_to_read("scratch"), datasets.everything, (_, _) => none)
+}
 
 fn paths(found: Survey) -> List<Text> { found.names.map(name => copy name.path) }
 
@@ -57,7 +59,10 @@ test "a mount point, and what can't be read, are gaps" {
 
 test "a file isn't read if its reading is recalled" {
   recalled = Reading { born: 7, digest: [7; 32], is_settled: true }
-  expect reading_at(scan(io.Folder.open_to_read("scratch"), (_, _) => recalled), "z") == recalled
+  expect reading_at(
+    scan(io.Folder.open_to_read("scratch"), datasets.everything, (_, _) => recalled),
+    "z",
+  ) == recalled
 }
 
 test "a stamp settles once the disk's clock has moved on" {

@@ -7,6 +7,7 @@ import ./policy { Policy }
 pub data Survey {
   files: Map<Inode, Sighting> = Map(),
   names: List<Member> = [],
+  folders: List<Text> = [],  // each comes before those below it
   gaps: List<Gap> = [],
 }
 

@@ -1,0 +1,98 @@
+// The only code that changes the scratch folder.
+//
+// A scan can take hours, so its verdict is checked again for the whole dataset before anything
+// goes, and for each file just before that goes.
+import io
+import ./datasets { Dataset, Member }
+import ./history { Inode, Record, Sighting, Stamp }
+import ./ledger { Ledger }
+import ./scanner
+import ./survey { Survey }
+
+// Why a dataset that's due is left, though nothing has gone wrong.
+pub table Hold     | reason: Str {
+  changed          | "it has changed since the scan"
+  open_for_writing | "a program has one of its files open for writing"
+}
+
+// Removes a dataset's files, and then its folders. It stops at the first surprise, and `removed`
+// then has the files that are already gone.
+pub fn remove_dataset(
+  top: io.Folder,
+  ledger: Ledger,
+  dataset: Dataset,
+  now: Moment,
+  edit removed: Set<Inode>,
+) {
+  proved require dataset.is_due(ledger.records, ledger.policy, now)
+  claim before io.Folder.remove(_, _, _) { recheck returned _ }
+
+  found = recheck(top, ledger, dataset)
+  for member in found.names {
+    remove_file(top, member, member.record(ledger.records), removed.has(member.inode))
+    removed.add(member.inode)
+  }
+
+  for folder in reverse found.folders { _ = top.remove_folder_if_empty(folder, durable: false) }
+}
+
+// Returns what the dataset holds now, or fails if any of that isn't what was judged.
+fn recheck(top: io.Folder, ledger: Ledger, dataset: Dataset) -> Survey {
+  found = scanner.scan(top, dataset.extent(), (inode, stamp) => ledger.recall(inode, stamp))
+  for gap in found.gaps {
+    if gap.cause is :failed(reason) { fail top.error(gap.path, reason) }
+  }
+
+  judged = Set.of(dataset.members.map(member => member.inode))
+  is_as_judged =
+    found.files.all((inode, seen) => judged.has(inode) and ledger.is_as_recorded(inode, seen))
+  if not is_as_judged or not found.gaps.is_empty() { fail Hold.changed }
+  for member in found.names {
+    if top.is_open_for_writing(member.path) == true { fail Hold.open_for_writing }
+  }
+
+  found
+}
+
+fn remove_file(top: io.Folder, member: Member, record: Record, has_lost_a_link: Bool) {
+  top.with_parent(member.path, (parent, name) => {
+    remove_if_unchanged(parent, name, member.inode, record, has_lost_a_link)
+  })
+}
+
+fn remove_if_unchanged(
+  parent: io.Folder,
+  name: Str,
+  inode: Inode,
+  record: Record,
+  has_lost_a_link: Bool,
+) {
+  claim before io.Folder.remove(_, removed, _) {
+    removed == name and last last_look returned some(seen) and record.is_unchanged(seen)
+  }
+
+  seen = last_look(parent, name, inode, record.latest, has_lost_a_link) else fail Hold.changed
+  if not record.is_unchanged(seen) { fail Hold.changed }
+
+  // A power cut may bring the file back, which loses nothing.
+  parent.remove(name, durable: false)
+}
+
+fn last_look(
+  parent: io.Folder,
+  name: Str,
+  inode: Inode,
+  earlier: Sighting,
+  has_lost_a_link: Bool,
+) -> Sighting? {
+  scanner.look_at(parent, name, inode, stamp => {
+    // Removing a hard link moves the ctime, which is no reason to read the file once for each.
+    status_changed = if has_lost_a_link {
+      earlier.stamp.status_changed
+    } else {
+      stamp.status_changed
+    }
+
+    earlier.reading_for(Stamp { ..stamp, status_changed })
+  })
+}
