@@ -1,5 +1,6 @@
 // These tests run the real main on a simulated machine.
 import file_details
+import sim
 import system { FileTime }
 import server/scenarios {
   CommandResult, main_host, move_clock, read_file, read_file_bytes, run_command, write_file,
@@ -185,5 +186,58 @@ test "a dataset that can't be removed doesn't stop the others, and is finished l
     in_scratch(top => file_details.set_metadata(top, "p/a", mode: 0o700))
     _ = purge("remove scratch")
     expect tree() == ["p"]
+  })
+}
+
+const most_file_operations = 250
+
+// Runs `remove`, and has a user act just before one of its file operations: each in turn.
+fn remove_during(act: concurrent fn()) -> CommandResult {
+  operation = each(1..=most_file_operations)
+  (ran, acted) = sim.pause_at_file_operation(
+    operation,
+    1m,
+    () => run_command("-s state remove scratch"),
+    _ => act(),
+  )
+  if operation == most_file_operations { expect acted is none }  // So none was left out.
+  if acted is none { act() }
+  ran
+}
+
+test "what's written during a removal is never lost" with scenarios {
+  set_time_limit(120s)
+  with_due_scratch(() => {
+    (path, is_in_place) = each(("p/a/x", true), ("p/a/x", false), ("p/a/new", true))
+    _ = remove_during(() => in_scratch(top => {
+      top.make_folders("p/a")
+      if is_in_place {
+        top.open_to_write(path).write_at(0, "fresh")
+      } else {
+        top.save(path, "fresh")
+      }
+    }))
+
+    expect read_file("scratch/{path}") == "fresh"
+  })
+}
+
+test "a folder that's swapped for a link during a removal leads nowhere" with scenarios {
+  set_time_limit(120s)
+  with_scratch(() => {
+    // As a hard link, the file outside passes every check of its identity and contents.
+    write_file("home/other", "")
+    main_host().run_function(() => file_details.make_hard_link("scratch/p/a/x", "home/x"))
+    for (command, days) in [("scan", 60), ("warn", 14)] {
+      _ = purge("{command} scratch")
+      pass_days(days)
+    }
+
+    _ = remove_during(() => in_scratch(top => {
+      if top.exists("p/a") { top.rename("p/a", "p/moved") }
+      file_details.make_symlink("../../home", "scratch/p/a")
+    }))
+
+    expect main_host().run_function(() => io.exists("home/x"))
   })
 }

@@ -2,6 +2,8 @@
 //
 // A scan can take hours, so its verdict is checked again for the whole dataset before anything
 // goes, and for each file just before that goes.
+import codec
+import file_details
 import io
 import ./datasets { Dataset, Member }
 import ./history { Inode, Record, Sighting, Stamp }
@@ -67,15 +69,41 @@ fn remove_if_unchanged(
   record: Record,
   has_lost_a_link: Bool,
 ) {
-  claim before io.Folder.remove(_, removed, _) {
-    removed == name and last last_look returned some(seen) and record.is_unchanged(seen)
+  claim before io.Folder.remove(_, _, _) {
+    last last_look returned some(seen) and record.is_unchanged(seen)
   }
+
+  claim before io.Folder.remove(_, removed, _) { last is_still(name: removed) returned true }
 
   seen = last_look(parent, name, inode, record.latest, has_lost_a_link) else fail Hold.changed
   if not record.is_unchanged(seen) { fail Hold.changed }
 
-  // A power cut may bring the file back, which loses nothing.
-  parent.remove(name, durable: false)
+  aside = set_aside(parent, name)
+  {
+    if not is_still(parent, aside, inode, seen.stamp) { fail Hold.changed }
+    parent.remove(aside, durable: false)  // A power cut may bring it back, which loses nothing.
+  } catch failure {
+    if aside != name { parent.rename_new(aside, name) }
+    fail failure
+  }
+}
+
+// Linux can't check a file and remove it in one step, so this gives it a name that no job will
+// open or replace in between. After a crash, the next scan follows that rename like any other.
+fn set_aside(parent: io.Folder, name: Str) -> Text {
+  aside = ".purging-{codec.hex(Random.bytes(16))}"
+
+  // A full disk may have no room for a new name, and that's when a purge is needed most.
+  parent.rename(name, aside, durable: false) catch io.Error { reason: :full, .. } { return name }
+  aside
+}
+
+// Whether nobody has written or replaced the file, or is about to. Its ctime moved when it was set
+// aside, so that isn't compared.
+fn is_still(parent: io.Folder, name: Str, inode: Inode, stamp: Stamp) -> Bool {
+  if parent.is_open_for_writing(name) == true { return false }
+  metadata = file_details.metadata_in(parent, name) else return false
+  metadata.inode == inode and metadata.size == stamp.size and metadata.modified == stamp.modified
 }
 
 fn last_look(
