@@ -7,6 +7,7 @@ import ./history { Inode }
 import ./ledger { Ledger }
 import ./policy { Policy }
 import ./removal
+import ./report
 import ./scanner
 import ./store
 import ./survey { Gap }
@@ -119,6 +120,14 @@ fn remove_and_report(
 fn summary(ledger: Ledger, dataset: Dataset) -> Text {
   files = dataset.members.size.with_noun("file", "files")
   "{display.name(dataset.name)} ({files}, {display.size(dataset.size(ledger.records))})"
+}
+
+pub fn print_report(state: Path, dataset_name: Str?) {
+  ledger = store.load(state)
+  name = dataset_name else return io.with_stdout(add => add(report.overview(ledger)))
+  dataset = ledger.datasets.first_where(dataset => display.name(dataset.name) == name)
+    else fail error.other("there's no dataset named {name}")
+  io.with_stdout(add => add(report.files(ledger, dataset)))
 }
 
 fn check_apart(state: Path, scratch: Path) {

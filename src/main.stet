@@ -16,6 +16,7 @@ type Command =
   | scan(scratch: cli.File)            // record what has appeared or changed
   | warn(scratch: cli.File)            // scan, and write the warning lists
   | remove(scratch: cli.File, Remove)  // scan, and remove the datasets whose notice has ended
+  | report(dataset: Text?)             // print the datasets, or the files in one
 
 data Remove {
   dry_run: Bool,  // only say what would go
@@ -40,6 +41,7 @@ fn run(options: Options) -> Completion {
     :scan(scratch) => return commands.scan(state, scratch.path())
     :warn(scratch) => return commands.warn(state, scratch.path())
     :remove(scratch, remove) => return commands.remove(state, scratch.path(), remove.dry_run)
+    :report(dataset) => commands.print_report(state, dataset)
   }
 
   :whole

@@ -241,3 +241,26 @@ test "a folder that's swapped for a link during a removal leads nowhere" with sc
     expect main_host().run_function(() => io.exists("home/x"))
   })
 }
+
+test "the report shows each dataset, and the files in one" with scenarios {
+  with_expired_scratch(() => {
+    write_file("scratch/p/a/x", "new results")
+    touch("p/a/x", Moment.epoch())
+    touch("p/a/sub/y", Moment.from_seconds(4_102_444_800))
+    _ = purge("warn scratch")
+    expect purge("report").lines() == [
+      "/here/scratch at 2027-04-30T09:00:00Z",
+      "keep 60 days, notice 14 days, depth 2",
+      "",
+      "DATASET  FILES  SIZE  LAST CHANGE           STATUS",
+      "p/a          2  20 B  2027-04-30T09:00:00Z  expires 2027-06-29T09:00:00Z",
+      "p/b          1   5 B  2027-03-01T09:00:00Z  warned, goes 2027-05-14T09:00:00Z",
+    ]
+    expect purge("report p/a").lines() == [
+      "CHANGED               FIRST SEEN            ITS OWN MTIME         OWNER  FILE",
+      "2027-04-30T09:00:00Z  2027-03-01T09:00:00Z  1970-01-01T00:00:00Z  0      p/a/x",
+      "2027-03-01T09:00:00Z  2027-03-01T09:00:00Z  2100-01-01T00:00:00Z  0      p/a/sub/y",
+    ]
+    expect run_command("-s state report p") == refusal("there's no dataset named p")
+  })
+}

@@ -1,0 +1,58 @@
+// What the ledger says, for the staff.
+import unicode
+import ./datasets { Dataset }
+import ./display
+import ./ledger { Ledger }
+
+// Each dataset, and where it stood when the ledger was last updated.
+pub fn overview(ledger: Ledger) -> Text {
+  var rows: List<List<Text>> = [["DATASET", "FILES", "SIZE", "LAST CHANGE", "STATUS"]]
+  for dataset in ledger.datasets {
+    rows.push([
+      display.name(dataset.name),
+      "{dataset.members.size}",
+      display.size(dataset.size(ledger.records)),
+      dataset.last_change(ledger.records).map(display.moment) else "unknown",
+      status(ledger, dataset),
+    ])
+  }
+
+  policy = ledger.policy
+  var text = "{display.name(ledger.scratch)} at {display.moment(ledger.updated)}\n"
+  text.add("keep {display.period(policy.keep)}, notice {display.period(policy.notice)}, ")
+  text.add("depth {policy.depth}\n\n")
+  text + unicode.format_table(rows, [:left, :right, :right])
+}
+
+fn status(ledger: Ledger, dataset: Dataset) -> Text {
+  if dataset.is_due(ledger.records, ledger.policy, ledger.updated) { return "due" }
+  if dataset.deadline(ledger.policy) is some(deadline) {
+    return "warned, goes {display.moment(deadline)}"
+  }
+
+  if ledger.is_listed(dataset) { return "expired, not warned" }
+  if dataset.is_complete and dataset.last_change(ledger.records) is some(changed) {
+    return "expires {display.moment(changed + ledger.policy.keep)}"
+  }
+
+  "held, not fully examined"
+}
+
+// The record of each file in a dataset, starting with the latest to change, which is what keeps it.
+pub fn files(ledger: Ledger, dataset: Dataset) -> Text {
+  var rows: List<List<Text>> = [["CHANGED", "FIRST SEEN", "ITS OWN MTIME", "OWNER", "FILE"]]
+  for member in dataset.members.sorted_by(
+    member => -member.record(ledger.records).changed.micros()
+  ) {
+    record = member.record(ledger.records)
+    rows.push([
+      display.moment(record.changed),
+      display.moment(record.first_seen),
+      display.moment(record.latest.stamp.modified.moment()),
+      "{record.latest.owner}",
+      display.name(member.path),
+    ])
+  }
+
+  unicode.format_table(rows, [])
+}
