@@ -23,7 +23,13 @@ pub data Reading {
 }
 
 // One look at a file.
-pub data Sighting { owner: Int, stamp: Stamp, reading: Reading }
+pub data Sighting {
+  owner: Int,
+  stamp: Stamp,
+  reading: Reading,
+  // This is the mark that `touch -a` leaves.
+  atime_equals_ctime: Bool = false,
+}
 
 pub type Record {
   pub readonly latest: Sighting,

@@ -5,6 +5,7 @@ import ./history { Inode, Reading, Sighting, Stamp }
 import ./notices
 import ./policy { Policy }
 import ./survey { Survey }
+import ./sweeps { Sweeps }
 
 pub type Ledger {
   // The scratch folder's absolute path.
@@ -14,6 +15,8 @@ pub type Ledger {
   pub readonly updated: Moment,
   pub readonly records: Records = Map(),
   pub readonly datasets: List<Dataset> = [],
+  // By the dataset's name at the time.
+  pub readonly sweeps: Map<Text, Sweeps> = Map(),
 }
 
 pub Ledger is Bytes { is_saved = true }
@@ -45,6 +48,9 @@ pub fn Ledger.record_scan(edit self, survey: Survey, now: Moment) {
   notices.carry_over(@datasets, edit found, inode => {
     survey.files.get(inode) is some(seen) and @is_as_recorded(inode, seen)
   })
+
+  sweeps.note(edit @sweeps, @datasets, @records, found, survey.files, now)
+  @sweeps.retain((_, swept) => now - swept.last < @policy.keep)
 
   update_records(edit @records, survey.files, @policy, now)
   for edit dataset in found {

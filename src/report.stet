@@ -21,7 +21,27 @@ pub fn overview(ledger: Ledger) -> Text {
   var text = "{display.name(ledger.scratch)} at {display.moment(ledger.updated)}\n"
   text.add("keep {display.period(policy.keep)}, notice {display.period(policy.notice)}, ")
   text.add("depth {policy.depth}\n\n")
-  text + unicode.format_table(rows, [:left, :right, :right])
+  text + unicode.format_table(rows, [:left, :right, :right]) + "\n" + sweeps_table(ledger)
+}
+
+// The most persistent come first.
+fn sweeps_table(ledger: Ledger) -> Text {
+  if ledger.sweeps.is_empty() { return "No sweeps of timestamp changes.\n" }
+
+  var rows: List<List<Text>> = [["DATASET", "SWEEPS", "FIRST", "LAST", "FILES IN THE LAST"]]
+  for entry in ledger.sweeps.entry_list().sorted_by(entry => -entry.value.count) {
+    counts = entry.value.last_activity
+    rows.push([
+      display.name(entry.key),
+      "{entry.value.count}",
+      display.moment(entry.value.first),
+      display.moment(entry.value.last),
+      "{counts.touched} touched, {counts.copied} copied, {counts.worked} new or changed",
+    ])
+  }
+
+  "Sweeps of timestamp changes with no work behind them:\n"
+    + unicode.format_table(rows, [:left, :right])
 }
 
 fn status(ledger: Ledger, dataset: Dataset) -> Text {

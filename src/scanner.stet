@@ -144,7 +144,12 @@ fn stamp_of(metadata: Metadata) -> Stamp {
 }
 
 fn sighting_of(metadata: Metadata, reading: Reading) -> Sighting {
-  Sighting { owner: metadata.user, stamp: stamp_of(metadata), reading }
+  Sighting {
+    owner: metadata.user,
+    stamp: stamp_of(metadata),
+    reading,
+    atime_equals_ctime: metadata.accessed == metadata.changed,
+  }
 }
 
 // A bind mount has its source's device, and a Btrfs subvolume its parent's id, so both count.
