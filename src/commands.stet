@@ -25,6 +25,13 @@ pub fn init(state: Path, scratch: Path, policy: Policy) {
   store.save(state, Ledger(io.real_path(scratch), policy, Clock.now()))
 }
 
+pub fn set_policy(state: Path, policy: Policy) {
+  _lock = store.lock(state)
+  var ledger = store.load(state)
+  ledger.set_policy(policy)
+  store.save(state, ledger)
+}
+
 pub fn scan(state: Path, scratch: Path) -> Completion {
   _lock = store.lock(state)
   var ledger = store.load(state)

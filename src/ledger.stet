@@ -17,6 +17,8 @@ pub type Ledger {
   pub readonly datasets: List<Dataset> = [],
   // By the dataset's name at the time.
   pub readonly sweeps: Map<Text, Sweeps> = Map(),
+  // The last deadline that was given under an earlier policy. No new notice ends before it.
+  promised: Moment = Moment.epoch(),
 }
 
 pub Ledger is Bytes { is_saved = true }
@@ -66,10 +68,18 @@ pub fn Ledger.is_listed(self, dataset: Dataset) -> Bool {
   dataset.has_expired(@records, @policy, @updated)
 }
 
+// When a notice that's given at `now` starts to count.
+pub fn Ledger.notice_start(self, now: Moment) -> Moment {
+  claim result >= now
+
+  max(now, @promised - @policy.notice)
+}
+
 // Starts the notice periods. `now` is a time when the warning lists were already on the disk.
 pub fn Ledger.record_warnings(edit self, now: Moment) {
+  start = @notice_start(now)
   for index in 0..@datasets.size {
-    if @is_listed(@datasets[index]) { @datasets[index].warn(now) }
+    if @is_listed(@datasets[index]) { @datasets[index].warn(start) }
   }
 
   @updated = now
@@ -106,6 +116,20 @@ pub fn Ledger.record_removals(edit self, removed: Map<Text, Set<Inode>>) {
 
   @records.retain((inode, _) => not gone.has(inode))
   @datasets.retain(dataset => not dataset.members.is_empty() or not dataset.is_complete)
+}
+
+// The warnings were given on the old terms, so they're withdrawn. The next scan regroups the files.
+pub fn Ledger.set_policy(edit self, policy: Policy) {
+  if policy == @policy { return }
+  for edit dataset in @datasets {
+    for member in dataset.members {
+      if member.warned is some(warned) { @promised = max(@promised, warned + @policy.notice) }
+    }
+
+    dataset.withdraw_warning()
+  }
+
+  @policy = policy
 }
 
 // Records are found by inode number and never by name, which is how renames are followed.

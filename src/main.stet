@@ -17,6 +17,7 @@ type Command =
   | warn(scratch: cli.File)            // scan, and write the warning lists
   | remove(scratch: cli.File, Remove)  // scan, and remove the datasets whose notice has ended
   | report(dataset: Text?)             // print the datasets, or the files in one
+  | set_policy(Terms)                  // change the terms, and withdraw all warnings
 
 data Remove {
   dry_run: Bool,  // only say what would go
@@ -42,6 +43,7 @@ fn run(options: Options) -> Completion {
     :warn(scratch) => return commands.warn(state, scratch.path())
     :remove(scratch, remove) => return commands.remove(state, scratch.path(), remove.dry_run)
     :report(dataset) => commands.print_report(state, dataset)
+    :set_policy(terms) => commands.set_policy(state, terms.policy())
   }
 
   :whole

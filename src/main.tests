@@ -290,3 +290,19 @@ test "weekly touching is reported, but not real work or renaming" with scenarios
     expect purge("report").ends_with("No sweeps of timestamp changes.\n")
   })
 }
+
+test "a shorter notice doesn't cut short a warning that was already given" with scenarios {
+  with_expired_scratch(() => {
+    _ = purge("warn scratch")
+    pass_days(7)
+    _ = purge("set-policy --keep 60d --notice 1d --depth 2")
+    expect not purge("remove scratch").contains("removed")
+
+    _ = purge("warn scratch")
+    pass_days(6)
+    expect not purge("remove scratch").contains("removed")
+    pass_days(1)
+    _ = purge("remove scratch")
+    expect tree() == ["p"]
+  })
+}

@@ -26,7 +26,7 @@ fn compose(ledger: Ledger) -> Map<Int, Text> {
     if not ledger.is_listed(dataset) { continue }
 
     // A new notice begins once its list is written, so it ends a little later than this says.
-    deadline = dataset.deadline(ledger.policy) else (ledger.updated + ledger.policy.notice)
+    deadline = (dataset.warned() else ledger.notice_start(ledger.updated)) + ledger.policy.notice
     var owners = Set<Int>()
     for member in dataset.members {
       owner = member.record(ledger.records).latest.owner
