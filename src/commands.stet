@@ -32,6 +32,13 @@ pub fn set_policy(state: Path, policy: Policy) {
   store.save(state, ledger)
 }
 
+pub fn reset_clock(state: Path) {
+  _lock = store.lock(state)
+  var ledger = store.load(state)
+  ledger.reset_clock(Clock.now())
+  store.save(state, ledger)
+}
+
 pub fn scan(state: Path, scratch: Path) -> Completion {
   _lock = store.lock(state)
   var ledger = store.load(state)
@@ -52,7 +59,7 @@ pub fn warn(state: Path, scratch: Path) -> Completion {
   // leaves a warning standing that's on no list.
   store.save(state, ledger)
   warning_lists.publish(state, ledger)
-  ledger.record_warnings(Clock.now())
+  ledger.record_warnings(read_clock(ledger))
   store.save(state, ledger)
 
   warned = ledger.datasets.count(dataset => dataset.warned() is not none)
@@ -70,7 +77,7 @@ pub fn remove(state: Path, scratch: Path, is_dry_run: Bool) -> Completion {
   top = open_scratch(state, scratch, ledger)
 
   // A write through a memory mapping may move no timestamp, so all that may go is read again.
-  now = Clock.now()
+  now = read_clock(ledger)
   var completion = refresh(edit ledger, top, ledger.files_past_notice(now))
   if not is_dry_run { store.save(state, ledger) }
 
@@ -137,6 +144,13 @@ pub fn print_report(state: Path, dataset_name: Str?) {
   io.with_stdout(add => add(report.files(ledger, dataset)))
 }
 
+// A clock that has gone back would date new files in the past.
+fn read_clock(ledger: Ledger) -> Moment {
+  now = Clock.now()
+  if now >= ledger.updated { return now }
+  fail error.other("the ledger is ahead of the clock. If the clock is right, run reset-clock")
+}
+
 fn check_apart(state: Path, scratch: Path) {
   if io.is_within(state, scratch) or io.is_within(scratch, state) {
     fail error.other("the state folder and the scratch folder must be outside each other")
@@ -158,7 +172,7 @@ fn refresh(edit ledger: Ledger, top: io.Folder, read_again: Set<Inode> = Set()) 
     if read_again.has(inode) { none } else { ledger.recall(inode, stamp) }
   })
 
-  ledger.record_scan(found, Clock.now())
+  ledger.record_scan(found, read_clock(ledger))
   for gap in found.gaps { report_gap(gap) }
   files = found.names.size.with_noun("file", "files")
   Console.print("scanned {files} in {ledger.datasets.size.with_noun("dataset", "datasets")}")

@@ -105,6 +105,16 @@ pub fn Record.missed(self, now: Moment) -> Record {
   Record { ..self, missing_since: @missing_since else now }
 }
 
+// Returns the record with any dates that are in the future brought back to `now`.
+pub fn Record.no_later_than(self, now: Moment) -> Record {
+  Record {
+    latest: @latest,
+    first_seen: min(@first_seen, now),
+    changed: min(@changed, now),
+    missing_since: @missing_since.map(since => min(since, now)),
+  }
+}
+
 // Returns the earlier reading, if a file with this stamp needn't be read again.
 pub fn Sighting.reading_for(self, stamp: Stamp) -> Reading? {
   if @reading.is_settled and @stamp == stamp { @reading } else { none }

@@ -132,6 +132,16 @@ pub fn Ledger.set_policy(edit self, policy: Policy) {
   @policy = policy
 }
 
+// Recovers from runs whose clock was ahead. Nobody knows how long their warnings have stood.
+pub fn Ledger.reset_clock(edit self, now: Moment) {
+  if now >= @updated { return }
+  for _, edit record in @records { record = record.no_later_than(now) }
+  for edit dataset in @datasets { dataset.withdraw_warning() }
+  @sweeps.retain((_, swept) => swept.last <= now)
+  if @promised > @updated { @promised = now + (@promised - @updated) }
+  @updated = now
+}
+
 // Records are found by inode number and never by name, which is how renames are followed.
 fn update_records(edit records: Records, files: Map<Inode, Sighting>, policy: Policy, now: Moment) {
   claim every inode, seen in files {

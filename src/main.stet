@@ -18,6 +18,7 @@ type Command =
   | remove(scratch: cli.File, Remove)  // scan, and remove the datasets whose notice has ended
   | report(dataset: Text?)             // print the datasets, or the files in one
   | set_policy(Terms)                  // change the terms, and withdraw all warnings
+  | reset_clock                        // recover from a run whose clock was ahead
 
 data Remove {
   dry_run: Bool,  // only say what would go
@@ -44,6 +45,7 @@ fn run(options: Options) -> Completion {
     :remove(scratch, remove) => return commands.remove(state, scratch.path(), remove.dry_run)
     :report(dataset) => commands.print_report(state, dataset)
     :set_policy(terms) => commands.set_policy(state, terms.policy())
+    :reset_clock => commands.reset_clock(state)
   }
 
   :whole

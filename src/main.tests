@@ -306,3 +306,21 @@ test "a shorter notice doesn't cut short a warning that was already given" with 
     expect tree() == ["p"]
   })
 }
+
+test "a clock that has gone back is refused, until it's confirmed" with scenarios {
+  with_expired_scratch(() => {
+    write_file("scratch/p/b/z", "new results")
+    pass_days(10_000)
+    _ = purge("warn scratch")
+    pass_days(-10_000)
+    expect run_command("-s state {each("scan", "warn", "remove")} scratch")
+      == refusal("the ledger is ahead of the clock. If the clock is right, run reset-clock")
+
+    _ = purge("reset-clock")
+    _ = purge("warn scratch")
+    expect purge("report").lines()[4..6] == [
+      "p/a          2  14 B  2027-03-01T09:00:00Z  warned, goes 2027-05-14T09:00:00Z",
+      "p/b          1  11 B  2027-04-30T09:00:00Z  expires 2027-06-29T09:00:00Z",
+    ]
+  })
+}
