@@ -95,7 +95,7 @@ pub fn remove(state: Path, scratch: Path, is_dry_run: Bool) -> Completion {
   }
 
   if not is_dry_run and not removed.is_empty() {
-    ledger.record_removals(removed)
+    ledger.record_removals(removed, now)
     store.save(state, ledger)
   }
 

@@ -99,9 +99,10 @@ pub fn Ledger.files_past_notice(self, now: Moment) -> Set<Inode> {
   files
 }
 
-// Forgets the files that were removed from each dataset, so that nothing that gets their inode
-// numbers can be taken for them.
-pub fn Ledger.record_removals(edit self, removed: Map<Text, Set<Inode>>) {
+// Takes in the files that were removed from each dataset. They count as missing at once, so that
+// nothing that gets their inode numbers is taken for them. They aren't forgotten yet, since a
+// failing disk may bring them back.
+pub fn Ledger.record_removals(edit self, removed: Map<Text, Set<Inode>>, now: Moment) {
   var gone = Set<Inode>()
   for edit dataset in @datasets {
     files = removed.get(dataset.name) else continue
@@ -114,7 +115,10 @@ pub fn Ledger.record_removals(edit self, removed: Map<Text, Set<Inode>>) {
     for member in dataset.members { _ = gone.swap_remove(member.inode) }
   }
 
-  @records.retain((inode, _) => not gone.has(inode))
+  for inode, edit record in @records {
+    if gone.has(inode) { record = record.missed(now) }
+  }
+
   @datasets.retain(dataset => not dataset.members.is_empty() or not dataset.is_complete)
 }
 

@@ -101,3 +101,11 @@ test "an old file that joins a warned dataset gives all of it a later deadline, 
   ledger.record_scan(survey_of([x]), day(66))
   expect ledger.deadlines() == [day(79)]
 }
+
+test "with no birth times, a file that's unpacked again after its removal is new" {
+  var ledger = Ledger("/scratch", sample_policy, day(0))
+  ledger.record_scan(survey_of([("p/a/x", 1, sighting(born: none))]), day(0))
+  ledger.record_removals(Map.of_pairs([("p/a", Set.of([1]))]), day(74))
+  ledger.record_scan(survey_of([("p/a/x", 1, sighting(stamped: 75, born: none))]), day(75))
+  expect ledger.last_changes() == [("p/a", day(75))]
+}

@@ -3,7 +3,8 @@ import file_details
 import sim
 import system { FileTime }
 import server/scenarios {
-  CommandResult, main_host, move_clock, read_file, read_file_bytes, run_command, write_file,
+  CommandResult, check_concurrent, main_host, move_clock, read_file, read_file_bytes, run_command,
+  write_file,
 }
 
 // Starts with three files in two datasets, and a ledger that has yet to see them.
@@ -322,5 +323,160 @@ test "a clock that has gone back is refused, until it's confirmed" with scenario
       "p/a          2  14 B  2027-03-01T09:00:00Z  warned, goes 2027-05-14T09:00:00Z",
       "p/b          1  11 B  2027-04-30T09:00:00Z  expires 2027-06-29T09:00:00Z",
     ]
+  })
+}
+
+test "whatever fails during a warning, nothing goes that isn't on a list" with scenarios {
+  with_expired_scratch(() => {
+    pass_days(30)  // So the data has still expired if the simulation sets the clock back.
+    warning = simulate(() => run_command("-s state warn scratch"))
+    main_host().power_loss()
+    pass_days(14)
+    was_removed = purge("remove scratch").contains("removed p/a")
+    if was_removed {
+      expect read_file("state/warnings/0.txt")?.contains("  p/a/x\n") == true
+    }
+
+    if warning.exit_code == 0 { expect was_removed }
+  })
+}
+
+test "a removal that's killed or meets a failing disk is finished later" with scenarios {
+  with_due_scratch(() => {
+    in_scratch(top => top.save("p/b/new", "new results"))
+    _ = simulate(except: [:power_loss], () => run_command("-s state remove scratch"))
+
+    // A scan that met a failing disk has withdrawn the warning, so this gives a new one.
+    _ = purge("warn scratch")
+    pass_days(14)
+    _ = purge("remove scratch")
+    expect files_left() == ["p/b/new", "p/b/z"]
+  })
+}
+
+// The fake disk gives new inode numbers to the files that a power cut brings back, so they're new
+// files here, and have to expire again.
+test "whatever fails during a removal, live data stays and the rest goes in the end"
+    with scenarios {
+  with_due_scratch(() => {
+    in_scratch(top => top.save("p/b/new", "new results"))
+    _ = simulate(() => run_command("-s state remove scratch"))
+    main_host().power_loss()  // So all that can come back does so before the days are counted.
+    for (command, days) in [("scan", 60), ("warn", 14), ("remove", 0)] {
+      write_file("scratch/p/b/new", command)
+      _ = purge("{command} scratch")
+      pass_days(days)
+    }
+
+    expect files_left() == ["p/b/new", "p/b/z"]
+  })
+}
+
+fn files_left() -> List<Text> {
+  tree().filter(path => read_file("scratch/{path}") is not none)
+}
+
+test "two commands at once act as if one ran after the other" with scenarios {
+  set_time_limit(120s)
+  (first, second) =
+    each(("remove", "remove"), ("remove", "warn"), ("warn", "remove"), ("scan", "remove"))
+  with_due_scratch(
+    () => check_concurrent(
+      "-s state {first} scratch",
+      "-s state {second} scratch",
+      reads: ["-s state report"],
+      busy: ["another run"],
+    )
+  )
+}
+
+table Slot | dataset: Str | path: Str {
+  a_sub_y  | "p/a"        | "p/a/sub/y"
+  a_x      | "p/a"        | "p/a/x"
+  b_z      | "p/b"        | "p/b/z"
+  loose    | "p/."        | "p/loose"
+}
+
+type Action =
+  | nothing
+  | write(Slot)
+  | unpack(Slot)
+  | touch(Slot)
+  | rewrite_same(Slot)
+  | rename(Slot, Slot)
+  | delete(Slot)
+
+table Pause     | days: Int {
+  day           | 1
+  nearly_notice | 13
+  notice        | 14
+  nearly_keep   | 59
+  keep          | 60
+}
+
+type Run = scan | warn | remove
+data Step { action: Action, pause: Pause, run: Run }
+
+// The days when a scan first saw a file's present contents, and when it was warned of.
+data ModelFile { seen: Int? = none, warned: Int? = none }
+data Model { today: Int, files: Map<Slot, ModelFile> }
+
+// Takes a user's action both on the disk and in the model.
+fn Model.act(edit self, action: Action) {
+  in_scratch(top => for folder in ["p/a/sub", "p/b"] { top.make_folders(folder) })
+  match action {
+    :write(slot) | :unpack(slot) => {
+      write_file("scratch/{slot.path}", "results of day {@today}")
+      if action is :unpack(_) { touch(slot.path, Moment.epoch()) }
+      @files[slot] = ModelFile {}
+    }
+    :touch(slot) if @files.has(slot) => touch(slot.path)
+    :rewrite_same(slot) if @files.has(slot) =>
+      in_scratch(top => top.open_to_write(slot.path).write_at(0, top.read(slot.path)))
+    :rename(from, to) if from != to => if @files.swap_remove(from) is some(file) {
+      in_scratch(top => top.rename(from.path, to.path))
+      @files[to] = file
+    }
+    :delete(slot) => {
+      in_scratch(top => top.remove(slot.path))
+      _ = @files.swap_remove(slot)
+    }
+    else => {}
+  }
+}
+
+fn Model.run(edit self, command: Run) {
+  today = @today
+  for _, edit file in @files { file.seen = file.seen else today }
+  for dataset in ["p/a", "p/b", "p/."] {
+    slots = @files.keys().filter(slot => slot.dataset == dataset)
+    has_expired = slots.all(slot => @files[slot].seen is some(day) and today - day >= 60)
+    warned = slots.map(slot => @files[slot].warned else today).max() else continue
+    for slot in slots {
+      if not has_expired {
+        @files[slot].warned = none
+      } else if command is :warn {
+        @files[slot].warned = warned
+      } else if command is :remove and today - warned >= 14 {
+        _ = @files.swap_remove(slot)
+      }
+    }
+  }
+}
+
+test "the same files go as in a model of the spec" (steps: List<Step>) with scenarios {
+  set_time_limit(120s)
+  with_expired_scratch(() => {
+    _ = purge("warn scratch")
+    var model = Model { today: 60, files: Map() }
+    for slot in [Slot.a_sub_y, :a_x, :b_z] { model.files[slot] = ModelFile { seen: 0, warned: 60 } }
+    for step in steps {
+      model.act(step.action)
+      model.today += step.pause.days
+      pass_days(step.pause.days)
+      model.run(step.run)
+      _ = purge("{step.run.name} scratch")
+      expect files_left() == model.files.keys().map(slot => copy slot.path).sorted()
+    }
   })
 }

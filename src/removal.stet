@@ -35,7 +35,13 @@ pub fn remove_dataset(
     removed.add(member.inode)
   }
 
-  for folder in reverse found.folders { _ = top.remove_folder_if_empty(folder, durable: false) }
+  // A file that a power cut brought back would count as new, so the folders that remain are synced.
+  extent = dataset.extent()
+  for folder in reverse found.folders {
+    if not top.remove_folder_if_empty(folder, durable: folder == extent.folder) { top.sync(folder) }
+  }
+
+  if not extent.has_subfolders { top.sync(extent.folder) }
 }
 
 // Returns what the dataset holds now, or fails if any of that isn't what was judged.
@@ -81,7 +87,7 @@ fn remove_if_unchanged(
   aside = set_aside(parent, name)
   {
     if not is_still(parent, aside, inode, seen.stamp) { fail Hold.changed }
-    parent.remove(aside, durable: false)  // A power cut may bring it back, which loses nothing.
+    parent.remove(aside, durable: false)
   } catch failure {
     if aside != name { parent.rename_new(aside, name) }
     fail failure
