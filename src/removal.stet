@@ -35,14 +35,41 @@ pub fn remove_dataset(
     removed.add(member.inode)
   }
 
-  // A file that a power cut brought back would count as new, so the folders that remain are synced.
+  // A power cut mustn't bring back what's reported as removed, so each folder that stays is synced.
   extent = dataset.extent()
-  for folder in reverse found.folders {
-    if not top.remove_folder_if_empty(folder, durable: folder == extent.folder) { top.sync(folder) }
+  if extent.has_subfolders {
+    remove_empty_folders(top, 0, found.folders[1..])
+    if top.remove_folder_if_empty(extent.folder) { return }
   }
 
-  if not extent.has_subfolders { top.sync(extent.folder) }
+  top.sync(extent.folder)
 }
+
+// Removes those of `paths` that are empty, deepest first, and syncs the others. They're in the
+// order of a walk, and their first `skip` bytes are the path of `base`. Opening each from the top
+// would be slow in a deep tree, so this halves the list, and opens what each half shares just once.
+fn remove_empty_folders(base: io.Folder, skip: Int, paths: [Text]) {
+  first = (paths.first() else return)[skip..]
+  if paths.size == 1 {
+    if not base.remove_folder_if_empty(first, durable: false) { base.sync(first) }
+  } else if folder_above_both(first, paths[paths.size - 1][skip..]) is some(above) {
+    remove_empty_folders(base.subfolder(above), skip + above.size + 1, paths)
+  } else {
+    remove_empty_folders(base, skip, paths[paths.size / 2..])
+    remove_empty_folders(base, skip, paths[..paths.size / 2])
+  }
+}
+
+// Returns the deepest folder that both paths are below.
+fn folder_above_both(one: Str, other: Str) -> Str? {
+  var same = 0
+  while same < one.size and other.get(same) == one[same] { same += 1 }
+  one[..try one.bytes[..same].find_last('/')]
+}
+
+expect folder_above_both("a/b/c", "a/b/c/d") == "a/b"
+expect folder_above_both("a/bé/c", "a/bè/c") == "a"
+expect folder_above_both("a", "a/b") is none
 
 // Returns what the dataset holds now, or fails if any of that isn't what was judged.
 fn recheck(top: io.Folder, ledger: Ledger, dataset: Dataset) -> Survey {

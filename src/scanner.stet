@@ -27,7 +27,9 @@ pub fn scan(top: io.Folder, extent: Extent, recall: fn(Inode, Stamp) -> Reading?
   var found = Survey {}, unread = List<Unread>(), queued = Set<Inode>()
   var subfolder: io.Folder? = none, prefix = ""
   if not extent.folder.is_empty() {
-    if not try_to_enter(top, extent.folder, mount, edit found) { return found }
+    obstacle = obstacle_of(mount, () => mount_of(top.subfolder(extent.folder)))
+    found.add_folder(extent.folder, obstacle)
+    if obstacle is not none { return found }
     subfolder = top.subfolder(extent.folder)
     prefix = "{extent.folder}/"
   }
@@ -46,7 +48,10 @@ pub fn scan(top: io.Folder, extent: Extent, recall: fn(Inode, Stamp) -> Reading?
     }
 
     if metadata.kind is :folder {
-      if extent.has_subfolders and try_to_enter(top, path, mount, edit found) { return :enter }
+      if not extent.has_subfolders { return :skip }
+      obstacle = obstacle_of(mount, () => mount_of_entry(entry))
+      found.add_folder(path, obstacle)
+      if obstacle is none { return :enter }
     } else if metadata.device != mount.device {
       found.gaps.push(Gap { path, is_folder: false, cause: :mount_point })
     } else {
@@ -162,20 +167,16 @@ fn mount_of(folder: io.Folder) -> Mount {
   }
 }
 
-// Adds the folder to the survey, or else adds it as a gap and returns false.
-fn try_to_enter(top: io.Folder, path: Str, mount: Mount, edit found: Survey) -> Bool {
-  if obstacle_at(top, path, mount) is some(cause) {
-    found.gaps.push(Gap { path, is_folder: true, cause })
-    return false
-  }
-
-  found.folders.push(path)
-  true
+// This opens the folder from its parent, since opening it by its path is slow in a deep tree.
+fn mount_of_entry(entry: file_trees.WalkEntry) -> Mount {
+  opened = file_trees.open_entry(entry) else fail file_trees.error_at(entry, :missing)
+  mount_of(file_details.folder_of(opened))
 }
 
-fn obstacle_at(top: io.Folder, path: Str, mount: Mount) -> Cause? {
-  found = mount_of(top.subfolder(path)) catch e { return cause_of(e.reason) }
-  if found == mount { none } else { :mount_point }
+// Returns why a folder can't be entered, if it can't.
+fn obstacle_of(home: Mount, find_its_mount: fn() -> Mount fails io.Error) -> Cause? {
+  mount = find_its_mount() catch e { return cause_of(e.reason) }
+  if mount == home { none } else { :mount_point }
 }
 
 fn identity_of(handle: system.OpenFile, name: Str) -> unix.FileIdentity? {

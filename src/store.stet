@@ -10,8 +10,13 @@ const checksum_bytes = 32
 
 // Keeps other runs from changing the state folder until the result is dropped.
 pub fn lock(state: Path) -> io.Lock {
-  io.lock("{state}/lock", 0s) catch io.Error { reason: :busy, .. } {
-    fail error.other("another run is using the state folder")
+  io.lock("{state}/lock", 0s) catch e {
+    if e.reason is :busy { fail error.other("another run is using the state folder") }
+    if e.reason is :missing {
+      fail error.other("there's no state folder, so run init first")
+    }
+
+    fail e
   }
 }
 

@@ -16,6 +16,14 @@ pub data Gap { path: Text, is_folder: Bool, cause: Cause }
 
 pub type Cause = moved | mount_point | failed(FsError)
 
+pub fn Survey.add_folder(edit self, path: Str, obstacle: Cause?) {
+  if obstacle is some(cause) {
+    @gaps.push(Gap { path, is_folder: true, cause })
+  } else {
+    @folders.push(path)
+  }
+}
+
 // Sorts the names into datasets, none of which has a warning yet.
 pub fn Survey.datasets(self, policy: Policy) -> List<Dataset> {
   var by_name = Map<Text, Dataset>()

@@ -9,7 +9,7 @@ expect_same() {
 }
 
 # Names and kinds of file that could trip a scan, and a path that's longer than PATH_MAX.
-mkdir -p scratch/p/odd home
+mkdir -p scratch/p/odd/empty/a/b scratch/p/odd/empty/c scratch/p/odd/empty-too home
 echo precious > home/file
 ln -s ../../../home scratch/p/odd/link
 ln home/file scratch/p/odd/hard-link
