@@ -89,11 +89,19 @@ pub fn Dataset.deadline(self, policy: Policy) -> Moment? { (try @warned()) + pol
 // Begins its notice, unless that has begun. All files get the same date, so that deleting the
 // last to be warned of can't bring the deadline forward.
 pub fn Dataset.warn(edit self, now: Moment) {
-  since = @warned() else now
+  // No file's notice starts earlier than it did, and a new one doesn't start in the past.
+  claim @members.size == (old @members).size
+  claim every index, before in old @members {
+    @members[index].warned is some(warned) and warned >= (before.warned else now)
+  }
+
+  since = @members.map(member => member.warned else now).max() else return
   for edit member in @members { member.warned = since }
 }
 
 pub fn Dataset.withdraw_warning(edit self) {
+  claim every member in @members { member.warned is none }
+
   for edit member in @members { member.warned = none }
 }
 

@@ -46,6 +46,13 @@ pub fn Ledger.record_scan(edit self, survey: Survey, now: Moment) {
       and history.follows((old @records).get(inode), seen, now, record)
   }
 
+  // The first scan to miss a file never loses its age.
+  claim every inode, record in old @records {
+    if record.missing_since is none and not survey.files.has(inode) {
+      @records.get(inode)?.changed == record.changed
+    }
+  }
+
   var found = survey.datasets(@policy)
   notices.carry_over(@datasets, edit found, inode => {
     survey.files.get(inode) is some(seen) and @is_as_recorded(inode, seen)
@@ -151,6 +158,12 @@ fn update_records(edit records: Records, files: Map<Inode, Sighting>, policy: Po
   claim every inode, seen in files {
     records.get(inode) is some(record)
       and history.follows((old records).get(inode), seen, now, record)
+  }
+
+  claim every inode, record in old records {
+    if record.missing_since is none and not files.has(inode) {
+      records.get(inode)?.changed == record.changed
+    }
   }
 
   // A scan misses a file that's renamed under it, so a missing file is remembered for a while.

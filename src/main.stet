@@ -3,7 +3,13 @@ import cli
 import io
 import system
 import ./commands { Completion }
+import ./ledger { Ledger }
 import ./policy { Depth, Period, Policy }
+import ./removal
+
+// The claims on these two commands cover every removal and every new notice.
+claim never uses removal.remove_dataset except [commands.remove]
+claim never uses Ledger.record_warnings except [commands.warn]
 
 // Expires scratch data by when its contents really changed.
 data Options {
