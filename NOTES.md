@@ -18,3 +18,30 @@
 5. Only what was judged is removed: nothing that has arrived or changed since, and nothing outside
    the scratch folder.
 6. A crash or a damaged record never makes anything go early.
+
+## Other rules
+- A file is dated by the end of the scan that saw it, so everything starts new at the first scan.
+- Writing the same bytes over a file, or changing its mode or owner, doesn't change its age.
+- A symbolic link is a file whose contents are its target. A pipe, a socket or a device has none.
+- The loose files in a folder above the datasets' depth are one dataset, named `FOLDER/.`, or `.` at
+  the top.
+- Folders have no age. A dataset's empty folders go with its files, and no others are removed.
+- A mount point is never entered. It's reported at each scan, and holds its dataset.
+- A missing file is remembered for the keep period, and has its old age if it comes back.
+- A scan that finds a dataset not expired, or can't examine all of it, withdraws its warning. A file
+  also loses its own if a scan misses it or its owner changes.
+- An expired file with no warning that joins a warned dataset restarts the notice for all of it.
+- A new hard link in another dataset has the file's age, and needs a notice of its own.
+- Only `warn` rewrites the lists, so they may name data that has since changed or gone.
+- After `set-policy`, no notice ends before the last deadline that was given under the old terms.
+- All that's due is read again before it goes, whatever its timestamps say.
+- A dataset stays while one of its files is known to be open for writing.
+- If a file changes while its dataset is being removed, the removal stops there. A file that arrives
+  meanwhile stays, but doesn't stop it.
+- A file is renamed to `.purging-…` just before it goes. A crash can leave one for the next `remove`.
+- A sweep is a scan that finds more of a dataset's files touched or copied than really new or changed,
+  if those are over half of its files or at least 100. It's reported until the dataset has had none
+  for the keep period.
+- A run is refused while another is using the state folder, or if the clock is behind the ledger.
+  `report` always works.
+- The state folder and the lists are private to the user who runs the program.
