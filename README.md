@@ -64,4 +64,4 @@ Lustre, GPFS or NFS.
 - Each new or touched file is read in full, even the holes of a sparse one. That may move its atime.
 - It trusts a clock that jumps forward.
 - The ledger is held in memory. A million small files on four cores took 800 MiB, 5 to 10 s to scan
-  and 46 s to remove (slow/large.py). For far more, keep a ledger for each project.
+  and about 50 s to remove (slow/large.py). For far more, keep a ledger for each project.
