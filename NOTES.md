@@ -4,6 +4,13 @@
 - **Is a copy a new file?** Taken as yes, even if it replaces a file of the same name and bytes, since
   that is also what unpacking an archive again looks like. So copying does buy time. The report
   counts such copies as a sweep.
+- **Which of rules 1 and 2 yields when a file has no birth time?** Links and pipes have none that the
+  program can read, nor has any file on some disks. If a scan misses one and it's back with another
+  ctime, it may be the same file, or a fresh copy that got its inode number. It keeps its age if it
+  left with its folder and is back in it, which the folder's birth time shows. Otherwise it's taken
+  as new, since keeping data too long does less harm. So rule 1 fails for a link that's moved out of
+  scratch by itself for a scan, and on a disk with no birth times, for a file that's missed and also
+  touched or renamed.
 - **Does a warning follow a rename?** Taken as yes, or a weekly rename would put off removal for ever.
   So data can go under a name that no list has shown, if it was listed under its old one.
 - **What is a dataset?** Taken as a folder at a set depth below the scratch folder, with all below it.

@@ -22,6 +22,9 @@ pub data Reading {
   is_settled: Bool,
 }
 
+// Tells a folder from all others, past and present, wherever it's moved.
+pub data FolderId { inode: Inode, born: Int }
+
 // One look at a file.
 pub data Sighting {
   owner: Int,
@@ -29,6 +32,8 @@ pub data Sighting {
   reading: Reading,
   // This is the mark that `touch -a` leaves.
   atime_equals_ctime: Bool = false,
+  // The folder of a file that has no birth time, such as a link, if that folder has one.
+  folder: FolderId? = none,
 }
 
 pub type Record {
@@ -49,8 +54,11 @@ pub fn Record.is_same_file(self, seen: Sighting) -> Bool {
     return born == seen_born
   }
 
-  // A file that went missing may have been deleted, and its number given to a fresh copy.
-  @missing_since is none or @latest.stamp.status_changed == seen.stamp.status_changed
+  // A file that went missing may have been deleted, and its number given to a fresh copy. So it
+  // has to be untouched, or else to have left with its folder and come back in it.
+  @missing_since is none
+    or @latest.stamp.status_changed == seen.stamp.status_changed
+    or (seen.folder is not none and seen.folder == @latest.folder)
 }
 
 // Whether the sighting is of the same file, with the same contents.
@@ -103,6 +111,11 @@ pub fn Record.missed(self, now: Moment) -> Record {
   claim result.first_seen == @first_seen and result.changed == @changed
 
   Record { ..self, missing_since: @missing_since else now }
+}
+
+// The same, for a file that's known to have left its folder, which can't vouch for it any more.
+pub fn Record.left_its_folder(self, now: Moment) -> Record {
+  Record { ..@missed(now), latest: Sighting { ..@latest, folder: none } }
 }
 
 // Returns the record with any dates that are in the future brought back to `now`.

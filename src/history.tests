@@ -27,7 +27,7 @@ test "a file that a scan missed keeps its age when it's back" {
   expect observe(record, sighting(stamped: 3), day(3)).changed == day(0)
 }
 
-test "with no birth time, a missed file is only recognized by its ctime" {
+test "where nothing has a birth time, a missed file is only recognized by its ctime" {
   record = observe(none, sighting(born: none), day(0)).missed(day(1))
   expect observe(record, sighting(born: none), day(3)).changed == day(0)
   expect observe(record, sighting(stamped: 2, born: none), day(3)).changed == day(3)

@@ -61,7 +61,7 @@ pub fn Ledger.record_scan(edit self, survey: Survey, now: Moment) {
   sweeps.note(edit @sweeps, @datasets, @records, found, survey.files, now)
   @sweeps.retain((_, swept) => now - swept.last < @policy.keep)
 
-  update_records(edit @records, survey.files, @policy, now)
+  update_records(edit @records, survey, @policy, now)
   for edit dataset in found {
     if not dataset.has_expired(@records, @policy, now) { dataset.withdraw_warning() }
   }
@@ -123,7 +123,7 @@ pub fn Ledger.record_removals(edit self, removed: Map<Text, Set<Inode>>, now: Mo
   }
 
   for inode, edit record in @records {
-    if gone.has(inode) { record = record.missed(now) }
+    if gone.has(inode) { record = record.left_its_folder(now) }
   }
 
   @datasets.retain(dataset => not dataset.members.is_empty() or not dataset.is_complete)
@@ -154,14 +154,14 @@ pub fn Ledger.reset_clock(edit self, now: Moment) {
 }
 
 // Records are found by inode number and never by name, which is how renames are followed.
-fn update_records(edit records: Records, files: Map<Inode, Sighting>, policy: Policy, now: Moment) {
-  claim every inode, seen in files {
+fn update_records(edit records: Records, survey: Survey, policy: Policy, now: Moment) {
+  claim every inode, seen in survey.files {
     records.get(inode) is some(record)
       and history.follows((old records).get(inode), seen, now, record)
   }
 
   claim every inode, record in old records {
-    if record.missing_since is none and not files.has(inode) {
+    if record.missing_since is none and not survey.files.has(inode) {
       records.get(inode)?.changed == record.changed
     }
   }
@@ -170,9 +170,11 @@ fn update_records(edit records: Records, files: Map<Inode, Sighting>, policy: Po
   var next: Records = Map()
   for inode, record in records {
     is_long_gone = record.missing_since is some(since) and now - since >= policy.keep
-    if not files.has(inode) and not is_long_gone { next[inode] = record.missed(now) }
+    if survey.files.has(inode) or is_long_gone { continue }
+    has_left = record.latest.folder is some(folder) and survey.listed.has(folder)
+    next[inode] = if has_left { record.left_its_folder(now) } else { record.missed(now) }
   }
 
-  for inode, seen in files { next[inode] = history.observe(records.get(inode), seen, now) }
+  for inode, seen in survey.files { next[inode] = history.observe(records.get(inode), seen, now) }
   records = next
 }

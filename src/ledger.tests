@@ -1,4 +1,5 @@
-import ./samples { day, sample_policy, sighting, survey_of }
+import ./history { FolderId }
+import ./samples { day, link_sighting, sample_policy, sighting, survey_of }
 import ./survey { Gap }
 
 // A ledger that first saw p/a/x, with inode number 1, on day 0.
@@ -108,4 +109,31 @@ test "with no birth times, a file that's unpacked again after its removal is new
   ledger.record_removals(Map.of_pairs([("p/a", Set.of([1]))]), day(74))
   ledger.record_scan(survey_of([("p/a/x", 1, sighting(stamped: 75, born: none))]), day(75))
   expect ledger.last_changes() == [("p/a", day(75))]
+}
+
+// When a link that was first seen on day 0 last changed, if it's `back` after one scan missed it.
+fn last_change_of_link(missed_in: Survey, back: Sighting) -> Moment? {
+  var ledger = Ledger("/scratch", sample_policy, day(0))
+  ledger.record_scan(survey_of([("p/a/link", 1, link_sighting())]), day(0))
+  ledger.record_scan(missed_in, day(1))
+  ledger.record_scan(survey_of([("p/a/link", 1, back)]), day(2))
+  ledger.datasets[0].last_change(ledger.records)
+}
+
+test "a link that left with its folder keeps its age, though it was touched" {
+  expect last_change_of_link(Survey {}, link_sighting(stamped: 2)) == day(0)
+}
+
+test "a link is new if its folder was seen without it, or is itself new" {
+  without_it = Survey { listed: Set.of([FolderId { inode: 9, born: 1 }]) }
+  expect last_change_of_link(without_it, link_sighting(stamped: 2)) == day(2)
+  expect last_change_of_link(Survey {}, link_sighting(stamped: 2, folder_born: 2)) == day(2)
+}
+
+test "a link that's made again after its removal is new, though its folder stayed" {
+  var ledger = Ledger("/scratch", sample_policy, day(0))
+  ledger.record_scan(survey_of([("p/link", 1, link_sighting())]), day(0))
+  ledger.record_removals(Map.of_pairs([("p/.", Set.of([1]))]), day(74))
+  ledger.record_scan(survey_of([("p/link", 1, link_sighting(stamped: 75))]), day(75))
+  expect ledger.last_changes() == [("p/.", day(75))]
 }

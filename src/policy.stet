@@ -20,9 +20,11 @@ pub fn Policy.dataset_of_folder(self, folder: Str) -> Text {
   if names.size < @depth { "{folder}/." } else { names[..@depth].join("/") }
 }
 
-pub fn Policy.dataset_of_file(self, path: Str) -> Text {
+pub fn Policy.dataset_of_file(self, path: Str) -> Text { @dataset_of_folder(folder_of(path)) }
+
+pub fn folder_of(path: Str) -> Str {
   (folder, name) = path.cut_last('/')
-  @dataset_of_folder(if name is none { "" } else { folder })
+  if name is none { "" } else { folder }
 }
 
 test "a file belongs to the folder at the datasets' depth, or is loose" {

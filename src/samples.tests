@@ -1,7 +1,7 @@
 // Values that the tests of several modules share.
 import system { FileTime }
 import ./datasets { Member }
-import ./history { Reading, Sighting, Stamp }
+import ./history { FolderId, Reading, Sighting, Stamp }
 import ./policy { Policy }
 import ./survey { Survey }
 
@@ -14,6 +14,14 @@ pub fn sighting(contents: u8 = 0, stamped: Int = 0, born: Int? = 1, owner: Int =
     owner,
     stamp: Stamp { size: 100, modified: time, status_changed: time },
     reading: Reading { born, digest: [contents; 32], is_settled: true },
+  }
+}
+
+// A look at a link in the folder that was born at `folder_born`.
+pub fn link_sighting(stamped: Int = 0, folder_born: Int = 1) -> Sighting {
+  Sighting {
+    ..sighting(stamped: stamped, born: none),
+    folder: FolderId { inode: 9, born: folder_born },
   }
 }
 

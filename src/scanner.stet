@@ -8,7 +8,7 @@ import sha256 { Sha256 }
 import system { FsError }
 import unix { FileInfo, Metadata }
 import ./datasets { Extent, Member }
-import ./history { Digest, Inode, Reading, Sighting, Stamp }
+import ./history { Digest, FolderId, Inode, Reading, Sighting, Stamp }
 import ./survey { Cause, Gap, Survey }
 
 const read_buffer_bytes = 1 << 18
@@ -23,13 +23,17 @@ type Outcome = seen(Sighting) | unseen(Cause)
 
 // Surveys a part of the scratch folder `top`. A file is read unless `recall` has a reading for it.
 pub fn scan(top: io.Folder, extent: Extent, recall: fn(Inode, Stamp) -> Reading?) -> Survey {
-  mount = mount_of(top)
+  Identity { mount, id } = identify(top)
   var found = Survey {}, unread = List<Unread>(), queued = Set<Inode>()
+  var ids = Map<Text, FolderId>()
+  if id is some(top_id) and extent.folder.is_empty() { ids[""] = top_id }
   var subfolder: io.Folder? = none, prefix = ""
   if not extent.folder.is_empty() {
-    obstacle = obstacle_of(mount, () => mount_of(top.subfolder(extent.folder)))
-    found.add_folder(extent.folder, obstacle)
-    if obstacle is not none { return found }
+    can_enter = add_folder(edit found, edit ids, extent.folder, mount, () => {
+      identify(top.subfolder(extent.folder))
+    })
+
+    if not can_enter { return found }
     subfolder = top.subfolder(extent.folder)
     prefix = "{extent.folder}/"
   }
@@ -49,9 +53,9 @@ pub fn scan(top: io.Folder, extent: Extent, recall: fn(Inode, Stamp) -> Reading?
 
     if metadata.kind is :folder {
       if not extent.has_subfolders { return :skip }
-      obstacle = obstacle_of(mount, () => mount_of_entry(entry))
-      found.add_folder(path, obstacle)
-      if obstacle is none { return :enter }
+      if add_folder(edit found, edit ids, path, mount, () => identify_entry(entry)) {
+        return :enter
+      }
     } else if metadata.device != mount.device {
       found.gaps.push(Gap { path, is_folder: false, cause: :mount_point })
     } else {
@@ -68,6 +72,7 @@ pub fn scan(top: io.Folder, extent: Extent, recall: fn(Inode, Stamp) -> Reading?
   })
 
   read_files(top, unread, edit found)
+  found.identify_folders(ids)
   found
 }
 
@@ -160,23 +165,44 @@ fn sighting_of(metadata: Metadata, reading: Reading) -> Sighting {
 // A bind mount has its source's device, and a Btrfs subvolume its parent's id, so both count.
 data Mount { device: Int, id: Int? }
 
-fn mount_of(folder: io.Folder) -> Mount {
-  Mount {
-    device: file_details.metadata_of(folder).device,
-    id: identity_of(folder.handle, folder.name)?.mount,
+data Identity { mount: Mount, id: FolderId? }
+
+fn identify(folder: io.Folder) -> Identity {
+  metadata = file_details.metadata_of(folder)
+  identity = identity_of(folder.handle, folder.name)
+  Identity {
+    mount: Mount { device: metadata.device, id: identity?.mount },
+    id: identity?.created.map(born => FolderId { inode: metadata.inode, born }),
   }
 }
 
 // This opens the folder from its parent, since opening it by its path is slow in a deep tree.
-fn mount_of_entry(entry: file_trees.WalkEntry) -> Mount {
+fn identify_entry(entry: file_trees.WalkEntry) -> Identity {
   opened = file_trees.open_entry(entry) else fail file_trees.error_at(entry, :missing)
-  mount_of(file_details.folder_of(opened))
+  identify(file_details.folder_of(opened))
 }
 
-// Returns why a folder can't be entered, if it can't.
-fn obstacle_of(home: Mount, find_its_mount: fn() -> Mount fails io.Error) -> Cause? {
-  mount = find_its_mount() catch e { return cause_of(e.reason) }
-  if mount == home { none } else { :mount_point }
+// Adds a folder to the survey, or a gap if it can't be entered. Returns whether it can.
+fn add_folder(
+  edit found: Survey,
+  edit ids: Map<Text, FolderId>,
+  path: Str,
+  home: Mount,
+  identify_it: fn() -> Identity fails io.Error,
+) -> Bool {
+  identity = identify_it() catch e {
+    found.gaps.push(Gap { path, is_folder: true, cause: cause_of(e.reason) })
+    return false
+  }
+
+  if identity.mount != home {
+    found.gaps.push(Gap { path, is_folder: true, cause: :mount_point })
+    return false
+  }
+
+  found.folders.push(path)
+  if identity.id is some(id) { ids[path] = id }
+  true
 }
 
 fn identity_of(handle: system.OpenFile, name: Str) -> unix.FileIdentity? {

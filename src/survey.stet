@@ -1,7 +1,7 @@
 // What one pass over the scratch folder found. Paths are relative to that folder.
 import system { FsError }
 import ./datasets { Dataset, Member }
-import ./history { Inode, Sighting }
+import ./history { FolderId, Inode, Sighting }
 import ./policy { Policy }
 
 pub data Survey {
@@ -9,6 +9,8 @@ pub data Survey {
   names: List<Member> = [],
   folders: List<Text> = [],  // each comes before those below it
   gaps: List<Gap> = [],
+  // The folders that were listed in full, and have a birth time.
+  listed: Set<FolderId> = Set(),
 }
 
 // A place that couldn't be examined.
@@ -16,12 +18,15 @@ pub data Gap { path: Text, is_folder: Bool, cause: Cause }
 
 pub type Cause = moved | mount_point | failed(FsError)
 
-pub fn Survey.add_folder(edit self, path: Str, obstacle: Cause?) {
-  if obstacle is some(cause) {
-    @gaps.push(Gap { path, is_folder: true, cause })
-  } else {
-    @folders.push(path)
+// Takes in the id of each folder that was entered, once all files and gaps have been found.
+pub fn Survey.identify_folders(edit self, take ids: Map<Text, FolderId>) {
+  for name in @names {
+    edit seen = @files.get(name.inode) else panic("a survey has a sighting for each name")
+    if seen.reading.born is none { seen.folder = ids.get(policy.folder_of(name.path)) }
   }
+
+  for gap in @gaps { _ = ids.swap_remove(gap.path) }
+  @listed = Set.of(ids.values())
 }
 
 // Sorts the names into datasets, none of which has a warning yet.
