@@ -50,6 +50,8 @@ pub Record is Bytes
 
 // Whether a sighting of this record's inode number is of the same file.
 pub fn Record.is_same_file(self, seen: Sighting) -> Bool {
+  claim result == recognizes(self, seen)
+
   if @latest.reading.born is some(born) and seen.reading.born is some(seen_born) {
     return born == seen_born
   }
@@ -63,6 +65,8 @@ pub fn Record.is_same_file(self, seen: Sighting) -> Bool {
 
 // Whether the sighting is of the same file, with the same contents.
 pub fn Record.is_unchanged(self, seen: Sighting) -> Bool {
+  claim result == (recognizes(self, seen) and @latest.reading.digest == seen.reading.digest)
+
   @is_same_file(seen) and @latest.reading.digest == seen.reading.digest
 }
 
@@ -79,9 +83,21 @@ pub fn observe(known: Record?, seen: Sighting, now: Moment) -> Record {
   Record { latest: seen, first_seen: now, changed: now, missing_since: none }
 }
 
+// The rule of identity. Two birth times settle it. Without them it takes other evidence: that no
+// scan missed the file, that nothing has been done to it, or that its folder vouches for it.
+pub spec fn recognizes(record: Record, seen: Sighting) -> Bool {
+  before = record.latest
+  match (before.reading.born, seen.reading.born) {
+    (some(one), some(other)) => one == other
+    else => record.missing_since is none
+      or before.stamp.status_changed == seen.stamp.status_changed
+      or (before.folder is some(folder) and seen.folder == folder)
+  }
+}
+
 // The rule of ages: an unchanged file keeps its age, and any other is no older than this look.
 pub spec fn follows(known: Record?, seen: Sighting, now: Moment, next: Record) -> Bool {
-  if known is some(record) and record.is_same_file(seen) {
+  if known is some(record) and recognizes(record, seen) {
     next.first_seen == record.first_seen
       and if record.latest.reading.digest == seen.reading.digest {
         next.changed == record.changed
@@ -93,10 +109,83 @@ pub spec fn follows(known: Record?, seen: Sighting, now: Moment, next: Record) -
   }
 }
 
-// No timestamps at all can make a file younger, or older.
-pub proof fn touching_changes_no_age(record: Record, stamp: Stamp, now: Moment) {
-  require record.missing_since is none or record.latest.reading.born is not none
-  claim observe(record, Sighting { ..record.latest, stamp }, now).changed == record.changed
+// Returns the record of a file that a scan didn't find.
+pub fn Record.missed(self, now: Moment) -> Record {
+  claim remembers(self, result) and result.latest == @latest
+  claim result.missing_since == (@missing_since else now)
+
+  Record { ..self, missing_since: @missing_since else now }
+}
+
+// The same, for a file that's known to have left its folder, which can't vouch for it any more.
+pub fn Record.left_its_folder(self, now: Moment) -> Record {
+  claim remembers(self, result) and result.latest.folder is none
+  claim result.missing_since == (@missing_since else now)
+
+  Record { ..@missed(now), latest: Sighting { ..@latest, folder: none } }
+}
+
+// Whether `kept` has the same dates as `record`, for the same file and contents.
+pub spec fn remembers(record: Record, kept: Record) -> Bool {
+  kept.first_seen == record.first_seen
+    and kept.changed == record.changed
+    and kept.latest.reading == record.latest.reading
+    and kept.latest.stamp == record.latest.stamp
+    and kept.latest.owner == record.latest.owner
+}
+
+// Returns the record with any dates that are in the future brought back to `now`.
+pub fn Record.no_later_than(self, now: Moment) -> Record {
+  claim is_capped(self, now, result)
+
+  Record {
+    latest: @latest,
+    first_seen: min(@first_seen, now),
+    changed: min(@changed, now),
+    missing_since: @missing_since.map(since => min(since, now)),
+  }
+}
+
+// Whether `next` is `record` with its future dates moved to `now`, and no others moved.
+pub spec fn is_capped(record: Record, now: Moment, next: Record) -> Bool {
+  next.latest == record.latest
+    and next.first_seen == (if record.first_seen > now { now } else { record.first_seen })
+    and next.changed == (if record.changed > now { now } else { record.changed })
+    and (next.missing_since is none) == (record.missing_since is none)
+}
+
+// Returns the earlier reading, if a file with this stamp needn't be read again.
+pub fn Sighting.reading_for(self, stamp: Stamp) -> Reading? {
+  claim if result is some(reading) {
+    reading == @reading and reading.is_settled and stamp == @stamp
+  }
+
+  if @reading.is_settled and @stamp == stamp { @reading } else { none }
+}
+
+// The lemmas below are worded from an owner's side, and don't lean on the rule of identity.
+
+// No times, owner or folder can make a file younger, or older, if no scan missed it or it has a
+// birth time.
+pub proof fn touching_changes_no_age(record: Record, seen: Sighting, now: Moment) {
+  require seen.reading.born == record.latest.reading.born
+  require seen.reading.digest == record.latest.reading.digest
+  require record.missing_since is none or seen.reading.born is not none
+  claim observe(record, seen, now).changed == record.changed
+}
+
+// Nor can they if a link is out of sight for a while, with its folder.
+pub proof fn a_trip_changes_no_age(record: Record, left: Moment, seen: Sighting, now: Moment) {
+  require seen.reading.born == record.latest.reading.born
+  require seen.reading.digest == record.latest.reading.digest
+  require seen.folder is not none and seen.folder == record.latest.folder
+  claim observe(record.missed(left), seen, now).changed == record.changed
+}
+
+// New contents are never old, whatever else matches.
+pub proof fn new_contents_inherit_no_age(record: Record, seen: Sighting, now: Moment) {
+  require seen.reading.digest != record.latest.reading.digest
+  claim observe(record, seen, now).changed >= now
 }
 
 // A fresh copy that gets a deleted file's inode number, bytes and dates doesn't get its age.
@@ -106,29 +195,10 @@ pub proof fn a_new_file_inherits_no_age(record: Record, seen: Sighting, now: Mom
   claim observe(record, seen, now).changed == now
 }
 
-// Returns the record of a file that a scan didn't find.
-pub fn Record.missed(self, now: Moment) -> Record {
-  claim result.first_seen == @first_seen and result.changed == @changed
-
-  Record { ..self, missing_since: @missing_since else now }
-}
-
-// The same, for a file that's known to have left its folder, which can't vouch for it any more.
-pub fn Record.left_its_folder(self, now: Moment) -> Record {
-  Record { ..@missed(now), latest: Sighting { ..@latest, folder: none } }
-}
-
-// Returns the record with any dates that are in the future brought back to `now`.
-pub fn Record.no_later_than(self, now: Moment) -> Record {
-  Record {
-    latest: @latest,
-    first_seen: min(@first_seen, now),
-    changed: min(@changed, now),
-    missing_since: @missing_since.map(since => min(since, now)),
-  }
-}
-
-// Returns the earlier reading, if a file with this stamp needn't be read again.
-pub fn Sighting.reading_for(self, stamp: Stamp) -> Reading? {
-  if @reading.is_settled and @stamp == stamp { @reading } else { none }
+// Nor does one with no birth time, if the old one was known to be gone. Only its ctime has to
+// differ, and its owner can't set that.
+pub proof fn a_new_link_inherits_no_age(record: Record, gone: Moment, seen: Sighting, now: Moment) {
+  require seen.reading.born is none
+  require seen.stamp.status_changed != record.latest.stamp.status_changed
+  claim observe(record.left_its_folder(gone), seen, now).changed == now
 }

@@ -1,7 +1,7 @@
 // The program's own record of a scratch folder, and each way that it changes.
 import bytes { Bytes }
 import ./datasets { Dataset, Records }
-import ./history { Inode, Reading, Sighting, Stamp }
+import ./history { Inode, Reading, Record, Sighting, Stamp }
 import ./notices
 import ./policy { Policy }
 import ./survey { Survey }
@@ -41,17 +41,7 @@ pub fn Ledger.is_as_recorded(self, inode: Inode, seen: Sighting) -> Bool {
 
 // Takes in a survey. `now` is when it ended, so that nothing is dated before it was seen.
 pub fn Ledger.record_scan(edit self, survey: Survey, now: Moment) {
-  claim every inode, seen in survey.files {
-    @records.get(inode) is some(record)
-      and history.follows((old @records).get(inode), seen, now, record)
-  }
-
-  // The first scan to miss a file never loses its age.
-  claim every inode, record in old @records {
-    if record.missing_since is none and not survey.files.has(inode) {
-      @records.get(inode)?.changed == record.changed
-    }
-  }
+  claim are_updated(old @records, survey, @policy, now, @records)
 
   var found = survey.datasets(@policy)
   notices.carry_over(@datasets, edit found, inode => {
@@ -153,28 +143,89 @@ pub fn Ledger.reset_clock(edit self, now: Moment) {
   @updated = now
 }
 
-// Records are found by inode number and never by name, which is how renames are followed.
+// What a scan does to the records. They're found by inode number and never by name, which is how
+// renames are followed.
+pub spec fn are_updated(
+  before: Records,
+  survey: Survey,
+  policy: Policy,
+  now: Moment,
+  after: Records,
+) -> Bool {
+  (every inode, seen in survey.files {
+    after.get(inode) is some(record)
+      and record.latest == seen
+      and record.missing_since is none
+      and history.follows(before.get(inode), seen, now, record)
+  })
+    and (every inode, record in before {
+      if not survey.files.has(inode) {
+        is_kept_while_missing(record, survey, policy, now, after.get(inode))
+      }
+    })
+    and every inode, _ in after { before.has(inode) or survey.files.has(inode) }
+}
+
+// A missing file is remembered for the keep period. Its folder vouches for it until a scan has
+// listed that folder without it.
+spec fn is_kept_while_missing(
+  record: Record,
+  survey: Survey,
+  policy: Policy,
+  now: Moment,
+  next: Record?,
+) -> Bool {
+  opaque
+  since = record.missing_since else now
+  kept = next else return now - since >= policy.keep
+  was_looked_for = record.latest.folder is some(folder) and survey.listed.has(folder)
+  history.remembers(record, kept)
+    and kept.missing_since == since
+    and kept.latest.folder == if was_looked_for { none } else { record.latest.folder }
+}
+
 fn update_records(edit records: Records, survey: Survey, policy: Policy, now: Moment) {
-  claim every inode, seen in survey.files {
-    records.get(inode) is some(record)
-      and history.follows((old records).get(inode), seen, now, record)
-  }
+  claim are_updated(old records, survey, policy, now, records)
 
-  claim every inode, record in old records {
-    if record.missing_since is none and not survey.files.has(inode) {
-      records.get(inode)?.changed == record.changed
-    }
-  }
-
-  // A scan misses a file that's renamed under it, so a missing file is remembered for a while.
   var next: Records = Map()
   for inode, record in records {
-    is_long_gone = record.missing_since is some(since) and now - since >= policy.keep
-    if survey.files.has(inode) or is_long_gone { continue }
-    has_left = record.latest.folder is some(folder) and survey.listed.has(folder)
-    next[inode] = if has_left { record.left_its_folder(now) } else { record.missed(now) }
+    invariant every other, _ in next { records.has(other) and not _rest.has(other) }
+    invariant every other, known in records {
+      if not _rest.has(other) and not survey.files.has(other) {
+        is_kept_while_missing(known, survey, policy, now, next.get(other))
+      }
+    }
+
+    if survey.files.has(inode) { continue }
+    if keep_missing(record, survey, policy, now) is some(kept) { next[inode] = kept }
   }
 
-  for inode, seen in survey.files { next[inode] = history.observe(records.get(inode), seen, now) }
+  spec missing = next
+  for inode, seen in survey.files {
+    invariant every other: Inode {
+      if not survey.files.has(other) { next.get(other) == missing.get(other) }
+    }
+
+    invariant every other, sighting in survey.files {
+      if not _rest.has(other) {
+        next.get(other) is some(record)
+          and record.latest == sighting
+          and record.missing_since is none
+          and history.follows(records.get(other), sighting, now, record)
+      }
+    }
+
+    next[inode] = history.observe(records.get(inode), seen, now)
+  }
+
   records = next
+}
+
+// A scan misses a file that's renamed under it, so a missing file is remembered for a while.
+fn keep_missing(record: Record, survey: Survey, policy: Policy, now: Moment) -> Record? {
+  claim is_kept_while_missing(record, survey, policy, now, result)
+
+  if record.missing_since is some(since) and now - since >= policy.keep { return none }
+  has_left = record.latest.folder is some(folder) and survey.listed.has(folder)
+  if has_left { record.left_its_folder(now) } else { record.missed(now) }
 }
