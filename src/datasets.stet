@@ -15,6 +15,13 @@ pub data Dataset {
   is_complete: Bool = true,
 }
 
+// Whether these are the same names of the same files, whatever their warnings.
+pub spec fn same_files(some_members: [Member], others: [Member]) -> Bool {
+  some_members.size == others.size and every index, member in some_members {
+    member.path == others[index].path and member.inode == others[index].inode
+  }
+}
+
 // A part of the scratch folder: the files in `folder`, and perhaps all that's below it.
 pub data Extent { folder: Text, has_subfolders: Bool }
 

@@ -44,3 +44,20 @@ test "hard links count once in the size" {
   members: List<Member> = [Member { path: "a", inode: 0 }, Member { path: "b", inode: 0 }]
   expect Dataset { name: ".", members }.size(records) == 100
 }
+
+// Removal looks for a dataset's files in its extent, so a slip here would hide some or add others.
+test "a dataset's extent has all of its folders, and no others" {
+  policy = Policy { ..sample_policy, depth: each(1, 2, 3) }
+  folders = [
+    "", "a", "ab", "a.", ".a", "a/a", "a/ab", "a/a.", "a/.a", "ab/a", "a/a/a", "a/a/b", "a/a/a/a",
+  ]
+  for folder in folders {
+    name = policy.dataset_of_folder(folder)
+    extent = Dataset { name }.extent()
+    for other in folders {
+      is_inside =
+        other == extent.folder or (extent.has_subfolders and other.starts_with("{extent.folder}/"))
+      expect is_inside == (policy.dataset_of_folder(other) == name)
+    }
+  }
+}

@@ -15,16 +15,35 @@ pub data Policy {
 // Returns the name of the dataset that holds the files in `folder`, which is "" for the scratch
 // folder itself. The loose files of a folder above the datasets' depth form one named "FOLDER/.".
 pub fn Policy.dataset_of_folder(self, folder: Str) -> Text {
+  claim result.bytes == @name_for_folder(folder)
+
   if folder.is_empty() { return "." }
   names = folder.split('/').list()
   if names.size < @depth { "{folder}/." } else { names[..@depth].join("/") }
 }
 
-pub fn Policy.dataset_of_file(self, path: Str) -> Text { @dataset_of_folder(folder_of(path)) }
+pub fn Policy.dataset_of_file(self, path: Str) -> Text {
+  claim result.bytes == @name_for_file(path)
+
+  @dataset_of_folder(folder_of(path))
+}
 
 pub fn folder_of(path: Str) -> Str {
   (folder, name) = path.cut_last('/')
   if name is none { "" } else { folder }
+}
+
+// The same names, for claims.
+pub spec fn Policy.name_for_folder(self, folder: [u8]) -> [u8] {
+  opaque
+  if folder.is_empty() { return "." }
+  names = folder.parts('/')
+  if names.size >= @depth { names[..@depth].join("/") } else { folder + "/." }
+}
+
+pub spec fn Policy.name_for_file(self, path: [u8]) -> [u8] {
+  opaque
+  @name_for_folder(path[..path.find_last('/') else 0])
 }
 
 test "a file belongs to the folder at the datasets' depth, or is loose" {

@@ -31,13 +31,47 @@ pub fn Survey.identify_folders(edit self, take ids: Map<Text, FolderId>) {
 
 // Sorts the names into datasets, none of which has a warning yet.
 pub fn Survey.datasets(self, policy: Policy) -> List<Dataset> {
+  claim @is_grouped_as(policy, result)
+
   var by_name = Map<Text, Dataset>()
-  for member in @names {
+  for at, member in @names {
+    invariant every name, dataset in by_name {
+      dataset.name == name
+        and dataset.is_complete
+        and dataset.members == members_of(name, @names[..at], policy)
+    }
+
+    invariant every done in @names[..at] {
+      any name, _ in by_name { name.bytes == policy.name_for_file(done.path) }
+    }
+
+    invariant every name: Text {
+      by_name.has(name) or members_of(name, @names[..at], policy).is_empty()
+    }
+
     name = policy.dataset_of_file(member.path)
     by_name.get_or_insert_by(name, () => Dataset { name }).members.push(member)
   }
 
-  for gap in @gaps {
+  for at, gap in @gaps {
+    invariant every name, dataset in by_name {
+      dataset.name == name
+        and dataset.members == members_of(name, @names, policy)
+        and dataset.is_complete == every done in @gaps[..at] { done.dataset(policy) != name.bytes }
+    }
+
+    invariant every done in @names {
+      any name, _ in by_name { name.bytes == policy.name_for_file(done.path) }
+    }
+
+    invariant every done in @gaps[..at] {
+      any name, _ in by_name { name.bytes == done.dataset(policy) }
+    }
+
+    invariant every name: Text {
+      by_name.has(name) or members_of(name, @names, policy).is_empty()
+    }
+
     name = if gap.is_folder {
       policy.dataset_of_folder(gap.path)
     } else {
@@ -48,6 +82,33 @@ pub fn Survey.datasets(self, policy: Policy) -> List<Dataset> {
   }
 
   var found = by_name.values()
+  prove @is_grouped_as(policy, found)
   found.sort_by(dataset => dataset.name[..])
   found
+}
+
+// Whether each name and each gap has a dataset, and each dataset is as the survey shows it.
+pub spec fn Survey.is_grouped_as(self, policy: Policy, all: [Dataset]) -> Bool {
+  (every dataset in all { @shows(policy, dataset) })
+    and (every member in @names {
+      any dataset in all { dataset.name.bytes == policy.name_for_file(member.path) }
+    })
+    and every gap in @gaps {
+      any dataset in all { dataset.name.bytes == gap.dataset(policy) }
+    }
+}
+
+// Whether the dataset has just the names that were found in it, and is complete just if no gap was.
+pub spec fn Survey.shows(self, policy: Policy, dataset: Dataset) -> Bool {
+  datasets.same_files(dataset.members, members_of(dataset.name, @names, policy))
+    and dataset.is_complete == every gap in @gaps { gap.dataset(policy) != dataset.name.bytes }
+}
+
+spec fn members_of(dataset: [u8], names: [Member], policy: Policy) -> [Member] {
+  names.filter(member => policy.name_for_file(member.path) == dataset)
+}
+
+// The name of the dataset that a gap is in.
+pub spec fn Gap.dataset(self, policy: Policy) -> [u8] {
+  if @is_folder { policy.name_for_folder(@path) } else { policy.name_for_file(@path) }
 }
