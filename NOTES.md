@@ -38,7 +38,8 @@
 - A scan that finds a dataset not expired, or can't examine all of it, withdraws its warning. A file
   also loses its own if a scan misses it or its owner changes.
 - An expired file with no warning that joins a warned dataset restarts the notice for all of it.
-- A new hard link in another dataset has the file's age, and needs a notice of its own.
+- A new hard link in another dataset has the file's age, and needs a notice of its own. If the file
+  also moved since the last scan, nothing shows which name is the link, so each new name needs one.
 - Only `warn` rewrites the lists, so they may name data that has since changed or gone.
 - After `set-policy`, no notice ends before the last deadline that was given under the old terms.
 - All that's due is read again before it goes, whatever its timestamps say.

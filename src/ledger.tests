@@ -137,3 +137,17 @@ test "a link that's made again after its removal is new, though its folder staye
   ledger.record_scan(survey_of([("p/link", 1, link_sighting(stamped: 75))]), day(75))
   expect ledger.last_changes() == [("p/.", day(75))]
 }
+
+test "a rename doesn't bring the warning to a hard link that's made at the same time" {
+  var ledger = warned_ledger()
+  ledger.record_scan(survey_of([("p/b/x", 1, sighting()), ("p/c/x", 1, sighting())]), day(65))
+  expect ledger.deadlines() == [none, none]
+}
+
+test "hard links in two datasets keep their warnings when both are renamed" {
+  var ledger = ledger_with_one_file()
+  ledger.record_scan(survey_of([("p/a/x", 1, sighting()), ("p/b/x", 1, sighting())]), day(60))
+  ledger.record_warnings(day(60))
+  ledger.record_scan(survey_of([("q/a/x", 1, sighting()), ("q/b/x", 1, sighting())]), day(65))
+  expect ledger.deadlines() == [day(74), day(74)]
+}

@@ -48,13 +48,21 @@ fn places_of(files: Set<Inode>, all: [Dataset]) -> Places {
 }
 
 // Returns the warning of each file that has left a dataset. If it has left several, the latest
-// counts, and only if all of them had one.
+// counts, and only if all of them had one. If it has joined more than it has left, one of its new
+// names is a new link. Nothing shows which, so none of them gets the warning.
 fn warnings_left_behind(before: Places, after: Places) -> Map<Inode, Moment?> {
-  var left = Map<Inode, Moment?>()
+  var left = Map<Inode, Moment?>(), moves = Map<Inode, Int>()
   for place, warned in before {
     if after.has(place) { continue }
+    moves.increment(place.inode)
     edit latest = left.get_or_insert(place.inode, warned)
     latest = if latest is some(one) and warned is some(other) { max(one, other) } else { none }
+  }
+
+  for place, _ in after {
+    if before.has(place) { continue }
+    edit unmatched = moves.get(place.inode) else continue
+    if unmatched > 0 { unmatched -= 1 } else { left[place.inode] = none }
   }
 
   left
