@@ -22,6 +22,34 @@ pub spec fn same_files(some_members: [Member], others: [Member]) -> Bool {
   }
 }
 
+// Whether two datasets differ in nothing but their warnings.
+pub spec fn Dataset.is_like(self, other: Dataset) -> Bool {
+  @name == other.name and @is_complete == other.is_complete and same_files(@members, other.members)
+}
+
+// The same, for each dataset in two lists.
+pub spec fn are_alike(all: [Dataset], others: [Dataset]) -> Bool {
+  all.size == others.size and every index, dataset in all { dataset.is_like(others[index]) }
+}
+
+// Whether the dataset has a name of this file, with this warning.
+pub spec fn Dataset.has(self, inode: Inode, warned: Moment?) -> Bool {
+  any member in @members { member.inode == inode and member.warned == warned }
+}
+
+pub spec fn Dataset.is_unwarned(self) -> Bool {
+  every member in @members { member.warned is none }
+}
+
+// Whether each warning in `after` is one that the same file had in `before`, with the same date.
+pub spec fn has_no_new_warning(before: [Dataset], after: [Dataset]) -> Bool {
+  every dataset in after {
+    every member in dataset.members {
+      member.warned is none or any source in before { source.has(member.inode, member.warned) }
+    }
+  }
+}
+
 // A part of the scratch folder: the files in `folder`, and perhaps all that's below it.
 pub data Extent { folder: Text, has_subfolders: Bool }
 
@@ -107,7 +135,7 @@ pub fn Dataset.warn(edit self, now: Moment) {
 }
 
 pub fn Dataset.withdraw_warning(edit self) {
-  claim every member in @members { member.warned is none }
+  claim @is_unwarned() and @is_like(old self)
 
   for edit member in @members { member.warned = none }
 }

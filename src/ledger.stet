@@ -34,16 +34,51 @@ pub fn Ledger.recall(self, inode: Inode, stamp: Stamp) -> Reading? {
 
 // Whether this is a recorded file, with the same contents and owner.
 pub fn Ledger.is_as_recorded(self, inode: Inode, seen: Sighting) -> Bool {
+  claim result == is_as_before(@records, inode, seen)
+
   @records.get(inode) is some(record)
     and record.is_unchanged(seen)
+    and record.latest.owner == seen.owner
+}
+
+pub spec fn is_as_before(records: Records, inode: Inode, seen: Sighting) -> Bool {
+  records.get(inode) is some(record)
+    and history.recognizes(record, seen)
+    and record.latest.reading.digest == seen.reading.digest
     and record.latest.owner == seen.owner
 }
 
 // Takes in a survey. `now` is when it ended, so that nothing is dated before it was seen.
 pub fn Ledger.record_scan(edit self, survey: Survey, now: Moment) {
   claim are_updated(old @records, survey, @policy, now, @records)
+  claim survey.is_grouped_as(@policy, @datasets)
+  claim @updated == now
+
+  // A warning stays only on a file with the same contents and owner, in a dataset that's listed.
+  claim datasets.has_no_new_warning(old @datasets, @datasets)
+  claim every dataset in @datasets {
+    every member in dataset.members {
+      if member.warned is not none {
+        @is_listed(dataset)
+          and survey.files.get(member.inode) is some(seen)
+          and is_as_before(old @records, member.inode, seen)
+      }
+    }
+  }
+
+  // Those files do keep theirs, and a new hard link gets none.
+  claim every dataset in @datasets {
+    every member in dataset.members {
+      if @is_listed(dataset)
+          and survey.files.get(member.inode) is some(seen)
+          and is_as_before(old @records, member.inode, seen) {
+        notices.is_carried(old @datasets, @datasets, dataset.name, member.inode, member.warned)
+      }
+    }
+  }
 
   var found = survey.datasets(@policy)
+  spec grouped = found
   notices.carry_over(@datasets, edit found, inode => {
     survey.files.get(inode) is some(seen) and @is_as_recorded(inode, seen)
   })
@@ -52,12 +87,28 @@ pub fn Ledger.record_scan(edit self, survey: Survey, now: Moment) {
   @sweeps.retain((_, swept) => now - swept.last < @policy.keep)
 
   update_records(edit @records, survey, @policy, now)
-  for edit dataset in found {
-    if not dataset.has_expired(@records, @policy, now) { dataset.withdraw_warning() }
-  }
-
+  spec carried = found
+  withdraw_unless_expired(edit found, @records, @policy, now)
+  prove datasets.are_alike(found, grouped)
+  proof survey.regroups(@policy, grouped, found)
+  proof notices.ignores_warnings(old @datasets, grouped, found)
   @datasets = found
   @updated = now
+}
+
+fn withdraw_unless_expired(edit all: [Dataset], records: Records, policy: Policy, now: Moment) {
+  claim datasets.are_alike(all, old all)
+  claim every index, dataset in all {
+    if dataset.has_expired(records, policy, now) {
+      dataset == (old all)[index]
+    } else {
+      dataset.is_unwarned()
+    }
+  }
+
+  for edit dataset in all {
+    if not dataset.has_expired(records, policy, now) { dataset.withdraw_warning() }
+  }
 }
 
 // The datasets that the warning lists name: those that had expired at the latest scan.

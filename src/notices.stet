@@ -14,6 +14,17 @@ type Places = Map<Place, Moment?>
 // Gives the members of `after` the warnings that they had in `before`. `is_as_warned` says whether
 // a file is still what its owner was warned of.
 pub fn carry_over(before: [Dataset], edit after: [Dataset], is_as_warned: fn(Inode) -> Bool) {
+  claim datasets.are_alike(after, old after)
+  claim every dataset in after {
+    every member in dataset.members {
+      if is_as_warned(member.inode) {
+        is_carried(before, old after, dataset.name, member.inode, member.warned)
+      } else {
+        member.warned is none
+      }
+    }
+  }
+
   var warned_files = Set<Inode>()
   for dataset in before {
     for member in dataset.members {
@@ -21,20 +32,93 @@ pub fn carry_over(before: [Dataset], edit after: [Dataset], is_as_warned: fn(Ino
     }
   }
 
+  prove every inode in warned_files { is_as_warned(inode) }
+  prove every dataset in before {
+    every member in dataset.members {
+      member.warned is none or not is_as_warned(member.inode) or warned_files.has(member.inode)
+    }
+  }
+
   old_places = places_of(warned_files, before)
   left = warnings_left_behind(old_places, places_of(warned_files, after))
-  for edit dataset in after {
-    for edit member in dataset.members {
-      if not warned_files.has(member.inode) { continue }
-      member.warned = match old_places.get(Place { inode: member.inode, dataset: dataset.name }) {
-        some(warned) => warned
-        none => left.get(member.inode) else none
-      }
+  warnings = Warnings { files: warned_files, old_places, left }
+  for at, edit dataset in after {
+    invariant datasets.are_alike(after, old after)
+    invariant every index in 0..at { warnings.are_given_to(after[index]) }
+
+    warnings.give_to(edit dataset)
+  }
+}
+
+// The files that had a warning, where they were, and what those that moved have left behind.
+data Warnings { files: Set<Inode>, old_places: Places, left: Map<Inode, Moment?> }
+
+fn Warnings.at(self, inode: Inode, dataset: Text) -> Moment? {
+  if not @files.has(inode) { return none }
+  match @old_places.get(Place { inode, dataset }) {
+    some(warned) => warned
+    none => @left.get(inode) else none
+  }
+}
+
+fn Warnings.give_to(self, edit dataset: Dataset) {
+  claim dataset.is_like(old dataset) and @are_given_to(dataset)
+
+  for edit member in dataset.members { member.warned = @at(member.inode, dataset.name) }
+}
+
+spec fn Warnings.are_given_to(self, dataset: Dataset) -> Bool {
+  every member in dataset.members { member.warned == @at(member.inode, dataset.name) }
+}
+
+// A file that stays in a dataset has just the warning that it had there. One that joins a dataset
+// has none, or the one that it had in a dataset that it has left.
+pub spec fn is_carried(
+  before: [Dataset],
+  after: [Dataset],
+  name: Str,
+  inode: Inode,
+  warned: Moment?,
+) -> Bool {
+  if is_in(before, name, inode) {
+    any source in before { source.name == name and source.has(inode, warned) }
+  } else {
+    warned is none or any source in before {
+      source.has(inode, warned) and not is_in(after, source.name, inode)
     }
   }
 }
 
+spec fn is_in(all: [Dataset], name: Str, inode: Inode) -> Bool {
+  any dataset in all {
+    dataset.name == name and any member in dataset.members { member.inode == inode }
+  }
+}
+
+// Which warnings `after` has makes no difference to `is_carried`.
+pub proof fn ignores_warnings(before: [Dataset], after: [Dataset], alike: [Dataset]) {
+  require datasets.are_alike(alike, after)
+  claim every name: Text {
+    every inode: Inode { is_in(after, name, inode) == is_in(alike, name, inode) }
+  }
+}
+
 fn places_of(files: Set<Inode>, all: [Dataset]) -> Places {
+  claim every place, warned in result {
+    any dataset in all {
+      dataset.name == place.dataset and dataset.has(place.inode, warned)
+    }
+  }
+
+  claim every place, _ in result { files.has(place.inode) }
+  claim every dataset in all {
+    every member in dataset.members {
+      if files.has(member.inode) {
+        result.has(Place { inode: member.inode, dataset: dataset.name })
+      }
+    }
+  }
+
   var places: Places = Map()
   for dataset in all {
     for member in dataset.members {
@@ -51,6 +135,12 @@ fn places_of(files: Set<Inode>, all: [Dataset]) -> Places {
 // counts, and only if all of them had one. If it has joined more than it has left, one of its new
 // names is a new link. Nothing shows which, so none of them gets the warning.
 fn warnings_left_behind(before: Places, after: Places) -> Map<Inode, Moment?> {
+  claim every inode, latest in result {
+    latest is none or any place, warned in before {
+      place.inode == inode and warned == latest and not after.has(place)
+    }
+  }
+
   var left = Map<Inode, Moment?>(), moves = Map<Inode, Int>()
   for place, warned in before {
     if after.has(place) { continue }
