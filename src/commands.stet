@@ -48,8 +48,21 @@ pub fn scan(state: Path, scratch: Path) -> Completion {
 }
 
 pub fn warn(state: Path, scratch: Path) -> Completion {
-  // No notice begins unless the lists have been written.
-  claim before Ledger.record_warnings(_, _) { warning_lists.publish returned _ }
+  // No notice begins unless the lists have been written, from this very ledger.
+  claim before Ledger.record_warnings(warned, _) {
+    last warning_lists.publish(_, published) returned _ and identical(published, warned)
+  }
+
+  // The notice counts from a time that's read after that.
+  claim before Ledger.record_warnings(_, now) { last read_clock returned now }
+  claim before Ledger.record_warnings(_, _) {
+    after warning_lists.publish returned _ { read_clock returned _ }
+  }
+
+  // The lists never drop a file whose warning is still in the saved ledger.
+  claim before warning_lists.publish(_, published) {
+    last store.save(_, saved) returned _ and identical(saved, published)
+  }
 
   _lock = store.lock(state)
   var ledger = store.load(state)
@@ -146,6 +159,8 @@ pub fn print_report(state: Path, dataset_name: Str?) {
 
 // A clock that has gone back would date new files in the past.
 fn read_clock(ledger: Ledger) -> Moment {
+  claim if succeeds { result >= ledger.updated }
+
   now = Clock.now()
   if now >= ledger.updated { return now }
   fail error.other("the ledger is ahead of the clock. If the clock is right, run reset-clock")

@@ -125,10 +125,17 @@ pub fn Dataset.deadline(self, policy: Policy) -> Moment? { (try @warned()) + pol
 // last to be warned of can't bring the deadline forward.
 pub fn Dataset.warn(edit self, now: Moment) {
   // No file's notice starts earlier than it did, and a new one doesn't start in the past.
-  claim @members.size == (old @members).size
+  claim @is_like(old self)
   claim every index, before in old @members {
     @members[index].warned is some(warned) and warned >= (before.warned else now)
   }
+
+  // Nor is it put off for longer than it takes to warn of them all.
+  claim every member in @members {
+    any before in old @members { member.warned == (before.warned else now) }
+  }
+
+  claim every member in @members { member.warned == @members[0].warned }
 
   since = @members.map(member => member.warned else now).max() else return
   for edit member in @members { member.warned = since }

@@ -118,16 +118,39 @@ pub fn Ledger.is_listed(self, dataset: Dataset) -> Bool {
 
 // When a notice that's given at `now` starts to count.
 pub fn Ledger.notice_start(self, now: Moment) -> Moment {
-  claim result >= now
+  claim result >= now and result + @policy.notice >= @promised
 
   max(now, @promised - @policy.notice)
 }
 
+// The deadline that the lists give for a dataset. A new notice begins once its list is written, so
+// it ends a little later than this says.
+pub fn Ledger.listed_deadline(self, dataset: Dataset) -> Moment {
+  (dataset.warned() else @notice_start(@updated)) + @policy.notice
+}
+
 // Starts the notice periods. `now` is a time when the warning lists were already on the disk.
 pub fn Ledger.record_warnings(edit self, now: Moment) {
+  proved require now >= @updated
+  claim datasets.are_alike(@datasets, old @datasets) and @updated == now
+
+  // Just the listed datasets are warned of. No notice starts in the past, or ends before the date
+  // on its list.
+  claim every index, before in old @datasets {
+    if (old self).is_listed(before) {
+      every at, member in @datasets[index].members {
+        member.warned is some(warned)
+          and warned >= (before.members[at].warned else now)
+          and warned + @policy.notice >= (old self).listed_deadline(before)
+      }
+    } else {
+      @datasets[index] == before
+    }
+  }
+
   start = @notice_start(now)
-  for index in 0..@datasets.size {
-    if @is_listed(@datasets[index]) { @datasets[index].warn(start) }
+  for edit dataset in @datasets {
+    if dataset.has_expired(@records, @policy, @updated) { dataset.warn(start) }
   }
 
   @updated = now

@@ -1,5 +1,6 @@
 // Writes a list for each user who owns a file in an expired dataset, as warnings/UID.txt.
 import io
+import ./datasets { Member }
 import ./display
 import ./ledger { Ledger }
 
@@ -7,9 +8,41 @@ import ./ledger { Ledger }
 pub fn publish(state: Path, ledger: Ledger) {
   claim if succeeds { io.save never failed }
 
+  // Each file of each listed dataset is on a list that was saved for its owner.
+  claim if succeeds {
+    every dataset in ledger.datasets {
+      every member in dataset.members {
+        if ledger.is_listed(dataset) {
+          ledger.records.get(member.inode) is some(record)
+            and any save_list(_, owner, list) returned _ {
+              owner == record.latest.owner and list.contains(line_for(member))
+            }
+        }
+      }
+    }
+  }
+
+  // That list is then neither replaced nor removed.
+  claim before save_list(_, owner, _) {
+    every save_list(_, earlier, _) returned _ { earlier != owner }
+  }
+
+  claim before io.remove(_, _) {
+    last owner_of_list returned some(owner)
+      and every save_list(_, saved, _) returned _ { saved != owner }
+  }
+
   lists = compose(ledger)
   io.make_folders("{state}/warnings")
-  for owner, list in lists { io.save("{state}/warnings/{owner}.txt", list) }
+  for owner, list in lists {
+    invariant every save_list(_, saved, _) returned _ { lists.has(saved) and not _rest.has(saved) }
+    invariant every done, text in lists {
+      _rest.has(done) or any save_list(_, to, saved) returned _ { to == done and saved == text }
+    }
+
+    save_list(state, owner, list)
+  }
+
   for name in io.list_names("{state}/warnings") {
     if owner_of_list(name) is some(owner) and not lists.has(owner) {
       io.remove("{state}/warnings/{name}")
@@ -17,30 +50,78 @@ pub fn publish(state: Path, ledger: Ledger) {
   }
 }
 
+fn save_list(state: Path, owner: Int, list: Str) {
+  claim if succeeds {
+    any io.save(_, saved, is_durable) returned _ { saved == list.bytes and is_durable }
+  }
+
+  io.save("{state}/warnings/{owner}.txt", list)
+}
+
 fn owner_of_list(name: Str) -> Int? { (try name.strip_suffix(".txt")).to_int() }
 
 // Returns each owner's list. Nobody is shown the names of other people's files.
 fn compose(ledger: Ledger) -> Map<Int, Text> {
+  claim every dataset in ledger.datasets {
+    if ledger.is_listed(dataset) {
+      every member in dataset.members { is_on_its_list(member, ledger, result) }
+    }
+  }
+
   var lists = Map<Int, Text>()
-  for dataset in ledger.datasets {
+  for at, dataset in ledger.datasets {
+    invariant every done in ledger.datasets[..at] {
+      if ledger.is_listed(done) {
+        every member in done.members { is_on_its_list(member, ledger, lists) }
+      }
+    }
+
     if not ledger.is_listed(dataset) { continue }
 
-    // A new notice begins once its list is written, so it ends a little later than this says.
-    deadline = (dataset.warned() else ledger.notice_start(ledger.updated)) + ledger.policy.notice
+    title = "\n{display.name(dataset.name)} goes on or after {display.moment(ledger.listed_deadline(dataset))}\n"
     var owners = Set<Int>()
-    for member in dataset.members {
+    for index, member in dataset.members {
+      invariant every done in ledger.datasets[..at] {
+        if ledger.is_listed(done) {
+          every other in done.members { is_on_its_list(other, ledger, lists) }
+        }
+      }
+
+      invariant every other in dataset.members[..index] { is_on_its_list(other, ledger, lists) }
+
       owner = member.record(ledger.records).latest.owner
       edit list = lists.get_or_insert_by(owner, () => heading(ledger))
       if not owners.has(owner) {
         owners.add(owner)
-        list.add("\n{display.name(dataset.name)} goes on or after {display.moment(deadline)}\n")
+        append(edit list, title)
       }
 
-      list.add("  {display.name(member.path)}\n")
+      append(edit list, line_for(member))
     }
   }
 
   lists
+}
+
+fn line_for(member: Member) -> Text {
+  claim result.contains(display.name(member.path))
+
+  "  {display.name(member.path)}\n"
+}
+
+fn append(edit list: Text, part: Str) {
+  claim list.contains(part)
+  claim every other: Text {
+    if (old list).contains(other) { list.contains(other) }
+  }
+
+  list.add(part)
+}
+
+spec fn is_on_its_list(member: Member, ledger: Ledger, lists: Map<Int, Text>) -> Bool {
+  ledger.records.get(member.inode) is some(record)
+    and lists.get(record.latest.owner) is some(list)
+    and list.contains(line_for(member))
 }
 
 fn heading(ledger: Ledger) -> Text {
