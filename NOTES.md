@@ -41,7 +41,10 @@
 - A new hard link in another dataset has the file's age, and needs a notice of its own. If the file
   also moved since the last scan, nothing shows which name is the link, so each new name needs one.
 - Only `warn` rewrites the lists, so they may name data that has since changed or gone.
-- After `set-policy`, no notice ends before the last deadline that was given under the old terms.
+- After `set-policy`, no notice ends before the last deadline that a finished `warn` gave under
+  earlier terms, even if that warning has since been withdrawn.
+- `reset-clock` withdraws all warnings, and moves the ledger's future dates to the present. The last
+  deadline stands, but no further off than the longest notice that was ever given.
 - All that's due is read again before it goes, whatever its timestamps say.
 - A dataset stays while one of its files is known to be open for writing.
 - If a file changes while its dataset is being removed, the removal stops there. A file that arrives

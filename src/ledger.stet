@@ -17,8 +17,10 @@ pub type Ledger {
   pub readonly datasets: List<Dataset> = [],
   // By the dataset's name at the time.
   pub readonly sweeps: Map<Text, Sweeps> = Map(),
-  // The last deadline that was given under an earlier policy. No new notice ends before it.
+  // The last deadline that was ever given. No new notice ends before it, even on shorter terms.
   promised: Moment = Moment.epoch(),
+  // The longest notice period that a deadline was ever given under.
+  longest_notice: Duration = 0s,
 }
 
 pub Ledger is Bytes { is_saved = true }
@@ -153,7 +155,19 @@ pub fn Ledger.record_warnings(edit self, now: Moment) {
     if dataset.has_expired(@records, @policy, @updated) { dataset.warn(start) }
   }
 
+  @promise_deadlines()
   @updated = now
+}
+
+// Remembers the deadlines of the warnings that stand, since those may yet be withdrawn.
+fn Ledger.promise_deadlines(edit self) {
+  for dataset in @datasets {
+    for member in dataset.members {
+      warned = member.warned else continue
+      @promised = max(@promised, warned + @policy.notice)
+      @longest_notice = max(@longest_notice, @policy.notice)
+    }
+  }
 }
 
 // The files whose notice has ended in some dataset. Only they can be due at `now`.
@@ -196,14 +210,8 @@ pub fn Ledger.record_removals(edit self, removed: Map<Text, Set<Inode>>, now: Mo
 // The warnings were given on the old terms, so they're withdrawn. The next scan regroups the files.
 pub fn Ledger.set_policy(edit self, policy: Policy) {
   if policy == @policy { return }
-  for edit dataset in @datasets {
-    for member in dataset.members {
-      if member.warned is some(warned) { @promised = max(@promised, warned + @policy.notice) }
-    }
-
-    dataset.withdraw_warning()
-  }
-
+  @promise_deadlines()  // A ledger from an earlier version hasn't done so yet.
+  for edit dataset in @datasets { dataset.withdraw_warning() }
   @policy = policy
 }
 
@@ -213,7 +221,10 @@ pub fn Ledger.reset_clock(edit self, now: Moment) {
   for _, edit record in @records { record = record.no_later_than(now) }
   for edit dataset in @datasets { dataset.withdraw_warning() }
   @sweeps.retain((_, swept) => swept.last <= now)
-  if @promised > @updated { @promised = now + (@promised - @updated) }
+
+  // The last deadline may be from a good clock, and then stands. But none of those is further off
+  // than a whole notice. An earlier version didn't save that, so what was left of it counts too.
+  @promised = min(@promised, now + max(@longest_notice, @promised - @updated))
   @updated = now
 }
 

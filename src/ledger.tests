@@ -151,3 +151,36 @@ test "hard links in two datasets keep their warnings when both are renamed" {
   ledger.record_scan(survey_of([("q/a/x", 1, sighting()), ("q/b/x", 1, sighting())]), day(65))
   expect ledger.deadlines() == [day(74), day(74)]
 }
+
+// Shortens the notice to a day, and gives a new warning on the day `warned`.
+fn Ledger.deadlines_with_short_notice(edit self, warned: Int) -> List<Moment?> {
+  @set_policy(Policy { ..sample_policy, notice: 24h })
+  @record_scan(survey_of([("p/a/x", 1, sighting())]), day(warned))
+  @record_warnings(day(warned))
+  @deadlines()
+}
+
+test "a shorter notice keeps the deadline of a warning that a scan had withdrawn" {
+  var ledger = warned_ledger()
+  ledger.record_scan(Survey {}, day(61))
+  expect ledger.deadlines_with_short_notice(62) == [day(74)]
+}
+
+test "reset-clock doesn't bring forward a deadline that was given by a good clock" {
+  var ledger = warned_ledger()
+  if each(false, true) { ledger.set_policy(Policy { ..sample_policy, notice: 24h }) }
+  ledger.record_scan(survey_of([("p/a/x", 1, sighting())]), day(each(63, 10_000)))
+  ledger.reset_clock(day(61))
+  expect ledger.deadlines_with_short_notice(61) == [day(74)]
+}
+
+test "after reset-clock, a deadline from a clock that was far ahead holds for one notice period" {
+  var ledger = ledger_with_one_file()
+  found = survey_of([("p/a/x", 1, sighting())])
+  ledger.record_scan(found, day(10_000))
+  ledger.record_warnings(day(10_000))
+  ledger.set_policy(Policy { ..sample_policy, notice: 24h })
+  ledger.record_scan(found, day(each(10_001, 10_020)))
+  ledger.reset_clock(day(80))
+  expect ledger.deadlines_with_short_notice(80) == [day(94)]
+}
