@@ -1,6 +1,6 @@
 // The program's own record of a scratch folder, and each way that it changes.
 import bytes { Bytes }
-import ./datasets { Dataset, Records }
+import ./datasets { Dataset, Member, Records }
 import ./history { Inode, Reading, Record, Sighting, Stamp }
 import ./notices
 import ./policy { Policy }
@@ -22,8 +22,23 @@ pub type Ledger {
   // The longest notice period that a deadline was ever given under.
   longest_notice: Duration = 0s,
 }
+  // These cover any method that's added later, too.
+  claim every method except [record_warnings] {
+    datasets.has_no_new_warning(old @datasets, @datasets)
+  }
+  claim every method except [record_scan, reset_clock] { has_same_ages(old @records, @records) }
+  claim every method except [set_policy] { @policy == old @policy }
+  claim every method except [reset_clock] {
+    @promised >= old @promised and @longest_notice >= old @longest_notice
+  }
 
 pub Ledger is Bytes { is_saved = true }
+
+spec fn has_same_ages(before: Records, after: Records) -> Bool {
+  (every inode, record in before {
+    after.get(inode) is some(kept) and history.remembers(record, kept)
+  }) and every inode, _ in after { before.has(inode) }
+}
 
 pub fn Ledger.new(scratch: Str, policy: Policy, now: Moment) -> Ledger {
   Ledger { scratch, policy, updated: now }
@@ -150,6 +165,17 @@ pub fn Ledger.record_warnings(edit self, now: Moment) {
     }
   }
 
+  // No new notice ends before a deadline that was given earlier, and its own is remembered.
+  claim every index, before in old @datasets {
+    every at, member in @datasets[index].members {
+      if before.members[at].warned is none and member.warned is some(warned) {
+        warned + @policy.notice >= old @promised
+      }
+    }
+  }
+
+  claim @has_promised(@datasets, @policy)
+
   start = @notice_start(now)
   for edit dataset in @datasets {
     if dataset.has_expired(@records, @policy, @updated) { dataset.warn(start) }
@@ -161,11 +187,25 @@ pub fn Ledger.record_warnings(edit self, now: Moment) {
 
 // Remembers the deadlines of the warnings that stand, since those may yet be withdrawn.
 fn Ledger.promise_deadlines(edit self) {
+  claim @has_promised(@datasets, @policy)
+  claim identical(self, Ledger { ..old self, promised: @promised, longest_notice: @longest_notice })
+
   for dataset in @datasets {
     for member in dataset.members {
       warned = member.warned else continue
       @promised = max(@promised, warned + @policy.notice)
       @longest_notice = max(@longest_notice, @policy.notice)
+    }
+  }
+}
+
+// Whether the ledger remembers the deadline of each of these warnings, and its notice period.
+spec fn Ledger.has_promised(self, warned_of: [Dataset], terms: Policy) -> Bool {
+  every dataset in warned_of {
+    every member in dataset.members {
+      if member.warned is some(warned) {
+        @promised >= warned + terms.notice and @longest_notice >= terms.notice
+      }
     }
   }
 }
@@ -188,27 +228,133 @@ pub fn Ledger.files_past_notice(self, now: Moment) -> Set<Inode> {
 // nothing that gets their inode numbers is taken for them. They aren't forgotten yet, since a
 // failing disk may bring them back.
 pub fn Ledger.record_removals(edit self, removed: Map<Text, Set<Inode>>, now: Moment) {
+  // The datasets lose just the names of those files, and stay as complete as they were.
+  claim every dataset in @datasets {
+    any before in old @datasets { is_rest_of(before, removed, dataset) }
+  }
+
+  claim every before in old @datasets {
+    every member in before.members {
+      was_removed(before, removed, member)
+        or any dataset in @datasets { is_rest_of(before, removed, dataset) }
+    }
+  }
+
+  // A file that has lost its last name is missing, and its folder doesn't vouch for it. The record
+  // of one that still has a name is as it was.
+  claim every before in old @datasets {
+    every member in before.members {
+      if was_removed(before, removed, member)
+          and not has_a_name(@datasets, member.inode)
+          and @records.get(member.inode) is some(record) {
+        record.missing_since is not none and record.latest.folder is none
+      }
+    }
+  }
+
+  claim every inode, record in old @records {
+    if has_a_name(@datasets, inode) { @records.get(inode) == record }
+  }
+
+  gone = drop_names(edit @datasets, removed)
+  mark_as_gone(edit @records, gone, now)
+  spec emptied = @datasets
+  @datasets.retain(dataset => not dataset.members.is_empty() or not dataset.is_complete)
+  prove every inode: Inode { has_a_name(@datasets, inode) == has_a_name(emptied, inode) }
+}
+
+// Takes the removed files out of their datasets. Returns those that have no name left, since a
+// file may still have a hard link in another dataset.
+fn drop_names(edit all: [Dataset], removed: Map<Text, Set<Inode>>) -> Set<Inode> {
+  claim all.size == (old all).size
+  claim every index, before in old all { is_rest_of(before, removed, all[index]) }
+  claim every inode in result { not has_a_name(all, inode) }
+  claim every before in old all {
+    every member in before.members {
+      if was_removed(before, removed, member) {
+        result.has(member.inode) or has_a_name(all, member.inode)
+      }
+    }
+  }
+
   var gone = Set<Inode>()
-  for edit dataset in @datasets {
+  for at, edit dataset in all {
+    invariant every before in (old all)[..at] {
+      every member in before.members {
+        if was_removed(before, removed, member) { gone.has(member.inode) }
+      }
+    }
+
     files = removed.get(dataset.name) else continue
     dataset.members.retain(member => not files.has(member.inode))
     gone.add_all(files)
   }
 
-  // A file may still have a hard link in another dataset.
-  for dataset in @datasets {
-    for member in dataset.members { _ = gone.swap_remove(member.inode) }
+  spec dropped = gone
+  for at, dataset in all {
+    invariant every inode in dropped { gone.has(inode) or has_a_name(all, inode) }
+    invariant every index in 0..at {
+      every kept in all[index].members { not gone.has(kept.inode) }
+    }
+
+    for done, member in dataset.members {
+      invariant every index in 0..at {
+        every kept in all[index].members { not gone.has(kept.inode) }
+      }
+
+      invariant every kept in dataset.members[..done] { not gone.has(kept.inode) }
+      invariant every inode in dropped { gone.has(inode) or has_a_name(all, inode) }
+
+      _ = gone.swap_remove(member.inode)
+    }
   }
 
-  for inode, edit record in @records {
+  gone
+}
+
+fn mark_as_gone(edit records: Records, gone: Set<Inode>, now: Moment) {
+  claim every inode, _ in records { (old records).has(inode) }
+  claim every inode, record in old records {
+    records.get(inode) == if gone.has(inode) { record.left_its_folder(now) } else { record }
+  }
+
+  for inode, edit record in records {
     if gone.has(inode) { record = record.left_its_folder(now) }
   }
+}
 
-  @datasets.retain(dataset => not dataset.members.is_empty() or not dataset.is_complete)
+spec fn was_removed(dataset: Dataset, removed: Map<Text, Set<Inode>>, member: Member) -> Bool {
+  removed.get(dataset.name) is some(files) and files.has(member.inode)
+}
+
+spec fn is_rest_of(before: Dataset, removed: Map<Text, Set<Inode>>, after: Dataset) -> Bool {
+  after.name == before.name
+    and after.is_complete == before.is_complete
+    and (every member in after.members {
+      before.members.has(member) and not was_removed(before, removed, member)
+    })
+    and every member in before.members {
+      after.members.has(member) or was_removed(before, removed, member)
+    }
+}
+
+spec fn has_a_name(all: [Dataset], inode: Inode) -> Bool {
+  any dataset in all {
+    any member in dataset.members { member.inode == inode }
+  }
 }
 
 // The warnings were given on the old terms, so they're withdrawn. The next scan regroups the files.
 pub fn Ledger.set_policy(edit self, policy: Policy) {
+  claim @policy == policy and datasets.are_alike(@datasets, old @datasets)
+  claim identical(@records, old @records)
+  claim if policy == old @policy {
+    identical(self, old self)
+  } else {
+    @has_promised(old @datasets, old @policy)
+      and every dataset in @datasets { dataset.is_unwarned() }
+  }
+
   if policy == @policy { return }
   @promise_deadlines()  // A ledger from an earlier version hasn't done so yet.
   for edit dataset in @datasets { dataset.withdraw_warning() }
@@ -217,6 +363,29 @@ pub fn Ledger.set_policy(edit self, policy: Policy) {
 
 // Recovers from runs whose clock was ahead. Nobody knows how long their warnings have stood.
 pub fn Ledger.reset_clock(edit self, now: Moment) {
+  claim if now >= old @updated {
+    identical(self, old self)
+  } else {
+    @updated == now and every dataset in @datasets { dataset.is_unwarned() }
+  }
+
+  // Only future dates move, and only as far as the present.
+  claim datasets.are_alike(@datasets, old @datasets)
+  claim every inode, _ in @records { (old @records).has(inode) }
+  claim if now < old @updated {
+    every inode, record in old @records {
+      @records.get(inode) is some(next) and history.is_capped(record, now, next)
+    }
+  }
+
+  // A deadline that a good clock could have given stands. No other holds things up for longer.
+  claim @longest_notice == old @longest_notice
+  claim if old @promised <= now + @longest_notice {
+    @promised == old @promised
+  } else if now < old @updated {
+    now + @longest_notice <= @promised <= now + max(@longest_notice, old @promised - old @updated)
+  }
+
   if now >= @updated { return }
   for _, edit record in @records { record = record.no_later_than(now) }
   for edit dataset in @datasets { dataset.withdraw_warning() }
