@@ -6,6 +6,8 @@ import ./notices
 import ./policy { Policy }
 import ./survey { Survey }
 import ./sweeps { Sweeps }
+import ./aging
+import ./membership
 
 pub type Ledger {
   // The scratch folder's absolute path.
@@ -26,19 +28,15 @@ pub type Ledger {
   claim every method except [record_warnings] {
     datasets.has_no_new_warning(old @datasets, @datasets)
   }
-  claim every method except [record_scan, reset_clock] { has_same_ages(old @records, @records) }
+  claim every method except [record_scan, reset_clock] {
+    aging.has_same_ages(old @records, @records)
+  }
   claim every method except [set_policy] { @policy == old @policy }
   claim every method except [reset_clock] {
     @promised >= old @promised and @longest_notice >= old @longest_notice
   }
 
 pub Ledger is Bytes { is_saved = true }
-
-spec fn has_same_ages(before: Records, after: Records) -> Bool {
-  (every inode, record in before {
-    after.get(inode) is some(kept) and history.remembers(record, kept)
-  }) and every inode, _ in after { before.has(inode) }
-}
 
 pub fn Ledger.new(scratch: Str, policy: Policy, now: Moment) -> Ledger {
   Ledger { scratch, policy, updated: now }
@@ -51,34 +49,26 @@ pub fn Ledger.recall(self, inode: Inode, stamp: Stamp) -> Reading? {
 
 // Whether this is a recorded file, with the same contents and owner.
 pub fn Ledger.is_as_recorded(self, inode: Inode, seen: Sighting) -> Bool {
-  claim result == is_as_before(@records, inode, seen)
+  claim result == aging.is_as_before(@records, inode, seen)
 
   @records.get(inode) is some(record)
     and record.is_unchanged(seen)
     and record.latest.owner == seen.owner
 }
 
-pub spec fn is_as_before(records: Records, inode: Inode, seen: Sighting) -> Bool {
-  records.get(inode) is some(record)
-    and history.recognizes(record, seen)
-    and record.latest.reading.digest == seen.reading.digest
-    and record.latest.owner == seen.owner
-}
-
 // Takes in a survey. `now` is when it ended, so that nothing is dated before it was seen.
 pub fn Ledger.record_scan(edit self, survey: Survey, now: Moment) {
-  claim are_updated(old @records, survey, @policy, now, @records)
+  claim aging.are_updated(old @records, survey, @policy, now, @records)
   claim survey.is_grouped_as(@policy, @datasets)
   claim @updated == now
 
   // A warning stays only on a file with the same contents and owner, in a dataset that's listed.
-  claim datasets.has_no_new_warning(old @datasets, @datasets)
   claim every dataset in @datasets {
     every member in dataset.members {
       if member.warned is not none {
         @is_listed(dataset)
           and survey.files.get(member.inode) is some(seen)
-          and is_as_before(old @records, member.inode, seen)
+          and aging.is_as_before(old @records, member.inode, seen)
       }
     }
   }
@@ -88,7 +78,7 @@ pub fn Ledger.record_scan(edit self, survey: Survey, now: Moment) {
     every member in dataset.members {
       if @is_listed(dataset)
           and survey.files.get(member.inode) is some(seen)
-          and is_as_before(old @records, member.inode, seen) {
+          and aging.is_as_before(old @records, member.inode, seen) {
         notices.is_carried(old @datasets, @datasets, dataset.name, member.inode, member.warned)
       }
     }
@@ -103,29 +93,13 @@ pub fn Ledger.record_scan(edit self, survey: Survey, now: Moment) {
   sweeps.note(edit @sweeps, @datasets, @records, found, survey.files, now)
   @sweeps.retain((_, swept) => now - swept.last < @policy.keep)
 
-  update_records(edit @records, survey, @policy, now)
-  spec carried = found
-  withdraw_unless_expired(edit found, @records, @policy, now)
+  aging.update_records(edit @records, survey, @policy, now)
+  membership.withdraw_unless_expired(edit found, @records, @policy, now)
   prove datasets.are_alike(found, grouped)
   proof survey.regroups(@policy, grouped, found)
   proof notices.ignores_warnings(old @datasets, grouped, found)
   @datasets = found
   @updated = now
-}
-
-fn withdraw_unless_expired(edit all: [Dataset], records: Records, policy: Policy, now: Moment) {
-  claim datasets.are_alike(all, old all)
-  claim every index, dataset in all {
-    if dataset.has_expired(records, policy, now) {
-      dataset == (old all)[index]
-    } else {
-      dataset.is_unwarned()
-    }
-  }
-
-  for edit dataset in all {
-    if not dataset.has_expired(records, policy, now) { dataset.withdraw_warning() }
-  }
 }
 
 // The datasets that the warning lists name: those that had expired at the latest scan.
@@ -230,13 +204,13 @@ pub fn Ledger.files_past_notice(self, now: Moment) -> Set<Inode> {
 pub fn Ledger.record_removals(edit self, removed: Map<Text, Set<Inode>>, now: Moment) {
   // The datasets lose just the names of those files, and stay as complete as they were.
   claim every dataset in @datasets {
-    any before in old @datasets { is_rest_of(before, removed, dataset) }
+    any before in old @datasets { membership.is_rest_of(before, removed, dataset) }
   }
 
   claim every before in old @datasets {
     every member in before.members {
-      was_removed(before, removed, member)
-        or any dataset in @datasets { is_rest_of(before, removed, dataset) }
+      membership.was_removed(before, removed, member)
+        or any dataset in @datasets { membership.is_rest_of(before, removed, dataset) }
     }
   }
 
@@ -244,8 +218,8 @@ pub fn Ledger.record_removals(edit self, removed: Map<Text, Set<Inode>>, now: Mo
   // of one that still has a name is as it was.
   claim every before in old @datasets {
     every member in before.members {
-      if was_removed(before, removed, member)
-          and not has_a_name(@datasets, member.inode)
+      if membership.was_removed(before, removed, member)
+          and not membership.has_a_name(@datasets, member.inode)
           and @records.get(member.inode) is some(record) {
         record.missing_since is not none and record.latest.folder is none
       }
@@ -253,94 +227,15 @@ pub fn Ledger.record_removals(edit self, removed: Map<Text, Set<Inode>>, now: Mo
   }
 
   claim every inode, record in old @records {
-    if has_a_name(@datasets, inode) { @records.get(inode) == record }
+    if membership.has_a_name(@datasets, inode) { @records.get(inode) == record }
   }
 
-  gone = drop_names(edit @datasets, removed)
-  mark_as_gone(edit @records, gone, now)
+  gone = membership.drop_names(edit @datasets, removed)
+  aging.mark_as_gone(edit @records, gone, now)
   spec emptied = @datasets
   @datasets.retain(dataset => not dataset.members.is_empty() or not dataset.is_complete)
-  prove every inode: Inode { has_a_name(@datasets, inode) == has_a_name(emptied, inode) }
-}
-
-// Takes the removed files out of their datasets. Returns those that have no name left, since a
-// file may still have a hard link in another dataset.
-fn drop_names(edit all: [Dataset], removed: Map<Text, Set<Inode>>) -> Set<Inode> {
-  claim all.size == (old all).size
-  claim every index, before in old all { is_rest_of(before, removed, all[index]) }
-  claim every inode in result { not has_a_name(all, inode) }
-  claim every before in old all {
-    every member in before.members {
-      if was_removed(before, removed, member) {
-        result.has(member.inode) or has_a_name(all, member.inode)
-      }
-    }
-  }
-
-  var gone = Set<Inode>()
-  for at, edit dataset in all {
-    invariant every before in (old all)[..at] {
-      every member in before.members {
-        if was_removed(before, removed, member) { gone.has(member.inode) }
-      }
-    }
-
-    files = removed.get(dataset.name) else continue
-    dataset.members.retain(member => not files.has(member.inode))
-    gone.add_all(files)
-  }
-
-  spec dropped = gone
-  for at, dataset in all {
-    invariant every inode in dropped { gone.has(inode) or has_a_name(all, inode) }
-    invariant every index in 0..at {
-      every kept in all[index].members { not gone.has(kept.inode) }
-    }
-
-    for done, member in dataset.members {
-      invariant every index in 0..at {
-        every kept in all[index].members { not gone.has(kept.inode) }
-      }
-
-      invariant every kept in dataset.members[..done] { not gone.has(kept.inode) }
-      invariant every inode in dropped { gone.has(inode) or has_a_name(all, inode) }
-
-      _ = gone.swap_remove(member.inode)
-    }
-  }
-
-  gone
-}
-
-fn mark_as_gone(edit records: Records, gone: Set<Inode>, now: Moment) {
-  claim every inode, _ in records { (old records).has(inode) }
-  claim every inode, record in old records {
-    records.get(inode) == if gone.has(inode) { record.left_its_folder(now) } else { record }
-  }
-
-  for inode, edit record in records {
-    if gone.has(inode) { record = record.left_its_folder(now) }
-  }
-}
-
-spec fn was_removed(dataset: Dataset, removed: Map<Text, Set<Inode>>, member: Member) -> Bool {
-  removed.get(dataset.name) is some(files) and files.has(member.inode)
-}
-
-spec fn is_rest_of(before: Dataset, removed: Map<Text, Set<Inode>>, after: Dataset) -> Bool {
-  after.name == before.name
-    and after.is_complete == before.is_complete
-    and (every member in after.members {
-      before.members.has(member) and not was_removed(before, removed, member)
-    })
-    and every member in before.members {
-      after.members.has(member) or was_removed(before, removed, member)
-    }
-}
-
-spec fn has_a_name(all: [Dataset], inode: Inode) -> Bool {
-  any dataset in all {
-    any member in dataset.members { member.inode == inode }
+  prove every inode: Inode {
+    membership.has_a_name(@datasets, inode) == membership.has_a_name(emptied, inode)
   }
 }
 
@@ -395,91 +290,4 @@ pub fn Ledger.reset_clock(edit self, now: Moment) {
   // than a whole notice. An earlier version didn't save that, so what was left of it counts too.
   @promised = min(@promised, now + max(@longest_notice, @promised - @updated))
   @updated = now
-}
-
-// What a scan does to the records. They're found by inode number and never by name, which is how
-// renames are followed.
-pub spec fn are_updated(
-  before: Records,
-  survey: Survey,
-  policy: Policy,
-  now: Moment,
-  after: Records,
-) -> Bool {
-  (every inode, seen in survey.files {
-    after.get(inode) is some(record)
-      and record.latest == seen
-      and record.missing_since is none
-      and history.follows(before.get(inode), seen, now, record)
-  })
-    and (every inode, record in before {
-      if not survey.files.has(inode) {
-        is_kept_while_missing(record, survey, policy, now, after.get(inode))
-      }
-    })
-    and every inode, _ in after { before.has(inode) or survey.files.has(inode) }
-}
-
-// A missing file is remembered for the keep period. Its folder vouches for it until a scan has
-// listed that folder without it.
-spec fn is_kept_while_missing(
-  record: Record,
-  survey: Survey,
-  policy: Policy,
-  now: Moment,
-  next: Record?,
-) -> Bool {
-  opaque
-  since = record.missing_since else now
-  kept = next else return now - since >= policy.keep
-  was_looked_for = record.latest.folder is some(folder) and survey.listed.has(folder)
-  history.remembers(record, kept)
-    and kept.missing_since == since
-    and kept.latest.folder == if was_looked_for { none } else { record.latest.folder }
-}
-
-fn update_records(edit records: Records, survey: Survey, policy: Policy, now: Moment) {
-  claim are_updated(old records, survey, policy, now, records)
-
-  var next: Records = Map()
-  for inode, record in records {
-    invariant every other, _ in next { records.has(other) and not _rest.has(other) }
-    invariant every other, known in records {
-      if not _rest.has(other) and not survey.files.has(other) {
-        is_kept_while_missing(known, survey, policy, now, next.get(other))
-      }
-    }
-
-    if survey.files.has(inode) { continue }
-    if keep_missing(record, survey, policy, now) is some(kept) { next[inode] = kept }
-  }
-
-  spec missing = next
-  for inode, seen in survey.files {
-    invariant every other: Inode {
-      if not survey.files.has(other) { next.get(other) == missing.get(other) }
-    }
-
-    invariant every other, sighting in survey.files {
-      if not _rest.has(other) {
-        next.get(other) is some(record)
-          and record.latest == sighting
-          and record.missing_since is none
-          and history.follows(records.get(other), sighting, now, record)
-      }
-    }
-
-    next[inode] = history.observe(records.get(inode), seen, now)
-  }
-
-  records = next
-}
-
-// A scan misses a file that's renamed under it, so a missing file is remembered for a while.
-fn keep_missing(record: Record, survey: Survey, policy: Policy, now: Moment) -> Record? {
-  claim is_kept_while_missing(record, survey, policy, now, result)
-
-  if record.missing_since is some(since) and now - since >= policy.keep { return none }
-  has_left = record.latest.folder is some(folder) and survey.listed.has(folder)
-  if has_left { record.left_its_folder(now) } else { record.missed(now) }
 }
