@@ -85,6 +85,20 @@ pub fn remove(state: Path, scratch: Path, is_dry_run: Bool) -> Completion {
     removal.remove_dataset never called and store.save never called
   }
 
+  // What goes is one of the datasets that were just scanned and saved, judged by the clock.
+  claim before removal.remove_dataset(_, judged, dataset, now, _) {
+    judged.datasets.has(dataset)
+      and read_clock returned now
+      and last store.save(_, saved) returned _
+      and identical(saved, judged)
+  }
+
+  // That scan was told to read each of its files again.
+  claim before removal.remove_dataset(_, _, dataset, _, _) {
+    last refresh(_, _, read_again) returned _
+      and every member in dataset.members { read_again.has(member.inode) }
+  }
+
   _lock = store.lock(state)
   var ledger = store.load(state)
   top = open_scratch(state, scratch, ledger)
@@ -159,7 +173,7 @@ pub fn print_report(state: Path, dataset_name: Str?) {
 
 // A clock that has gone back would date new files in the past.
 fn read_clock(ledger: Ledger) -> Moment {
-  claim if succeeds { result >= ledger.updated }
+  claim if succeeds { result >= ledger.updated and last Clock.now returned result }
 
   now = Clock.now()
   if now >= ledger.updated { return now }
@@ -183,6 +197,18 @@ fn open_scratch(state: Path, scratch: Path, ledger: Ledger) -> io.Folder {
 
 // Scans the scratch folder into the ledger. It reads those in `read_again` whatever their stamps.
 fn refresh(edit ledger: Ledger, top: io.Folder, read_again: Set<Inode> = Set()) -> Completion {
+  claim datasets.has_no_new_warning(old ledger.datasets, ledger.datasets)
+  claim ledger.policy == old ledger.policy
+
+  // Files are dated by a time that's read after they were seen.
+  claim before Ledger.record_scan(_, survey, now) {
+    last scanner.scan returned found and identical(found, survey) and last read_clock returned now
+  }
+
+  claim before Ledger.record_scan(_, _, _) {
+    after scanner.scan returned _ { read_clock returned _ }
+  }
+
   found = scanner.scan(top, datasets.everything, (inode, stamp) => {
     if read_again.has(inode) { none } else { ledger.recall(inode, stamp) }
   })

@@ -1,13 +1,13 @@
 // The program's own record of a scratch folder, and each way that it changes.
 import bytes { Bytes }
-import ./datasets { Dataset, Member, Records }
-import ./history { Inode, Reading, Record, Sighting, Stamp }
+import ./aging
+import ./datasets { Dataset, Records }
+import ./history { Inode, Reading, Sighting, Stamp }
+import ./membership
 import ./notices
 import ./policy { Policy }
 import ./survey { Survey }
 import ./sweeps { Sweeps }
-import ./aging
-import ./membership
 
 pub type Ledger {
   // The scratch folder's absolute path.
@@ -186,6 +186,14 @@ spec fn Ledger.has_promised(self, warned_of: [Dataset], terms: Policy) -> Bool {
 
 // The files whose notice has ended in some dataset. Only they can be due at `now`.
 pub fn Ledger.files_past_notice(self, now: Moment) -> Set<Inode> {
+  claim every dataset in @datasets {
+    every member in dataset.members {
+      if member.warned is some(warned) and now - warned >= @policy.notice {
+        result.has(member.inode)
+      }
+    }
+  }
+
   var files = Set<Inode>()
   for dataset in @datasets {
     for member in dataset.members {

@@ -7,9 +7,11 @@ import ./ledger { Ledger }
 import ./policy { Depth, Period, Policy }
 import ./removal
 
-// The claims on these two commands cover every removal and every new notice.
+// The claims on these functions cover every removal, every new notice and every new age.
 claim never uses removal.remove_dataset except [commands.remove]
 claim never uses Ledger.record_warnings except [commands.warn]
+claim never uses Ledger.record_scan except [commands.refresh]
+claim never uses Ledger.reset_clock except [commands.reset_clock]
 
 // Expires scratch data by when its contents really changed.
 data Options {

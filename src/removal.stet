@@ -5,6 +5,7 @@
 import codec
 import file_details
 import io
+import ./aging
 import ./datasets { Dataset, Member }
 import ./history { Inode, Record, Sighting, Stamp }
 import ./ledger { Ledger }
@@ -28,6 +29,12 @@ pub fn remove_dataset(
 ) {
   proved require dataset.is_due(ledger.records, ledger.policy, now)
   claim before io.Folder.remove(_, _, _) { recheck returned _ }
+
+  // Only a file that was judged goes, and it's checked against its own record.
+  claim never uses io.Folder.remove except [remove_if_unchanged]
+  claim before remove_if_unchanged(_, _, inode, record, _) {
+    is_judged(dataset, inode) and ledger.records.get(inode) == record
+  }
 
   found = recheck(top, ledger, dataset)
   for member in found.names {
@@ -73,20 +80,40 @@ expect folder_above_both("a", "a/b") is none
 
 // Returns what the dataset holds now, or fails if any of that isn't what was judged.
 fn recheck(top: io.Folder, ledger: Ledger, dataset: Dataset) -> Survey {
+  claim if succeeds {
+    last scanner.scan returned found and identical(found, result)
+  }
+
+  claim if succeeds {
+    result.gaps.is_empty() and every name in result.names {
+      is_judged(dataset, name.inode)
+        and result.files.get(name.inode) is some(seen)
+        and aging.is_as_before(ledger.records, name.inode, seen)
+    }
+  }
+
   found = scanner.scan(top, dataset.extent(), (inode, stamp) => ledger.recall(inode, stamp))
   for gap in found.gaps {
     if gap.cause is :failed(reason) { fail top.error(gap.path, reason) }
   }
 
   judged = Set.of(dataset.members.map(member => member.inode))
-  is_as_judged =
-    found.files.all((inode, seen) => judged.has(inode) and ledger.is_as_recorded(inode, seen))
+  is_as_judged = found.names.all(name => {
+    judged.has(name.inode)
+      and found.files.get(name.inode) is some(seen)
+      and ledger.is_as_recorded(name.inode, seen)
+  })
+
   if not is_as_judged or not found.gaps.is_empty() { fail Hold.changed }
   for member in found.names {
     if top.is_open_for_writing(member.path) == true { fail Hold.open_for_writing }
   }
 
   found
+}
+
+spec fn is_judged(dataset: Dataset, inode: Inode) -> Bool {
+  any member in dataset.members { member.inode == inode }
 }
 
 fn remove_file(top: io.Folder, member: Member, record: Record, has_lost_a_link: Bool) {
