@@ -1,11 +1,15 @@
 // These tests run the real main on a simulated machine.
 import file_details
+import random
 import sim
 import system { FileTime }
+import unix { FileInfo }
 import server/scenarios {
   CommandResult, check_concurrent, main_host, move_clock, read_file, read_file_bytes, run_command,
   write_file,
 }
+import ./model { Entry, Model }
+import ./users { BirthTimes, Users }
 
 // Starts with three files in two datasets, and a ledger that has yet to see them.
 fn with_scratch(scene: fn()) {
@@ -390,93 +394,47 @@ test "two commands at once act as if one ran after the other" with scenarios {
   )
 }
 
-table Slot | dataset: Str | path: Str {
-  a_sub_y  | "p/a"        | "p/a/sub/y"
-  a_x      | "p/a"        | "p/a/x"
-  b_z      | "p/b"        | "p/b/z"
-  loose    | "p/."        | "p/loose"
+fn main_with_birth_times() -> u8 {
+  with FileInfo = BirthTimes {} { main() }
 }
 
-type Action =
-  | nothing
-  | write(Slot)
-  | unpack(Slot)
-  | touch(Slot)
-  | rewrite_same(Slot)
-  | rename(Slot, Slot)
-  | delete(Slot)
-
-table Pause     | days: Int {
-  day           | 1
-  nearly_notice | 13
-  notice        | 14
-  nearly_keep   | 59
-  keep          | 60
+fn paths_of_files(disk: [Entry]) -> List<Text> {
+  disk.filter(entry => entry.kind is not :folder).map(entry => copy entry.path)
 }
 
-type Run = scan | warn | remove
-data Step { action: Action, pause: Pause, run: Run }
+// Runs a command and the model side by side.
+fn check_command(edit model: Model, command: Str) {
+  before = users.view_scratch()
+  ran = run_command("-s state {command} scratch")
+  expect ran.exit_code == if model.scan(before) { 0 } else { 1 }
+  if command == "warn" { model.warn() }
+  gone = if command == "remove" { model.remove() } else { [] }
+  expect paths_of_files(users.view_scratch())
+    == paths_of_files(before).filter(path => not gone.has(path))
+}
 
-// The days when a scan first saw a file's present contents, and when it was warned of.
-data ModelFile { seen: Int? = none, warned: Int? = none }
-data Model { today: Int, files: Map<Slot, ModelFile> }
-
-// Takes a user's action both on the disk and in the model.
-fn Model.act(edit self, action: Action) {
-  in_scratch(top => for folder in ["p/a/sub", "p/b"] { top.make_folders(folder) })
-  match action {
-    :write(slot) | :unpack(slot) => {
-      write_file("scratch/{slot.path}", "results of day {@today}")
-      if action is :unpack(_) { touch(slot.path, Moment.epoch()) }
-      @files[slot] = ModelFile {}
-    }
-    :touch(slot) if @files.has(slot) => touch(slot.path)
-    :rewrite_same(slot) if @files.has(slot) =>
-      in_scratch(top => top.open_to_write(slot.path).write_at(0, top.read(slot.path)))
-    :rename(from, to) if from != to => if @files.swap_remove(from) is some(file) {
-      in_scratch(top => top.rename(from.path, to.path))
-      @files[to] = file
-    }
-    :delete(slot) => {
-      in_scratch(top => top.remove(slot.path))
-      _ = @files.swap_remove(slot)
-    }
-    else => {}
+// The periods are short, so that many steps fall on the very day that one ends.
+fn check_against_model(seed: u64, has_birth_times: Bool) {
+  var rng = random.stream(seed, 1), people = Users(seed)
+  var model = Model(has_birth_times, model.Terms { keep: 4, notice: 3, depth: 2 })
+  main_host().run_function(() => io.make_folders("scratch"))
+  _ = purge("init scratch --keep 4d --notice 3d --depth 2")
+  for _ in 0..50 {
+    if paths_of_files(users.view_scratch()).size < 3 { people.fill() }
+    for _ in 0..rng.below(4) { people.act() }
+    days = rng.below(3)
+    pass_days(days)
+    model.today += days
+    check_command(edit model, rng.choice(["scan", "warn", "warn", "remove", "remove"]) else "scan")
   }
 }
 
-fn Model.run(edit self, command: Run) {
-  today = @today
-  for _, edit file in @files { file.seen = file.seen else today }
-  for dataset in ["p/a", "p/b", "p/."] {
-    slots = @files.keys().filter(slot => slot.dataset == dataset)
-    has_expired = slots.all(slot => @files[slot].seen is some(day) and today - day >= 60)
-    warned = slots.map(slot => @files[slot].warned else today).max() else continue
-    for slot in slots {
-      if not has_expired {
-        @files[slot].warned = none
-      } else if command is :warn {
-        @files[slot].warned = warned
-      } else if command is :remove and today - warned >= 14 {
-        _ = @files.swap_remove(slot)
-      }
-    }
-  }
-}
-
-test "the same files go as in a model of the spec" (steps: List<Step>) with scenarios {
+test "it does as a model of the spec does, on a disk with birth times" (seed: u64) with scenarios {
   set_time_limit(120s)
-  with_expired_scratch(() => {
-    _ = purge("warn scratch")
-    var model = Model { today: 60, files: Map() }
-    for slot in [Slot.a_sub_y, :a_x, :b_z] { model.files[slot] = ModelFile { seen: 0, warned: 60 } }
-    for step in steps {
-      model.act(step.action)
-      model.today += step.pause.days
-      pass_days(step.pause.days)
-      model.run(step.run)
-      _ = purge("{step.run.name} scratch")
-      expect files_left() == model.files.keys().map(slot => copy slot.path).sorted()
-    }
-  })
+  scenarios.run(main_with_birth_times, autostart: false, () => check_against_model(seed, true))
+}
+
+test "it does as a model of the spec does, on a disk with none" (seed: u64) with scenarios {
+  set_time_limit(120s)
+  scenarios.run(main, autostart: false, () => check_against_model(seed, false))
 }

@@ -1,0 +1,196 @@
+// A slow, plain model of SPEC.md and NOTES.md, which counts in days. It shares no code with the
+// program, and sees only what's on the disk before each command.
+import system { FileKind, FileTime }
+
+// A name in the scratch folder.
+pub data Entry {
+  path: Text,
+  kind: FileKind,
+  inode: Int,
+  // No two files ever have the same one.
+  serial: Int,
+  owner: Int,
+  contents: Text,
+  modified: FileTime,
+  status_changed: FileTime,
+  is_forbidden: Bool,
+}
+
+pub data Terms { keep: Int, notice: Int, depth: Int }
+
+// A file as it was last seen. `folder` is the serial number of the folder that vouches for it.
+data Known { entry: Entry, changed: Int, folder: Int?, missing_since: Int? = none }
+
+// A name that the last scan found.
+data Name { path: Text, inode: Int, dataset: Text, warned: Int? }
+
+pub type Model {
+  has_birth_times: Bool,
+  terms: Terms,
+  pub today: Int = 0,
+  known: Map<Int, Known> = Map(),
+  names: List<Name> = [],
+  // The datasets that the last scan couldn't examine in full.
+  held: Set<Text> = Set(),
+}
+
+pub fn Model.new(has_birth_times: Bool, terms: Terms) -> Model { Model { has_birth_times, terms } }
+
+fn folder_above(path: Str) -> Text {
+  names = path.split('/').list()
+  names[..names.size - 1].join("/")
+}
+
+fn Model.dataset_of(self, folder: Str) -> Text {
+  var name = "{folder}"
+  if folder.is_empty() { return "." }
+  if name.count("/") + 1 < @terms.depth { return "{name}/." }
+  while name.count("/") + 1 > @terms.depth { name = folder_above(name) }
+  name
+}
+
+pub fn Model.has_birth_time(self, entry: Entry) -> Bool {
+  @has_birth_times and entry.kind is not :link
+}
+
+// Whether `entry` is a known file with the same contents. `folder` is the one that it's in.
+fn Model.is_unchanged(self, entry: Entry, folder: Int?) -> Bool {
+  known = @known.get(entry.inode) else return false
+  if (known.entry.kind, known.entry.contents) != (entry.kind, entry.contents) { return false }
+  if @has_birth_time(entry) { return known.entry.serial == entry.serial }
+  if known.missing_since is none or known.entry.status_changed == entry.status_changed {
+    return true
+  }
+
+  folder is not none and folder == known.folder
+}
+
+// Returns whether all could be examined.
+pub fn Model.scan(edit self, disk: [Entry]) -> Bool {
+  // The simulated disk enforces only the modes of the program's own user.
+  closed = disk.filter(entry => entry.is_forbidden and entry.owner == 0)
+  reached = disk.filter(entry => not closed.any(above => entry.path.starts_with("{above.path}/")))
+  gaps = reached.filter(entry => closed.has(entry))
+  folders = reached.filter(entry => entry.kind is :folder and not gaps.has(entry))
+  files = reached.filter(entry => entry.kind is not :folder and not gaps.has(entry))
+
+  var homes = Map<Int, Int>()
+  for file in files {
+    folder = folders.first_where(folder => folder.path == folder_above(file.path))
+    if @has_birth_times and folder is some(home) { homes[file.inode] = home.serial }
+  }
+
+  unchanged =
+    Set.of(files.filter(file => @is_unchanged(file, homes.get(file.inode))).map(file => file.inode))
+  @find_names(files, unchanged)
+  @update_known(files, folders, homes, unchanged)
+  @held = Set.of(
+    gaps.map(
+      gap => @dataset_of(if gap.kind is :folder { gap.path } else { folder_above(gap.path) })
+    )
+  )
+  expired = @datasets().filter(dataset => @has_expired(dataset))
+  for edit name in @names {
+    if not expired.has(name.dataset) { name.warned = none }
+  }
+
+  gaps.is_empty()
+}
+
+fn Model.find_names(edit self, files: [Entry], unchanged: Set<Int>) {
+  var found = files.map(file => Name {
+    path: file.path,
+    inode: file.inode,
+    dataset: @dataset_of(folder_above(file.path)),
+    warned: none,
+  })
+
+  for index, file in files {
+    if unchanged.has(file.inode) and @known[file.inode].entry.owner == file.owner {
+      found[index].warned = warning_in(
+        found[index].dataset,
+        @names.filter(name => name.inode == file.inode),
+        found.filter(name => name.inode == file.inode),
+      )
+    }
+  }
+
+  @names = found
+}
+
+// The warning that a file has in a dataset, given its names at the last scan and at this one.
+fn warning_in(dataset: Str, before: [Name], after: [Name]) -> Int? {
+  if before.first_where(name => name.dataset == dataset) is some(stayed) { return stayed.warned }
+  left = before.filter(name => after.all(other => other.dataset != name.dataset))
+  joined = after.filter(name => before.all(other => other.dataset != name.dataset))
+  has_new_link = count_datasets(joined) > count_datasets(left)
+  if has_new_link or left.any(name => name.warned is none) { return none }
+  left.filter_map(name => name.warned).max()
+}
+
+fn count_datasets(names: [Name]) -> Int { Set.of(names.map(name => copy name.dataset)).size }
+
+fn Model.update_known(
+  edit self,
+  files: [Entry],
+  folders: [Entry],
+  homes: Map<Int, Int>,
+  unchanged: Set<Int>,
+) {
+  for file in files {
+    changed = if unchanged.has(file.inode) { @known[file.inode].changed } else { @today }
+    @known[file.inode] = Known { entry: file, changed, folder: homes.get(file.inode) }
+  }
+
+  (today, keep) = (@today, @terms.keep)
+  for inode, edit known in @known {
+    if files.any(file => file.inode == inode) { continue }
+    known.missing_since = known.missing_since else today
+    if folders.any(folder => folder.serial == known.folder) { known.folder = none }
+  }
+
+  @known.retain((_, known) => today - (known.missing_since else today) < keep)
+}
+
+fn Model.datasets(self) -> List<Text> {
+  Set.of(@names.map(name => copy name.dataset)).union(@held).keys().sorted()
+}
+
+fn Model.names_in(self, dataset: Str) -> List<Name> {
+  @names.filter(name => name.dataset == dataset)
+}
+
+fn Model.has_expired(self, dataset: Str) -> Bool {
+  not @held.has(dataset)
+    and @names_in(dataset).all(name => @today - @known[name.inode].changed >= @terms.keep)
+}
+
+// The day that a dataset's notice ends, if all of it has been warned of.
+fn Model.deadline(self, dataset: Str) -> Int? {
+  names = @names_in(dataset)
+  if names.any(name => name.warned is none) { return none }
+  (try names.filter_map(name => name.warned).max()) + @terms.notice
+}
+
+pub fn Model.warn(edit self) {
+  for dataset in @datasets() {
+    if not @has_expired(dataset) { continue }
+    warned = @names_in(dataset).map(name => name.warned else @today).max()
+    for edit name in @names {
+      if name.dataset == dataset { name.warned = warned }
+    }
+  }
+}
+
+// Returns the paths that go.
+pub fn Model.remove(edit self) -> List<Text> {
+  gone = @names.filter(name => @deadline(name.dataset) is some(deadline) and deadline <= @today)
+  @names.retain(name => not gone.has(name))
+  for name in gone {
+    if @names.any(other => other.inode == name.inode) { continue }
+    @known[name.inode].missing_since = @today
+    @known[name.inode].folder = none
+  }
+
+  gone.map(name => copy name.path)
+}
