@@ -10,6 +10,7 @@ import server/scenarios {
 }
 import ./model { Entry, Model }
 import ./users { BirthTimes, Users }
+import ./witness { Witness }
 
 // Starts with three files in two datasets, and a ledger that has yet to see them.
 fn with_scratch(scene: fn()) {
@@ -402,30 +403,86 @@ fn paths_of_files(disk: [Entry]) -> List<Text> {
   disk.filter(entry => entry.kind is not :folder).map(entry => copy entry.path)
 }
 
+// The lines that aren't blank, with single spaces, and with dates in place of times.
+fn plain_lines(text: Str) -> List<Text> {
+  text.lines().filter(line => not line.is_blank()).map(line => {
+    line.words().map(word => if word.ends_with("Z") { word[..10] } else { word }).join(" ")
+  })
+}
+
+// Each owner's list, without its heading.
+fn warning_lists() -> Map<Int, List<Text>> {
+  var lists = Map<Int, List<Text>>()
+  for owner in users.owners {
+    if read_file("state/warnings/{owner}.txt") is some(list) {
+      lists[owner] = plain_lines(list)[3..]
+    }
+  }
+
+  lists
+}
+
+fn check_report(model: Model) {
+  (datasets, sweeps) = purge("report").cut_text("weeps of timestamp changes")
+  rows = plain_lines(datasets)
+  without_sizes = rows[3..rows.size - 1].map(row => {
+    words = row.words().list()
+    (words[..2] + words[4..]).join(" ")
+  })
+
+  expect without_sizes == model.dataset_rows()
+  expect plain_lines(sweeps else "").filter(row => row.contains("touched,")).sorted()
+    == model.sweep_rows().sorted()
+}
+
 // Runs a command and the model side by side.
-fn check_command(edit model: Model, command: Str) {
+fn check_command(edit model: Model, edit witness: Witness, command: Str) {
   before = users.view_scratch()
+  witness.look_at(before, model.today)
   ran = run_command("-s state {command} scratch")
+  after = paths_of_files(users.view_scratch())
+  for file in before {
+    if file.kind is not :folder and not after.has(file.path) {
+      witness.check_removal(file, model.today, model.terms)
+    }
+  }
+
   expect ran.exit_code == if model.scan(before) { 0 } else { 1 }
-  if command == "warn" { model.warn() }
+  if command == "warn" {
+    witness.read_lists(warning_lists(), before, model.today)
+    expect warning_lists() == model.warn()
+  }
+
   gone = if command == "remove" { model.remove() } else { [] }
-  expect paths_of_files(users.view_scratch())
-    == paths_of_files(before).filter(path => not gone.has(path))
+  expect after == paths_of_files(before).filter(path => not gone.has(path))
+  check_report(model)
 }
 
 // The periods are short, so that many steps fall on the very day that one ends.
 fn check_against_model(seed: u64, has_birth_times: Bool) {
-  var rng = random.stream(seed, 1), people = Users(seed)
+  var rng = random.stream(seed, 1), people = Users(seed), witness = Witness(has_birth_times)
   var model = Model(has_birth_times, model.Terms { keep: 4, notice: 3, depth: 2 })
   main_host().run_function(() => io.make_folders("scratch"))
   _ = purge("init scratch --keep 4d --notice 3d --depth 2")
   for _ in 0..50 {
     if paths_of_files(users.view_scratch()).size < 3 { people.fill() }
     for _ in 0..rng.below(4) { people.act() }
+    if rng.chance(0.08) {
+      terms = model.Terms {
+        keep: rng.between(2, 4),
+        notice: rng.between(1, 5),
+        depth: rng.between(1, 3),
+      }
+
+      _ = purge("set-policy --keep {terms.keep}d --notice {terms.notice}d --depth {terms.depth}")
+      model.set_policy(terms)
+    }
+
     days = rng.below(3)
     pass_days(days)
     model.today += days
-    check_command(edit model, rng.choice(["scan", "warn", "warn", "remove", "remove"]) else "scan")
+    command = rng.choice(["scan", "warn", "warn", "remove", "remove"]) else "scan"
+    check_command(edit model, edit witness, command)
   }
 }
 

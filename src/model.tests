@@ -1,6 +1,7 @@
 // A slow, plain model of SPEC.md and NOTES.md, which counts in days. It shares no code with the
 // program, and sees only what's on the disk before each command.
 import system { FileKind, FileTime }
+import time
 
 // A name in the scratch folder.
 pub data Entry {
@@ -24,14 +25,18 @@ data Known { entry: Entry, changed: Int, folder: Int?, missing_since: Int? = non
 // A name that the last scan found.
 data Name { path: Text, inode: Int, dataset: Text, warned: Int? }
 
+data Swept { count: Int, first: Int, last: Int, files: Text }
+
 pub type Model {
   has_birth_times: Bool,
-  terms: Terms,
+  pub readonly terms: Terms,
   pub today: Int = 0,
   known: Map<Int, Known> = Map(),
   names: List<Name> = [],
   // The datasets that the last scan couldn't examine in full.
   held: Set<Text> = Set(),
+  last_deadline: Int = 0,
+  sweeps: Map<Text, Swept> = Map(),
 }
 
 pub fn Model.new(has_birth_times: Bool, terms: Terms) -> Model { Model { has_birth_times, terms } }
@@ -82,6 +87,7 @@ pub fn Model.scan(edit self, disk: [Entry]) -> Bool {
 
   unchanged =
     Set.of(files.filter(file => @is_unchanged(file, homes.get(file.inode))).map(file => file.inode))
+  @note_sweeps(files, unchanged)
   @find_names(files, unchanged)
   @update_known(files, folders, homes, unchanged)
   @held = Set.of(
@@ -95,6 +101,33 @@ pub fn Model.scan(edit self, disk: [Entry]) -> Bool {
   }
 
   gaps.is_empty()
+}
+
+fn Model.note_sweeps(edit self, files: [Entry], unchanged: Set<Int>) {
+  for dataset, members in files.group_by(file => @dataset_of(folder_above(file.path))) {
+    touched = members.count(
+      file => unchanged.has(file.inode) and @known[file.inode].entry.modified != file.modified
+    )
+    copied =
+      members.count(file => not unchanged.has(file.inode) and @replaces_its_like(file, unchanged))
+    worked = members.count(file => not unchanged.has(file.inode)) - copied
+    if touched + copied <= worked or 2 * (touched + copied) <= members.size { continue }
+    edit swept =
+      @sweeps.get_or_insert(dataset, Swept { count: 0, first: @today, last: 0, files: "" })
+    swept.count += 1
+    swept.last = @today
+    swept.files = "{touched} touched, {copied} copied, {worked} new or changed"
+  }
+
+  (today, keep) = (@today, @terms.keep)
+  @sweeps.retain((_, swept) => today - swept.last < keep)
+}
+
+// Whether a file with the same contents had this one's name, and is no more.
+fn Model.replaces_its_like(self, file: Entry, unchanged: Set<Int>) -> Bool {
+  name = @names.first_where(name => name.path == file.path) else return false
+  was = @known[name.inode].entry
+  not unchanged.has(name.inode) and (was.kind, was.contents) == (file.kind, file.contents)
 }
 
 fn Model.find_names(edit self, files: [Entry], unchanged: Set<Int>) {
@@ -172,14 +205,32 @@ fn Model.deadline(self, dataset: Str) -> Int? {
   (try names.filter_map(name => name.warned).max()) + @terms.notice
 }
 
-pub fn Model.warn(edit self) {
+// Returns each owner's list, without its heading or any blank lines.
+pub fn Model.warn(edit self) -> Map<Int, List<Text>> {
+  var lists = Map<Int, List<Text>>()
+  start = max(@today, @last_deadline - @terms.notice)
   for dataset in @datasets() {
     if not @has_expired(dataset) { continue }
-    warned = @names_in(dataset).map(name => name.warned else @today).max()
+    warned = @names_in(dataset).map(name => name.warned else start).max() else continue
     for edit name in @names {
       if name.dataset == dataset { name.warned = warned }
     }
+
+    @last_deadline = max(@last_deadline, warned + @terms.notice)
+    for owner, names in @names_in(dataset).group_by(name => @known[name.inode].entry.owner) {
+      edit list = lists.get_or_insert(owner, [])
+      list.push("{dataset} goes on or after {date(warned + @terms.notice)}")
+      list.append(names.map(name => copy name.path))
+    }
   }
+
+  lists
+}
+
+pub fn Model.set_policy(edit self, terms: Terms) {
+  if terms == @terms { return }
+  for edit name in @names { name.warned = none }
+  @terms = terms
 }
 
 // Returns the paths that go.
@@ -193,4 +244,38 @@ pub fn Model.remove(edit self) -> List<Text> {
   }
 
   gone.map(name => copy name.path)
+}
+
+// The report's rows for the datasets, without their sizes.
+pub fn Model.dataset_rows(self) -> List<Text> {
+  @datasets().map(dataset => {
+    names = @names_in(dataset)
+    changed = names.map(name => @known[name.inode].changed).max()
+    status = if @held.has(dataset) {
+      "held, not fully examined"
+    } else if @deadline(dataset) is some(deadline) {
+      if deadline <= @today { "due" } else { "warned, goes {date(deadline)}" }
+    } else if @has_expired(dataset) {
+      "expired, not warned"
+    } else {
+      "expires {date((changed else 0) + @terms.keep)}"
+    }
+
+    "{dataset} {names.size} {changed.map(date) else "unknown"} {status}"
+  })
+}
+
+// The report's rows for the sweeps, in no particular order.
+pub fn Model.sweep_rows(self) -> List<Text> {
+  @sweeps.map(
+    (
+      dataset,
+      swept,
+    ) => "{dataset} {swept.count} {date(swept.first)} {date(swept.last)} {swept.files}"
+  )
+}
+
+// The simulated clock starts on day 0.
+pub fn date(day: Int) -> Text {
+  time.format(Moment.from_seconds(1_803_891_600) + 24h * day)[..10]
 }

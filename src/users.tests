@@ -43,6 +43,8 @@ const folders = [
   "scratch/q/a", "away/a", "away/b",
 ]
 
+pub const owners = [0, 1001, 1002]
+
 table Action              | weight: F64 {
   write                   | 2
   unpack                  | 2
@@ -133,7 +135,7 @@ fn Users.do_to_file(edit self, top: io.Folder, action: Action, file: Entry, othe
         file_details.make_hard_link_in(top, file.path, other)
       }
     }
-    :give_away => file_details.set_metadata(top, file.path, user: @rng.choice([0, 1001, 1002]))
+    :give_away => file_details.set_metadata(top, file.path, user: @rng.choice(owners))
     :delete => top.remove(file.path)
     else => panic("that action isn't about one file")
   }
