@@ -23,10 +23,9 @@ type Outcome = seen(Sighting) | unseen(Cause)
 
 // Surveys a part of the scratch folder `top`. A file is read unless `recall` has a reading for it.
 pub fn scan(top: io.Folder, extent: Extent, recall: fn(Inode, Stamp) -> Reading?) -> Survey {
-  Identity { mount, id } = identify(top)
+  mount = identify(top).mount
   var found = Survey {}, unread = List<Unread>(), queued = Set<Inode>()
   var ids = Map<Text, FolderId>()
-  if id is some(top_id) and extent.folder.is_empty() { ids[""] = top_id }
   var subfolder: io.Folder? = none, prefix = ""
   if not extent.folder.is_empty() {
     can_enter = add_folder(edit found, edit ids, extent.folder, mount, () => {
