@@ -195,6 +195,27 @@ test "a dataset that can't be removed doesn't stop the others, and is finished l
   })
 }
 
+test "a mount point holds its dataset, and nothing in it goes" with scenarios {
+  with_due_scratch(() => {
+    main_host().edit_disk(disk => disk.mount("scratch/p/a/sub"))
+    expect run_command("-s state remove scratch") == CommandResult {
+      exit_code: 1,
+      stdout: "scanned 2 files in 2 datasets\nremoved p/b (1 file, 5 B)\n",
+      stderr: "purge: didn't examine p/a/sub: it's a mount point\n",
+    }
+
+    expect files_left() == ["p/a/sub/y", "p/a/x"]
+  })
+}
+
+test "reset-clock changes nothing if the clock hasn't gone back" with scenarios {
+  with_due_scratch(() => {
+    before = read_file_bytes("state/ledger")
+    _ = purge("reset-clock")
+    expect read_file_bytes("state/ledger") == before
+  })
+}
+
 const most_file_operations = 250
 
 // Runs `remove`, and has a user act just before one of its file operations: each in turn.
