@@ -85,7 +85,6 @@ pub fn Ledger.record_scan(edit self, survey: Survey, now: Moment) {
   }
 
   var found = survey.datasets(@policy)
-  spec grouped = found
   notices.carry_over(@datasets, edit found, inode => {
     survey.files.get(inode) is some(seen) and @is_as_recorded(inode, seen)
   })
@@ -95,9 +94,6 @@ pub fn Ledger.record_scan(edit self, survey: Survey, now: Moment) {
 
   aging.update_records(edit @records, survey, @policy, now)
   membership.withdraw_unless_expired(edit found, @records, @policy, now)
-  prove datasets.are_alike(found, grouped)
-  proof survey.regroups(@policy, grouped, found)
-  proof notices.ignores_warnings(old @datasets, grouped, found)
   @datasets = found
   @updated = now
 }

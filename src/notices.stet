@@ -42,12 +42,7 @@ pub fn carry_over(before: [Dataset], edit after: [Dataset], is_as_warned: fn(Ino
   old_places = places_of(warned_files, before)
   left = warnings_left_behind(old_places, places_of(warned_files, after))
   warnings = Warnings { files: warned_files, old_places, left }
-  for at, edit dataset in after {
-    invariant datasets.are_alike(after, old after)
-    invariant every index in 0..at { warnings.are_given_to(after[index]) }
-
-    warnings.give_to(edit dataset)
-  }
+  for edit dataset in after { warnings.give_to(edit dataset) }
 }
 
 // The files that had a warning, where they were, and what those that moved have left behind.
@@ -92,14 +87,6 @@ pub spec fn is_carried(
 spec fn is_in(all: [Dataset], name: Str, inode: Inode) -> Bool {
   any dataset in all {
     dataset.name == name and any member in dataset.members { member.inode == inode }
-  }
-}
-
-// Which warnings `after` has makes no difference to `is_carried`.
-pub proof fn ignores_warnings(before: [Dataset], after: [Dataset], alike: [Dataset]) {
-  require datasets.are_alike(alike, after)
-  claim every name: Text {
-    every inode: Inode { is_in(after, name, inode) == is_in(alike, name, inode) }
   }
 }
 

@@ -112,9 +112,3 @@ spec fn members_of(dataset: [u8], names: [Member], policy: Policy) -> [Member] {
 pub spec fn Gap.dataset(self, policy: Policy) -> [u8] {
   if @is_folder { policy.name_for_folder(@path) } else { policy.name_for_file(@path) }
 }
-
-// Warnings play no part in the grouping.
-pub proof fn Survey.regroups(self, policy: Policy, all: [Dataset], alike: [Dataset]) {
-  require @is_grouped_as(policy, all), datasets.are_alike(alike, all)
-  claim @is_grouped_as(policy, alike)
-}

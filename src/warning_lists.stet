@@ -109,6 +109,7 @@ fn line_for(member: Member) -> Text {
   "  {display.name(member.path)}\n"
 }
 
+// Adding to a list never takes a line off it.
 fn append(edit list: Text, part: Str) {
   claim list.contains(part)
   claim every other: Text {
