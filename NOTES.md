@@ -30,6 +30,7 @@
 - A file is dated by the end of the scan that saw it, so everything starts new at the first scan.
 - Writing the same bytes over a file, or changing its mode or owner, doesn't change its age.
 - A symbolic link is a file whose contents are its target. A pipe, a socket or a device has none.
+- A link with several names has just one folder to vouch for it: that of its last name in the scan.
 - The loose files in a folder above the datasets' depth are one dataset, named `FOLDER/.`, or `.` at
   the top.
 - Folders have no age. A dataset's empty folders go with its files, and no others are removed.

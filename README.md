@@ -40,28 +40,67 @@ removed and the rest was done, and with 2 if the command was refused or failed.
 
 ## What's proved
 
-- A scan never changes the age of a file that it recognizes with the same digest, whatever its name
-  and times. Any other file is no older than that scan. Reading and hashing files is only tested.
-- Removal begins only on a dataset that the ledger shows as fully examined, and each of whose files
-  had expired when it was warned of, a full notice period ago. So each has had both periods since it
-  was first seen. Grouping files, and carrying warnings from scan to scan, are only tested.
-- `warn` starts no notice if saving a list failed. What the lists say is only tested.
+The proofs start from what a scan reports and from the ledger in memory. Walking the folders, reading
+and hashing files, and saving and loading the ledger are only tested. The rules are those in NOTES.md.
+
+**Ages (rules 1 and 2)**
+- A scan never changes the age of a file that it recognizes with the same digest, whatever its name,
+  times and owner. Any other file is no older than the end of that scan.
+- A file is recognized by its inode number and birth time. One with no birth time is recognized if
+  no scan missed it, if its ctime hasn't moved, or if it's back in a folder that no scan has listed
+  without it. Otherwise it starts again (see Limits). Finding a file's folder is only tested.
+- A missing file's age is remembered for the keep period.
+- Nothing else changes an age, except that `reset-clock` moves future dates to the present.
+
+**Datasets (rule 3)**
+- After a scan, each dataset has just the names that were found in it. Each place that the scan
+  couldn't examine marks its dataset as not fully examined, and no other dataset is marked.
+- Removal begins only on a dataset that's fully examined, and each of whose files had expired when it
+  was warned of, a full notice period ago. So each has had both periods since it was first seen.
+
+**Warnings (rule 4)**
+- Only `warn` starts a notice. It first saves, durably, a list for each file's owner that has the
+  file's name, and doesn't then replace or remove that list. The notice counts from a time that's
+  read after that, and ends no sooner than the deadline that was worked out for the list. The list's
+  own file name, how names and dates are printed, and that it shows nobody else's files are only
+  tested.
+- A scan leaves a file no warning but one that it had, with the same date, in the same dataset or in
+  one that it has left. That takes the same contents and owner, and a dataset that has expired. If
+  those hold, a file that stays in its dataset does keep its warning. That one which moves keeps it,
+  and that a link made along with a move gets none, are only tested.
+- A change of policy withdraws all warnings, and so does `reset-clock` if the clock has gone back.
+- No new notice ends before the deadline of an earlier one, whatever the policy. `reset-clock` keeps
+  that deadline, unless it's further off than the longest notice that was ever given.
+
+**Removal (rule 5)**
+- A file is removed only if it has the inode number of one that was judged, and only after a second
+  look at the dataset and a last look at the file have matched the ledger. Those looks are checks at
+  run time. That they notice every change, look in the right folders and never leave the scratch
+  folder is only tested.
+- The scan before a removal is told to read each file that's due again. That it does is only tested.
+- Afterward the ledger drops just the names of the files that it's told were removed.
 - A dry run removes no dataset, and doesn't save the ledger.
 
-Each file is checked against the ledger again, at run time, just before it goes.
+## What's only tested
 
-The rest is only tested: against a model of the spec, under simulated crashes and power cuts, with a
-user who writes or plants a link before each step of a removal, and on ext4. It hasn't been run on
-Lustre, GPFS or NFS.
+- **Against a model of the spec.** Random users write, unpack, copy, touch, link, rename, move away,
+  give away and lock files and folders, and the policy changes, on simulated disks with and without
+  birth times. What goes, the lists, the report and the sweeps all have to match the model's.
+- **Crashes and damage (rule 6),** under simulated kills, power cuts and failing disks with no birth
+  times, and with a damaged ledger.
+- **Races,** with two commands at once, and with a user who writes or plants a link before each step
+  of a removal.
+- **On a real disk,** ext4, by the scripts in test/. It hasn't been run on Lustre, GPFS or NFS.
 
 ## Limits
 
 - Inode numbers have to be stable. If they all change, as after a restore, all files start again.
 - Where there's no birth time (symbolic links, pipes, and all files on some disks), a file that's
-  deleted and made again between two scans, with the same inode number and bytes, passes for the old
-  one. And one that a scan missed starts again if it was also touched or renamed.
+  deleted and made again, with the same inode number and bytes, passes for the old one unless a scan
+  saw that it was gone. And one that a scan missed starts again if it was also touched or renamed,
+  unless it left with its folder and that has a birth time.
 - Files that are open for writing are noticed only on a local disk.
 - Each new or touched file is read in full, even the holes of a sparse one. That may move its atime.
 - It trusts a clock that jumps forward.
-- The ledger is held in memory. A million small files on four cores took 800 MiB, 5 to 10 s to scan
-  and about 50 s to remove (slow/large.py). For far more, keep a ledger for each project.
+- The ledger is held in memory. A million small files on four cores took 850 MiB, 5 to 10 s to scan
+  and 50 to 60 s to remove (slow/large.py). For far more, keep a ledger for each project.
