@@ -1,5 +1,7 @@
-import system { FakeDisk }
+import system { FakeDisk, FileTime }
 import tasks
+import ./ledger { Ledger }
+import ./samples { day, sample_policy }
 
 fn disk_with_files() -> FakeDisk {
   var disk = FakeDisk.new()
@@ -69,4 +71,28 @@ test "a stamp settles once the disk's clock has moved on" {
   expect reading_at(scan_afresh(), "z")?.is_settled == false
   _ = tasks.sleep(3s)
   expect reading_at(scan_afresh(), "z")?.is_settled == true
+}
+
+test "a touched file keeps its age if its folder is renamed before the scan gets to read it" {
+  top = io.Folder.open_to_edit("scratch")
+  var ledger = Ledger("/scratch", sample_policy, day(0))
+  ledger.record_scan(scan_afresh(), day(0))
+  _ = tasks.sleep(1h)
+  file_details.set_metadata(top, "p/a/x", modified: FileTime.of(Clock.now()))
+
+  // The walk comes to z last, and then the reading begins.
+  z = top.stat("z")?.inode
+  interrupted = scan(top, datasets.everything, (inode, _) => {
+    if inode == z {
+      top.rename("p/a", "p/renamed") catch _ { panic("p/a is there") }
+    }
+
+    none
+  })
+
+  expect interrupted.gaps == [Gap { path: "p/a/x", is_folder: false, cause: :moved }]
+  ledger.record_scan(interrupted, day(1))
+  ledger.record_scan(scan_afresh(), day(2))
+  expect ledger.datasets.map(dataset => dataset.last_change(ledger.records))
+    == [day(0), day(0), day(0)]
 }
