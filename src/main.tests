@@ -218,18 +218,22 @@ test "reset-clock changes nothing if the clock hasn't gone back" with scenarios 
 
 const most_file_operations = 250
 
-// Runs `remove`, and has a user act just before one of its file operations: each in turn.
-fn remove_during(act: concurrent fn()) -> CommandResult {
-  operation = each(1..=most_file_operations)
+// Runs a command, and has a user act just before one of its file operations: each in turn.
+fn run_during(command: Str, operations: Int, act: concurrent fn()) -> CommandResult {
+  operation = each(1..=operations)
   (ran, acted) = sim.pause_at_file_operation(
     operation,
     1m,
-    () => run_command("-s state remove scratch"),
+    () => run_command("-s state {command} scratch"),
     _ => act(),
   )
-  if operation == most_file_operations { expect acted is none }  // So none was left out.
+  if operation == operations { expect acted is none }  // So none was left out.
   if acted is none { act() }
   ran
+}
+
+fn remove_during(act: concurrent fn()) -> CommandResult {
+  run_during("remove", most_file_operations, act)
 }
 
 test "what's written during a removal is never lost" with scenarios {
@@ -418,6 +422,38 @@ test "two commands at once act as if one ran after the other" with scenarios {
 
 fn main_with_birth_times() -> u8 {
   with FileInfo = BirthTimes {} { main() }
+}
+
+// Touches everything once it has expired, and renames something at each point of the next scan.
+fn check_rename_during_scan(from: Str, to: Str) {
+  for path in ["p/a/x", "q/b/y"] { write_file("scratch/{path}", path) }
+  in_scratch(top => file_details.make_symlink_below(top, "p/a/link", "x"))
+  _ = purge("init scratch --keep 60d --notice 14d --depth 2")
+  _ = purge("scan scratch")
+  pass_days(60)
+  for path in ["p/a/link", "p/a/x", "q/b/y"] { touch(path) }
+
+  expect run_during("scan", 100, () => in_scratch(top => top.rename(from, to))).exit_code == 0
+  expect purge("warn scratch")
+    == "scanned 3 files in 2 datasets\n2 datasets are on the warning lists\n"
+}
+
+// Each of these goes to a folder that the walk comes to later, so the walk can't miss it.
+test "nothing that a scan comes across gets younger by being moved meanwhile" with scenarios {
+  set_time_limit(120s)
+  (from, to) = each(("p/a", "q/a"), ("p/a/link", "q/b/link"), ("p/a/x", "q/b/x"))
+  if each(false, true) {
+    scenarios.run(main_with_birth_times, autostart: false, () => check_rename_during_scan(from, to))
+  } else {
+    scenarios.run(main, autostart: false, () => check_rename_during_scan(from, to))
+  }
+}
+
+test "a link that stays in its folder gets no younger, even if a rename hides it from a scan"
+    with scenarios {
+  set_time_limit(120s)
+  (from, to) = each(("p/a", "p/renamed"), ("p", "renamed"), ("p/a/link", "p/a/renamed"))
+  scenarios.run(main_with_birth_times, autostart: false, () => check_rename_during_scan(from, to))
 }
 
 fn paths_of_files(disk: [Entry]) -> List<Text> {

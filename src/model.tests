@@ -89,7 +89,7 @@ pub fn Model.scan(edit self, disk: [Entry]) -> Bool {
     Set.of(files.filter(file => @is_unchanged(file, homes.get(file.inode))).map(file => file.inode))
   @note_sweeps(files, unchanged)
   @find_names(files, unchanged)
-  @update_known(files, folders, homes, unchanged)
+  @update_known(files, gaps, folders, homes, unchanged)
   @held = Set.of(
     gaps.map(
       gap => @dataset_of(if gap.kind is :folder { gap.path } else { folder_above(gap.path) })
@@ -166,6 +166,7 @@ fn count_datasets(names: [Name]) -> Int { Set.of(names.map(name => copy name.dat
 fn Model.update_known(
   edit self,
   files: [Entry],
+  gaps: [Entry],
   folders: [Entry],
   homes: Map<Int, Int>,
   unchanged: Set<Int>,
@@ -175,14 +176,18 @@ fn Model.update_known(
     @known[file.inode] = Known { entry: file, changed, folder: homes.get(file.inode) }
   }
 
+  // A file that can't be read is still there.
+  present = Set.of((files + gaps.filter(gap => gap.kind is not :folder)).map(file => file.inode))
   (today, keep) = (@today, @terms.keep)
   for inode, edit known in @known {
-    if files.any(file => file.inode == inode) { continue }
+    if present.has(inode) { continue }
     known.missing_since = known.missing_since else today
     if folders.any(folder => folder.serial == known.folder) { known.folder = none }
   }
 
-  @known.retain((_, known) => today - (known.missing_since else today) < keep)
+  @known.retain(
+    (inode, known) => present.has(inode) or today - (known.missing_since else today) < keep
+  )
 }
 
 fn Model.datasets(self) -> List<Text> {
