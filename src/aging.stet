@@ -45,15 +45,16 @@ pub spec fn are_updated(
   })
     and (every inode, record in before {
       if not survey.files.has(inode) {
-        is_kept_while_missing(record, survey, policy, now, after.get(inode))
+        is_kept_while_unseen(inode, record, survey, policy, now, after.get(inode))
       }
     })
     and every inode, _ in after { before.has(inode) or survey.files.has(inode) }
 }
 
-// A missing file is remembered for the keep period. Its folder vouches for it until a scan has
-// listed that folder without it.
-spec fn is_kept_while_missing(
+// A file that's there but can't be read keeps its record as it is. A missing one is remembered for
+// the keep period, and its folder vouches for it until a scan has listed that folder without it.
+spec fn is_kept_while_unseen(
+  inode: Inode,
   record: Record,
   survey: Survey,
   policy: Policy,
@@ -61,6 +62,7 @@ spec fn is_kept_while_missing(
   next: Record?,
 ) -> Bool {
   opaque
+  if survey.unread.has(inode) { return next == record }
   since = record.missing_since else now
   kept = next else return now - since >= policy.keep
   was_looked_for = record.latest.folder is some(folder) and survey.listed.has(folder)
@@ -77,12 +79,12 @@ pub fn update_records(edit records: Records, survey: Survey, policy: Policy, now
     invariant every other, _ in next { records.has(other) and not _rest.has(other) }
     invariant every other, known in records {
       if not _rest.has(other) and not survey.files.has(other) {
-        is_kept_while_missing(known, survey, policy, now, next.get(other))
+        is_kept_while_unseen(other, known, survey, policy, now, next.get(other))
       }
     }
 
     if survey.files.has(inode) { continue }
-    if keep_missing(record, survey, policy, now) is some(kept) { next[inode] = kept }
+    if keep_unseen(inode, record, survey, policy, now) is some(kept) { next[inode] = kept }
   }
 
   spec missing = next
@@ -107,9 +109,16 @@ pub fn update_records(edit records: Records, survey: Survey, policy: Policy, now
 }
 
 // A scan misses a file that's renamed under it, so a missing file is remembered for a while.
-fn keep_missing(record: Record, survey: Survey, policy: Policy, now: Moment) -> Record? {
-  claim is_kept_while_missing(record, survey, policy, now, result)
+fn keep_unseen(
+  inode: Inode,
+  record: Record,
+  survey: Survey,
+  policy: Policy,
+  now: Moment,
+) -> Record? {
+  claim is_kept_while_unseen(inode, record, survey, policy, now, result)
 
+  if survey.unread.has(inode) { return record }
   if record.missing_since is some(since) and now - since >= policy.keep { return none }
   has_left = record.latest.folder is some(folder) and survey.listed.has(folder)
   if has_left { record.left_its_folder(now) } else { record.missed(now) }

@@ -25,7 +25,7 @@ type Outcome = seen(Sighting) | unseen(Cause)
 pub fn scan(top: io.Folder, extent: Extent, recall: fn(Inode, Stamp) -> Reading?) -> Survey {
   mount = identify(top).mount
   var found = Survey {}, unread = List<Unread>(), queued = Set<Inode>()
-  var ids = Map<Text, FolderId>()
+  var ids = Map<Text, FolderId>(), walked = Map<Text, FolderId>()
   var subfolder: io.Folder? = none, prefix = ""
   if not extent.folder.is_empty() {
     can_enter = add_folder(edit found, edit ids, extent.folder, mount, () => {
@@ -42,6 +42,11 @@ pub fn scan(top: io.Folder, extent: Extent, recall: fn(Inode, Stamp) -> Reading?
     if entry.event is :failed(reason) {
       if entry.relative_path.is_empty() { fail top.error(extent.folder, reason) }
       found.gaps.push(Gap { path, is_folder: true, cause: cause_of(reason) })
+    }
+
+    // The walk passes over a folder that's renamed just as it goes in, and says nothing.
+    if entry.event is :leaving(folder) and ids.get(path) is some(id) and id.inode == folder.inode {
+      walked[path] = id
     }
 
     :found(kind) = entry.event else return :skip
@@ -70,8 +75,9 @@ pub fn scan(top: io.Folder, extent: Extent, recall: fn(Inode, Stamp) -> Reading?
     :skip
   })
 
+  found.note_listed_folders(walked)
   read_files(top, unread, edit found)
-  found.identify_folders(ids)
+  found.place_files(ids)
   found
 }
 
@@ -110,6 +116,7 @@ fn read_files(top: io.Folder, unread: [Unread], edit found: Survey) {
   }
 
   found.names.retain(name => not causes.has(name.inode))
+  found.unread = Set.of(causes.keys())
 }
 
 fn try_to_read(top: io.Folder, file: Unread) -> Outcome {

@@ -9,6 +9,8 @@ pub data Survey {
   names: List<Member> = [],
   folders: List<Text> = [],  // each comes before those below it
   gaps: List<Gap> = [],
+  // The files that were there, but couldn't be read. Each of their names is a gap.
+  unread: Set<Inode> = Set(),
   // The folders that were listed in full, and have a birth time.
   listed: Set<FolderId> = Set(),
 }
@@ -18,15 +20,22 @@ pub data Gap { path: Text, is_folder: Bool, cause: Cause }
 
 pub type Cause = moved | mount_point | failed(FsError)
 
-// Takes in the id of each folder that was entered, once all files and gaps have been found.
-pub fn Survey.identify_folders(edit self, take ids: Map<Text, FolderId>) {
+// Takes in the folders that the walk went through, before any file is read. A name that the walk
+// couldn't examine may be any file's, so its folder wasn't listed in full.
+pub fn Survey.note_listed_folders(edit self, take walked: Map<Text, FolderId>) {
+  for gap in @gaps {
+    _ = walked.swap_remove(if gap.is_folder { gap.path } else { policy.folder_of(gap.path) })
+  }
+
+  @listed = Set.of(walked.values())
+}
+
+// Gives each file that has no birth time the id of its folder, once all have been read.
+pub fn Survey.place_files(edit self, ids: Map<Text, FolderId>) {
   for name in @names {
     edit seen = @files.get(name.inode) else panic("a survey has a sighting for each name")
     if seen.reading.born is none { seen.folder = ids.get(policy.folder_of(name.path)) }
   }
-
-  for gap in @gaps { _ = ids.swap_remove(gap.path) }
-  @listed = Set.of(ids.values())
 }
 
 // Sorts the names into datasets, none of which has a warning yet.
