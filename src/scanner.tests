@@ -96,3 +96,15 @@ test "a touched file keeps its age if its folder is renamed before the scan gets
   expect ledger.datasets.map(dataset => dataset.last_change(ledger.records))
     == [day(0), day(0), day(0)]
 }
+
+test "a file that's deleted after its folder was listed is a gap, and the scan goes on" {
+  Fs.write_file("scratch/p/a/y", "temporary")
+  top = io.Folder.open_to_edit("scratch")
+  found = scan(top, datasets.everything, (_, _) => {
+    top.remove("p/a/y") catch _ { panic("removing what's missing succeeds") }
+    none
+  })
+
+  expect paths(found) == ["p/a/x", "p/b/y", "z"]
+  expect found.gaps == [Gap { path: "p/a/y", is_folder: false, cause: :moved }]
+}
