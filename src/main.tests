@@ -273,6 +273,39 @@ test "a folder that's swapped for a link during a removal leads nowhere" with sc
   })
 }
 
+// What a running job may do to a name.
+type Upset = delete | put_file | put_folder | put_link
+
+fn upset(path: Str, how: Upset) {
+  in_scratch(top => {
+    top.remove_tree(path)
+    match how {
+      :delete => {}
+      :put_file => top.save(path, "other")
+      :put_folder => top.make_folders(path)
+      :put_link => file_details.make_symlink_below(top, path, "other")
+    }
+  })
+}
+
+test "whatever a job deletes or replaces during a scan, the other datasets are warned of"
+    with scenarios {
+  set_time_limit(120s)
+  (path, how) = (each("a/file", "a/link", "a/sub"), each(Upset.all))
+  scenarios.run(main, autostart: false, () => {
+    write_file("scratch/b/idle", "")
+    _ = purge("init scratch --keep 60d --notice 14d --depth 1")
+    _ = purge("scan scratch")
+    pass_days(60)
+    for name in ["file", "sub/file"] { write_file("scratch/a/{name}", "") }
+    in_scratch(top => file_details.make_symlink_below(top, "a/link", "file"))
+
+    ran = run_during("warn", 120, () => upset(path, how))
+    expect (ran.exit_code, ran.stderr) == (0, "")
+    expect read_file("state/warnings/0.txt")?.ends_with("  b/idle\n") == true
+  })
+}
+
 test "the report shows each dataset, and the files in one" with scenarios {
   with_expired_scratch(() => {
     write_file("scratch/p/a/x", "new results")
