@@ -301,7 +301,14 @@ test "whatever a job deletes or replaces during a scan, the other datasets are w
     in_scratch(top => file_details.make_symlink_below(top, "a/link", "file"))
 
     ran = run_during("warn", 120, () => upset(path, how))
-    expect (ran.exit_code, ran.stderr) == (0, "")
+    if path == "a/sub" and how is not :delete and ran.exit_code == 1 {
+      // A folder that's replaced just as it's opened gives the same errors as a real fault does.
+      expect ran.stderr.strip_prefix("purge: didn't examine a/sub: ")
+        is some("it's busy\n" | "access is denied\n")
+    } else {
+      expect (ran.exit_code, ran.stderr) == (0, "")
+    }
+
     expect read_file("state/warnings/0.txt")?.ends_with("  b/idle\n") == true
   })
 }

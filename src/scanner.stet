@@ -50,7 +50,7 @@ pub fn scan(top: io.Folder, extent: Extent, recall: fn(Inode, Stamp) -> Reading?
     }
 
     :found(kind) = entry.event else return :skip
-    metadata = (file_trees.metadata_of(entry) else fail top.error(path, :missing)) catch e {
+    metadata = metadata_of_entry(entry) catch e {
       found.gaps.push(Gap { path, is_folder: kind is :folder, cause: cause_of(e.reason) })
       return :skip
     }
@@ -129,7 +129,7 @@ fn read_file(folder: io.Folder, path: Str, listed: Metadata) -> Sighting {
   started = Clock.now()
   var hash = Sha256.new(), metadata = listed, born: Int? = none
   hash.add("{listed.kind.name}\n")
-  if listed.kind is :link { hash.add(file_details.link_target_in(folder, path)) }
+  if listed.kind is :link { hash.add(read_link(folder, path)) }
   if listed.kind is :file {
     file = folder.open(path)
 
@@ -142,6 +142,12 @@ fn read_file(folder: io.Folder, path: Str, listed: Metadata) -> Sighting {
 
   is_settled = started - metadata.changed.moment() > settling_time
   sighting_of(metadata, Reading { born, digest: hash.digest(), is_settled })
+}
+
+fn read_link(folder: io.Folder, path: Str) -> List<u8> {
+  file_details.link_target_in(folder, path) catch io.Error { reason: :invalid, .. } {
+    fail folder.error(path, :changed)  // It isn't a link any more.
+  }
 }
 
 // Stops at `size`, so that a growing file can't hold up the scan, or sooner if it has been cut.
@@ -180,6 +186,10 @@ fn identify(folder: io.Folder) -> Identity {
     mount: Mount { device: metadata.device, id: identity?.mount },
     id: identity?.created.map(born => FolderId { inode: metadata.inode, born }),
   }
+}
+
+fn metadata_of_entry(entry: file_trees.WalkEntry) -> Metadata {
+  file_trees.metadata_of(entry) else fail file_trees.error_at(entry, :missing)
 }
 
 // This opens the folder from its parent, since opening it by its path is slow in a deep tree.
