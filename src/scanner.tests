@@ -108,3 +108,19 @@ test "a file that's deleted after its folder was listed is a gap, and the scan g
   expect paths(found) == ["p/a/x", "p/b/y", "z"]
   expect found.gaps == [Gap { path: "p/a/y", is_folder: false, cause: :moved }]
 }
+
+test "a link isn't given the target of another that has taken its name since the walk" {
+  top = io.Folder.open_to_edit("scratch")
+  file_details.make_symlink_below(top, "p/a/link", "x")
+  file_details.make_symlink_below(top, "p/b/link", "y")
+  (link, z) = (file_details.metadata_in(top, "p/a/link")?.inode else 0, top.stat("z")?.inode)
+  found = scan(top, datasets.everything, (inode, _) => {
+    if inode == z {
+      top.rename("p/b/link", "p/a/link") catch _ { panic("p/b/link is there") }
+    }
+
+    none
+  })
+
+  expect found.files.get(link) is none and found.unread.has(link)
+}
