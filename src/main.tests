@@ -464,24 +464,34 @@ fn main_with_birth_times() -> u8 {
   with FileInfo = BirthTimes {} { main() }
 }
 
-// Touches everything once it has expired, and renames something at each point of the next scan.
+// Touches everything once it has expired, and renames something at each point of the next scan. If
+// `to` is there already, the two change places.
 fn check_rename_during_scan(from: Str, to: Str) {
-  for path in ["p/a/x", "q/b/y"] { write_file("scratch/{path}", path) }
-  in_scratch(top => file_details.make_symlink_below(top, "p/a/link", "x"))
+  for folder in ["p/a", "q/b"] {
+    write_file("scratch/{folder}/x", folder)
+    in_scratch(top => file_details.make_symlink_below(top, "{folder}/link", folder))
+  }
+
   _ = purge("init scratch --keep 60d --notice 14d --depth 2")
   _ = purge("scan scratch")
   pass_days(60)
-  for path in ["p/a/link", "p/a/x", "q/b/y"] { touch(path) }
+  for path in ["p/a/link", "p/a/x", "q/b/link", "q/b/x"] { touch(path) }
 
-  expect run_during("scan", 100, () => in_scratch(top => top.rename(from, to))).exit_code == 0
+  is_swap = tree().has(to)
+  ran = run_during("scan", 120, () => in_scratch(top => {
+    if is_swap { expect top.swap(from, to) } else { top.rename(from, to) }
+  }))
+
+  // A folder that's replaced just as it's opened is reported as busy.
+  expect ran.exit_code == if is_swap and ran.stderr.ends_with(": it's busy\n") { 1 } else { 0 }
   expect purge("warn scratch")
-    == "scanned 3 files in 2 datasets\n2 datasets are on the warning lists\n"
+    == "scanned 4 files in 2 datasets\n2 datasets are on the warning lists\n"
 }
 
 // Each of these goes to a folder that the walk comes to later, so the walk can't miss it.
 test "nothing that a scan comes across gets younger by being moved meanwhile" with scenarios {
   set_time_limit(120s)
-  (from, to) = each(("p/a", "q/a"), ("p/a/link", "q/b/link"), ("p/a/x", "q/b/x"))
+  (from, to) = each(("p/a", "q/a"), ("p/a/link", "q/b/moved"), ("p/a/x", "q/b/moved"))
   if each(false, true) {
     scenarios.run(main_with_birth_times, autostart: false, () => check_rename_during_scan(from, to))
   } else {
@@ -492,7 +502,8 @@ test "nothing that a scan comes across gets younger by being moved meanwhile" wi
 test "a link that stays in its folder gets no younger, even if a rename hides it from a scan"
     with scenarios {
   set_time_limit(120s)
-  (from, to) = each(("p/a", "p/renamed"), ("p", "renamed"), ("p/a/link", "p/a/renamed"))
+  (from, to) =
+    each(("p/a", "p/renamed"), ("p", "renamed"), ("p/a/link", "p/a/renamed"), ("p/a", "q/b"))
   scenarios.run(main_with_birth_times, autostart: false, () => check_rename_during_scan(from, to))
 }
 
