@@ -129,7 +129,7 @@ fn read_file(folder: io.Folder, path: Str, listed: Metadata) -> Sighting {
   started = Clock.now()
   var hash = Sha256.new(), metadata = listed, born: Int? = none
   hash.add("{listed.kind.name}\n")
-  if listed.kind is :link { hash.add(read_link(folder, path)) }
+  if listed.kind is :link { hash.add(read_link(folder, path, listed)) }
   if listed.kind is :file {
     file = folder.open(path)
 
@@ -144,10 +144,16 @@ fn read_file(folder: io.Folder, path: Str, listed: Metadata) -> Sighting {
   sighting_of(metadata, Reading { born, digest: hash.digest(), is_settled })
 }
 
-fn read_link(folder: io.Folder, path: Str) -> List<u8> {
-  file_details.link_target_in(folder, path) catch io.Error { reason: :invalid, .. } {
-    fail folder.error(path, :changed)  // It isn't a link any more.
-  }
+// A link can't be opened, so it's read by name, and that name then has to be its own still.
+fn read_link(folder: io.Folder, path: Str, listed: Metadata) -> List<u8> {
+  folder.with_parent(path, (parent, name) => {
+    target = file_details.link_target_in(parent, name) catch io.Error { reason: :invalid, .. } {
+      fail parent.error(name, :changed)  // It isn't a link any more.
+    }
+
+    is_its_own = file_details.metadata_in(parent, name) is some(now) and now.is_same_file(listed)
+    if is_its_own { target } else { fail parent.error(name, :changed) }
+  })
 }
 
 // Stops at `size`, so that a growing file can't hold up the scan, or sooner if it has been cut.
