@@ -1,6 +1,6 @@
 import system { FakeDisk }
 import unix { FileControl, FileInfo }
-import ./samples { day }
+import ./samples { day, sample_policy }
 
 with Fs, Disk, FileInfo, FileControl = FakeDisk.new()
 
@@ -32,4 +32,25 @@ test "a file goes even if the disk is too full to set it aside" {
   remove_x()
   expect Fs.rename returned :failed(:full)
   expect io.list_names("scratch").is_empty()
+}
+
+// A ledger in which all that's in the scratch folder is due on day 74.
+fn due_ledger(top: io.Folder) -> Ledger {
+  var ledger = Ledger("/scratch", sample_policy, day(0))
+  found = scanner.scan(top, datasets.everything, (_, _) => none)
+  for scanned in [0, 60] { ledger.record_scan(found, day(scanned)) }
+  ledger.record_warnings(day(60))
+  ledger
+}
+
+test "a dataset that has moved since the scan isn't removed, nor are new folders in its place" {
+  Fs.write_file("scratch/p/a/x", "old")
+  top = io.Folder.open_to_edit("scratch")
+  ledger = due_ledger(top)
+  top.rename("p/a", "p/a.old")
+  top.make_folders("p/a/output")
+
+  var removed = Set<Inode>()
+  expect remove_dataset(top, ledger, ledger.datasets[0], day(74), edit removed) fails Hold.changed
+  expect top.exists("p/a/output") and top.exists("p/a.old/x")
 }
