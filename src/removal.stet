@@ -36,6 +36,9 @@ pub fn remove_dataset(
     is_judged(dataset, inode) and ledger.records.get(inode) == record
   }
 
+  // It succeeds only if it has removed every file that was judged.
+  claim if succeeds { every member in dataset.members { removed.has(member.inode) } }
+
   found = recheck(top, ledger, dataset)
   for member in found.names {
     remove_file(top, member, member.record(ledger.records), removed.has(member.inode))
