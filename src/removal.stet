@@ -37,7 +37,9 @@ pub fn remove_dataset(
   }
 
   // It succeeds only if it has removed every file that was judged.
-  claim if succeeds { every member in dataset.members { removed.has(member.inode) } }
+  claim if succeeds {
+    every member in dataset.members { removed.has(member.inode) }
+  }
 
   found = recheck(top, ledger, dataset)
   for member in found.names {
@@ -81,7 +83,7 @@ expect folder_above_both("a/b/c", "a/b/c/d") == "a/b"
 expect folder_above_both("a/bé/c", "a/bè/c") == "a"
 expect folder_above_both("a", "a/b") is none
 
-// Returns what the dataset holds now, or fails if any of that isn't what was judged.
+// Returns what the dataset holds now, or fails unless that's just what was judged.
 fn recheck(top: io.Folder, ledger: Ledger, dataset: Dataset) -> Survey {
   claim if succeeds {
     last scanner.scan returned found and identical(found, result)
@@ -92,6 +94,12 @@ fn recheck(top: io.Folder, ledger: Ledger, dataset: Dataset) -> Survey {
       is_judged(dataset, name.inode)
         and result.files.get(name.inode) is some(seen)
         and aging.is_as_before(ledger.records, name.inode, seen)
+    }
+  }
+
+  claim if succeeds {
+    result.names.size == dataset.members.size and every member in dataset.members {
+      any name in result.names { name.inode == member.inode }
     }
   }
 
@@ -107,7 +115,10 @@ fn recheck(top: io.Folder, ledger: Ledger, dataset: Dataset) -> Survey {
       and ledger.is_as_recorded(name.inode, seen)
   })
 
-  if not is_as_judged or not found.gaps.is_empty() { fail Hold.changed }
+  present = Set.of(found.names.map(name => name.inode))
+  is_all_there = found.names.size == dataset.members.size
+    and dataset.members.all(member => present.has(member.inode))
+  if not is_as_judged or not is_all_there or not found.gaps.is_empty() { fail Hold.changed }
   for member in found.names {
     if top.is_open_for_writing(member.path) == true { fail Hold.open_for_writing }
   }
