@@ -195,6 +195,24 @@ test "a dataset that can't be removed doesn't stop the others, and is finished l
   })
 }
 
+test "a removal that stops between two names of a file is finished later" with scenarios {
+  with_scratch(() => {
+    in_scratch(top => file_details.make_hard_link_in(top, "p/a/sub/y", "p/a/y"))
+    for (command, days) in [("scan", 60), ("warn", 14)] {
+      _ = purge("{command} scratch")
+      pass_days(days)
+    }
+
+    in_scratch(top => file_details.set_metadata(top, "p/a", mode: 0o500))
+    expect run_command("-s state remove scratch").exit_code == 1
+    expect files_left() == ["p/a/x", "p/a/y"]
+
+    in_scratch(top => file_details.set_metadata(top, "p/a", mode: 0o700))
+    _ = purge("remove scratch")
+    expect tree() == ["p"]
+  })
+}
+
 test "a mount point holds its dataset, and nothing in it goes" with scenarios {
   with_due_scratch(() => {
     main_host().edit_disk(disk => disk.mount("scratch/p/a/sub"))
