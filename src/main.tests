@@ -195,14 +195,25 @@ test "a dataset that can't be removed doesn't stop the others, and is finished l
   })
 }
 
-test "a removal that stops between two names of a file is finished later" with scenarios {
+// Starts when the notice ends, with a second name for a file in its dataset, and for one in
+// another.
+fn with_due_hard_links(scene: fn()) {
   with_scratch(() => {
-    in_scratch(top => file_details.make_hard_link_in(top, "p/a/sub/y", "p/a/y"))
+    for (from, at) in [("p/a/sub/y", "p/a/y"), ("p/a/x", "p/b/x")] {
+      in_scratch(top => file_details.make_hard_link_in(top, from, at))
+    }
+
     for (command, days) in [("scan", 60), ("warn", 14)] {
       _ = purge("{command} scratch")
       pass_days(days)
     }
 
+    scene()
+  })
+}
+
+test "a removal that stops between two names of a file is finished later" with scenarios {
+  with_due_hard_links(() => {
     in_scratch(top => file_details.set_metadata(top, "p/a", mode: 0o500))
     expect run_command("-s state remove scratch").exit_code == 1
     expect files_left() == ["p/a/x", "p/a/y"]
@@ -210,6 +221,21 @@ test "a removal that stops between two names of a file is finished later" with s
     in_scratch(top => file_details.set_metadata(top, "p/a", mode: 0o700))
     _ = purge("remove scratch")
     expect tree() == ["p"]
+  })
+}
+
+const most_changes = 40
+
+test "wherever a removal stops, what's left keeps its age and its warning" with scenarios {
+  with_due_hard_links(() => {
+    changes = each(0..=most_changes)
+    main_host().edit_disk(disk => disk.failing_changes = [changes])
+    ran = run_command("-s state remove scratch")
+    if changes == most_changes { expect ran.exit_code == 0 }  // So none was left out.
+
+    main_host().edit_disk(disk => disk.failing_changes = [])
+    _ = purge("remove scratch")
+    expect files_left().is_empty()
   })
 }
 
