@@ -6,7 +6,7 @@ import ./display
 import ./history { Inode }
 import ./ledger { Ledger }
 import ./policy { Policy }
-import ./removal
+import ./removal { Removed }
 import ./report
 import ./scanner
 import ./store
@@ -114,10 +114,12 @@ pub fn remove(state: Path, scratch: Path, is_dry_run: Bool) -> Completion {
     if is_dry_run {
       Console.print("would remove {summary(ledger, dataset)}")
     } else {
-      edit files = removed.get_or_insert(dataset.name, Set())
-      if remove_and_report(top, ledger, dataset, now, edit files) is :partial {
+      var gone = Removed {}
+      if remove_and_report(top, ledger, dataset, now, edit gone) is :partial {
         completion = :partial
       }
+
+      removed[dataset.name] = gone.files
     }
   }
 
@@ -134,12 +136,12 @@ fn remove_and_report(
   ledger: Ledger,
   dataset: Dataset,
   now: Moment,
-  edit removed: Set<Inode>,
+  edit removed: Removed,
 ) -> Completion {
   proved require dataset.is_due(ledger.records, ledger.policy, now)
 
   removal.remove_dataset(top, ledger, dataset, now, edit removed) catch failure {
-    kept = "kept {if removed.is_empty() { "" } else { "the rest of " }}{display.name(dataset.name)}"
+    kept = "kept {if removed.names == 0 { "" } else { "the rest of " }}{display.name(dataset.name)}"
     match failure {
       removal.Hold(hold) => {
         Console.print("{kept}: {hold.reason}")

@@ -18,14 +18,17 @@ pub table Hold     | reason: Str {
   open_for_writing | "a program has one of its files open for writing"
 }
 
+// What has gone from a dataset: how many names, and the files that have none left in it.
+pub data Removed { names: Int = 0, files: Set<Inode> = Set() }
+
 // Removes a dataset's files, and then its folders. It stops at the first surprise, and `removed`
-// then has the files that are already gone.
+// then has what's already gone.
 pub fn remove_dataset(
   top: io.Folder,
   ledger: Ledger,
   dataset: Dataset,
   now: Moment,
-  edit removed: Set<Inode>,
+  edit removed: Removed,
 ) {
   proved require dataset.is_due(ledger.records, ledger.policy, now)
   claim before io.Folder.remove(_, _, _) { recheck returned _ }
@@ -38,13 +41,23 @@ pub fn remove_dataset(
 
   // It succeeds only if it has removed every file that was judged.
   claim if succeeds {
-    every member in dataset.members { removed.has(member.inode) }
+    every member in dataset.members { removed.files.has(member.inode) }
   }
 
   found = recheck(top, ledger, dataset)
-  for member in found.names {
-    remove_file(top, member, member.record(ledger.records), removed.has(member.inode))
-    removed.add(member.inode)
+  for index, member in found.names {
+    remove_file(
+      top,
+      member,
+      member.record(ledger.records),
+      removed.files.has(member.inode),
+    ) catch failure {
+      for kept in found.names[index..] { _ = removed.files.swap_remove(kept.inode) }
+      fail failure
+    }
+
+    removed.names += 1
+    removed.files.add(member.inode)
   }
 
   // A power cut mustn't bring back what's reported as removed, so each folder that stays is synced.

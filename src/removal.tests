@@ -50,7 +50,7 @@ test "a dataset that has moved since the scan isn't removed, nor are new folders
   top.rename("p/a", "p/a.old")
   top.make_folders("p/a/output")
 
-  var removed = Set<Inode>()
+  var removed = Removed {}
   expect remove_dataset(top, ledger, ledger.datasets[0], day(74), edit removed) fails Hold.changed
   expect top.exists("p/a/output") and top.exists("p/a.old/x")
 }
