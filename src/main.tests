@@ -297,6 +297,29 @@ test "what's written during a removal is never lost" with scenarios {
   })
 }
 
+test "a file that has lost one name is still kept by a write that puts its time back"
+    with scenarios {
+  set_time_limit(120s)
+  with_due_hard_links(() => {
+    // The write comes while another file is set aside, which is between this one's two names.
+    (aside, path) = each(("p/a/x", "p/a/y"), ("p/a/y", "p/b/x"))
+    _ = run_during("remove", 320, () => in_scratch(top => {
+      is_set_aside = top.exists("p/a")
+        and not top.exists(aside)
+        and top.list_names("p/a").any(name => name.starts_with(".purging-"))
+      if is_set_aside and top.stat(path) is some(before) {
+        top.open_to_write(path).write_at(0, "fresh")
+        file_details.set_metadata(top, path, modified: before.modified, accessed: before.modified)
+        io.save("written", "")
+      }
+    }))
+
+    if read_file("written") is not none {
+      expect read_file("scratch/{path}")?.starts_with("fresh") == true
+    }
+  })
+}
+
 test "a folder that's swapped for a link during a removal leads nowhere" with scenarios {
   set_time_limit(120s)
   with_scratch(() => {

@@ -1,0 +1,32 @@
+import file_details
+import system { Disk, FakeDisk }
+import tasks
+import unix { FileControl, FileInfo }
+
+with Fs, Disk, FileInfo, FileControl = FakeDisk.new()
+
+// How many reads it takes to remove a file that has a name in each of these datasets.
+fn reads_to_remove(datasets: [u8]) -> Int {
+  Fs.write_file("scratch/file", "contents")
+  top = io.Folder.open_to_edit("scratch")
+  for index, dataset in datasets {
+    top.make_folders("{dataset}")
+    file_details.make_hard_link_in(top, "file", "{dataset}/{index}")
+  }
+
+  _ = scan("state", "scratch")
+  _ = tasks.sleep(1h)
+  _ = warn("state", "scratch")
+  _ = tasks.sleep(1h)
+  before = Disk.read_at_yielding.calls.size
+  _ = remove("state", "scratch", false)
+  expect top.list_names().is_empty()
+  Disk.read_at_yielding.calls.size - before
+}
+
+test "a file's other names add no reading to its removal, wherever they are" (homes: List<u8>) {
+  io.make_folders("scratch")
+  init("state", "scratch", Policy { keep: 1h, notice: 1h, depth: 1 })
+  alone = reads_to_remove([])
+  expect alone > 0 and reads_to_remove(homes.map(home => home % 4)) == alone
+}
