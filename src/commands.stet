@@ -6,7 +6,7 @@ import ./display
 import ./history { Inode }
 import ./ledger { Ledger }
 import ./policy { Policy }
-import ./removal { Removed }
+import ./removal { Removed, Unlinked }
 import ./report
 import ./scanner
 import ./store
@@ -86,7 +86,7 @@ pub fn remove(state: Path, scratch: Path, is_dry_run: Bool) -> Completion {
   }
 
   // What goes is one of the datasets that were just scanned and saved, judged by the clock.
-  claim before removal.remove_dataset(_, judged, dataset, now, _) {
+  claim before removal.remove_dataset(_, judged, dataset, now, _, _) {
     judged.datasets.has(dataset)
       and read_clock returned now
       and last store.save(_, saved) returned _
@@ -94,7 +94,7 @@ pub fn remove(state: Path, scratch: Path, is_dry_run: Bool) -> Completion {
   }
 
   // That scan was told to read each of its files again.
-  claim before removal.remove_dataset(_, _, dataset, _, _) {
+  claim before removal.remove_dataset(_, _, dataset, _, _, _) {
     last refresh(_, _, read_again) returned _
       and every member in dataset.members { read_again.has(member.inode) }
   }
@@ -108,14 +108,14 @@ pub fn remove(state: Path, scratch: Path, is_dry_run: Bool) -> Completion {
   var completion = refresh(edit ledger, top, ledger.files_past_notice(now))
   if not is_dry_run { store.save(state, ledger) }
 
-  var removed = Map<Text, Set<Inode>>()
+  var removed = Map<Text, Set<Inode>>(), unlinked: Unlinked = Map()
   for dataset in ledger.datasets {
     if not dataset.is_due(ledger.records, ledger.policy, now) { continue }
     if is_dry_run {
       Console.print("would remove {summary(ledger, dataset)}")
     } else {
       var gone = Removed {}
-      if remove_and_report(top, ledger, dataset, now, edit gone) is :partial {
+      if remove_and_report(top, ledger, dataset, now, edit gone, edit unlinked) is :partial {
         completion = :partial
       }
 
@@ -137,10 +137,11 @@ fn remove_and_report(
   dataset: Dataset,
   now: Moment,
   edit removed: Removed,
+  edit unlinked: Unlinked,
 ) -> Completion {
   proved require dataset.is_due(ledger.records, ledger.policy, now)
 
-  removal.remove_dataset(top, ledger, dataset, now, edit removed) catch failure {
+  removal.remove_dataset(top, ledger, dataset, now, edit removed, edit unlinked) catch failure {
     kept = "kept {if removed.names == 0 { "" } else { "the rest of " }}{display.name(dataset.name)}"
     match failure {
       removal.Hold(hold) => {

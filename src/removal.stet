@@ -21,6 +21,10 @@ pub table Hold     | reason: Str {
 // What has gone from a dataset: how many names, and the files that have none left in it.
 pub data Removed { names: Int = 0, files: Set<Inode> = Set() }
 
+// The files that have lost a name to this run and have others, as they were just afterward. Losing
+// one moves the ctime, which is no reason to read a file again for each of its names.
+pub type Unlinked = Map<Inode, Sighting>
+
 // Removes a dataset's files, and then its folders. It stops at the first surprise, and `removed`
 // then has what's already gone.
 pub fn remove_dataset(
@@ -29,6 +33,7 @@ pub fn remove_dataset(
   dataset: Dataset,
   now: Moment,
   edit removed: Removed,
+  edit unlinked: Unlinked,
 ) {
   proved require dataset.is_due(ledger.records, ledger.policy, now)
   claim before io.Folder.remove(_, _, _) { recheck returned _ }
@@ -44,14 +49,9 @@ pub fn remove_dataset(
     every member in dataset.members { removed.files.has(member.inode) }
   }
 
-  found = recheck(top, ledger, dataset)
+  found = recheck(top, ledger, dataset, unlinked)
   for index, member in found.names {
-    remove_file(
-      top,
-      member,
-      member.record(ledger.records),
-      removed.files.has(member.inode),
-    ) catch failure {
+    remove_file(top, member, member.record(ledger.records), edit unlinked) catch failure {
       for kept in found.names[index..] { _ = removed.files.swap_remove(kept.inode) }
       fail failure
     }
@@ -97,7 +97,7 @@ expect folder_above_both("a/bé/c", "a/bè/c") == "a"
 expect folder_above_both("a", "a/b") is none
 
 // Returns what the dataset holds now, or fails unless that's just what was judged.
-fn recheck(top: io.Folder, ledger: Ledger, dataset: Dataset) -> Survey {
+fn recheck(top: io.Folder, ledger: Ledger, dataset: Dataset, unlinked: Unlinked) -> Survey {
   claim if succeeds {
     last scanner.scan returned found and identical(found, result)
   }
@@ -116,7 +116,10 @@ fn recheck(top: io.Folder, ledger: Ledger, dataset: Dataset) -> Survey {
     }
   }
 
-  found = scanner.scan(top, dataset.extent(), (inode, stamp) => ledger.recall(inode, stamp))
+  found = scanner.scan(top, dataset.extent(), (inode, stamp) => {
+    unlinked.get(inode)?.reading_for(stamp) else ledger.recall(inode, stamp)
+  })
+
   for gap in found.gaps {
     if gap.cause is :failed(reason) { fail top.error(gap.path, reason) }
   }
@@ -143,9 +146,9 @@ spec fn is_judged(dataset: Dataset, inode: Inode) -> Bool {
   any member in dataset.members { member.inode == inode }
 }
 
-fn remove_file(top: io.Folder, member: Member, record: Record, has_lost_a_link: Bool) {
+fn remove_file(top: io.Folder, member: Member, record: Record, edit unlinked: Unlinked) {
   top.with_parent(member.path, (parent, name) => {
-    remove_if_unchanged(parent, name, member.inode, record, has_lost_a_link)
+    remove_if_unchanged(parent, name, member.inode, record, edit unlinked)
   })
 }
 
@@ -154,17 +157,20 @@ fn remove_if_unchanged(
   name: Str,
   inode: Inode,
   record: Record,
-  has_lost_a_link: Bool,
+  edit unlinked: Unlinked,
 ) {
   claim before io.Folder.remove(_, _, _) {
-    last last_look returned some(seen) and record.is_unchanged(seen)
+    last scanner.look_at returned some(seen) and record.is_unchanged(seen)
   }
 
   claim before io.Folder.remove(_, removed, _) { last is_still(name: removed) returned true }
 
-  seen = last_look(parent, name, inode, record.latest, has_lost_a_link) else fail Hold.changed
+  earlier = unlinked.swap_remove(inode) else record.latest
+  seen =
+    scanner.look_at(parent, name, inode, stamp => earlier.reading_for(stamp)) else fail Hold.changed
   if not record.is_unchanged(seen) { fail Hold.changed }
 
+  linked = open_if_linked(parent, name)
   aside = set_aside(parent, name)
   {
     if not is_still(parent, aside, inode, seen.stamp) { fail Hold.changed }
@@ -173,6 +179,19 @@ fn remove_if_unchanged(
     if aside != name { parent.rename_new(aside, name) }
     fail failure
   }
+
+  // The name has gone, so this mustn't fail. Without it, the file is just read again.
+  afterward = file_details.metadata_of(linked else return) catch _ { return }
+  unlinked[inode] = Sighting {
+    ..seen,
+    stamp: Stamp { ..seen.stamp, status_changed: afterward.changed },
+  }
+}
+
+// Opens a regular file that has other names, so that it can be examined once this one has gone.
+fn open_if_linked(parent: io.Folder, name: Str) -> io.File? {
+  metadata = try file_details.metadata_in(parent, name)
+  if metadata.kind is :file and metadata.links > 1 { parent.open(name) } else { none }
 }
 
 // Linux can't check a file and remove it in one step, so this gives it a name that no job will
@@ -191,23 +210,4 @@ fn is_still(parent: io.Folder, name: Str, inode: Inode, stamp: Stamp) -> Bool {
   if parent.is_open_for_writing(name) == true { return false }
   metadata = file_details.metadata_in(parent, name) else return false
   metadata.inode == inode and metadata.size == stamp.size and metadata.modified == stamp.modified
-}
-
-fn last_look(
-  parent: io.Folder,
-  name: Str,
-  inode: Inode,
-  earlier: Sighting,
-  has_lost_a_link: Bool,
-) -> Sighting? {
-  scanner.look_at(parent, name, inode, stamp => {
-    // Removing a hard link moves the ctime, which is no reason to read the file once for each.
-    status_changed = if has_lost_a_link {
-      earlier.stamp.status_changed
-    } else {
-      stamp.status_changed
-    }
-
-    earlier.reading_for(Stamp { ..stamp, status_changed })
-  })
 }

@@ -9,7 +9,8 @@ fn remove_x() {
   top = io.Folder.open_to_edit("scratch")
   found = scanner.scan(top, datasets.everything, (_, _) => none)
   name = found.names[0]
-  remove_file(top, name, history.observe(none, found.files[name.inode], day(0)), false)
+  var unlinked: Unlinked = Map()
+  remove_file(top, name, history.observe(none, found.files[name.inode], day(0)), edit unlinked)
 }
 
 test "a file that's opened for writing at the last moment stays, under its own name" {
@@ -50,7 +51,14 @@ test "a dataset that has moved since the scan isn't removed, nor are new folders
   top.rename("p/a", "p/a.old")
   top.make_folders("p/a/output")
 
-  var removed = Removed {}
-  expect remove_dataset(top, ledger, ledger.datasets[0], day(74), edit removed) fails Hold.changed
+  var removed = Removed {}, unlinked: Unlinked = Map()
+  expect remove_dataset(
+    top,
+    ledger,
+    ledger.datasets[0],
+    day(74),
+    edit removed,
+    edit unlinked,
+  ) fails Hold.changed
   expect top.exists("p/a/output") and top.exists("p/a.old/x")
 }
