@@ -1,9 +1,9 @@
 import file_details
-import system { Disk, FakeDisk }
+import system { Disk, FakeDisk, FakeStdout }
 import tasks
 import unix { FileControl, FileInfo }
 
-with Fs, Disk, FileInfo, FileControl = FakeDisk.new()
+with Fs, Disk, FileInfo, FileControl = FakeDisk.new(), Stdout, Console = FakeStdout {}
 
 // How many reads it takes to remove a file that has a name in each of these datasets.
 fn reads_to_remove(datasets: [u8]) -> Int {

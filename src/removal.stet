@@ -52,6 +52,7 @@ pub fn remove_dataset(
   found = recheck(top, ledger, dataset, unlinked)
   for index, member in found.names {
     remove_file(top, member, member.record(ledger.records), edit unlinked) catch failure {
+      // A file that still has a name here hasn't gone.
       for kept in found.names[index..] { _ = removed.files.swap_remove(kept.inode) }
       fail failure
     }
