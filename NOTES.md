@@ -5,14 +5,30 @@
   that is also what unpacking an archive again looks like. So copying does buy time. The report
   counts such copies as a sweep.
 - **Which of rules 1 and 2 yields when a file has no birth time?** Links and pipes have none that the
-  program can read, nor has any file on some disks. If a scan misses one and it's back with another
-  ctime, it may be the same file, or a fresh copy that got its inode number. It keeps its age if it
-  left with its folder and is back in it, which the folder's birth time shows. Otherwise it's taken
-  as new, since keeping data too long does less harm. So rule 1 fails for a link that's moved out of
-  scratch by itself for a scan, and on a disk with no birth times, for a file that's missed and also
-  touched or renamed.
+  program can read, nor has any file on some disks. So the same file can't always be told from a fresh
+  copy that got its inode number, and each rule fails somewhere. A few lines of C or a call of `stat`
+  would settle it for links. Is that worth having in a program that runs as root?
+  - If no scan missed it, it's taken as the same. So rules 2 and 4 fail for a warned folder of nothing
+    but links that's deleted and built again: on ext4 it can go at the next `remove`, seconds old.
+    Taking a link in a newer folder as new would stop most of that, but then `mv` could buy time.
+  - If a scan missed it and it's back with another ctime, it's taken as new, unless it's in the folder
+    that it left with. So rule 1 fails for a link that's moved out of scratch by itself for a scan, or
+    to a folder that the scan has passed, and on a disk with no birth times, for any file that's
+    missed and also touched or renamed.
 - **Does a warning follow a rename?** Taken as yes, or a weekly rename would put off removal for ever.
-  So data can go under a name that no list has shown, if it was listed under its old one.
+  So data can go under a name that no list has shown, if it was listed under its old one. A user who
+  moves a warned input to a new folder loses both at the next `remove`, unless a new file is there too.
+- **Should a huge sparse file be read?** Taken as yes, since the program can't find its holes. 20 GiB
+  of nothing takes 40 s, so one `truncate -s 15T` holds up every command but `report` for hours, and
+  again after each touch. It could be left unread and reported, but its dataset would then never go.
+- **Is it a sweep if only access times are refreshed?** Taken as yes just for a plain `touch -a`, and
+  only if nothing reads the file before the next scan, as even `remove --dry-run` does. One that gives
+  a time, as `touch -a -d` or `os.utime` does, isn't reported. Counting those would also accuse a
+  project that runs `chmod -R` each night and reads its data. Ages aren't affected.
+- **Should a new file stop a removal that has begun?** Taken as no. The file stays, but the rest of
+  its dataset goes, though not all of it has then expired. Stopping would leave just a part.
+- **Can a deadline be taken back?** Taken as no. So one `warn` under a mistyped `--notice 1400d` stops
+  all removals for that long, even of data that's warned of later. The only way out is a new ledger.
 - **What is a dataset?** Taken as a folder at a set depth below the scratch folder, with all below it.
   One small file that really changes keeps the whole of it, as SPEC.md demands.
 
@@ -35,7 +51,9 @@
   the top.
 - Folders have no age. A dataset's empty folders go with its files, and no others are removed.
 - A mount point is never entered. It's reported at each scan, and holds its dataset.
-- A missing file is remembered for the keep period, and has its old age if it comes back.
+- A missing file is remembered for the keep period, and has its old age if it comes back. One that a
+  scan finds but can't read isn't missing, and keeps its age however long that lasts.
+- A name that vanishes during a scan is no error, but that scan hasn't examined all of its dataset.
 - A scan that finds a dataset not expired, or can't examine all of it, withdraws its warning. A file
   also loses its own if a scan misses it or its owner changes.
 - An expired file with no warning that joins a warned dataset restarts the notice for all of it.
@@ -46,7 +64,8 @@
   earlier terms, even if that warning has since been withdrawn.
 - `reset-clock` withdraws all warnings, and moves the ledger's future dates to the present. The last
   deadline stands, but no further off than the longest notice that was ever given.
-- All that's due is read again before it goes, whatever its timestamps say.
+- `remove` begins by reading all that's due again, whatever its timestamps say.
+- A dataset waits for a later `remove` if it gains or loses a file between the scan and its turn.
 - A dataset stays while one of its files is known to be open for writing.
 - If a file changes while its dataset is being removed, the removal stops there. A file that arrives
   meanwhile stays, but doesn't stop it.

@@ -45,11 +45,12 @@ and hashing files, and saving and loading the ledger are only tested. The rules 
 
 **Ages (rules 1 and 2)**
 - A scan never changes the age of a file that it recognizes with the same digest, whatever its name,
-  times and owner. Any other file is no older than the end of that scan.
+  times and owner. Any other file that it reads is no older than the end of that scan.
 - A file is recognized by its inode number and birth time. One with no birth time is recognized if
   no scan missed it, if its ctime hasn't moved, or if it's back in a folder that no scan has listed
   without it. Otherwise it starts again (see Limits). Finding a file's folder is only tested.
-- A missing file's age is remembered for the keep period.
+- A file that's found but can't be read keeps its age, and a missing file's is remembered for the
+  keep period. Telling which is which is only tested.
 - Nothing else changes an age, except that `reset-clock` moves future dates to the present.
 
 **Datasets (rule 3)**
@@ -77,8 +78,10 @@ and hashing files, and saving and loading the ledger are only tested. The rules 
   look at the dataset and a last look at the file have matched the ledger. Those looks are checks at
   run time. That they notice every change, look in the right folders and never leave the scratch
   folder is only tested.
+- No file goes unless that second look found all of the dataset's files, and no others.
 - The scan before a removal is told to read each file that's due again. That it does is only tested.
-- Afterward the ledger drops just the names of the files that it's told were removed.
+- Afterward the ledger drops just the names of the files that it's told were removed. That it's told
+  the truth when a removal stops partway is only tested.
 - A dry run removes no dataset, and doesn't save the ledger.
 
 ## What's only tested
@@ -88,8 +91,8 @@ and hashing files, and saving and loading the ledger are only tested. The rules 
   birth times. What goes, the lists, the report and the sweeps all have to match the model's.
 - **Crashes and damage (rule 6),** under simulated kills, power cuts and failing disks with no birth
   times, and with a damaged ledger.
-- **Races,** with two commands at once, and with a user who writes or plants a link before each step
-  of a removal.
+- **Races,** with two commands at once, with a user who renames, deletes or replaces something before
+  each step of a scan, and with one who writes or plants a link before each step of a removal.
 - **On a real disk,** ext4, by the scripts in test/. It hasn't been run on Lustre, GPFS or NFS.
 
 ## Limits
@@ -97,10 +100,16 @@ and hashing files, and saving and loading the ledger are only tested. The rules 
 - Inode numbers have to be stable. If they all change, as after a restore, all files start again.
 - Where there's no birth time (symbolic links, pipes, and all files on some disks), a file that's
   deleted and made again, with the same inode number and bytes, passes for the old one unless a scan
-  saw that it was gone. And one that a scan missed starts again if it was also touched or renamed,
-  unless it left with its folder and that has a birth time.
+  saw that it was gone. It then has the old one's age and warning, and can go at once. And one that a
+  scan missed starts again if it was also touched or renamed, unless it stayed in its folder and that
+  has a birth time.
 - Files that are open for writing are noticed only on a local disk.
+- Once `remove` has scanned, it relies on timestamps to see a write. It can miss one that moves none,
+  as through a memory mapping on tmpfs, if the file is closed before its turn comes.
 - Each new or touched file is read in full, even the holes of a sparse one. That may move its atime.
-- It trusts a clock that jumps forward.
-- The ledger is held in memory. A million small files on four cores took 850 MiB, 5 to 10 s to scan
+- A sweep of access times alone is reported only if it's a plain `touch -a`, and nothing has read the
+  files since, not even a dry run.
+- Paths of over 4 KB are slow. A chain of 3,000 folders with a file in each took 150 s to remove.
+- It trusts a clock that jumps forward, so such a jump cuts a notice short.
+- The ledger is held in memory. A million small files on four cores took 850 MiB, 5 to 11 s to scan
   and 50 to 60 s to remove (slow/large.py). For far more, keep a ledger for each project.
