@@ -25,6 +25,7 @@ fn reads_to_remove(datasets: [u8]) -> Int {
 }
 
 test "a file's other names add no reading to its removal, wherever they are" (homes: List<u8>) {
+  set_time_limit(120s)
   io.make_folders("scratch")
   init("state", "scratch", Policy { keep: 1h, notice: 1h, depth: 1 })
   alone = reads_to_remove([])
