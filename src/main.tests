@@ -8,7 +8,7 @@ import server/scenarios {
   CommandResult, check_concurrent, main_host, move_clock, read_file, read_file_bytes, run_command,
   write_file,
 }
-import ./model { Entry, Model }
+import ./model { Births, Entry, Model }
 import ./users { BirthTimes, Users }
 import ./witness { Witness }
 
@@ -634,9 +634,9 @@ fn check_command(edit model: Model, edit witness: Witness, command: Str) {
 }
 
 // The periods are short, so that many steps fall on the very day that one ends.
-fn check_against_model(seed: u64, has_birth_times: Bool) {
-  var rng = random.stream(seed, 1), people = Users(seed), witness = Witness(has_birth_times)
-  var model = Model(has_birth_times, model.Terms { keep: 4, notice: 3, depth: 2 })
+fn check_against_model(seed: u64, births: Births) {
+  var rng = random.stream(seed, 1), people = Users(seed), witness = Witness(births)
+  var model = Model(births, model.Terms { keep: 4, notice: 3, depth: 2 })
   main_host().run_function(() => io.make_folders("scratch"))
   _ = purge("init scratch --keep 4d --notice 3d --depth 2")
   for _ in 0..50 {
@@ -663,10 +663,24 @@ fn check_against_model(seed: u64, has_birth_times: Bool) {
 
 test "it does as a model of the spec does, on a disk with birth times" (seed: u64) with scenarios {
   set_time_limit(120s)
-  scenarios.run(main_with_birth_times, autostart: false, () => check_against_model(seed, true))
+  scenarios.run(
+    main_with_birth_times,
+    autostart: false,
+    () => check_against_model(seed, :everything),
+  )
+}
+
+test "it does as a model of the spec does, on a disk with none for links and pipes" (seed: u64)
+    with scenarios {
+  set_time_limit(120s)
+  scenarios.run(
+    main_with_birth_times,
+    autostart: false,
+    () => check_against_model(seed, :files_and_folders),
+  )
 }
 
 test "it does as a model of the spec does, on a disk with none" (seed: u64) with scenarios {
   set_time_limit(120s)
-  scenarios.run(main, autostart: false, () => check_against_model(seed, false))
+  scenarios.run(main, autostart: false, () => check_against_model(seed, :nothing))
 }

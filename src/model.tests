@@ -17,6 +17,15 @@ pub data Entry {
   is_forbidden: Bool,
 }
 
+// What a disk keeps a birth time for.
+pub type Births = nothing | files_and_folders | everything
+
+pub table Births.cover(self, kind: FileKind) -> Bool {
+  :everything        | _                => true
+  :files_and_folders | :file or :folder => true
+  _                  | _                => false
+}
+
 pub data Terms { keep: Int, notice: Int, depth: Int }
 
 // A file as it was last seen. `folder` is the serial number of the folder that vouches for it.
@@ -28,7 +37,7 @@ data Name { path: Text, inode: Int, dataset: Text, warned: Int? }
 data Swept { count: Int, first: Int, last: Int, files: Text }
 
 pub type Model {
-  has_birth_times: Bool,
+  births: Births,
   pub readonly terms: Terms,
   pub today: Int = 0,
   known: Map<Int, Known> = Map(),
@@ -39,7 +48,7 @@ pub type Model {
   sweeps: Map<Text, Swept> = Map(),
 }
 
-pub fn Model.new(has_birth_times: Bool, terms: Terms) -> Model { Model { has_birth_times, terms } }
+pub fn Model.new(births: Births, terms: Terms) -> Model { Model { births, terms } }
 
 fn folder_above(path: Str) -> Text {
   names = path.split('/').list()
@@ -54,15 +63,11 @@ fn Model.dataset_of(self, folder: Str) -> Text {
   name
 }
 
-pub fn Model.has_birth_time(self, entry: Entry) -> Bool {
-  @has_birth_times and entry.kind is not :link
-}
-
 // Whether `entry` is a known file with the same contents. `folder` is the one that it's in.
 fn Model.is_unchanged(self, entry: Entry, folder: Int?) -> Bool {
   known = @known.get(entry.inode) else return false
   if (known.entry.kind, known.entry.contents) != (entry.kind, entry.contents) { return false }
-  if @has_birth_time(entry) { return known.entry.serial == entry.serial }
+  if @births.cover(entry.kind) { return known.entry.serial == entry.serial }
   if known.missing_since is none or known.entry.status_changed == entry.status_changed {
     return true
   }
@@ -82,7 +87,7 @@ pub fn Model.scan(edit self, disk: [Entry]) -> Bool {
   var homes = Map<Int, Int>()
   for file in files {
     folder = folders.first_where(folder => folder.path == folder_above(file.path))
-    if @has_birth_times and folder is some(home) { homes[file.inode] = home.serial }
+    if @births.cover(:folder) and folder is some(home) { homes[file.inode] = home.serial }
   }
 
   unchanged =

@@ -49,6 +49,7 @@ table Action              | weight: F64 {
   write                   | 2
   unpack                  | 2
   make_symlink            | 2
+  make_pipe               | 1
   rewrite_same            | 1
   copy_over               | 2
   touch                   | 2
@@ -85,7 +86,8 @@ fn Users.do(edit self, action: Action) {
     fresh = "{folder}/{@rng.choice(["x", "y"]) else "x"}"
     match action {
       :write | :unpack => {
-        if action is :unpack or entries.any(entry => entry.path == fresh and entry.kind is :link) {
+        if action is :unpack
+            or entries.any(entry => entry.path == fresh and entry.kind is not :file) {
           top.remove(fresh)
         }
 
@@ -93,6 +95,7 @@ fn Users.do(edit self, action: Action) {
         if action is :unpack { touch(top, fresh, Moment.epoch()) }
       }
       :make_symlink => @make_symlink(top, fresh, "target{@rng.below(2)}")
+      :make_pipe => @make_pipe(top, fresh)
       :touch_all => for entry in entries {
         if entry.path.starts_with("{folder}/") or entry.path.starts_with("away/") {
           touch(top, entry.path, Clock.now())
@@ -105,7 +108,7 @@ fn Users.do(edit self, action: Action) {
         @rename_folder(top, folder, "away/a")
         @taken_from = folder
       }
-      :forbid => if @rng.choice(entries) is some(entry) and entry.kind is not :link {
+      :forbid => if @rng.choice(entries) is some(entry) and entry.kind is :file | :folder {
         file_details.set_metadata(top, entry.path, mode: 0)
       }
       :allow_all => for entry in entries {
@@ -122,6 +125,7 @@ fn Users.do_to_file(edit self, top: io.Folder, action: Action, file: Entry, othe
   match action {
     :rewrite_same => if file.kind is :file { @write(top, file.path, file.contents) }
     :copy_over if file.kind is :link => @make_symlink(top, file.path, file.contents)
+    :copy_over if file.kind is not :file => @make_pipe(top, file.path)
     :copy_over => {
       top.remove(file.path)
       @write(top, file.path, file.contents)
@@ -152,6 +156,15 @@ fn Users.write(edit self, top: io.Folder, path: Str, contents: Str) {
 fn Users.make_symlink(edit self, top: io.Folder, path: Str, target: Str) {
   @make_room(top, path)
   file_details.make_symlink_below(top, path, target)
+  @number(top, path)
+}
+
+fn Users.make_pipe(edit self, top: io.Folder, path: Str) {
+  @make_room(top, path)
+  top.with_parent(path, (parent, name) => {
+    expect unix.FileControl.make_pipe_in(parent.handle, name, 0o600) is :done
+  })
+
   @number(top, path)
 }
 

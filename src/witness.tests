@@ -1,6 +1,6 @@
 // Watches for the harm that must never happen, knowing nothing of datasets or the model's rules:
 // that a file goes too soon after it was first there, or after its owner's list first named it.
-import ./model { Entry, Terms }
+import ./model { Births, Entry, Terms }
 
 // One file with one set of contents. With no birth time, a copy may pass for the original.
 data Version { inode: Int, serial: Int?, contents: Text }
@@ -8,16 +8,16 @@ data Version { inode: Int, serial: Int?, contents: Text }
 data Listing { day: Int, deadline: Text }
 
 pub type Witness {
-  has_birth_times: Bool,
+  births: Births,
   first_seen: Map<Version, Int> = Map(),
   // By the version and its owner.
   first_listed: Map<(Version, Int), Listing> = Map(),
 }
 
-pub fn Witness.new(has_birth_times: Bool) -> Witness { Witness { has_birth_times } }
+pub fn Witness.new(births: Births) -> Witness { Witness { births } }
 
 fn Witness.version(self, file: Entry) -> Version {
-  serial: Int? = if @has_birth_times and file.kind is :file { file.serial } else { none }
+  serial: Int? = if @births.cover(file.kind) { file.serial } else { none }
   Version { inode: file.inode, serial, contents: file.contents }
 }
 
