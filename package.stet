@@ -1,7 +1,10 @@
 stet 55 sha384:26ddffcae810c9e652173bd82c143449b901fbec22662ef3d37be99e9c436ea6b13803723d2f2c6d0cbd96cded67af8a
 
+foreign src/probe trusted
+
 // All that this program may access. If its code needs more, stet check says what to add.
 limits src/main.stet
   may edit args
   only src/commands, src/removal, src/scanner, src/store, src/warning_lists may use files
+  only src/scanner may use src/probe.Probe
   only src/removal may use io.Folder.remove, io.Folder.remove_folder_if_empty, io.Folder.rename

@@ -212,7 +212,7 @@ fn refresh(edit ledger: Ledger, top: io.Folder, read_again: Set<Inode> = Set()) 
     after scanner.scan returned _ { read_clock returned _ }
   }
 
-  found = scanner.scan(top, datasets.everything, (inode, stamp) => {
+  found = scanner.scan(top, ledger, datasets.everything, (inode, stamp) => {
     if read_again.has(inode) { none } else { ledger.recall(inode, stamp) }
   })
 

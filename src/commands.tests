@@ -2,8 +2,11 @@ import file_details
 import system { Disk, FakeDisk, FakeStdout }
 import tasks
 import unix { FileControl, FileInfo }
+import ./fake_probe { FakeProbe }
+import ./probe { Probe }
 
 with Fs, Disk, FileInfo, FileControl = FakeDisk.new(), Stdout, Console = FakeStdout {}
+with Probe = FakeProbe {}
 
 // How many reads it takes to remove a file that has a name in each of these datasets.
 fn reads_to_remove(datasets: [u8]) -> Int {

@@ -32,7 +32,7 @@ pub data Sighting {
   reading: Reading,
   // This is the mark that `touch -a` leaves.
   atime_equals_ctime: Bool = false,
-  // The folder of a file that has no birth time, such as a link, if that folder has one.
+  // The folder of a file that has no birth time, if that folder has one.
   folder: FolderId? = none,
 }
 

@@ -8,13 +8,36 @@ import server/scenarios {
   CommandResult, check_concurrent, main_host, move_clock, read_file, read_file_bytes, run_command,
   write_file,
 }
+import ./fake_probe { FakeProbe }
 import ./model { Births, Entry, Model }
+import ./probe { Probe }
 import ./users { BirthTimes, Users }
 import ./witness { Witness }
 
+// Runs main on a disk that keeps birth times for these kinds of file.
+fn with_disk(births: Births, scene: fn()) {
+  match births {
+    :nothing => scenarios.run(main_with_no_birth_times, autostart: false, scene)
+    :files_and_folders => scenarios.run(main_with_some_birth_times, autostart: false, scene)
+    :everything => scenarios.run(main_with_birth_times, autostart: false, scene)
+  }
+}
+
+fn main_with_no_birth_times() -> u8 {
+  with Probe = FakeProbe {} { main() }
+}
+
+fn main_with_some_birth_times() -> u8 {
+  with FileInfo = BirthTimes {}, Probe = FakeProbe {} { main() }
+}
+
+fn main_with_birth_times() -> u8 {
+  with FileInfo = BirthTimes {}, Probe = FakeProbe { has_birth_times: true } { main() }
+}
+
 // Starts with three files in two datasets, and a ledger that has yet to see them.
 fn with_scratch(scene: fn()) {
-  scenarios.run(main, autostart: false, () => {
+  with_disk(:nothing, () => {
     for path in ["p/a/x", "p/a/sub/y", "p/b/z"] { write_file("scratch/{path}", path) }
     expect purge("init scratch --keep 60d --notice 14d --depth 2") == ""
     scene()
@@ -359,7 +382,7 @@ test "whatever a job deletes or replaces during a scan, the other datasets are w
     with scenarios {
   set_time_limit(120s)
   (path, how) = (each("a/file", "a/link", "a/sub"), each(Upset.all))
-  scenarios.run(main, autostart: false, () => {
+  with_disk(:nothing, () => {
     write_file("scratch/b/idle", "")
     _ = purge("init scratch --keep 60d --notice 14d --depth 1")
     _ = purge("scan scratch")
@@ -527,10 +550,6 @@ test "two commands at once act as if one ran after the other" with scenarios {
   )
 }
 
-fn main_with_birth_times() -> u8 {
-  with FileInfo = BirthTimes {} { main() }
-}
-
 // Touches everything once it has expired, and renames something at each point of the next scan. If
 // `to` is there already, the two change places.
 fn check_rename_during_scan(from: Str, to: Str) {
@@ -559,11 +578,7 @@ fn check_rename_during_scan(from: Str, to: Str) {
 test "nothing that a scan comes across gets younger by being moved meanwhile" with scenarios {
   set_time_limit(120s)
   (from, to) = each(("p/a", "q/a"), ("p/a/link", "q/b/moved"), ("p/a/x", "q/b/moved"))
-  if each(false, true) {
-    scenarios.run(main_with_birth_times, autostart: false, () => check_rename_during_scan(from, to))
-  } else {
-    scenarios.run(main, autostart: false, () => check_rename_during_scan(from, to))
-  }
+  with_disk(each(Births.all), () => check_rename_during_scan(from, to))
 }
 
 test "a link that stays in its folder gets no younger, even if a rename hides it from a scan"
@@ -571,7 +586,7 @@ test "a link that stays in its folder gets no younger, even if a rename hides it
   set_time_limit(120s)
   (from, to) =
     each(("p/a", "p/renamed"), ("p", "renamed"), ("p/a/link", "p/a/renamed"), ("p/a", "q/b"))
-  scenarios.run(main_with_birth_times, autostart: false, () => check_rename_during_scan(from, to))
+  with_disk(each(:files_and_folders, :everything), () => check_rename_during_scan(from, to))
 }
 
 fn paths_of_files(disk: [Entry]) -> List<Text> {
@@ -663,24 +678,16 @@ fn check_against_model(seed: u64, births: Births) {
 
 test "it does as a model of the spec does, on a disk with birth times" (seed: u64) with scenarios {
   set_time_limit(120s)
-  scenarios.run(
-    main_with_birth_times,
-    autostart: false,
-    () => check_against_model(seed, :everything),
-  )
+  with_disk(:everything, () => check_against_model(seed, :everything))
 }
 
-test "it does as a model of the spec does, on a disk with none for links and pipes" (seed: u64)
+test "it does as a model of the spec does, on a disk with none for links" (seed: u64)
     with scenarios {
   set_time_limit(120s)
-  scenarios.run(
-    main_with_birth_times,
-    autostart: false,
-    () => check_against_model(seed, :files_and_folders),
-  )
+  with_disk(:files_and_folders, () => check_against_model(seed, :files_and_folders))
 }
 
 test "it does as a model of the spec does, on a disk with none" (seed: u64) with scenarios {
   set_time_limit(120s)
-  scenarios.run(main, autostart: false, () => check_against_model(seed, :nothing))
+  with_disk(:nothing, () => check_against_model(seed, :nothing))
 }

@@ -40,8 +40,8 @@ pub fn remove_dataset(
 
   // Only a file that was judged goes, and it's checked against its own record.
   claim never uses io.Folder.remove except [remove_if_unchanged]
-  claim before remove_if_unchanged(_, _, inode, record, _) {
-    is_judged(dataset, inode) and ledger.records.get(inode) == record
+  claim before remove_if_unchanged(_, _, _, member, record, _) {
+    is_judged(dataset, member.inode) and ledger.records.get(member.inode) == record
   }
 
   // It succeeds only if it has removed every file that was judged.
@@ -51,7 +51,7 @@ pub fn remove_dataset(
 
   found = recheck(top, ledger, dataset, unlinked)
   for index, member in found.names {
-    remove_file(top, member, member.record(ledger.records), edit unlinked) catch failure {
+    remove_file(top, ledger, member, edit unlinked) catch failure {
       // A file that still has a name here hasn't gone.
       for kept in found.names[index..] { _ = removed.files.swap_remove(kept.inode) }
       fail failure
@@ -117,7 +117,7 @@ fn recheck(top: io.Folder, ledger: Ledger, dataset: Dataset, unlinked: Unlinked)
     }
   }
 
-  found = scanner.scan(top, dataset.extent(), (inode, stamp) => {
+  found = scanner.scan(top, ledger, dataset.extent(), (inode, stamp) => {
     unlinked.get(inode)?.reading_for(stamp) else ledger.recall(inode, stamp)
   })
 
@@ -147,16 +147,17 @@ spec fn is_judged(dataset: Dataset, inode: Inode) -> Bool {
   any member in dataset.members { member.inode == inode }
 }
 
-fn remove_file(top: io.Folder, member: Member, record: Record, edit unlinked: Unlinked) {
+fn remove_file(top: io.Folder, ledger: Ledger, member: Member, edit unlinked: Unlinked) {
   top.with_parent(member.path, (parent, name) => {
-    remove_if_unchanged(parent, name, member.inode, record, edit unlinked)
+    remove_if_unchanged(parent, name, ledger, member, member.record(ledger.records), edit unlinked)
   })
 }
 
 fn remove_if_unchanged(
   parent: io.Folder,
   name: Str,
-  inode: Inode,
+  ledger: Ledger,
+  member: Member,
   record: Record,
   edit unlinked: Unlinked,
 ) {
@@ -166,9 +167,10 @@ fn remove_if_unchanged(
 
   claim before io.Folder.remove(_, removed, _) { last is_still(name: removed) returned true }
 
+  inode = member.inode
   earlier = unlinked.swap_remove(inode) else record.latest
-  seen =
-    scanner.look_at(parent, name, inode, stamp => earlier.reading_for(stamp)) else fail Hold.changed
+  seen = scanner.look_at(parent, name, ledger, member, stamp => earlier.reading_for(stamp))
+    else fail Hold.changed
   if not record.is_unchanged(seen) { fail Hold.changed }
 
   linked = open_if_linked(parent, name)

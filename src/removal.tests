@@ -1,16 +1,18 @@
 import system { FakeDisk }
 import unix { FileControl, FileInfo }
+import ./fake_probe { FakeProbe }
+import ./probe { Probe }
 import ./samples { day, sample_policy }
 
 with Fs, Disk, FileInfo, FileControl = FakeDisk.new()
+with Probe = FakeProbe {}
 
 // Scans scratch/x, and then tries to remove it.
 fn remove_x() {
   top = io.Folder.open_to_edit("scratch")
-  found = scanner.scan(top, datasets.everything, (_, _) => none)
-  name = found.names[0]
+  ledger = due_ledger(top)
   var unlinked: Unlinked = Map()
-  remove_file(top, name, history.observe(none, found.files[name.inode], day(0)), edit unlinked)
+  remove_file(top, ledger, ledger.datasets[0].members[0], edit unlinked)
 }
 
 test "a file that's opened for writing at the last moment stays, under its own name" {
@@ -37,8 +39,8 @@ test "a file goes even if the disk is too full to set it aside" {
 
 // A ledger in which all that's in the scratch folder is due on day 74.
 fn due_ledger(top: io.Folder) -> Ledger {
-  var ledger = Ledger("/scratch", sample_policy, day(0))
-  found = scanner.scan(top, datasets.everything, (_, _) => none)
+  var ledger = Ledger("/here/scratch", sample_policy, day(0))
+  found = scanner.scan(top, ledger, datasets.everything, (_, _) => none)
   for scanned in [0, 60] { ledger.record_scan(found, day(scanned)) }
   ledger.record_warnings(day(60))
   ledger

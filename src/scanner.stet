@@ -9,6 +9,8 @@ import system { FsError }
 import unix { FileInfo, Metadata }
 import ./datasets { Extent, Member }
 import ./history { Digest, FolderId, Inode, Reading, Sighting, Stamp }
+import ./ledger { Ledger }
+import ./probe { Probe, Target }
 import ./survey { Cause, Gap, Survey }
 
 const read_buffer_bytes = 1 << 18
@@ -21,8 +23,14 @@ data Unread { path: Text, metadata: Metadata }
 
 type Outcome = seen(Sighting) | unseen(Cause)
 
-// Surveys a part of the scratch folder `top`. A file is read unless `recall` has a reading for it.
-pub fn scan(top: io.Folder, extent: Extent, recall: fn(Inode, Stamp) -> Reading?) -> Survey {
+// Surveys a part of the ledger's scratch folder, which is open as `top`. A file is read unless
+// `recall` has a reading for it.
+pub fn scan(
+  top: io.Folder,
+  ledger: Ledger,
+  extent: Extent,
+  recall: fn(Inode, Stamp) -> Reading?,
+) -> Survey {
   mount = identify(top).mount
   var found = Survey {}, unread = List<Unread>(), queued = Set<Inode>()
   var ids = Map<Text, FolderId>(), walked = Map<Text, FolderId>()
@@ -76,32 +84,33 @@ pub fn scan(top: io.Folder, extent: Extent, recall: fn(Inode, Stamp) -> Reading?
   })
 
   found.note_listed_folders(walked)
-  read_files(top, unread, edit found)
+  read_files(top, ledger, unread, edit found)
   found.place_files(ids)
   found
 }
 
-// Looks at one file, as `scan` does. Returns none if `name` isn't that inode's any more, or if the
-// file changes while it's read.
+// Looks at one file, as `scan` does, by its `name` in the folder that holds it. Returns none if
+// that isn't the member's any more, or if the file changes while it's read.
 pub fn look_at(
   folder: io.Folder,
   name: Str,
-  inode: Inode,
+  ledger: Ledger,
+  member: Member,
   recall: fn(Stamp) -> Reading?,
 ) -> Sighting? {
   metadata = try file_details.metadata_in(folder, name)
-  if metadata.inode != inode { return none }
+  if metadata.inode != member.inode { return none }
   if recall(stamp_of(metadata)) is some(reading) { return sighting_of(metadata, reading) }
 
-  seen = read_file(folder, name, metadata)
+  seen = read_file(folder, name, ledger, Unread { path: member.path, metadata })
   afterward = try file_details.metadata_in(folder, name)
   if afterward.is_same_file(metadata) and stamp_of(afterward) == seen.stamp { seen } else { none }
 }
 
 // Adds these files to the survey. Each name of one that can't be read becomes a gap.
-fn read_files(top: io.Folder, unread: [Unread], edit found: Survey) {
+fn read_files(top: io.Folder, ledger: Ledger, unread: [Unread], edit found: Survey) {
   var causes = Map<Inode, Cause>()
-  for index, outcome in cores.map(unread, file => try_to_read(top, file)) {
+  for index, outcome in cores.map(unread, file => try_to_read(top, ledger, file)) {
     inode = unread[index].metadata.inode
     match outcome {
       :seen(sighting) => found.files[inode] = sighting
@@ -119,14 +128,15 @@ fn read_files(top: io.Folder, unread: [Unread], edit found: Survey) {
   found.unread = Set.of(causes.keys())
 }
 
-fn try_to_read(top: io.Folder, file: Unread) -> Outcome {
-  :seen(read_file(top, file.path, file.metadata) catch e { return :unseen(cause_of(e.reason)) })
+fn try_to_read(top: io.Folder, ledger: Ledger, file: Unread) -> Outcome {
+  :seen(read_file(top, file.path, ledger, file) catch e { return :unseen(cause_of(e.reason)) })
 }
 
-// Reads the file that was found at `path` with the metadata `listed`. A link's contents are its
-// target, and a pipe, a socket or a device has none.
-fn read_file(folder: io.Folder, path: Str, listed: Metadata) -> Sighting {
+// Reads a file, which is at `path` in `folder`. A link's contents are its target, and a pipe, a
+// socket or a device has none.
+fn read_file(folder: io.Folder, path: Str, ledger: Ledger, unread: Unread) -> Sighting {
   started = Clock.now()
+  listed = unread.metadata
   var hash = Sha256.new(), metadata = listed, born: Int? = none
   hash.add("{listed.kind.name}\n")
   if listed.kind is :link { hash.add(read_link(folder, path, listed)) }
@@ -138,10 +148,18 @@ fn read_file(folder: io.Folder, path: Str, listed: Metadata) -> Sighting {
     if not metadata.is_same_file(listed) { fail file.error(:changed) }
     born = identity_of(file.handle, file.name)?.created
     add_contents(edit hash, file, metadata.size)
+  } else {
+    // This comes after a link's target, so that one that's made again meanwhile is seen to be new.
+    born = Probe.birth_time(unread.target(ledger)) catch reason { fail folder.error(path, reason) }
   }
 
   is_settled = started - metadata.changed.moment() > settling_time
   sighting_of(metadata, Reading { born, digest: hash.digest(), is_settled })
+}
+
+fn Unread.target(self, ledger: Ledger) -> Target {
+  path = system.raw_name_bytes("{ledger.scratch}/{@path}")
+  Target { path, device: @metadata.device, inode: @metadata.inode }
 }
 
 // A link can't be opened, so it's read by name, and that name then has to be its own still.

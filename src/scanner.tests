@@ -1,6 +1,6 @@
 import system { FakeDisk, FileTime }
 import tasks
-import ./ledger { Ledger }
+import ./fake_probe { FakeProbe }
 import ./samples { day, sample_policy }
 
 fn disk_with_files() -> FakeDisk {
@@ -12,9 +12,12 @@ fn disk_with_files() -> FakeDisk {
 }
 
 with Fs, Disk, FileInfo, FileControl = disk_with_files()
+with Probe = FakeProbe {}
+
+fn new_ledger() -> Ledger { Ledger("/here/scratch", sample_policy, day(0)) }
 
 fn scan_afresh() -> Survey {
-  scan(io.Folder.open_to_read("scratch"), datasets.everything, (_, _) => none)
+  scan(io.Folder.open_to_read("scratch"), new_ledger(), datasets.everything, (_, _) => none)
 }
 
 fn paths(found: Survey) -> List<Text> { found.names.map(name => copy name.path) }
@@ -62,7 +65,7 @@ test "a mount point, and what can't be read, are gaps" {
 test "a file isn't read if its reading is recalled" {
   recalled = Reading { born: 7, digest: [7; 32], is_settled: true }
   expect reading_at(
-    scan(io.Folder.open_to_read("scratch"), datasets.everything, (_, _) => recalled),
+    scan(io.Folder.open_to_read("scratch"), new_ledger(), datasets.everything, (_, _) => recalled),
     "z",
   ) == recalled
 }
@@ -75,14 +78,14 @@ test "a stamp settles once the disk's clock has moved on" {
 
 test "a touched file keeps its age if its folder is renamed before the scan gets to read it" {
   top = io.Folder.open_to_edit("scratch")
-  var ledger = Ledger("/scratch", sample_policy, day(0))
+  var ledger = new_ledger()
   ledger.record_scan(scan_afresh(), day(0))
   _ = tasks.sleep(1h)
   file_details.set_metadata(top, "p/a/x", modified: FileTime.of(Clock.now()))
 
   // The walk comes to z last, and then the reading begins.
   z = top.stat("z")?.inode
-  interrupted = scan(top, datasets.everything, (inode, _) => {
+  interrupted = scan(top, new_ledger(), datasets.everything, (inode, _) => {
     if inode == z {
       top.rename("p/a", "p/renamed") catch _ { panic("p/a is there") }
     }
@@ -100,7 +103,7 @@ test "a touched file keeps its age if its folder is renamed before the scan gets
 test "a file that's deleted after its folder was listed is a gap, and the scan goes on" {
   Fs.write_file("scratch/p/a/y", "temporary")
   top = io.Folder.open_to_edit("scratch")
-  found = scan(top, datasets.everything, (_, _) => {
+  found = scan(top, new_ledger(), datasets.everything, (_, _) => {
     top.remove("p/a/y") catch _ { panic("removing what's missing succeeds") }
     none
   })
@@ -114,7 +117,7 @@ test "a link isn't given the target of another that has taken its name since the
   file_details.make_symlink_below(top, "p/a/link", "x")
   file_details.make_symlink_below(top, "p/b/link", "y")
   (link, z) = (file_details.metadata_in(top, "p/a/link")?.inode else 0, top.stat("z")?.inode)
-  found = scan(top, datasets.everything, (inode, _) => {
+  found = scan(top, new_ledger(), datasets.everything, (inode, _) => {
     if inode == z {
       top.rename("p/b/link", "p/a/link") catch _ { panic("p/b/link is there") }
     }
@@ -123,4 +126,21 @@ test "a link isn't given the target of another that has taken its name since the
   })
 
   expect found.files.get(link) is none and found.unread.has(link)
+}
+
+test "a pipe isn't given the birth time of another that has taken its name since the walk" {
+  top = io.Folder.open_to_edit("scratch")
+  file_details.make_pipe("scratch/p/a/pipe", 0o600)
+  file_details.make_pipe("scratch/p/b/pipe", 0o600)
+  (pipe, z) = (file_details.metadata_in(top, "p/a/pipe")?.inode else 0, top.stat("z")?.inode)
+  found = scan(top, new_ledger(), datasets.everything, (inode, _) => {
+    if inode == z {
+      top.rename("p/b/pipe", "p/a/pipe") catch _ { panic("p/b/pipe is there") }
+    }
+
+    none
+  })
+
+  expect found.files.get(pipe) is none and found.unread.has(pipe)
+  expect found.gaps.all(gap => gap.cause is :moved)
 }

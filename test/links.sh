@@ -1,5 +1,5 @@
 #!/bin/sh
-# A symbolic link has no birth time that the program can read, so it's known by its folder's.
+# A symbolic link that's away with its folder keeps its age, and one that's made again doesn't.
 set -eu
 
 purge() { "$PROGRAM" --state state "$@"; }

@@ -1,0 +1,12 @@
+// What std can't ask of a disk. probe.c answers the port, and is trusted: the sandbox would take
+// away root's right to look into other people's folders.
+import system { FsError }
+
+// C can't be given an open file, so it finds one again by its absolute path, and follows no link.
+// A call fails with :changed unless that path still leads to this device and inode number.
+pub data Target { path: List<u8>, device: Int, inode: Int }
+
+pub port Probe {
+  // In nanoseconds, if the disk keeps one. The file may be of any kind, and isn't opened.
+  birth_time(target: Target) readonly -> Int? fails FsError
+}
