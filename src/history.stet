@@ -20,6 +20,9 @@ pub data Reading {
   digest: Digest,
   // False if the stamp was so recent that another write might not have moved it.
   is_settled: Bool,
+  // True if it was made as earlier versions made them, which is with no birth time for anything but
+  // a regular file. The default is for their ledgers.
+  is_legacy: Bool = true,
 }
 
 // Tells a folder from all others, past and present, wherever it's moved.
@@ -32,7 +35,7 @@ pub data Sighting {
   reading: Reading,
   // This is the mark that `touch -a` leaves.
   atime_equals_ctime: Bool = false,
-  // The folder of a file that has no birth time, if that folder has one.
+  // The folder of a file that has no birth time, or had none on record, if that folder has one.
   folder: FolderId? = none,
 }
 
@@ -54,6 +57,11 @@ pub fn Record.is_same_file(self, seen: Sighting) -> Bool {
 
   if @latest.reading.born is some(born) and seen.reading.born is some(seen_born) {
     return born == seen_born
+  }
+
+  // No file is born after its own ctime.
+  if seen.reading.born is some(born) and FileTime.from_nanos(born) > @latest.stamp.status_changed {
+    return false
   }
 
   // A file that went missing may have been deleted, and its number given to a fresh copy. So it
@@ -84,11 +92,13 @@ pub fn observe(known: Record?, seen: Sighting, now: Moment) -> Record {
 }
 
 // The rule of identity. Two birth times settle it. Without them it takes other evidence: that no
-// scan missed the file, that nothing has been done to it, or that its folder vouches for it.
+// scan missed the file, that nothing has been done to it, or that its folder vouches for it. None
+// of those counts for a file that was born after the recorded one's ctime.
 pub spec fn recognizes(record: Record, seen: Sighting) -> Bool {
   before = record.latest
   match (before.reading.born, seen.reading.born) {
     (some(one), some(other)) => one == other
+    (none, some(born)) if FileTime.from_nanos(born) > before.stamp.status_changed => false
     else => record.missing_since is none
       or before.stamp.status_changed == seen.stamp.status_changed
       or (before.folder is some(folder) and seen.folder == folder)
@@ -192,6 +202,14 @@ pub proof fn new_contents_inherit_no_age(record: Record, seen: Sighting, now: Mo
 pub proof fn a_new_file_inherits_no_age(record: Record, seen: Sighting, now: Moment) {
   require record.latest.reading.born is not none and seen.reading.born is not none
   require record.latest.reading.born != seen.reading.born
+  claim observe(record, seen, now).changed == now
+}
+
+// Nor does a link that has been made since an old ledger recorded another with no birth time.
+pub proof fn a_later_link_inherits_no_age(record: Record, seen: Sighting, now: Moment) {
+  require record.latest.reading.born is none
+  require seen.reading.born is some(born)
+    and FileTime.from_nanos(born) > record.latest.stamp.status_changed
   claim observe(record, seen, now).changed == now
 }
 

@@ -33,6 +33,13 @@ test "where nothing has a birth time, a missed file is only recognized by its ct
   expect observe(record, sighting(stamped: 2, born: none), day(3)).changed == day(3)
 }
 
+test "a link with no birth time on record is new if it was born after its recorded ctime" {
+  record = observe(none, sighting(stamped: 1, born: none), day(2))
+  (born, changed) = each((day(0), 2), (day(1), 2), (day(1) + 1us, 9))
+  seen = sighting(stamped: 8, born: FileTime.of(born).to_nanos())
+  expect observe(record, seen, day(9)).changed == day(changed)
+}
+
 test "a reading is reused only under the same, settled stamp" {
   var seen = sighting()
   expect seen.reading_for(seen.stamp) == seen.reading

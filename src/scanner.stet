@@ -72,7 +72,10 @@ pub fn scan(
       found.gaps.push(Gap { path, is_folder: false, cause: :mount_point })
     } else {
       found.names.push(Member { path, inode: metadata.inode })
-      if recall(metadata.inode, stamp_of(metadata)) is some(reading) {
+
+      // A link or a pipe from an earlier version's ledger is read again, for its birth time.
+      if recall(metadata.inode, stamp_of(metadata)) is some(reading)
+          and (metadata.kind is :file or not reading.is_legacy) {
         found.files[metadata.inode] = sighting_of(metadata, reading)
       } else if not queued.has(metadata.inode) {
         queued.add(metadata.inode)
@@ -85,7 +88,7 @@ pub fn scan(
 
   found.note_listed_folders(walked)
   read_files(top, ledger, unread, edit found)
-  found.place_files(ids)
+  found.place_files(ids, ledger.records)
   found
 }
 
@@ -154,7 +157,7 @@ fn read_file(folder: io.Folder, path: Str, ledger: Ledger, unread: Unread) -> Si
   }
 
   is_settled = started - metadata.changed.moment() > settling_time
-  sighting_of(metadata, Reading { born, digest: hash.digest(), is_settled })
+  sighting_of(metadata, Reading { born, digest: hash.digest(), is_settled, is_legacy: false })
 }
 
 fn Unread.target(self, ledger: Ledger) -> Target {

@@ -2,6 +2,7 @@ import system { FakeDisk, FileTime }
 import tasks
 import ./fake_probe { FakeProbe }
 import ./samples { day, sample_policy }
+import ./users { BirthTimes }
 
 fn disk_with_files() -> FakeDisk {
   var disk = FakeDisk.new()
@@ -143,4 +144,53 @@ test "a pipe isn't given the birth time of another that has taken its name since
 
   expect found.files.get(pipe) is none and found.unread.has(pipe)
   expect found.gaps.all(gap => gap.cause is :moved)
+}
+
+// Scans into the ledger on a disk with birth times, and returns when `dataset` last changed.
+fn rescan(edit ledger: Ledger, today: Int, dataset: Str) -> Moment? {
+  found = with FileInfo = BirthTimes {}, Probe = FakeProbe { has_birth_times: true } {
+    scan(
+      io.Folder.open_to_read("scratch"),
+      ledger,
+      datasets.everything,
+      (inode, stamp) => ledger.recall(inode, stamp),
+    )
+  }
+
+  ledger.record_scan(found, day(today))
+  ledger.datasets.first_where(other => other.name == dataset)?.last_change(ledger.records)
+}
+
+// The ledger of an earlier version, which saw everything on day 0 and warned of it on day 60.
+fn legacy_ledger() -> Ledger {
+  _ = tasks.sleep(3s)
+  var ledger = new_ledger(), found = with FileInfo = BirthTimes {} { scan_afresh() }
+  for _, edit seen in found.files { seen.reading.is_legacy = true }
+  for today in [0, 60] { ledger.record_scan(found, day(today)) }
+  ledger.record_warnings(day(60))
+  ledger
+}
+
+test "a link in an old ledger keeps its age and warning, and then is known by its birth time" {
+  file_details.make_symlink("x", "scratch/p/a/link")
+  var ledger = legacy_ledger()
+  expect rescan(edit ledger, 61, "p/a") == day(0)
+  expect ledger.datasets[0].warned() == day(60)
+
+  io.rename("scratch/p/a/link", "away")
+  _ = rescan(edit ledger, 62, "p/a")
+  io.rename("away", "scratch/p/a/link")
+  expect rescan(edit ledger, 63, "p/a") == day(0)
+}
+
+test "until it's found again, a link in an old ledger has just its folder to vouch for it" {
+  (path, changed) = each(("scratch/p/a", 0), ("scratch/p/a/link", 62))
+  top = io.Folder.open_to_edit("scratch")
+  file_details.make_symlink_below(top, "p/a/link", "x")
+  var ledger = legacy_ledger()
+  io.rename(system.any_path(path), "away")
+  _ = rescan(edit ledger, 61, "p/a")
+  io.rename("away", system.any_path(path))
+  file_details.set_metadata(top, "p/a/link", modified: FileTime.of(Clock.now()))
+  expect rescan(edit ledger, 62, "p/a") == day(changed)
 }

@@ -1,6 +1,6 @@
 // What one pass over the scratch folder found. Paths are relative to that folder.
 import system { FsError }
-import ./datasets { Dataset, Member }
+import ./datasets { Dataset, Member, Records }
 import ./history { FolderId, Inode, Sighting }
 import ./policy { Policy }
 
@@ -30,11 +30,13 @@ pub fn Survey.note_listed_folders(edit self, take walked: Map<Text, FolderId>) {
   @listed = Set.of(walked.values())
 }
 
-// Gives each file that has no birth time the id of its folder, once all have been read.
-pub fn Survey.place_files(edit self, ids: Map<Text, FolderId>) {
+// Gives each file the id of its folder, once all have been read, if it or its record has no birth
+// time.
+pub fn Survey.place_files(edit self, ids: Map<Text, FolderId>, records: Records) {
   for name in @names {
     edit seen = @files.get(name.inode) else panic("a survey has a sighting for each name")
-    if seen.reading.born is none { seen.folder = ids.get(policy.folder_of(name.path)) }
+    had_none = records.get(name.inode) is some(record) and record.latest.reading.born is none
+    if seen.reading.born is none or had_none { seen.folder = ids.get(policy.folder_of(name.path)) }
   }
 }
 

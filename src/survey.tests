@@ -7,7 +7,7 @@ test "a link is given its folder, which counts as listed unless that failed part
   (a, b) = (FolderId { inode: 8, born: 1 }, FolderId { inode: 9, born: 1 })
   ids: Map<Text, FolderId> = Map.of_pairs([("a", a), ("b", b)])
   found.note_listed_folders(ids)
-  found.place_files(ids)
+  found.place_files(ids, Map())
   expect found.files.values().map(seen => seen.folder) == [a, none]
   expect found.listed == Set.of([a])
 }
