@@ -1,0 +1,102 @@
+#!/usr/bin/env python3
+"""However files are laid out, a scan reads about their data, and just new contents restart an age."""
+import ctypes
+import os
+import random
+import subprocess
+import time
+
+BLOCK = 4096
+FILES = 60
+rng = random.Random(1)
+
+
+def purge(command):
+    arguments = [os.environ["PROGRAM"], "--state", "state", *command.split()]
+    return subprocess.run(arguments, check=True, stdout=subprocess.PIPE, text=True).stdout
+
+
+def bytes_read():
+    """By this process, and by its children that have ended."""
+    with open("/proc/self/io") as counts:
+        return int(counts.readline().removeprefix("rchar:"))
+
+
+def allocate(file, at, size, punch):
+    libc = ctypes.CDLL(None)
+    return libc.fallocate(file, 3 if punch else 0, ctypes.c_long(at), ctypes.c_long(size)) == 0
+
+
+def draw_offset(size):
+    """Often at the edge of a block, or of the file."""
+    at = rng.choice([0, size, rng.randrange(size), rng.randrange(size) // BLOCK * BLOCK])
+    return max(0, min(size - 1, at + rng.choice([-1, 0, 1])))
+
+
+def rearrange(file, size, marks):
+    """Punches, fills and reserves stretches of zeros."""
+    edges = [-1, *sorted(marks), size]
+    for before, end in zip(edges, edges[1:]):
+        start = before + 1
+        how = rng.choice(["punch", "fill", "reserve"])
+        if start < end and how == "fill":
+            os.pwrite(file, bytes(min(end - start, 100 * BLOCK)), start)
+        elif start < end:
+            assert allocate(file, start, end - start, punch=how == "punch")
+
+
+def change_a_byte(file, size, marks):
+    os.pwrite(file, b"y", rng.choice([draw_offset(size), *marks]))
+
+
+def move_a_byte(file, size, marks):
+    at = min(marks)
+    steps = [1, BLOCK, 64 * BLOCK, -BLOCK, -1]
+    to = rng.choice([at + step for step in steps if 0 <= at + step < size and at + step not in marks])
+    os.pwrite(file, b"\0", at)
+    os.pwrite(file, b"x", to)
+
+
+def change_the_length(file, size, _):
+    os.ftruncate(file, size + rng.choice([-1, 1, BLOCK]))
+
+
+with open("trial", "wb") as trial:
+    trial.truncate(BLOCK)
+    if not os.path.exists("/proc/self/io") or not allocate(trial.fileno(), 0, BLOCK, punch=True):
+        with open(os.environ["SKIP_FILE"], "w") as reason:
+            reason.write("this kernel doesn't count reads, or this disk has no holes")
+        raise SystemExit
+
+files = {}
+for name in map(str, range(FILES)):
+    os.makedirs(f"scratch/{name}")
+    file = os.open(f"scratch/{name}/data", os.O_CREAT | os.O_RDWR)
+    size = rng.randrange(100, 2000) * BLOCK + rng.choice([0, 1, BLOCK - 1])
+    marks = {draw_offset(size) for _ in range(rng.randint(1, 6))}
+    os.ftruncate(file, size)
+    for at in marks:
+        os.pwrite(file, b"x", at)
+    files[name] = (file, size, marks)
+
+purge("init scratch --keep 1s --notice 1h --depth 1")
+before = bytes_read()
+purge("scan scratch")
+read = bytes_read() - before
+held = sum(os.fstat(file).st_blocks * 512 for file, _, _ in files.values())
+assert read <= held + (1 << 20), f"it read {read} bytes, of files that hold {held}"
+
+time.sleep(1)
+unchanged = set()
+for name, (file, size, marks) in files.items():
+    rearrange(file, size, marks)
+    change = rng.choice([None, None, change_a_byte, move_a_byte, change_the_length])
+    if change:
+        change(file, size, marks)
+    else:
+        unchanged.add(f"  {name}/data\n")
+
+purge("warn scratch")
+with open(f"state/warnings/{os.getuid()}.txt") as lines:
+    listed = {line for line in lines if line.startswith("  ")}
+assert listed == unchanged, sorted(listed ^ unchanged)
