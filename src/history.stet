@@ -20,8 +20,8 @@ pub data Reading {
   digest: Digest,
   // False if the stamp was so recent that another write might not have moved it.
   is_settled: Bool,
-  // True if it was made as earlier versions made them, which is with no birth time for anything but
-  // a regular file. The default is for their ledgers.
+  // True if it was made as earlier versions made them, with no birth time for anything but a
+  // regular file, and with all of that file's zeros hashed. The default is for their ledgers.
   is_legacy: Bool = true,
 }
 
@@ -76,6 +76,13 @@ pub fn Record.is_unchanged(self, seen: Sighting) -> Bool {
   claim result == (recognizes(self, seen) and @latest.reading.digest == seen.reading.digest)
 
   @is_same_file(seen) and @latest.reading.digest == seen.reading.digest
+}
+
+// Whether a regular file has to be hashed as earlier versions did, to be compared with this record.
+// With another birth time or size it's known to differ, and needn't be.
+pub fn Record.needs_legacy_digest(self, born: Int?, size: Int) -> Bool {
+  is_other_file = @latest.reading.born is some(one) and born is some(other) and one != other
+  @latest.reading.is_legacy and @latest.stamp.size == size and not is_other_file
 }
 
 // Returns the record of a file that has just been seen. `known` is its inode number's record.

@@ -32,9 +32,10 @@ static int open_parent(Target target, const char **name) {
   return folder;
 }
 
-// Examines `name` in the folder `at`. Returns 0 if that's the target, or else an errno.
+// Examines `name` in the folder `at`, or `at` itself if that's "". Returns 0 if it's the target, or
+// else an errno.
 static int examine(Target target, int at, const char *name, struct statx *found) {
-  int flags = AT_SYMLINK_NOFOLLOW | AT_NO_AUTOMOUNT;
+  int flags = AT_SYMLINK_NOFOLLOW | AT_NO_AUTOMOUNT | AT_EMPTY_PATH;
   if (statx(at, name, flags, STATX_INO | STATX_BTIME, found) != 0) return errno;
   bool is_target = found->stx_ino == (uint64_t)target.inode
     && makedev(found->stx_dev_major, found->stx_dev_minor) == (uint64_t)target.device;
@@ -53,4 +54,42 @@ static StetOutcome probe_birth_time(Target target, StetOutcome ok(IntOrNone resu
   // Some disks give 0 for a birth time that they don't have.
   uint64_t born = (uint64_t)found.stx_btime.tv_sec * 1000000000 + found.stx_btime.tv_nsec;
   return ok((IntOrNone){.is_some = (found.stx_mask & STATX_BTIME) && born != 0, .value = born});
+}
+
+// Returns the target, open to read, or else -1 with errno set. It's examined first so as not to open
+// a device, and again afterward in case something took its name in between.
+static int open_file(Target target) {
+  const char *name;
+  int folder = open_parent(target, &name), file = -1;
+  if (folder < 0) return -1;
+  struct statx found;
+  int error = examine(target, folder, name, &found);
+  if (!error) {
+    file = openat(folder, name, O_RDONLY | O_NOFOLLOW | O_NONBLOCK | O_NOCTTY | O_CLOEXEC);
+    error = file < 0 ? errno : examine(target, file, "", &found);
+  }
+  close(folder);
+  if (error && file >= 0) close(file);
+  errno = error;
+  return error ? -1 : file;
+}
+
+static StetOutcome probe_data_spans(Target target, int64_t from, int64_t most,
+                                    StetOutcome ok(SpanList result)) {
+  int file = open_file(target);
+  if (file < 0) return fail_with_errno(errno);
+  SpanList spans = {0};
+  while ((int64_t)spans.size < most && from < INT64_MAX) {
+    int64_t start = lseek(file, from, SEEK_DATA);
+    if (start == -1 && errno == ENXIO) break;  // The rest is a hole.
+
+    // Whatever isn't known to be a hole is data.
+    if (start < from) start = from;
+    int64_t end = lseek(file, start, SEEK_HOLE);
+    if (end <= start) end = INT64_MAX;
+    stet_push(&spans, (Span){.start = start, .end = end});
+    from = end;
+  }
+  close(file);
+  return ok(spans);
 }

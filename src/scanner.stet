@@ -4,16 +4,23 @@ import cores
 import file_details
 import file_trees
 import io
-import sha256 { Sha256 }
+import sha256
 import system { FsError }
 import unix { FileInfo, Metadata }
+import ./contents { Hasher, block_bytes }
 import ./datasets { Extent, Member }
 import ./history { Digest, FolderId, Inode, Reading, Sighting, Stamp }
 import ./ledger { Ledger }
-import ./probe { Probe, Target }
+import ./probe { Probe, Span, Target }
 import ./survey { Cause, Gap, Survey }
 
 const read_buffer_bytes = 1 << 18
+
+// std reads nothing past this offset, though a file on XFS or tmpfs may have data there.
+const readable_bytes = 1 << 62
+
+// How many of a file's spans of data are held in memory at once.
+const most_spans = 1 << 16
 
 // Longer than a tick of any disk's clock. Lustre's is a second.
 const settling_time = 2s
@@ -135,29 +142,34 @@ fn try_to_read(top: io.Folder, ledger: Ledger, file: Unread) -> Outcome {
   :seen(read_file(top, file.path, ledger, file) catch e { return :unseen(cause_of(e.reason)) })
 }
 
-// Reads a file, which is at `path` in `folder`. A link's contents are its target, and a pipe, a
-// socket or a device has none.
+// Reads a file, which is at `path` in `folder`.
 fn read_file(folder: io.Folder, path: Str, ledger: Ledger, unread: Unread) -> Sighting {
   started = Clock.now()
-  listed = unread.metadata
-  var hash = Sha256.new(), metadata = listed, born: Int? = none
-  hash.add("{listed.kind.name}\n")
-  if listed.kind is :link { hash.add(read_link(folder, path, listed)) }
-  if listed.kind is :file {
+  var metadata = unread.metadata, born: Int? = none, is_legacy = false
+  digest = if metadata.kind is :file {
     file = folder.open(path)
 
     // The stamp is from before the read, so a write during it makes the next scan read again.
     metadata = file_details.metadata_of(file)
-    if not metadata.is_same_file(listed) { fail file.error(:changed) }
+    if not metadata.is_same_file(unread.metadata) { fail file.error(:changed) }
     born = identity_of(file.handle, file.name)?.created
-    add_contents(edit hash, file, metadata.size)
+    is_legacy = ledger.records.get(metadata.inode)?.needs_legacy_digest(born, metadata.size) == true
+    digest_of(file, metadata.size, is_legacy, from => {
+      Probe.data_spans(unread.target(ledger), from, most_spans) catch reason {
+        fail file.error(reason)
+      }
+    })
   } else {
-    // This comes after a link's target, so that one that's made again meanwhile is seen to be new.
+    // A link's contents are its target, and a pipe, a socket or a device has none.
+    target: List<u8> = if metadata.kind is :link { read_link(folder, path, metadata) } else { [] }
+
+    // This comes second, so that a link that's made again meanwhile is seen to be new.
     born = Probe.birth_time(unread.target(ledger)) catch reason { fail folder.error(path, reason) }
+    sha256.sha256(concat(["{metadata.kind.name}\n", target]))
   }
 
   is_settled = started - metadata.changed.moment() > settling_time
-  sighting_of(metadata, Reading { born, digest: hash.digest(), is_settled, is_legacy: false })
+  sighting_of(metadata, Reading { born, digest, is_settled, is_legacy })
 }
 
 fn Unread.target(self, ledger: Ledger) -> Target {
@@ -178,14 +190,35 @@ fn read_link(folder: io.Folder, path: Str, listed: Metadata) -> List<u8> {
 }
 
 // Stops at `size`, so that a growing file can't hold up the scan, or sooner if it has been cut.
-fn add_contents(edit hash: Sha256, file: io.File, size: Int) {
-  var buffer = List.filled(min(size, read_buffer_bytes), u8(0)), at = 0
+fn digest_of(
+  file: io.File,
+  size: Int,
+  is_legacy: Bool,
+  spans_from: fn(Int) -> List<Span> fails io.Error,
+) -> Digest {
+  var hash = Hasher(is_legacy), buffer = List.filled(min(size, read_buffer_bytes), u8(0)), at = 0
   while at < size {
-    count = file.read_at(at, edit buffer)
-    if count == 0 { return }
-    hash.add(buffer[..count])
-    at += count
+    // A file that takes just one read isn't worth asking about.
+    is_read_whole = is_legacy or size <= read_buffer_bytes
+    spans: List<Span> = if is_read_whole { [Span { start: 0, end: size }] } else { spans_from(at) }
+    for span in spans {
+      if span.start >= size { return hash.finish(size) }
+      if min(span.end, size) > readable_bytes { fail file.error(:too_large) }
+      at = max(at, span.start.round_down(block_bytes))
+      end = min(min(span.end, size).round_up(block_bytes), size)
+      while at < end {
+        wanted = min(end - at, buffer.size)
+        count = file.read_at(at, edit buffer[..wanted])
+        hash.add(at, buffer[..count])
+        at += count
+        if count < wanted { return hash.finish(at) }
+      }
+    }
+
+    if spans.size < most_spans { break }
   }
+
+  hash.finish(size)
 }
 
 fn stamp_of(metadata: Metadata) -> Stamp {

@@ -44,6 +44,56 @@ test "the last byte of a long file counts" {
   expect reading_at(scan_afresh(), "long")?.digest != before
 }
 
+// Something to write in a file of zeros, and how far around it the disk says that there's data.
+data Mark { at: u16, byte: u8, before: u8, after: u8 }
+
+// Returns the digest of a file with these contents, whose disk reports these spans.
+fn digest_with_spans(bytes: [u8], spans: [Span]) -> Digest {
+  io.save("sample", bytes)
+  digest_of(io.open("sample"), bytes.size, false, from => spans.filter(span => span.end > from))
+}
+
+test "a digest is the same wherever the disk says that the holes are" (
+  marks: List<Mark>,
+  extra: u16,
+) {
+  var bytes = List.filled(read_buffer_bytes + 1 + extra, u8(0)), spans = List<Span>()
+  for mark in marks {
+    at = 5 * Int(mark.at) % bytes.size
+    bytes[at] = mark.byte
+    spans.push(Span {
+      start: max(0, at - 32 * Int(mark.before)),
+      end: at + 1 + 32 * Int(mark.after),
+    })
+  }
+
+  spans.sort_by(span => span.start)
+  expect digest_with_spans(bytes, spans)
+    == digest_with_spans(bytes, [Span { start: 0, end: bytes.size }])
+}
+
+test "a file with more spans than are held at once is read to its end" {
+  var bytes = List.filled(2 * read_buffer_bytes, u8(0))
+  bytes[bytes.size - 1] = 1
+  io.save("sample", bytes)
+  digest = digest_of(io.open("sample"), bytes.size, false, from => {
+    if from > 0 { return [Span { start: bytes.size - 1, end: bytes.size }] }
+    List.filled_by(most_spans, index => Span { start: 2 * index, end: 2 * index + 1 })
+  })
+
+  expect digest == digest_with_spans(bytes, [Span { start: 0, end: bytes.size }])
+}
+
+test "data that's too far out to read is a failure, and a hole there isn't" {
+  file = io.open("scratch/z")
+  _ = digest_of(file, Int.max_value(), false, _ => [])
+  far = Span { start: readable_bytes, end: readable_bytes + 1 }
+  expect digest_of(file, Int.max_value(), false, _ => [far]) fails io.Error {
+    reason: :too_large,
+    ..,
+  }
+}
+
 test "a link is a file of its own, and isn't followed" {
   Fs.write_file("home/secret", "")
   file_details.make_symlink("../home", "scratch/link")
@@ -146,8 +196,12 @@ test "a pipe isn't given the birth time of another that has taken its name since
   expect found.gaps.all(gap => gap.cause is :moved)
 }
 
-// Scans into the ledger on a disk with birth times, and returns when `dataset` last changed.
-fn rescan(edit ledger: Ledger, today: Int, dataset: Str) -> Moment? {
+fn watched(ledger: Ledger) -> datasets.Dataset? {
+  ledger.datasets.first_where(dataset => dataset.name == "p/a")
+}
+
+// Scans into the ledger on a disk with birth times, and returns when p/a last changed.
+fn rescan(edit ledger: Ledger, today: Int) -> Moment? {
   found = with FileInfo = BirthTimes {}, Probe = FakeProbe { has_birth_times: true } {
     scan(
       io.Folder.open_to_read("scratch"),
@@ -158,14 +212,26 @@ fn rescan(edit ledger: Ledger, today: Int, dataset: Str) -> Moment? {
   }
 
   ledger.record_scan(found, day(today))
-  ledger.datasets.first_where(other => other.name == dataset)?.last_change(ledger.records)
+  watched(ledger)?.last_change(ledger.records)
 }
 
 // The ledger of an earlier version, which saw everything on day 0 and warned of it on day 60.
 fn legacy_ledger() -> Ledger {
   _ = tasks.sleep(3s)
   var ledger = new_ledger(), found = with FileInfo = BirthTimes {} { scan_afresh() }
-  for _, edit seen in found.files { seen.reading.is_legacy = true }
+  for name in found.names {
+    edit reading = found.files[name.inode].reading
+    reading.is_legacy = true
+    top = io.Folder.open_to_read("scratch")
+    reading.digest = sha256.sha256(
+      if file_details.metadata_in(top, name.path)?.kind == :link {
+        concat(["link\n", file_details.link_target_in(top, name.path)])
+      } else {
+        concat(["file\n", top.read(name.path)])
+      }
+    )
+  }
+
   for today in [0, 60] { ledger.record_scan(found, day(today)) }
   ledger.record_warnings(day(60))
   ledger
@@ -174,13 +240,13 @@ fn legacy_ledger() -> Ledger {
 test "a link in an old ledger keeps its age and warning, and then is known by its birth time" {
   file_details.make_symlink("x", "scratch/p/a/link")
   var ledger = legacy_ledger()
-  expect rescan(edit ledger, 61, "p/a") == day(0)
-  expect ledger.datasets[0].warned() == day(60)
+  expect rescan(edit ledger, 61) == day(0)
+  expect watched(ledger)?.warned() == day(60)
 
   io.rename("scratch/p/a/link", "away")
-  _ = rescan(edit ledger, 62, "p/a")
+  _ = rescan(edit ledger, 62)
   io.rename("away", "scratch/p/a/link")
-  expect rescan(edit ledger, 63, "p/a") == day(0)
+  expect rescan(edit ledger, 63) == day(0)
 }
 
 test "until it's found again, a link in an old ledger has just its folder to vouch for it" {
@@ -189,8 +255,44 @@ test "until it's found again, a link in an old ledger has just its folder to vou
   file_details.make_symlink_below(top, "p/a/link", "x")
   var ledger = legacy_ledger()
   io.rename(system.any_path(path), "away")
-  _ = rescan(edit ledger, 61, "p/a")
+  _ = rescan(edit ledger, 61)
   io.rename("away", system.any_path(path))
   file_details.set_metadata(top, "p/a/link", modified: FileTime.of(Clock.now()))
-  expect rescan(edit ledger, 62, "p/a") == day(changed)
+  expect rescan(edit ledger, 62) == day(changed)
+}
+
+test "a file in an old ledger keeps its age and warning when it's touched, though it has holes" {
+  top = io.Folder.open_to_edit("scratch")
+  top.open_to_write("p/a/x").resize(each(4, 5, 2 * read_buffer_bytes))
+  var ledger = legacy_ledger()
+  for today in [61, 62] {
+    file_details.set_metadata(top, "p/a/x", modified: FileTime.of(day(today)))
+    expect rescan(edit ledger, today) == day(0)
+    expect watched(ledger)?.warned() == day(60)
+  }
+
+  top.open_to_write("p/a/x").write_at(0, "S")
+  _ = tasks.sleep(1s)
+  expect rescan(edit ledger, 63) == day(63)
+}
+
+test "a file in an old ledger is no longer read in full once it's resized or made again" {
+  top = io.Folder.open_to_edit("scratch")
+  var ledger = legacy_ledger()
+  if each(false, true) {
+    top.open_to_write("p/a/x").resize(5)
+  } else {
+    file_details.set_metadata(top, "p/a/x", group: 7)  // That's its birth time here.
+  }
+
+  expect rescan(edit ledger, 61) == day(61)
+  expect not ledger.records[top.stat("p/a/x")?.inode else 0].latest.reading.is_legacy
+}
+
+test "a copy of a file in an old ledger is still reported as a sweep" {
+  top = io.Folder.open_to_edit("scratch")
+  var ledger = legacy_ledger()
+  top.save("p/a/x", top.read("p/a/x"))
+  _ = rescan(edit ledger, 61)
+  expect ledger.sweeps.get("p/a")?.last_activity.copied == 1
 }

@@ -25,7 +25,7 @@ if not os.path.exists("/proc/self/io"):
     raise SystemExit
 
 with open("reference", "wb") as file:
-    file.truncate(SIZE)
+    file.write(b"x" * SIZE)
 for run in range(DATASETS):
     os.makedirs(f"scratch/run{run}")
     os.link("reference", f"scratch/run{run}/reference")
