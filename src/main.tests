@@ -468,6 +468,64 @@ test "a shorter notice doesn't cut short a warning that was already given" with 
   })
 }
 
+test "a mistyped notice can be taken back, and then a full one runs from the next warning"
+    with scenarios {
+  with_expired_scratch(() => {
+    terms = "--keep 60d --notice 14d --depth 2"
+    _ = purge("set-policy --keep 60d --notice 1400d --depth 2")
+    _ = purge("warn scratch")
+    if each(false, true) { _ = purge("set-policy {terms}") }
+    expect purge("set-policy {terms} --take-back-deadlines") == ""
+
+    pass_days(20)
+    expect purge("remove scratch") == "scanned 3 files in 2 datasets\n"
+    _ = purge("warn scratch")
+    expect read_file("state/warnings/0.txt")?.contains("p/a goes on or after 2027-06-03") == true
+    pass_days(13)
+    expect purge("remove scratch") == "scanned 3 files in 2 datasets\n"
+    pass_days(1)
+    _ = purge("remove scratch")
+    expect tree() == ["p"]
+  })
+}
+
+test "the ticket's case of taking back deadlines" with scenarios {
+  with_disk(:nothing, () => {
+    write_file("scratch/a/x", "old\n")
+    write_file("scratch/b/y", "older\n")
+    scanned = "scanned 2 files in 2 datasets\n"
+    warned = "{scanned}2 datasets are on the warning lists\n"
+    for (command, printed) in [
+      ("init scratch --keep 1ms --notice 1400d --depth 1", ""),
+      ("scan scratch", scanned),
+      ("warn scratch", warned),
+      ("set-policy --keep 1ms --notice 1ms --depth 1", ""),
+      ("set-policy --keep 1ms --notice 1ms --depth 1 --take-back-deadlines", ""),
+      ("remove scratch", scanned),
+      ("warn scratch", warned),
+      ("remove scratch", "{scanned}removed a (1 file, 4 B)\nremoved b (1 file, 6 B)\n"),
+    ] {
+      move_clock(1ms)
+      expect purge(command) == printed
+    }
+  })
+}
+
+test "no other command takes back deadlines" with scenarios {
+  with_due_scratch(() => {
+    command = each(
+      "init scratch --keep 1d --notice 1d --depth 1",
+      "scan scratch",
+      "warn scratch",
+      "remove scratch",
+      "report",
+      "reset-clock",
+    )
+    ran = run_command("-s state {command} --take-back-deadlines")
+    expect ran.exit_code == 2 and ran.stderr.contains("--take-back-deadlines")
+  })
+}
+
 test "a clock that has gone back is refused, until it's confirmed" with scenarios {
   with_expired_scratch(() => {
     write_file("scratch/p/b/z", "new results")
