@@ -706,6 +706,16 @@ fn check_command(edit model: Model, edit witness: Witness, command: Str) {
   check_report(model)
 }
 
+fn set_policy(edit model: Model, edit witness: Witness, terms: model.Terms, takes_back: Bool) {
+  options = "--keep {terms.keep}d --notice {terms.notice}d --depth {terms.depth}"
+  expect purge("set-policy {options}{if takes_back { " --take-back-deadlines" } else { "" }}") == ""
+  model.set_policy(terms)
+  if takes_back {
+    model.take_back_deadlines()
+    witness.forget_lists()
+  }
+}
+
 // The periods are short, so that many steps fall on the very day that one ends.
 fn check_against_model(seed: u64, births: Births) {
   var rng = random.stream(seed, 1), people = Users(seed), witness = Witness(births)
@@ -722,8 +732,9 @@ fn check_against_model(seed: u64, births: Births) {
         depth: rng.between(1, 3),
       }
 
-      _ = purge("set-policy --keep {terms.keep}d --notice {terms.notice}d --depth {terms.depth}")
-      model.set_policy(terms)
+      set_policy(edit model, edit witness, terms, rng.chance(0.3))
+    } else if rng.chance(0.02) {
+      set_policy(edit model, edit witness, model.terms, true)
     }
 
     days = rng.below(3)

@@ -243,6 +243,11 @@ pub fn Model.set_policy(edit self, terms: Terms) {
   @terms = terms
 }
 
+pub fn Model.take_back_deadlines(edit self) {
+  for edit name in @names { name.warned = none }
+  @last_deadline = 0
+}
+
 // Returns the paths that go.
 pub fn Model.remove(edit self) -> List<Text> {
   gone = @names.filter(name => @deadline(name.dataset) is some(deadline) and deadline <= @today)

@@ -41,6 +41,9 @@ pub fn Witness.read_lists(edit self, lists: Map<Int, List<Text>>, disk: [Entry],
   }
 }
 
+// Owners who are told that the lists are void have to be warned all over again.
+pub fn Witness.forget_lists(edit self) { @first_listed = Map() }
+
 pub fn Witness.check_removal(self, file: Entry, today: Int, terms: Terms) {
   listing = @first_listed.get((@version(file), file.owner)) else panic("{file.path} was on no list")
   expect today - listing.day >= terms.notice
