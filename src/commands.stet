@@ -25,10 +25,13 @@ pub fn init(state: Path, scratch: Path, policy: Policy) {
   store.save(state, Ledger(io.real_path(scratch), policy, Clock.now()))
 }
 
-pub fn set_policy(state: Path, policy: Policy) {
+pub fn set_policy(state: Path, policy: Policy, takes_back_deadlines: Bool) {
+  claim if not takes_back_deadlines { Ledger.take_back_deadlines never called }
+
   _lock = store.lock(state)
   var ledger = store.load(state)
   ledger.set_policy(policy)
+  if takes_back_deadlines { ledger.take_back_deadlines() }
   store.save(state, ledger)
 }
 

@@ -19,9 +19,10 @@ pub type Ledger {
   pub readonly datasets: List<Dataset> = [],
   // By the dataset's name at the time.
   pub readonly sweeps: Map<Text, Sweeps> = Map(),
-  // The last deadline that was ever given. No new notice ends before it, even on shorter terms.
+  // The last deadline that was given, and not taken back. No new notice ends before it, even on
+  // shorter terms.
   promised: Moment = Moment.epoch(),
-  // The longest notice period that a deadline was ever given under.
+  // The longest notice period that such a deadline was given under.
   longest_notice: Duration = 0s,
 }
   // These cover any method that's added later, too.
@@ -32,7 +33,7 @@ pub type Ledger {
     aging.has_same_ages(old @records, @records)
   }
   claim every method except [set_policy] { @policy == old @policy }
-  claim every method except [reset_clock] {
+  claim every method except [reset_clock, take_back_deadlines] {
     @promised >= old @promised and @longest_notice >= old @longest_notice
   }
 
@@ -258,6 +259,19 @@ pub fn Ledger.set_policy(edit self, policy: Policy) {
   @promise_deadlines()  // A ledger from an earlier version hasn't done so yet.
   for edit dataset in @datasets { dataset.withdraw_warning() }
   @policy = policy
+}
+
+// Recovers from a notice that was too long. The next one runs in full, from the next warning.
+pub fn Ledger.take_back_deadlines(edit self) {
+  claim identical(@records, old @records) and datasets.are_alike(@datasets, old @datasets)
+  claim every dataset in @datasets { dataset.is_unwarned() }
+
+  // The ledger knows no more of deadlines than a new one does.
+  claim @promised == Moment.epoch() and @longest_notice == 0s
+
+  for edit dataset in @datasets { dataset.withdraw_warning() }
+  @promised = Moment.epoch()
+  @longest_notice = 0s
 }
 
 // Recovers from runs whose clock was ahead. Nobody knows how long their warnings have stood.

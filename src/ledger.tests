@@ -184,3 +184,17 @@ test "after reset-clock, a deadline from a clock that was far ahead holds for on
   ledger.reset_clock(day(80))
   expect ledger.deadlines_with_short_notice(80) == [day(94)]
 }
+
+test "a notice that was taken back doesn't lengthen the wait after reset-clock" {
+  var ledger = ledger_with_one_file()
+  found = survey_of([("p/a/x", 1, sighting())])
+  for (notice, warned) in [(1400, 60), (14, 10_000)] {
+    ledger.set_policy(Policy { ..sample_policy, notice: 24h * notice })
+    ledger.take_back_deadlines()
+    ledger.record_scan(found, day(warned))
+    ledger.record_warnings(day(warned))
+  }
+
+  ledger.reset_clock(day(80))
+  expect ledger.deadlines_with_short_notice(80) == [day(94)]
+}

@@ -7,11 +7,13 @@ import ./ledger { Ledger }
 import ./policy { Depth, Period, Policy }
 import ./removal
 
-// The claims on these functions cover every removal, every new notice and every new age.
+// The claims on these functions cover every removal, every new notice, every new age and every
+// forgotten deadline.
 claim never uses removal.remove_dataset except [commands.remove]
 claim never uses Ledger.record_warnings except [commands.warn]
 claim never uses Ledger.record_scan except [commands.refresh]
 claim never uses Ledger.reset_clock except [commands.reset_clock]
+claim never uses Ledger.take_back_deadlines except [commands.set_policy]
 
 // Expires scratch data by when its contents really changed.
 data Options {
@@ -25,11 +27,15 @@ type Command =
   | warn(scratch: cli.File)            // scan, and write the warning lists
   | remove(scratch: cli.File, Remove)  // scan, and remove the datasets whose notice has ended
   | report(dataset: Text?)             // print the datasets, or the files in one
-  | set_policy(Terms)                  // change the terms, and withdraw all warnings
+  | set_policy(Terms, SetPolicy)       // change the terms, and withdraw all warnings
   | reset_clock                        // recover from a run whose clock was ahead
 
 data Remove {
   dry_run: Bool,  // only say what would go
+}
+
+data SetPolicy {
+  take_back_deadlines: Bool,  // forget every deadline that was given, as after a mistyped notice
 }
 
 data Terms {
@@ -40,6 +46,7 @@ data Terms {
 
 Options is cli.Cli { state as "-s --state FOLDER", command as "COMMAND" }
 Remove is cli.Cli
+SetPolicy is cli.Cli
 Terms is cli.Cli
 
 fn Terms.policy(self) -> Policy { Policy { keep: @keep, notice: @notice, depth: @depth } }
@@ -52,7 +59,7 @@ fn run(options: Options) -> Completion {
     :warn(scratch) => return commands.warn(state, scratch.path())
     :remove(scratch, remove) => return commands.remove(state, scratch.path(), remove.dry_run)
     :report(dataset) => commands.print_report(state, dataset)
-    :set_policy(terms) => commands.set_policy(state, terms.policy())
+    :set_policy(terms, set) => commands.set_policy(state, terms.policy(), set.take_back_deadlines)
     :reset_clock => commands.reset_clock(state)
   }
 
