@@ -56,8 +56,8 @@ static StetOutcome probe_birth_time(Target target, StetOutcome ok(IntOrNone resu
   return ok((IntOrNone){.is_some = (found.stx_mask & STATX_BTIME) && born != 0, .value = born});
 }
 
-// Returns the target, open to read, or else -1 with errno set. It's examined first so as not to open
-// a device, and again afterward in case something took its name in between.
+// Returns the target, open to read, or else -1 with errno set. It's examined first so as not to
+// open a device, and again afterward in case something took its name in between.
 static int open_file(Target target) {
   const char *name;
   int folder = open_parent(target, &name), file = -1;

@@ -1,5 +1,5 @@
 #!/usr/bin/env python3
-"""However files are laid out, a scan reads about their data, and just new contents restart an age."""
+"""Wherever the holes are, a scan reads just the data, and only new contents restart an age."""
 import ctypes
 import os
 import random
@@ -51,8 +51,8 @@ def change_a_byte(file, size, marks):
 
 def move_a_byte(file, size, marks):
     at = min(marks)
-    steps = [1, BLOCK, 64 * BLOCK, -BLOCK, -1]
-    to = rng.choice([at + step for step in steps if 0 <= at + step < size and at + step not in marks])
+    places = [at + step for step in [1, BLOCK, 64 * BLOCK, -BLOCK, -1]]
+    to = rng.choice([place for place in places if 0 <= place < size and place not in marks])
     os.pwrite(file, b"\0", at)
     os.pwrite(file, b"x", to)
 
