@@ -1,14 +1,17 @@
 # purge
 
 Expires scratch data on Linux by when its contents really changed. It keeps its own ledger of when
-each file first appeared and when its SHA-256 last changed, and follows files by inode number and
-birth time. So `touch` and `mv` buy no time, and a file that was unpacked today is new, even if it
-says 1985. A dataset goes only when all of its files have expired and its warning has stood for the
-full notice period.
+each file first appeared and when a hash of its contents last changed, and follows files by inode
+number and birth time. So `touch` and `mv` buy no time, and a file that was unpacked today is new,
+even if it says 1985. A dataset goes only when all of its files have expired and its warning has
+stood for the full notice period.
 
 ## Running it
 
     stet build -o purge
+
+That needs `cc` and glibc 2.28 or later. It also writes the folder purge.foreign, which has to stay
+beside the program. That holds code which runs as root, so let nobody else write to it.
 
 This demo counts in seconds. A site would say something like `--keep 60d --notice 14d`.
 
@@ -32,11 +35,23 @@ This demo counts in seconds. A site would say something like `--keep 60d --notic
 | `remove SCRATCH [--dry-run]` | Scans, and removes the datasets whose notice has ended. |
 | `report [DATASET]` | Prints the datasets and the sweeps, or the record of each file in a dataset. |
 | `set-policy --keep T --notice T --depth N` | Changes the terms. Ages stay, and warnings are withdrawn. |
+| `set-policy … --take-back-deadlines` | The same, and forgets the deadlines that were given, as after a mistyped notice. |
 | `reset-clock` | Recovers from a run whose clock was ahead. |
 
 Run it as root, with the state folder (`-s`) outside scratch: say `warn` nightly and `remove` weekly.
 Getting the lists to their owners is up to you. It exits with 1 if something couldn't be examined or
 removed and the rest was done, and with 2 if the command was refused or failed.
+
+## What's trusted
+
+src/probe.c, about 100 lines of C, asks for two things that Stet can't: the birth time of a link, a
+pipe, a socket or a device (`statx`), and where a file's holes are (`lseek`). It only reads, follows no
+link, and answers only if the path still leads to the file that the scan found.
+
+Nothing is proved about it. It runs in the program's own process with no sandbox, since the sandbox
+would keep root out of other people's folders. So the limits in package.stet don't bind it, and every
+proof below assumes that it leaves the program's memory alone. The disk is trusted too: what it calls
+a hole is taken for zeros without being read.
 
 ## What's proved
 
@@ -48,7 +63,8 @@ and hashing files, and saving and loading the ledger are only tested. The rules 
   times and owner. Any other file that it reads is no older than the end of that scan.
 - A file is recognized by its inode number and birth time. One with no birth time is recognized if
   no scan missed it, if its ctime hasn't moved, or if it's back in a folder that no scan has listed
-  without it. Otherwise it starts again (see Limits). Finding a file's folder is only tested.
+  without it. Otherwise it starts again (see Limits). So does one that had none on record, and was
+  born after its recorded ctime. Finding a file's birth time and folder is only tested.
 - A file that's found but can't be read keeps its age, and a missing file's is remembered for the
   keep period. Telling which is which is only tested.
 - Nothing else changes an age, except that `reset-clock` moves future dates to the present.
@@ -70,8 +86,10 @@ and hashing files, and saving and loading the ledger are only tested. The rules 
   those hold, a file that stays in its dataset does keep its warning. That one which moves keeps it,
   and that a link made along with a move gets none, are only tested.
 - A change of policy withdraws all warnings, and so does `reset-clock` if the clock has gone back.
-- No new notice ends before the deadline of an earlier one, whatever the policy. `reset-clock` keeps
-  that deadline, unless it's further off than the longest notice that was ever given.
+- No new notice ends before the deadline of an earlier one, whatever the policy, unless that was taken
+  back. `reset-clock` keeps that deadline, unless it's further off than the longest notice given.
+- Taking back deadlines withdraws every warning, forgets every deadline and changes no age. Only
+  `set-policy` does it, and only if it's asked to. That the option does ask is only tested.
 
 **Removal (rule 5)**
 - A file is removed only if it has the inode number of one that was judged, and only after a second
@@ -87,28 +105,38 @@ and hashing files, and saving and loading the ledger are only tested. The rules 
 ## What's only tested
 
 - **Against a model of the spec.** Random users write, unpack, copy, touch, link, rename, move away,
-  give away and lock files and folders, and the policy changes, on simulated disks with and without
-  birth times. What goes, the lists, the report and the sweeps all have to match the model's.
+  give away and lock files, links, pipes and folders, the policy changes and deadlines are taken back.
+  The simulated disks have birth times for all, for none, or for all but links and pipes. What goes,
+  the lists, the report and the sweeps all have to match the model's.
+- **Holes.** That files have the same digest just if they have the same bytes, wherever their holes
+  are, and that a scan reads little but their data.
+- **Ledgers from earlier versions,** whose links have no birth times and whose digests include zeros.
 - **Crashes and damage (rule 6),** under simulated kills, power cuts and failing disks with no birth
   times, and with a damaged ledger.
 - **Races,** with two commands at once, with a user who renames, deletes or replaces something before
   each step of a scan, and with one who writes or plants a link before each step of a removal.
-- **On a real disk,** ext4, by the scripts in test/. It hasn't been run on Lustre, GPFS or NFS.
+- **On a real disk,** ext4, by the scripts in test/, which are the only tests of the C code. It hasn't
+  been run on Lustre, GPFS or NFS.
 
 ## Limits
 
 - Inode numbers have to be stable. If they all change, as after a restore, all files start again.
-- Where there's no birth time (symbolic links, pipes, and all files on some disks), a file that's
-  deleted and made again, with the same inode number and bytes, passes for the old one unless a scan
-  saw that it was gone. It then has the old one's age and warning, and can go at once. And one that a
-  scan missed starts again if it was also touched or renamed, unless it stayed in its folder and that
-  has a birth time.
+- On a disk with no birth times, a file that's deleted and made again, with the same inode number and
+  bytes, passes for the old one unless a scan saw that it was gone. It then has the old one's age and
+  warning, and can go at once. And one that a scan missed starts again if it was also touched or
+  renamed, unless it stayed in its folder and that has a birth time. That last also goes for a link in
+  an earlier version's ledger, until a scan has found it again.
 - Files that are open for writing are noticed only on a local disk.
 - Once `remove` has scanned, it relies on timestamps to see a write. It can miss one that moves none,
   as through a memory mapping on tmpfs, if the file is closed before its turn comes.
-- Each new or touched file is read in full, even the holes of a sparse one. That may move its atime.
+- The data of each new or touched file is read, which may move its atime. Its holes are read too if
+  the disk can't tell where they are, or if an earlier version recorded it and its size is the same.
+- If such a recorded file has a 4 KiB block of zeros, or ends in a shorter one, the first copy to
+  replace it counts as new work and not toward a sweep. Ages aren't affected.
+- Data that's over 4 EiB into a file can't be read. Each scan reports it, and it holds its dataset.
+- Earlier versions can't open a ledger that this one has saved.
 - A sweep of access times alone is reported only if it's a plain `touch -a`, and nothing has read the
-  files since, not even a dry run.
+  files since, not even a dry run. One that gives a time, as `touch -a -d` does, isn't.
 - Paths of over 4 KB are slow. A chain of 3,000 folders with a file in each took 150 s to remove.
 - It trusts a clock that jumps forward, so such a jump cuts a notice short.
 - The ledger is held in memory. A million small files on four cores took 850 MiB, 5 to 11 s to scan
