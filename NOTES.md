@@ -1,10 +1,16 @@
 # Notes
 
 ## Open questions
-- **Is a link in an old ledger still the same if it was born after that ledger recorded it?** Taken as
-  no. Such a link is to be judged by the old rules at the first scan that finds it again, and they
-  would give one that has just been made again the old age and warning. That breaks rules 2 and 4, so
-  it's new if its birth time is later than the recorded ctime. In every other case the old rules decide.
+- **Does an exempt folder that has no files stay when the dataset around it goes?** Taken as yes, with
+  the empty folders below it, by rule 7. The dataset isn't exempt, so the rest of it goes.
+- **Does taking off an exemption that ended long ago withdraw warnings?** Taken as yes, at the next
+  scan, as the ticket words it. So tidying the list restarts a notice that began after the end.
+- **Does rule 8 cover data that no scan ever found under the exemption?** It can't, since `exempt`
+  doesn't scan. Warned data that comes under an exemption and leaves again, all between two scans,
+  keeps its warning. A `scan` after `exempt` settles it for what's there by then.
+- **Does an exempt dataset count toward the last deadline that was given?** Taken as no, since it's
+  given none. So after `set-policy` shortens the notice, data waits only for deadlines that were on
+  a list, though it might have waited for a later one had there been no exemption. Rule 9 is read so.
 
 ## Rules that must always hold
 1. Renaming or touching my file, or punching or filling holes in it, never makes it younger.
@@ -16,6 +22,9 @@
 5. Only what was judged is removed: nothing that has arrived or changed since, and nothing outside
    the scratch folder.
 6. A crash or a damaged record never makes anything go early.
+7. Nothing in my folder goes while it's exempt.
+8. However my exemption ends, I'm warned afresh, and get a full notice after its end.
+9. An exemption changes no age, and never makes anything go sooner.
 
 On a disk with no birth times, rules 1, 2 and 4 have the limit that README.md gives.
 
@@ -60,8 +69,35 @@ On a disk with no birth times, rules 1, 2 and 4 have the limit that README.md gi
 - A sweep is a scan that finds more of a dataset's files touched or copied than really new or changed,
   if those are over half of its files or at least 100. It's reported until the dataset has had none
   for the keep period.
-- A run is refused while another is using the state folder, or if the clock is behind the ledger.
-  `report` always works.
+- A run is refused while another is using the state folder. All but `set-policy` and `reset-clock` are
+  also refused if the clock is behind the ledger. `report` and `exemptions` always work.
 - A ledger from an earlier version opens with every age and warning. Its links, pipes, sockets and
-  devices have no birth time on record until a scan finds them again.
+  devices have no birth time on record until a scan finds them again. One that was born after its
+  recorded ctime is then new, and any other is judged as on a disk with no birth times.
 - The state folder and the lists are private to the user who runs the program.
+
+## Exemptions
+- FOLDER is a path below the scratch folder, unescaped. Final and doubled slashes are ignored. `exempt`
+  refuses one that's empty or absolute, has a `.` or `..` part, isn't a folder or goes through a link.
+- WHEN is a time just as `report` prints it, or a date, which means 23:59:59 UTC. It has to be in the
+  future, and the reason can't be empty. Exempting a folder again replaces both.
+- `unexempt` refuses a folder with no exemption of its own. The folder needn't exist.
+- An exemption is in force until its time has come, and stays on the list as "ended" after that.
+  `exemptions` and `report` tell that by the clock, and not by the time of the latest scan.
+- `exemptions` lists them in byte order of folder, and escapes folders and reasons as names. It counts
+  the whole datasets that had a file in or below the folder at the latest scan, less what has been
+  removed since. Each name counts as a file, and a hard-linked file's size counts once.
+- A dataset is exempt while it has a file in or below a folder whose exemption is in force. Each
+  exemption stands alone. A file that the scan couldn't read doesn't count, but holds its dataset.
+- An exempt dataset is put on no list, and is never removed or named by a dry run. Its files age, and
+  its sweeps are reported. Its status is `exempt until` the latest time that covers it.
+- Granting withdraws the warnings of the datasets that it covers at once, and their deadlines are
+  remembered. Each scan withdraws those of every dataset with a file under an exemption that's in
+  force, or that has lapsed or been taken off since the scan before.
+- An exemption belongs to the folder's name. Data that's moved in is covered, even during a `remove`.
+  Data that's moved out, or whose folder is renamed, keeps its age and needs a notice. A hard link
+  into the folder protects no other dataset.
+- After its count, `warn` says how many expired datasets are exempt, if any are, and then names each
+  exemption in force that covers no files. Neither changes its exit code.
+- `set-policy` and `reset-clock` change no exemption. One that had ended only by the wrong clock is in
+  force again after `reset-clock`.
