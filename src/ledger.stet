@@ -2,6 +2,7 @@
 import bytes { Bytes }
 import ./aging
 import ./datasets { Dataset, Records }
+import ./exemptions { Exemption, Exemptions }
 import ./history { Inode, Reading, Sighting, Stamp }
 import ./membership
 import ./notices
@@ -24,7 +25,15 @@ pub type Ledger {
   promised: Moment = Moment.epoch(),
   // The longest notice period that such a deadline was given under.
   longest_notice: Duration = 0s,
+  pub readonly exemptions: Exemptions = Map(),
+  // The folders whose exemption has been in force, or been taken off, since the latest scan ended.
+  // Warned data may have been moved into them, so the next scan withdraws the warnings there.
+  pub readonly sheltered: Set<Text> = Set(),
 }
+  claim every folder, exemption in @exemptions {
+    exemption.until <= @updated or @sheltered.has(folder)
+  }
+
   // These cover any method that's added later, too.
   claim every method except [record_warnings] {
     datasets.has_no_new_warning(old @datasets, @datasets)
@@ -35,6 +44,10 @@ pub type Ledger {
   claim every method except [set_policy] { @policy == old @policy }
   claim every method except [reset_clock, take_back_deadlines] {
     @promised >= old @promised and @longest_notice >= old @longest_notice
+  }
+  claim every method except [exempt, unexempt] { @exemptions == old @exemptions }
+  claim every method except [record_scan] {
+    every folder in old @sheltered { @sheltered.has(folder) }
   }
 
 pub Ledger is Bytes { is_saved = true }
@@ -74,10 +87,20 @@ pub fn Ledger.record_scan(edit self, survey: Survey, now: Moment) {
     }
   }
 
-  // Those files do keep theirs, and a new hard link gets none.
+  // Nor does one stay under a folder that has been exempt at any time since the scan before.
+  claim every dataset in @datasets {
+    if exemptions.is_covered(dataset, old @sheltered) { dataset.is_unwarned() }
+  }
+
+  claim every folder: Text {
+    @sheltered.has(folder) == (@exemptions.get(folder) is some(exemption) and now < exemption.until)
+  }
+
+  // The other files do keep theirs, and a new hard link gets none.
   claim every dataset in @datasets {
     every member in dataset.members {
       if @is_listed(dataset)
+          and not exemptions.is_covered(dataset, old @sheltered)
           and survey.files.get(member.inode) is some(seen)
           and aging.is_as_before(old @records, member.inode, seen) {
         notices.is_carried(old @datasets, @datasets, dataset.name, member.inode, member.warned)
@@ -95,13 +118,18 @@ pub fn Ledger.record_scan(edit self, survey: Survey, now: Moment) {
 
   aging.update_records(edit @records, survey, @policy, now)
   membership.withdraw_unless_expired(edit found, @records, @policy, now)
+  in_force = exemptions.folders_in_force(@exemptions, now)
+  exemptions.withdraw_warnings(edit found, @sheltered.union(in_force))
+  @sheltered = in_force
   @datasets = found
   @updated = now
 }
 
-// The datasets that the warning lists name: those that had expired at the latest scan.
+// The datasets that the warning lists name: those that had expired at the latest scan, and haven't
+// been exempt since.
 pub fn Ledger.is_listed(self, dataset: Dataset) -> Bool {
   dataset.has_expired(@records, @policy, @updated)
+    and not exemptions.is_covered(dataset, @sheltered)
 }
 
 // When a notice that's given at `now` starts to count.
@@ -149,7 +177,10 @@ pub fn Ledger.record_warnings(edit self, now: Moment) {
 
   start = @notice_start(now)
   for edit dataset in @datasets {
-    if dataset.has_expired(@records, @policy, @updated) { dataset.warn(start) }
+    if dataset.has_expired(@records, @policy, @updated)
+        and not exemptions.is_covered(dataset, @sheltered) {
+      dataset.warn(start)
+    }
   }
 
   @promise_deadlines()
@@ -274,6 +305,42 @@ pub fn Ledger.take_back_deadlines(edit self) {
   @longest_notice = 0s
 }
 
+// Grants an exemption, in place of any that the folder had.
+pub fn Ledger.exempt(edit self, folder: Text, exemption: Exemption) {
+  claim @exemptions.get(folder) == exemption and @sheltered.has(folder)
+  claim every other: Text {
+    other == folder or @exemptions.get(other) == (old @exemptions).get(other)
+  }
+
+  // Just the datasets that it covers lose their warnings, and no deadline is forgotten.
+  claim datasets.are_alike(@datasets, old @datasets) and @has_promised(old @datasets, @policy)
+  claim every index, dataset in @datasets {
+    if any member in dataset.members { exemptions.is_below(member.path, folder) } {
+      dataset.is_unwarned()
+    } else {
+      dataset == (old @datasets)[index]
+    }
+  }
+
+  @promise_deadlines()  // A ledger from an earlier version hasn't done so yet.
+  exemptions.withdraw_warnings(edit @datasets, Set.of([folder]))
+  @sheltered.add(folder)
+  @exemptions[folder] = exemption
+}
+
+// Takes a folder's exemption off the list. Returns false if it has none.
+pub fn Ledger.unexempt(edit self, folder: Text) -> Bool {
+  claim result == (old @exemptions).has(folder) and not @exemptions.has(folder)
+  claim if result { @sheltered.has(folder) }
+  claim every other: Text {
+    other == folder or @exemptions.get(other) == (old @exemptions).get(other)
+  }
+
+  if @exemptions.swap_remove(folder) is none { return false }
+  @sheltered.add(folder)
+  true
+}
+
 // Recovers from runs whose clock was ahead. Nobody knows how long their warnings have stood.
 pub fn Ledger.reset_clock(edit self, now: Moment) {
   claim if now >= old @updated {
@@ -303,6 +370,7 @@ pub fn Ledger.reset_clock(edit self, now: Moment) {
   for _, edit record in @records { record = record.no_later_than(now) }
   for edit dataset in @datasets { dataset.withdraw_warning() }
   @sweeps.retain((_, swept) => swept.last <= now)
+  @sheltered.add_all(exemptions.folders_in_force(@exemptions, now))
 
   // The last deadline may be from a good clock, and then stands. But none of those is further off
   // than a whole notice. An earlier version didn't save that, so what was left of it counts too.

@@ -198,3 +198,71 @@ test "a notice that was taken back doesn't lengthen the wait after reset-clock" 
   ledger.reset_clock(day(80))
   expect ledger.deadlines_with_short_notice(80) == [day(94)]
 }
+
+fn until(last: Int) -> Exemption { Exemption { until: day(last), reason: "paper" } }
+
+// Finds the one file at `path` on the day `today`, and warns of it if it may.
+fn Ledger.warn_on(edit self, today: Int, path: Str = "p/a/x") {
+  @record_scan(survey_of([(path, 1, sighting())]), day(today))
+  @record_warnings(day(today))
+}
+
+test "an exemption withdraws the warning at once, and a full notice runs after its end" {
+  var ledger = warned_ledger()
+  ledger.exempt(each("p", "p/a"), until(100))
+  expect ledger.deadlines() == [none]
+  ledger.warn_on(99)
+  expect ledger.deadlines() == [none]
+  ledger.warn_on(100)
+  ledger.warn_on(101)
+  expect ledger.deadlines() == [day(114)] and ledger.last_changes() == [("p/a", day(0))]
+}
+
+test "warned data that's moved in needs a new notice, even if the exemption ends before a scan" {
+  var ledger = warned_ledger()
+  ledger.exempt("q", until(each(65, 100)))
+  if each(false, true) { ledger.warn_on(61) }
+  expect ledger.deadlines() == [day(74)]
+  if ledger.exemptions["q"].is_in_force(day(70)) { expect ledger.unexempt("q") }
+  ledger.warn_on(70, "q/a/x")
+  expect ledger.deadlines() == [day(84)]
+}
+
+test "data that leaves an exempt folder keeps its age, and needs a notice" {
+  var ledger = warned_ledger()
+  ledger.exempt("p", until(100))
+  ledger.warn_on(70, "renamed/a/x")
+  expect ledger.deadlines() == [day(84)] and ledger.last_changes() == [("renamed/a", day(0))]
+}
+
+test "a hard link into an exempt folder protects no other dataset" {
+  var ledger = warned_ledger()
+  ledger.exempt("q", until(100))
+  ledger.record_scan(survey_of([("p/a/x", 1, sighting()), ("q/a/x", 1, sighting())]), day(65))
+  ledger.record_warnings(day(65))
+  expect ledger.deadlines() == [day(74), none]
+}
+
+test "a dataset whose exemption ends while the lists are written isn't warned" {
+  var ledger = ledger_with_one_file()
+  ledger.exempt("p", until(61))
+  ledger.record_scan(survey_of([("p/a/x", 1, sighting())]), day(61) - 1us)
+  ledger.record_warnings(day(61))
+  expect ledger.deadlines() == [none]
+}
+
+test "an exemption doesn't bring forward a deadline, even one that an earlier version gave" {
+  var ledger = warned_ledger()
+  if each(false, true) { ledger.promised = Moment.epoch() }
+  ledger.exempt("p", until(61))
+  expect ledger.deadlines_with_short_notice(62) == [day(74)]
+}
+
+test "an exemption that had ended only by a wrong clock is in force after reset-clock" {
+  var ledger = ledger_with_one_file()
+  ledger.exempt("p", until(100))
+  ledger.warn_on(10_000)
+  ledger.reset_clock(day(80))
+  ledger.warn_on(80)
+  expect ledger.deadlines() == [none]
+}

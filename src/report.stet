@@ -50,7 +50,10 @@ fn status(ledger: Ledger, dataset: Dataset) -> Text {
     return "warned, goes {display.moment(deadline)}"
   }
 
-  if ledger.is_listed(dataset) { return "expired, not warned" }
+  if dataset.has_expired(ledger.records, ledger.policy, ledger.updated) {
+    return "expired, not warned"
+  }
+
   if dataset.is_complete and dataset.last_change(ledger.records) is some(changed) {
     return "expires {display.moment(changed + ledger.policy.keep)}"
   }
