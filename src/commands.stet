@@ -1,8 +1,10 @@
 // The commands. Each that changes the ledger holds the state folder's lock throughout.
 import error
+import file_details
 import io
 import ./datasets { Dataset }
 import ./display
+import ./exemptions { Exemption }
 import ./history { Inode }
 import ./ledger { Ledger }
 import ./policy { Policy }
@@ -39,6 +41,45 @@ pub fn reset_clock(state: Path) {
   _lock = store.lock(state)
   var ledger = store.load(state)
   ledger.reset_clock(Clock.now())
+  store.save(state, ledger)
+}
+
+pub fn exempt(state: Path, scratch: Path, folder: Text, exemption: Exemption) {
+  // It's granted only if it's in force, and it's reported only once it has been saved.
+  claim before store.save(_, saved) {
+    saved.exemptions.get(folder) == exemption
+      and last read_clock returned now
+      and now < exemption.until
+  }
+
+  claim before Console.print(_) { store.save returned _ }
+
+  if exemption.reason.is_empty() { fail error.other("the reason can't be empty") }
+  _lock = store.lock(state)
+  var ledger = store.load(state)
+  check_folder(open_scratch(state, scratch, ledger), folder)
+  now = read_clock(ledger)
+  if not exemption.is_in_force(now) { fail error.other("--until must be in the future") }
+  ledger.exempt(folder, exemption)
+  store.save(state, ledger)
+  Console.print(report.exemption_lines(ledger, Set.of([folder]), now)[0])
+}
+
+// A scan follows no link, so a path through one would cover nothing.
+fn check_folder(top: io.Folder, folder: Str) {
+  if file_details.metadata_in(top, folder)?.kind is not some(:folder) {
+    fail error.other("{display.name(folder)} isn't a folder")
+  }
+}
+
+pub fn unexempt(state: Path, folder: Text) {
+  _lock = store.lock(state)
+  var ledger = store.load(state)
+  _ = read_clock(ledger)
+  if not ledger.unexempt(folder) {
+    fail error.other("{display.name(folder)} has no exemption of its own")
+  }
+
   store.save(state, ledger)
 }
 
@@ -175,6 +216,14 @@ pub fn print_report(state: Path, dataset_name: Str?) {
   dataset = ledger.datasets.first_where(dataset => display.name(dataset.name) == name)
     else fail error.other("there's no dataset named {name}")
   io.with_stdout(add => add(report.files(ledger, dataset)))
+}
+
+pub fn print_exemptions(state: Path) {
+  ledger = store.load(state)
+  if ledger.exemptions.is_empty() { return Console.print("no exemptions") }
+  for line in report.exemption_lines(ledger, Set.of(ledger.exemptions.keys()), Clock.now()) {
+    Console.print(line)
+  }
 }
 
 // A clock that has gone back would date new files in the past.

@@ -149,7 +149,13 @@ pub fn Dataset.withdraw_warning(edit self) {
 
 // The size of its files in bytes. Sparse files can add up to more than an Int holds.
 pub fn Dataset.size(self, records: Records) -> i128 {
-  var counted = Set<Inode>(), total: i128 = 0
+  var counted = Set<Inode>()
+  @size_of_uncounted(records, edit counted)
+}
+
+// The same, for the files that aren't in `counted` yet. It adds them there.
+pub fn Dataset.size_of_uncounted(self, records: Records, edit counted: Set<Inode>) -> i128 {
+  var total: i128 = 0
   for member in @members {
     if counted.has(member.inode) { continue }
     counted.add(member.inode)

@@ -46,6 +46,19 @@ pub fn is_covered(dataset: Dataset, folders: Set<Text>) -> Bool {
   not folders.is_empty() and dataset.members.any(member => is_below_any(member.path, folders))
 }
 
+// Those of the folders that the dataset has a file in or below.
+pub fn folders_covering(dataset: Dataset, folders: Set<Text>) -> Set<Text> {
+  var covering = Set<Text>()
+  if folders.is_empty() { return covering }
+  for member in dataset.members {
+    for folder in folders_above(member.path) {
+      if folders.has(folder) { covering.add(folder) }
+    }
+  }
+
+  covering
+}
+
 pub fn withdraw_warnings(edit all: [Dataset], folders: Set<Text>) {
   claim datasets.are_alike(all, old all)
   claim every index, dataset in all {

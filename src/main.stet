@@ -3,17 +3,21 @@ import cli
 import io
 import system
 import ./commands { Completion }
+import ./exemptions { Exemption }
 import ./ledger { Ledger }
 import ./policy { Depth, Period, Policy }
 import ./removal
+import ./requests
 
-// The claims on these functions cover every removal, every new notice, every new age and every
-// forgotten deadline.
+// The claims on these functions cover every removal, every new notice, every new age, every
+// forgotten deadline and every change to an exemption.
 claim never uses removal.remove_dataset except [commands.remove]
 claim never uses Ledger.record_warnings except [commands.warn]
 claim never uses Ledger.record_scan except [commands.refresh]
 claim never uses Ledger.reset_clock except [commands.reset_clock]
 claim never uses Ledger.take_back_deadlines except [commands.set_policy]
+claim never uses Ledger.exempt except [commands.exempt]
+claim never uses Ledger.unexempt except [commands.unexempt]
 
 // Expires scratch data by when its contents really changed.
 data Options {
@@ -22,13 +26,16 @@ data Options {
 }
 
 type Command =
-  | init(scratch: cli.File, Terms)     // start a ledger for a scratch folder
-  | scan(scratch: cli.File)            // record what has appeared or changed
-  | warn(scratch: cli.File)            // scan, and write the warning lists
+  | init(scratch: cli.File, Terms)  // start a ledger for a scratch folder
+  | scan(scratch: cli.File)  // record what has appeared or changed
+  | warn(scratch: cli.File)  // scan, and write the warning lists
   | remove(scratch: cli.File, Remove)  // scan, and remove the datasets whose notice has ended
-  | report(dataset: Text?)             // print the datasets, or the files in one
-  | set_policy(Terms, SetPolicy)       // change the terms, and withdraw all warnings
-  | reset_clock                        // recover from a run whose clock was ahead
+  | report(dataset: Text?)  // print the datasets, or the files in one
+  | set_policy(Terms, SetPolicy)  // change the terms, and withdraw all warnings
+  | reset_clock  // recover from a run whose clock was ahead
+  | exempt(scratch: cli.File, folder: Text, Exempt)  // keep a folder's data until a date
+  | unexempt(folder: Text)  // end a folder's exemption
+  | exemptions  // print the exemptions
 
 data Remove {
   dry_run: Bool,  // only say what would go
@@ -36,6 +43,11 @@ data Remove {
 
 data SetPolicy {
   take_back_deadlines: Bool,  // forget every deadline that was given, as after a mistyped notice
+}
+
+data Exempt {
+  until: Text,   // a time as the report prints it, or a date, which means 23:59:59 UTC
+  reason: Text,  // why the data is kept
 }
 
 data Terms {
@@ -47,6 +59,7 @@ data Terms {
 Options is cli.Cli { state as "-s --state FOLDER", command as "COMMAND" }
 Remove is cli.Cli
 SetPolicy is cli.Cli
+Exempt is cli.Cli { until as "--until WHEN" }
 Terms is cli.Cli
 
 fn Terms.policy(self) -> Policy { Policy { keep: @keep, notice: @notice, depth: @depth } }
@@ -61,6 +74,12 @@ fn run(options: Options) -> Completion {
     :report(dataset) => commands.print_report(state, dataset)
     :set_policy(terms, set) => commands.set_policy(state, terms.policy(), set.take_back_deadlines)
     :reset_clock => commands.reset_clock(state)
+    :exempt(scratch, folder, exempt) => {
+      exemption = Exemption { until: requests.parse_until(exempt.until), reason: exempt.reason }
+      commands.exempt(state, scratch.path(), requests.parse_folder(folder), exemption)
+    }
+    :unexempt(folder) => commands.unexempt(state, requests.parse_folder(folder))
+    :exemptions => commands.print_exemptions(state)
   }
 
   :whole

@@ -1,7 +1,10 @@
 // What the ledger says, for the staff.
+import system
 import unicode
 import ./datasets { Dataset }
 import ./display
+import ./exemptions
+import ./history { Inode }
 import ./ledger { Ledger }
 
 // Each dataset, and where it stood when the ledger was last updated.
@@ -78,4 +81,35 @@ pub fn files(ledger: Ledger, dataset: Dataset) -> Text {
   }
 
   unicode.format_table(rows, [])
+}
+
+// A line for the exemption of each of these folders.
+pub fn exemption_lines(ledger: Ledger, folders: Set<Text>, now: Moment) -> List<Text> {
+  coverage(ledger, folders).map((folder, covered) => {
+    var files = 0, size: i128 = 0, counted = Set<Inode>()
+    for index in covered {
+      files += ledger.datasets[index].members.size
+      size += ledger.datasets[index].size_of_uncounted(ledger.records, edit counted)
+    }
+
+    exemption = ledger.exemptions[folder]
+    state = if exemption.is_in_force(now) { "until" } else { "ended" }
+    "{display.name(folder)} {state} {display.moment(exemption.until)} "
+      + "({files.with_noun("file", "files")}, {display.size(size)}): "
+      + display.name(exemption.reason)
+  })
+}
+
+// The positions of the datasets that each folder covers, in byte order of folder.
+fn coverage(ledger: Ledger, folders: Set<Text>) -> Map<Text, List<Int>> {
+  var covered = Map<Text, List<Int>>()
+  for folder in folders.keys().sorted_by(folder => system.raw_name_bytes(folder)) {
+    covered[folder] = []
+  }
+
+  for index, dataset in ledger.datasets {
+    for folder in exemptions.folders_covering(dataset, folders) { covered[folder].push(index) }
+  }
+
+  covered
 }
