@@ -115,12 +115,14 @@ pub fn warn(state: Path, scratch: Path) -> Completion {
   // Withdrawn warnings are saved before the lists and new ones after them, so that a crash never
   // leaves a warning standing that's on no list.
   store.save(state, ledger)
+  notes = report.exemption_notes(ledger)
   warning_lists.publish(state, ledger)
   ledger.record_warnings(read_clock(ledger))
   store.save(state, ledger)
 
   warned = ledger.datasets.count(dataset => dataset.warned() is not none)
   Console.print("{warned.with_noun("dataset is", "datasets are")} on the warning lists")
+  for note in notes { Console.print(note) }
   completion
 }
 
@@ -212,7 +214,7 @@ fn summary(ledger: Ledger, dataset: Dataset) -> Text {
 
 pub fn print_report(state: Path, dataset_name: Str?) {
   ledger = store.load(state)
-  name = dataset_name else return io.with_stdout(add => add(report.overview(ledger)))
+  name = dataset_name else return io.with_stdout(add => add(report.overview(ledger, Clock.now())))
   dataset = ledger.datasets.first_where(dataset => display.name(dataset.name) == name)
     else fail error.other("there's no dataset named {name}")
   io.with_stdout(add => add(report.files(ledger, dataset)))

@@ -866,3 +866,64 @@ test "an exemption and another command at once act as if one ran after the other
     )
   })
 }
+
+test "the ticket's case of an exemption" with scenarios {
+  with_disk(:nothing, () => {
+    write_file("scratch/astro/notes", "old\n")
+    write_file("scratch/astro/run1/out/y", "older\n")
+    write_file("scratch/astro2/run/z", "z\n")
+    write_file("scratch/bio/seq/a", "ab\n")
+    write_file("scratch/bio/seq/b", "cd\n")
+    (five, two) = ("scanned 5 files in 4 datasets\n", "scanned 2 files in 2 datasets\n")
+    for (command, printed) in [
+      ("init scratch --keep 1ms --notice 1ms --depth 2", ""),
+      ("scan scratch", five),
+      ("warn scratch", "{five}4 datasets are on the warning lists\n"),
+      (
+        "exempt scratch astro/ --until 2099-06-30 --reason 'paper under review'",
+        "astro until 2099-06-30T23:59:59Z (2 files, 10 B): paper under review\n",
+      ),
+      (
+        "remove scratch",
+        "{five}removed astro2/run (1 file, 2 B)\nremoved bio/seq (2 files, 6 B)\n",
+      ),
+      ("warn scratch", "{two}0 datasets are on the warning lists\n2 expired datasets are exempt\n"),
+      ("unexempt astro", ""),
+      ("remove scratch", two),
+    ] {
+      move_clock(1ms)
+      expect purge(command) == printed
+    }
+  })
+}
+
+fn statuses() -> List<Text> { purge("report").lines()[4..6].map(row => copy row[44..]) }
+
+test "the report gives the latest time that covers a dataset, until that has come" with scenarios {
+  with_due_scratch(() => {
+    for (folder, until) in [("p/a/sub", "2027-05-20"), ("p", "2027-05-15")] {
+      _ = exempt(folder, until)
+    }
+
+    expect statuses() == ["exempt until 2027-05-20T23:59:59Z", "exempt until 2027-05-15T23:59:59Z"]
+    _ = purge("scan scratch")
+    pass_days(2)
+    expect statuses() == ["exempt until 2027-05-20T23:59:59Z", "expired, not warned"]
+  })
+}
+
+test "warn points out each exemption in force that covers no files" with scenarios {
+  with_expired_scratch(() => {
+    in_scratch(top => top.make_folders("ended"))
+    _ = exempt("ended", "2027-04-30")
+    for folder in ["p/b", "p/a/sub", "p/a"] { _ = exempt(folder) }
+    in_scratch(top => top.rename("p/a", "p/renamed"))
+    pass_days(1)
+    expect purge("warn scratch").lines()[1..] == [
+      "1 dataset is on the warning lists",
+      "1 expired dataset is exempt",
+      "the exemption of p/a covers no files",
+      "the exemption of p/a/sub covers no files",
+    ]
+  })
+}

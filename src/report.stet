@@ -7,8 +7,9 @@ import ./exemptions
 import ./history { Inode }
 import ./ledger { Ledger }
 
-// Each dataset, and where it stood when the ledger was last updated.
-pub fn overview(ledger: Ledger) -> Text {
+// Each dataset, and where it stood when the ledger was last updated. Exemptions go by `now`.
+pub fn overview(ledger: Ledger, now: Moment) -> Text {
+  exempt = exemptions.folders_in_force(ledger.exemptions, now)
   var rows: List<List<Text>> = [["DATASET", "FILES", "SIZE", "LAST CHANGE", "STATUS"]]
   for dataset in ledger.datasets {
     rows.push([
@@ -16,7 +17,7 @@ pub fn overview(ledger: Ledger) -> Text {
       "{dataset.members.size}",
       display.size(dataset.size(ledger.records)),
       dataset.last_change(ledger.records).map(display.moment) else "unknown",
-      status(ledger, dataset),
+      status(ledger, dataset, exempt),
     ])
   }
 
@@ -47,7 +48,9 @@ fn sweeps_table(ledger: Ledger) -> Text {
     + unicode.format_table(rows, [:left, :right])
 }
 
-fn status(ledger: Ledger, dataset: Dataset) -> Text {
+fn status(ledger: Ledger, dataset: Dataset, exempt: Set<Text>) -> Text {
+  ends = exemptions.folders_covering(dataset, exempt).map(folder => ledger.exemptions[folder].until)
+  if ends.max() is some(until) { return "exempt until {display.moment(until)}" }
   if dataset.is_due(ledger.records, ledger.policy, ledger.updated) { return "due" }
   if dataset.deadline(ledger.policy) is some(deadline) {
     return "warned, goes {display.moment(deadline)}"
@@ -98,6 +101,28 @@ pub fn exemption_lines(ledger: Ledger, folders: Set<Text>, now: Moment) -> List<
       + "({files.with_noun("file", "files")}, {display.size(size)}): "
       + display.name(exemption.reason)
   })
+}
+
+// What the exemptions kept off the lists at the latest scan, and those that kept nothing.
+pub fn exemption_notes(ledger: Ledger) -> List<Text> {
+  exempt = exemptions.folders_in_force(ledger.exemptions, ledger.updated)
+  spared = ledger.datasets.count(dataset => {
+    exemptions.is_covered(dataset, exempt)
+      and dataset.has_expired(ledger.records, ledger.policy, ledger.updated)
+  })
+
+  var notes = List<Text>()
+  if spared > 0 {
+    notes.push("{spared.with_noun("expired dataset is", "expired datasets are")} exempt")
+  }
+
+  for folder, covered in coverage(ledger, exempt) {
+    if covered.is_empty() {
+      notes.push("the exemption of {display.name(folder)} covers no files")
+    }
+  }
+
+  notes
 }
 
 // The positions of the datasets that each folder covers, in byte order of folder.
