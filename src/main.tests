@@ -927,3 +927,33 @@ test "warn points out each exemption in force that covers no files" with scenari
     ]
   })
 }
+
+test "an exempt folder with no files stays when its dataset goes" with scenarios {
+  with_due_scratch(() => {
+    for folder in ["p/a/keep/output", "p/a/keep2"] { in_scratch(top => top.make_folders(folder)) }
+    _ = exempt("p/a/keep")
+    _ = purge("remove scratch")
+    expect tree() == ["p", "p/a", "p/a/keep", "p/a/keep/output"]
+  })
+}
+
+test "what's moved into an exempt folder during a removal stays" with scenarios {
+  set_time_limit(120s)
+  (from, folder) = (each("p/a/x", "p/a/sub"), each("p/a/keep", "q"))
+  with_due_scratch(() => {
+    in_scratch(top => top.make_folders(folder))
+    _ = exempt(folder)
+    _ = run_during("remove", 300, () => in_scratch(top => {
+      if top.exists(from) { top.rename(from, "{folder}/moved") }
+
+      // A file that has been set aside is already on its way out.
+      names = top.walk(folder, _ => true).map(entry => copy entry.name)
+      io.save("moved", names.filter(name => not name.contains(".purging-")).join("\n"))
+    }))
+
+    left = tree()
+    for name in (read_file("moved") else panic("the user has acted")).lines() {
+      expect left.has("{folder}/{name}")
+    }
+  })
+}

@@ -7,8 +7,10 @@ import file_details
 import io
 import ./aging
 import ./datasets { Dataset, Member }
+import ./exemptions
 import ./history { Inode, Record, Sighting, Stamp }
 import ./ledger { Ledger }
+import ./policy
 import ./scanner
 import ./survey { Survey }
 
@@ -40,8 +42,15 @@ pub fn remove_dataset(
 
   // Only a file that was judged goes, and it's checked against its own record.
   claim never uses io.Folder.remove except [remove_if_unchanged]
-  claim before remove_if_unchanged(_, _, _, member, record, _) {
+  claim before remove_if_unchanged(_, _, _, _, member, record, _) {
     is_judged(dataset, member.inode) and ledger.records.get(member.inode) == record
+  }
+
+  // No file goes from a folder that's exempt.
+  claim before remove_if_unchanged(_, _, _, _, member, _, _) {
+    every folder, exemption in ledger.exemptions {
+      exemption.until <= ledger.updated or not exemptions.is_below(member.path, folder)
+    }
   }
 
   // It succeeds only if it has removed every file that was judged.
@@ -64,7 +73,11 @@ pub fn remove_dataset(
   // A power cut mustn't bring back what's reported as removed, so each folder that stays is synced.
   extent = dataset.extent()
   if extent.has_subfolders {
-    remove_empty_folders(top, 0, found.folders[1..])
+    // An exempt folder that has no files doesn't keep its dataset, but stays itself.
+    folders = found.folders[1..].filter(
+      folder => not exemptions.is_below_any("{folder}/", ledger.sheltered)
+    )
+    remove_empty_folders(top, 0, folders)
     if top.remove_folder_if_empty(extent.folder) { return }
   }
 
@@ -106,6 +119,7 @@ fn recheck(top: io.Folder, ledger: Ledger, dataset: Dataset, unlinked: Unlinked)
   claim if succeeds {
     result.gaps.is_empty() and every name in result.names {
       is_judged(dataset, name.inode)
+        and not exemptions.is_below_any(name.path, ledger.sheltered)
         and result.files.get(name.inode) is some(seen)
         and aging.is_as_before(ledger.records, name.inode, seen)
     }
@@ -128,6 +142,7 @@ fn recheck(top: io.Folder, ledger: Ledger, dataset: Dataset, unlinked: Unlinked)
   judged = Set.of(dataset.members.map(member => member.inode))
   is_as_judged = found.names.all(name => {
     judged.has(name.inode)
+      and not exemptions.is_below_any(name.path, ledger.sheltered)
       and found.files.get(name.inode) is some(seen)
       and ledger.is_as_recorded(name.inode, seen)
   })
@@ -149,11 +164,13 @@ spec fn is_judged(dataset: Dataset, inode: Inode) -> Bool {
 
 fn remove_file(top: io.Folder, ledger: Ledger, member: Member, edit unlinked: Unlinked) {
   top.with_parent(member.path, (parent, name) => {
-    remove_if_unchanged(parent, name, ledger, member, member.record(ledger.records), edit unlinked)
+    record = member.record(ledger.records)
+    remove_if_unchanged(top, parent, name, ledger, member, record, edit unlinked)
   })
 }
 
 fn remove_if_unchanged(
+  top: io.Folder,
   parent: io.Folder,
   name: Str,
   ledger: Ledger,
@@ -176,6 +193,8 @@ fn remove_if_unchanged(
   linked = open_if_linked(parent, name)
   aside = set_aside(parent, name)
   {
+    // An open folder may have been moved into an exempt one, and its file along with it.
+    if not ledger.sheltered.is_empty() and not is_in_place(top, member, aside) { fail Hold.changed }
     if not is_still(parent, aside, inode, seen.stamp) { fail Hold.changed }
     parent.remove(aside, durable: false)
   } catch failure {
@@ -205,6 +224,13 @@ fn set_aside(parent: io.Folder, name: Str) -> Text {
   // A full disk may have no room for a new name, and that's when a purge is needed most.
   parent.rename(name, aside, durable: false) catch io.Error { reason: :full, .. } { return name }
   aside
+}
+
+// Whether the file, which is now called `name`, is still in the folder where it was found.
+fn is_in_place(top: io.Folder, member: Member, name: Str) -> Bool {
+  folder = policy.folder_of(member.path)
+  path = if folder.is_empty() { "{name}" } else { "{folder}/{name}" }
+  file_details.metadata_in(top, path)?.inode == member.inode
 }
 
 // Whether nobody has written or replaced the file, or is about to. Its ctime moved when it was set
