@@ -9,10 +9,10 @@ import server/scenarios {
   write_file,
 }
 import ./fake_probe { FakeProbe }
-import ./model { Births, Entry, Model }
+import ./model { Births, Entry, Model, date }
 import ./probe { Probe }
 import ./users { BirthTimes, Users }
-import ./witness { Witness }
+import ./witness { Witness, check_nothing_exempt_went }
 
 // Runs main on a disk that keeps birth times for these kinds of file.
 fn with_disk(births: Births, scene: fn()) {
@@ -687,8 +687,11 @@ fn check_report(model: Model) {
 fn check_command(edit model: Model, edit witness: Witness, command: Str) {
   before = users.view_scratch()
   witness.look_at(before, model.today)
+  witness.forget_exempt(before, model.exempt_folders())
   ran = run_command("-s state {command} scratch")
-  after = paths_of_files(users.view_scratch())
+  left = users.view_scratch()
+  check_nothing_exempt_went(before, left, model.exempt_folders())
+  after = paths_of_files(left)
   for file in before {
     if file.kind is not :folder and not after.has(file.path) {
       witness.check_removal(file, model.today, model.terms)
@@ -699,6 +702,7 @@ fn check_command(edit model: Model, edit witness: Witness, command: Str) {
   if command == "warn" {
     witness.read_lists(warning_lists(), before, model.today)
     expect warning_lists() == model.warn()
+    expect plain_lines(ran.stdout)[2..] == model.exemption_notes()
   }
 
   gone = if command == "remove" { model.remove() } else { [] }
@@ -716,15 +720,36 @@ fn set_policy(edit model: Model, edit witness: Witness, terms: model.Terms, take
   }
 }
 
+// Staff may exempt any folder for a few days, or take an exemption off.
+fn change_exemptions(edit model: Model, edit rng: random.Rng) {
+  folders = users.view_scratch()[1..].filter(entry => entry.kind is :folder)
+  if rng.chance(0.25) and rng.choice(folders) is some(folder) {
+    until = model.today + rng.between(1, 6)
+    main_host().edit_disk(disk => disk.ignores_modes = true)
+    _ = exempt(folder.path, "{date(until)}T09:00:00Z")
+    main_host().edit_disk(disk => disk.ignores_modes = false)
+    model.exempt(folder.path, until)
+  } else if rng.chance(0.15) and rng.choice(model.exemptions.keys()) is some(folder) {
+    expect purge("unexempt {folder}") == ""
+    model.unexempt(folder)
+  }
+
+  expect plain_lines(purge("exemptions")) == model.exemption_lines()
+}
+
 // The periods are short, so that many steps fall on the very day that one ends.
-fn check_against_model(seed: u64, births: Births) {
+fn check_against_model(seed: u64, births: Births, has_exemptions: Bool = false) {
   var rng = random.stream(seed, 1), people = Users(seed), witness = Witness(births)
   var model = Model(births, model.Terms { keep: 4, notice: 3, depth: 2 })
   main_host().run_function(() => io.make_folders("scratch"))
   _ = purge("init scratch --keep 4d --notice 3d --depth 2")
   for _ in 0..50 {
     if paths_of_files(users.view_scratch()).size < 3 { people.fill() }
-    for _ in 0..rng.below(4) { people.act() }
+    for _ in 0..rng.below(4) {
+      people.act()
+      if has_exemptions { change_exemptions(edit model, edit rng) }
+    }
+
     if rng.chance(0.08) {
       terms = model.Terms {
         keep: rng.between(2, 4),
@@ -759,6 +784,11 @@ test "it does as a model of the spec does, on a disk with none for links" (seed:
 test "it does as a model of the spec does, on a disk with none" (seed: u64) with scenarios {
   set_time_limit(120s)
   with_disk(:nothing, () => check_against_model(seed, :nothing))
+}
+
+test "it does as a model of the spec does, as exemptions come and go" (seed: u64) with scenarios {
+  set_time_limit(120s)
+  with_disk(:everything, () => check_against_model(seed, :everything, has_exemptions: true))
 }
 
 // Exempts a folder until the end of a day, and returns the line that's printed.

@@ -46,6 +46,11 @@ pub type Model {
   held: Set<Text> = Set(),
   last_deadline: Int = 0,
   sweeps: Map<Text, Swept> = Map(),
+  // The day that each folder's exemption ends.
+  pub readonly exemptions: Map<Text, Int> = Map(),
+  // The folders whose exemption has been taken off since the last scan, and the day of that scan.
+  taken_off: List<Text> = [],
+  last_scan: Int = 0,
 }
 
 pub fn Model.new(births: Births, terms: Terms) -> Model { Model { births, terms } }
@@ -105,7 +110,71 @@ pub fn Model.scan(edit self, disk: [Entry]) -> Bool {
     if not expired.has(name.dataset) { name.warned = none }
   }
 
+  for folder in @taken_off + @exemptions.keys().filter(folder => @exemptions[folder] > @last_scan) {
+    @withdraw_under(folder)
+  }
+
+  @taken_off = []
+  @last_scan = @today
   gaps.is_empty()
+}
+
+// The datasets that have a file in or below the folder.
+fn Model.datasets_under(self, folder: Str) -> List<Text> {
+  @datasets().filter(dataset => @names_in(dataset).any(name => name.path.starts_with("{folder}/")))
+}
+
+fn Model.withdraw_under(edit self, folder: Str) {
+  covered = @datasets_under(folder)
+  for edit name in @names {
+    if covered.has(name.dataset) { name.warned = none }
+  }
+}
+
+pub fn Model.exempt(edit self, folder: Text, until: Int) {
+  @exemptions[folder] = until
+  @withdraw_under(folder)
+}
+
+pub fn Model.unexempt(edit self, folder: Text) {
+  _ = @exemptions.swap_remove(folder)
+  @taken_off.push(folder)
+}
+
+pub fn Model.exempt_folders(self) -> List<Text> {
+  @exemptions.keys().filter(folder => @exemptions[folder] > @today).sorted()
+}
+
+fn Model.exempt_until(self, dataset: Text) -> Int? {
+  covering = @exempt_folders().filter(folder => @datasets_under(folder).has(dataset))
+  covering.map(folder => @exemptions[folder]).max()
+}
+
+// What `exemptions` prints, with dates in place of times.
+pub fn Model.exemption_lines(self) -> List<Text> {
+  if @exemptions.is_empty() { return ["no exemptions"] }
+  @exemptions.keys().sorted().map(folder => {
+    names = @datasets_under(folder).flat_map(dataset => @names_in(dataset))
+    inodes = Set.of(names.map(name => name.inode)).keys()
+    size = inodes.sum(inode => @known[inode].entry.contents.size)
+    until = @exemptions[folder]
+    "{folder} {if until > @today { "until" } else { "ended" }} {date(until)} "
+      + "({names.size} file{if names.size == 1 { "" } else { "s" }}, {size} B): paper"
+  })
+}
+
+// What `warn` prints after its count.
+pub fn Model.exemption_notes(self) -> List<Text> {
+  spared =
+    @datasets().count(dataset => @has_expired(dataset) and @exempt_until(dataset) is not none)
+  count: List<Text> = match spared {
+    0 => []
+    1 => ["1 expired dataset is exempt"]
+    else => ["{spared} expired datasets are exempt"]
+  }
+
+  unused = @exempt_folders().filter(folder => @datasets_under(folder).is_empty())
+  count + unused.map(folder => "the exemption of {folder} covers no files")
 }
 
 fn Model.note_sweeps(edit self, files: [Entry], unchanged: Set<Int>) {
@@ -220,7 +289,7 @@ pub fn Model.warn(edit self) -> Map<Int, List<Text>> {
   var lists = Map<Int, List<Text>>()
   start = max(@today, @last_deadline - @terms.notice)
   for dataset in @datasets() {
-    if not @has_expired(dataset) { continue }
+    if not @has_expired(dataset) or @exempt_until(dataset) is not none { continue }
     warned = @names_in(dataset).map(name => name.warned else start).max() else continue
     for edit name in @names {
       if name.dataset == dataset { name.warned = warned }
@@ -266,7 +335,9 @@ pub fn Model.dataset_rows(self) -> List<Text> {
   @datasets().map(dataset => {
     names = @names_in(dataset)
     changed = names.map(name => @known[name.inode].changed).max()
-    status = if @held.has(dataset) {
+    status = if @exempt_until(dataset) is some(until) {
+      "exempt until {date(until)}"
+    } else if @held.has(dataset) {
       "held, not fully examined"
     } else if @deadline(dataset) is some(deadline) {
       if deadline <= @today { "due" } else { "warned, goes {date(deadline)}" }

@@ -1,5 +1,6 @@
 // Watches for the harm that must never happen, knowing nothing of datasets or the model's rules:
-// that a file goes too soon after it was first there, or after its owner's list first named it.
+// that a file goes too soon after it was first there, or after its owner's list first named it,
+// or from a folder that's exempt.
 import ./model { Births, Entry, Terms }
 
 // One file with one set of contents. With no birth time, a copy may pass for the original.
@@ -43,6 +44,24 @@ pub fn Witness.read_lists(edit self, lists: Map<Int, List<Text>>, disk: [Entry],
 
 // Owners who are told that the lists are void have to be warned all over again.
 pub fn Witness.forget_lists(edit self) { @first_listed = Map() }
+
+// So do those whose file has no name left outside the exempt folders.
+pub fn Witness.forget_exempt(edit self, disk: [Entry], exempt: [Text]) {
+  outside = disk.filter(entry => not is_in(entry, exempt)).map(entry => entry.inode)
+  inside = disk.filter(entry => not outside.has(entry.inode)).map(entry => @version(entry))
+  @first_listed.retain(((version, _), _) => not inside.has(version))
+}
+
+pub fn check_nothing_exempt_went(before: [Entry], after: [Entry], exempt: [Text]) {
+  for entry in before {
+    if is_in(entry, exempt) { expect after.any(left => left.path == entry.path) }
+  }
+}
+
+fn is_in(entry: Entry, folders: [Text]) -> Bool {
+  path = if entry.kind is :folder { "{entry.path}/" } else { entry.path }
+  folders.any(folder => path.starts_with("{folder}/"))
+}
 
 pub fn Witness.check_removal(self, file: Entry, today: Int, terms: Terms) {
   listing = @first_listed.get((@version(file), file.owner)) else panic("{file.path} was on no list")
