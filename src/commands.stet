@@ -139,6 +139,13 @@ pub fn remove(state: Path, scratch: Path, is_dry_run: Bool) -> Completion {
       and identical(saved, judged)
   }
 
+  // None of its files was exempt when that scan ended.
+  claim before removal.remove_dataset(_, judged, dataset, _, _, _) {
+    every member in dataset.members {
+      not exemptions.is_exempt(member.path, judged.exemptions, judged.updated)
+    }
+  }
+
   // That scan was told to read each of its files again.
   claim before removal.remove_dataset(_, _, dataset, _, _, _) {
     last refresh(_, _, read_again) returned _
@@ -255,7 +262,8 @@ fn open_scratch(state: Path, scratch: Path, ledger: Ledger) -> io.Folder {
 // Scans the scratch folder into the ledger. It reads those in `read_again` whatever their stamps.
 fn refresh(edit ledger: Ledger, top: io.Folder, read_again: Set<Inode> = Set()) -> Completion {
   claim datasets.has_no_new_warning(old ledger.datasets, ledger.datasets)
-  claim ledger.policy == old ledger.policy
+  claim ledger.policy == old ledger.policy and ledger.exemptions == old ledger.exemptions
+  claim if succeeds { ledger.has_no_warning_under(ledger.sheltered) }
 
   // Files are dated by a time that's read after they were seen.
   claim before Ledger.record_scan(_, survey, now) {

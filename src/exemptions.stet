@@ -23,8 +23,20 @@ pub fn folders_in_force(all: Exemptions, now: Moment) -> Set<Text> {
 
 pub spec fn is_below(path: [u8], folder: [u8]) -> Bool { path.starts_with(folder + "/") }
 
+// Whether an exemption keeps this path at `now`.
+pub spec fn is_exempt(path: [u8], all: Exemptions, now: Moment) -> Bool {
+  any folder, exemption in all { now < exemption.until and is_below(path, folder) }
+}
+
 // Looking these up costs the same, however many exemptions there are.
 fn folders_above(path: Str) -> List<Str> {
+  claim every folder in result { is_below(path, folder) }
+  claim every at in 0..path.size {
+    if path[at] == '/' {
+      any folder in result { folder.bytes == path.bytes[..at] }
+    }
+  }
+
   var folders = List<Str>()
   for at in 0..path.size {
     if path[at] == '/' { folders.push(path[..at]) }

@@ -88,9 +88,7 @@ pub fn Ledger.record_scan(edit self, survey: Survey, now: Moment) {
   }
 
   // Nor does one stay under a folder that has been exempt at any time since the scan before.
-  claim every dataset in @datasets {
-    if exemptions.is_covered(dataset, old @sheltered) { dataset.is_unwarned() }
-  }
+  claim @has_no_warning_under(old @sheltered) and @has_no_warning_under(@sheltered)
 
   claim every folder: Text {
     @sheltered.has(folder) == (@exemptions.get(folder) is some(exemption) and now < exemption.until)
@@ -125,9 +123,19 @@ pub fn Ledger.record_scan(edit self, survey: Survey, now: Moment) {
   @updated = now
 }
 
+pub spec fn Ledger.has_no_warning_under(self, folders: Set<Text>) -> Bool {
+  every dataset in @datasets {
+    if exemptions.is_covered(dataset, folders) { dataset.is_unwarned() }
+  }
+}
+
 // The datasets that the warning lists name: those that had expired at the latest scan, and haven't
 // been exempt since.
 pub fn Ledger.is_listed(self, dataset: Dataset) -> Bool {
+  claim if result {
+    every member in dataset.members { not exemptions.is_exempt(member.path, @exemptions, @updated) }
+  }
+
   dataset.has_expired(@records, @policy, @updated)
     and not exemptions.is_covered(dataset, @sheltered)
 }
@@ -160,6 +168,13 @@ pub fn Ledger.record_warnings(edit self, now: Moment) {
           and warned + @policy.notice >= (old self).listed_deadline(before)
       }
     } else {
+      @datasets[index] == before
+    }
+  }
+
+  // No notice starts on a dataset until every exemption of its files is over.
+  claim every index, before in old @datasets {
+    if any member in before.members { exemptions.is_exempt(member.path, @exemptions, now) } {
       @datasets[index] == before
     }
   }

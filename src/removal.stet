@@ -48,9 +48,7 @@ pub fn remove_dataset(
 
   // No file goes from a folder that's exempt.
   claim before remove_if_unchanged(_, _, _, _, member, _, _) {
-    every folder, exemption in ledger.exemptions {
-      exemption.until <= ledger.updated or not exemptions.is_below(member.path, folder)
-    }
+    not exemptions.is_exempt(member.path, ledger.exemptions, ledger.updated)
   }
 
   // It succeeds only if it has removed every file that was judged.
