@@ -34,5 +34,14 @@ for path in PATHS:
     os.utime(path)
 purge("scan scratch")
 assert purge("report").count("1000 touched") == FILES // 1000
+purge("exempt scratch project0 --until 2099-06-30 --reason paper")
+assert "(10,000 files" in purge("exemptions")
+assert purge("warn scratch").endswith("10 expired datasets are exempt\n")
+assert purge("report").count("exempt until") == 10
+purge("remove scratch")
+assert sum(len(files) for _, _, files in os.walk("scratch")) == 10_000
+purge("unexempt project0")
+purge("warn scratch")
+time.sleep(1)
 purge("remove scratch")
 assert not any(files for _, _, files in os.walk("scratch"))
