@@ -37,6 +37,14 @@ This demo counts in seconds. A site would say something like `--keep 60d --notic
 | `set-policy --keep T --notice T --depth N` | Changes the terms. Ages stay, and warnings are withdrawn. |
 | `set-policy … --take-back-deadlines` | The same, and forgets the deadlines that were given, as after a mistyped notice. |
 | `reset-clock` | Recovers from a run whose clock was ahead. |
+| `exempt SCRATCH FOLDER --until WHEN --reason TEXT` | Keeps each dataset that has a file in or below FOLDER, and withdraws its warning. |
+| `unexempt FOLDER` | Ends that exemption, and takes it off the list. |
+| `exemptions` | Prints each exemption, with what it covered at the latest scan. |
+
+FOLDER is a path below SCRATCH, such as `astro/run1`. WHEN is a time as `report` prints it, or a date,
+which means 23:59:59 UTC that day. Exempt data goes on aging, but however its exemption ends, it's
+warned of afresh. An exemption belongs to the folder's name, so `warn` points out one that covers no
+files, as after a rename.
 
 Run it as root, with the state folder (`-s`) outside scratch: say `warn` nightly and `remove` weekly.
 Getting the lists to their owners is up to you. It exits with 1 if something couldn't be examined or
@@ -83,8 +91,8 @@ and hashing files, and saving and loading the ledger are only tested. The rules 
   tested.
 - A scan leaves a file no warning but one that it had, with the same date, in the same dataset or in
   one that it has left. That takes the same contents and owner, and a dataset that has expired. If
-  those hold, a file that stays in its dataset does keep its warning. That one which moves keeps it,
-  and that a link made along with a move gets none, are only tested.
+  those hold, a file that stays in its dataset does keep its warning, unless an exemption withdraws
+  it. That one which moves keeps it, and that a link made along with a move gets none, are only tested.
 - A change of policy withdraws all warnings, and so does `reset-clock` if the clock has gone back.
 - No new notice ends before the deadline of an earlier one, whatever the policy, unless that was taken
   back. `reset-clock` keeps that deadline, unless it's further off than the longest notice given.
@@ -102,19 +110,34 @@ and hashing files, and saving and loading the ledger are only tested. The rules 
   the truth when a removal stops partway is only tested.
 - A dry run removes no dataset, and doesn't save the ledger.
 
+**Exemptions (rules 7 to 9)**
+- Removal never begins on a dataset that had a file in an exempt folder when the scan ended, and no
+  file goes that the second look found in one. That a file stays if it's moved in later still, that
+  empty folders stay, and that a list or a dry run names nothing exempt are only tested.
+- Granting withdraws the warnings of just the datasets that the ledger has under the folder, and
+  remembers their deadlines. A scan leaves no warning under a folder whose exemption is in force, or
+  has been in force or been taken off since the scan before.
+- No notice starts on a dataset while it's exempt, so each full notice there runs after the end.
+- Granting or taking off an exemption changes no age, no other exemption and no terms, and starts no
+  notice. Nothing else changes an exemption.
+- `exempt` saves only an exemption that's in force, and prints nothing until it has. Reading the
+  folder and the time, the other refusals, and the counts and words that are printed are only tested.
+
 ## What's only tested
 
 - **Against a model of the spec.** Random users write, unpack, copy, touch, link, rename, move away,
   give away and lock files, links, pipes and folders, the policy changes and deadlines are taken back.
-  The simulated disks have birth times for all, for none, or for all but links and pipes. What goes,
-  the lists, the report and the sweeps all have to match the model's.
+  The simulated disks have birth times for all, for none, or for all but links and pipes. On the first,
+  exemptions also come and go. What goes, the lists, the report, the sweeps and the list of exemptions
+  all have to match the model's.
 - **Holes.** That files have the same digest just if they have the same bytes, wherever their holes
   are, and that a scan reads little but their data.
 - **Ledgers from earlier versions,** whose links have no birth times and whose digests include zeros.
 - **Crashes and damage (rule 6),** under simulated kills, power cuts and failing disks with no birth
   times, and with a damaged ledger.
 - **Races,** with two commands at once, with a user who renames, deletes or replaces something before
-  each step of a scan, and with one who writes or plants a link before each step of a removal.
+  each step of a scan, and with one who writes or plants a link, or moves data into an exempt folder,
+  before each step of a removal.
 - **On a real disk,** ext4, by the scripts in test/, which are the only tests of the C code. It hasn't
   been run on Lustre, GPFS or NFS.
 
@@ -134,6 +157,10 @@ and hashing files, and saving and loading the ledger are only tested. The rules 
 - If such a recorded file has a 4 KiB block of zeros, or ends in a shorter one, the first copy to
   replace it counts as new work and not toward a sweep. Ages aren't affected.
 - Data that's over 4 EiB into a file can't be read. Each scan reports it, and it holds its dataset.
+- Warned data that comes under an exemption and leaves again, all between two scans, keeps its warning.
+- A removal that's under way doesn't stop for a new file in an exempt folder, though that file stays.
+  What it's just then removing still goes if it's moved into one: an empty folder, or a file that has
+  had its last look.
 - Earlier versions can't open a ledger that this one has saved.
 - A sweep of access times alone is reported only if it's a plain `touch -a`, and nothing has read the
   files since, not even a dry run. One that gives a time, as `touch -a -d` does, isn't.
