@@ -1,16 +1,7 @@
 # Notes
 
 ## Open questions
-- **Does an exempt folder that has no files stay when the dataset around it goes?** Taken as yes, with
-  the empty folders below it, by rule 7. The dataset isn't exempt, so the rest of it goes.
-- **Does taking off an exemption that ended long ago withdraw warnings?** Taken as yes, at the next
-  scan, as the ticket words it. So tidying the list restarts a notice that began after the end.
-- **Does rule 8 cover data that no scan ever found under the exemption?** It can't, since `exempt`
-  doesn't scan. Warned data that comes under an exemption and leaves again, all between two scans,
-  keeps its warning. A `scan` after `exempt` settles it for what's there by then.
-- **Does an exempt dataset count toward the last deadline that was given?** Taken as no, since it's
-  given none. So after `set-policy` shortens the notice, data waits only for deadlines that were on
-  a list, though it might have waited for a later one had there been no exemption. Rule 9 is read so.
+None.
 
 ## Rules that must always hold
 1. Renaming or touching my file, or punching or filling holes in it, never makes it younger.
@@ -23,7 +14,10 @@
    the scratch folder.
 6. A crash or a damaged record never makes anything go early.
 7. Nothing in my folder goes while it's exempt.
-8. However my exemption ends, I'm warned afresh, and get a full notice after its end.
+8. However my exemption ends, I'm warned afresh, and get a full notice after its end. Its limit is
+   data that no scan ever found under the exemption, since `exempt` doesn't scan: warned data that
+   comes under one and leaves again, all between two scans, keeps its warning. A `scan` after `exempt`
+   settles it for what's there by then.
 9. An exemption changes no age, and never makes anything go sooner.
 
 On a disk with no birth times, rules 1, 2 and 4 have the limit that README.md gives.
@@ -91,9 +85,15 @@ On a disk with no birth times, rules 1, 2 and 4 have the limit that README.md gi
   exemption stands alone. A file that the scan couldn't read doesn't count, but holds its dataset.
 - An exempt dataset is put on no list, and is never removed or named by a dry run. Its files age, and
   its sweeps are reported. Its status is `exempt until` the latest time that covers it.
+- An exempt folder that has no files stays, with the empty folders below it, when the dataset around
+  it goes. The dataset isn't exempt, so the rest of it goes.
+- An exempt dataset is given no deadline, so it adds none to those that a shorter notice waits for
+  after `set-policy`. Data may then go sooner than if that one had been listed. Rule 9 is read so.
 - Granting withdraws the warnings of the datasets that it covers at once, and their deadlines are
   remembered. Each scan withdraws those of every dataset with a file under an exemption that's in
   force, or that has lapsed or been taken off since the scan before.
+- Taking off an exemption that ended long ago also withdraws warnings, at the next scan. So tidying
+  the list restarts a notice that began after the end.
 - An exemption belongs to the folder's name. Data that's moved in is covered, even during a `remove`.
   Data that's moved out, or whose folder is renamed, keeps its age and needs a notice. A hard link
   into the folder protects no other dataset.
