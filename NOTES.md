@@ -1,7 +1,13 @@
 # Notes
 
 ## Open questions
-None.
+- **Does `warn --owner` start the notice for a whole dataset that has other people's files too?** Taken
+  as no, by rule 4: only for that owner's files. The dataset stays until the others have been warned
+  as well, and `report` calls it "expired, not warned" until then.
+- **When a second owner of a dataset is warned later, does the first one's notice still end on its own
+  date?** Taken as no, by rule 11. It goes on, but ends on the later date, as it would after a plain
+  `warn`. Otherwise the dataset could go before the date on the second list, once that owner's files
+  had left it. The first list isn't changed, and its "on or after" stays true.
 
 ## Rules that must always hold
 1. Renaming or touching my file, or punching or filling holes in it, never makes it younger.
@@ -19,6 +25,8 @@ None.
    comes under one and leaves again, all between two scans, keeps its warning. A `scan` after `exempt`
    settles it for what's there by then.
 9. An exemption changes no age, and never makes anything go sooner.
+10. Warning someone else never changes my list.
+11. A date that I've been given is never brought forward by `warn --owner`.
 
 On a disk with no birth times, rules 1, 2 and 4 have the limit that README.md gives.
 
@@ -47,7 +55,7 @@ On a disk with no birth times, rules 1, 2 and 4 have the limit that README.md gi
 - An expired file with no warning that joins a warned dataset restarts the notice for all of it.
 - A new hard link in another dataset has the file's age, and needs a notice of its own. If the file
   also moved since the last scan, nothing shows which name is the link, so each new name needs one.
-- Only `warn` rewrites the lists, so they may name data that has since changed or gone.
+- Only `warn` rewrites a list, so it may name data that has since changed or gone.
 - After `set-policy`, no notice ends before the last deadline that a finished `warn` gave under
   earlier terms, even if that warning has since been withdrawn.
 - `set-policy --take-back-deadlines` withdraws all warnings and forgets every deadline, even if the
@@ -97,7 +105,19 @@ On a disk with no birth times, rules 1, 2 and 4 have the limit that README.md gi
 - An exemption belongs to the folder's name. Data that's moved in is covered, even during a `remove`.
   Data that's moved out, or whose folder is renamed, keeps its age and needs a notice. A hard link
   into the folder protects no other dataset.
-- After its count, `warn` says how many expired datasets are exempt, if any are, and then names each
+- After its count, a plain `warn` says how many expired datasets are exempt, if any are, and then names each
   exemption in force that covers no files. Neither changes its exit code.
 - `set-policy` and `reset-clock` change no exemption. One that had ended only by the wrong clock is in
   force again after `reset-clock`.
+
+## Warning one owner
+- In `warn SCRATCH --owner UID`, UID is a whole number from 0 to 4294967295, in digits alone. It needn't
+  have an account or any files. Anything else is refused before the scan.
+- It scans everything, and then writes just that owner's list, of their files in the datasets that
+  have expired and aren't exempt. If there are none, it removes their old list.
+- It starts the notice for the files on that list, and no others. Its deadlines count for `set-policy`.
+- A dataset's date on the list is the latest of the notices that are running in it or start now, and
+  all of those then end on it. So warning an owner again moves no date just because others in the
+  dataset haven't been warned. As with `set-policy`, a date counts as given once its `warn` has finished.
+- It counts the datasets on that list, and then the expired, exempt ones in which the owner has a
+  file, if there are any. It doesn't name the exemptions that cover no files.
