@@ -93,13 +93,13 @@ pub fn scan(state: Path, scratch: Path) -> Completion {
 
 pub fn warn(state: Path, scratch: Path) -> Completion {
   // No notice begins unless the lists have been written, from this very ledger.
-  claim before Ledger.record_warnings(warned, _) {
+  claim before Ledger.record_warnings(warned, _, _) {
     last warning_lists.publish(_, published) returned _ and identical(published, warned)
   }
 
   // The notice counts from a time that's read after that.
-  claim before Ledger.record_warnings(_, now) { last read_clock returned now }
-  claim before Ledger.record_warnings(_, _) {
+  claim before Ledger.record_warnings(_, now, _) { last read_clock returned now }
+  claim before Ledger.record_warnings(_, _, _) {
     after warning_lists.publish returned _ { read_clock returned _ }
   }
 

@@ -1,4 +1,5 @@
 // Groups of files that stay or go together, and the rule for when they go.
+import ./audience { Audience }
 import ./history { Inode, Record }
 import ./policy { Policy }
 
@@ -121,24 +122,47 @@ pub fn Dataset.warned(self) -> Moment? {
 // When its notice ends, if that has begun.
 pub fn Dataset.deadline(self, policy: Policy) -> Moment? { (try @warned()) + policy.notice }
 
-// Begins its notice, unless that has begun. All files get the same date, so that deleting the
-// last to be warned of can't bring the deadline forward.
-pub fn Dataset.warn(edit self, now: Moment) {
-  // No file's notice starts earlier than it did, and a new one doesn't start in the past.
+// When the last of its notices would begin if the audience were warned at `now`, or none if it
+// would have none.
+pub fn Dataset.last_warning(self, audience: Audience, records: Records, now: Moment) -> Moment? {
+  @members
+    .filter_map(member => {
+      if audience.owns(member, records) { member.warned else now } else { member.warned }
+    })
+    .max()
+}
+
+// Begins the notice for the audience's files, unless that has begun. All files that have a warning
+// get the same date, whoever owns them, so that deleting the last to be warned of can't bring the
+// deadline forward.
+pub fn Dataset.warn(edit self, audience: Audience, records: Records, now: Moment) {
+  // No file's notice starts earlier than it did, a new one doesn't start in the past, and none
+  // starts for anyone else.
   claim @is_like(old self)
   claim every index, before in old @members {
-    @members[index].warned is some(warned) and warned >= (before.warned else now)
+    if audience.owns(before, records) or before.warned is not none {
+      @members[index].warned is some(warned) and warned >= (before.warned else now)
+    } else {
+      @members[index].warned is none
+    }
   }
 
-  // Nor is it put off for longer than it takes to warn of them all.
+  // Nor is it put off for longer than it takes to warn of the audience's files.
   claim every member in @members {
-    any before in old @members { member.warned == (before.warned else now) }
+    member.warned is none or any before in old @members {
+      member.warned == before.warned
+        or (member.warned == now and before.warned is none and audience.owns(before, records))
+    }
   }
 
-  claim every member in @members { member.warned == @members[0].warned }
+  claim every member in @members {
+    member.warned is none or member.warned == (old self).last_warning(audience, records, now)
+  }
 
-  since = @members.map(member => member.warned else now).max() else return
-  for edit member in @members { member.warned = since }
+  since = @last_warning(audience, records, now) else return
+  for edit member in @members {
+    if member.warned is not none or audience.owns(member, records) { member.warned = since }
+  }
 }
 
 pub fn Dataset.withdraw_warning(edit self) {

@@ -1,6 +1,7 @@
 // The program's own record of a scratch folder, and each way that it changes.
 import bytes { Bytes }
 import ./aging
+import ./audience { Audience }
 import ./datasets { Dataset, Records }
 import ./exemptions { Exemption, Exemptions }
 import ./history { Inode, Reading, Sighting, Stamp }
@@ -147,25 +148,30 @@ pub fn Ledger.notice_start(self, now: Moment) -> Moment {
   max(now, @promised - @policy.notice)
 }
 
-// The deadline that the lists give for a dataset. A new notice begins once its list is written, so
-// it ends a little later than this says.
-pub fn Ledger.listed_deadline(self, dataset: Dataset) -> Moment {
-  (dataset.warned() else @notice_start(@updated)) + @policy.notice
+// The deadline that the audience's lists give for a dataset. A new notice begins once its list is
+// written, so it ends a little later than this says.
+pub fn Ledger.listed_deadline(self, dataset: Dataset, audience: Audience) -> Moment {
+  start = @notice_start(@updated)
+  (dataset.last_warning(audience, @records, start) else start) + @policy.notice
 }
 
-// Starts the notice periods. `now` is a time when the warning lists were already on the disk.
-pub fn Ledger.record_warnings(edit self, now: Moment) {
+// Starts the audience's notice periods. `now` is a time when their lists were already on the disk.
+pub fn Ledger.record_warnings(edit self, now: Moment, audience: Audience = :everyone) {
   proved require now >= @updated
   claim datasets.are_alike(@datasets, old @datasets) and @updated == now
 
-  // Just the listed datasets are warned of. No notice starts in the past, or ends before the date
-  // on its list.
+  // Just the audience's files in the listed datasets are warned of. No notice there starts in the
+  // past, or ends before the date on their lists.
   claim every index, before in old @datasets {
-    if (old self).is_listed(before) {
+    if (old self).is_listed(before) and audience.has_a_file_in(before, @records) {
       every at, member in @datasets[index].members {
-        member.warned is some(warned)
-          and warned >= (before.members[at].warned else now)
-          and warned + @policy.notice >= (old self).listed_deadline(before)
+        if audience.owns(member, @records) or before.members[at].warned is not none {
+          member.warned is some(warned)
+            and warned >= (before.members[at].warned else now)
+            and warned + @policy.notice >= (old self).listed_deadline(before, audience)
+        } else {
+          member.warned is none
+        }
       }
     } else {
       @datasets[index] == before
@@ -193,8 +199,9 @@ pub fn Ledger.record_warnings(edit self, now: Moment) {
   start = @notice_start(now)
   for edit dataset in @datasets {
     if dataset.has_expired(@records, @policy, @updated)
-        and not exemptions.is_covered(dataset, @sheltered) {
-      dataset.warn(start)
+        and not exemptions.is_covered(dataset, @sheltered)
+        and audience.has_a_file_in(dataset, @records) {
+      dataset.warn(audience, @records, start)
     }
   }
 

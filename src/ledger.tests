@@ -266,3 +266,59 @@ test "an exemption that had ended only by a wrong clock is in force after reset-
   ledger.warn_on(80)
   expect ledger.deadlines() == [none]
 }
+
+// Finds a file of each of these owners in p/a on the day `today`.
+fn Ledger.scan_shared(edit self, today: Int, owners: [Int] = [1001, 1002]) {
+  var found = Survey {}
+  for owner in owners {
+    found.names.push(datasets.Member { path: "p/a/{owner}", inode: owner })
+    found.files[owner] = sighting(owner: owner)
+  }
+
+  @record_scan(found, day(today))
+}
+
+// Warns one of that dataset's two owners, and returns the date for their list.
+fn Ledger.warn_owner(edit self, owner: Int, today: Int) -> Moment {
+  @scan_shared(today)
+  listed = @listed_deadline(@datasets[0], :owner(owner))
+  @record_warnings(day(today), :owner(owner))
+  listed
+}
+
+// A ledger in which just 1001 has been warned of that dataset, on day 60.
+fn half_warned_ledger() -> Ledger {
+  var ledger = Ledger("/scratch", sample_policy, day(0))
+  ledger.scan_shared(0)
+  expect ledger.warn_owner(1001, 60) == day(74)
+  ledger
+}
+
+test "a shared dataset has no deadline until each of its owners has been warned" {
+  var ledger = half_warned_ledger()
+  _ = ledger.warn_owner(1003, 62)
+  expect ledger.deadlines() == [none]
+  expect ledger.warn_owner(1002, 65) == day(79) and ledger.deadlines() == [day(79)]
+}
+
+test "warning an owner again moves no date, though the other owner hasn't been warned" {
+  var ledger = half_warned_ledger()
+  expect ledger.warn_owner(1001, 65) == day(74)
+  ledger.scan_shared(66, [1001])
+  expect ledger.deadlines() == [day(74)]
+}
+
+test "the date that a second owner was given stands, whoever's files leave" {
+  var ledger = half_warned_ledger()
+  expect ledger.warn_owner(1002, 65) == day(79)
+  if each(false, true) { expect ledger.warn_owner(1001, 66) == day(79) }
+  ledger.scan_shared(67, [each(1001, 1002)])
+  expect ledger.deadlines() == [day(79)]
+}
+
+test "a shorter notice waits for the date that one owner of a shared dataset was given" {
+  var ledger = half_warned_ledger()
+  ledger.set_policy(Policy { ..sample_policy, notice: 24h })
+  expect ledger.warn_owner(1002, 61) == day(74) and ledger.warn_owner(1001, 62) == day(74)
+  expect ledger.deadlines() == [day(74)]
+}

@@ -78,7 +78,8 @@ fn compose(ledger: Ledger) -> Map<Int, Text> {
 
     if not ledger.is_listed(dataset) { continue }
 
-    title = "\n{display.name(dataset.name)} goes on or after {display.moment(ledger.listed_deadline(dataset))}\n"
+    deadline = ledger.listed_deadline(dataset, :everyone)
+    title = "\n{display.name(dataset.name)} goes on or after {display.moment(deadline)}\n"
     var owners = Set<Int>()
     for index, member in dataset.members {
       invariant every done in ledger.datasets[..at] {
