@@ -2,6 +2,7 @@
 import error
 import file_details
 import io
+import ./audience { Audience }
 import ./datasets { Dataset }
 import ./display
 import ./exemptions { Exemption }
@@ -91,11 +92,17 @@ pub fn scan(state: Path, scratch: Path) -> Completion {
   completion
 }
 
-pub fn warn(state: Path, scratch: Path) -> Completion {
-  // No notice begins unless the lists have been written, from this very ledger.
-  claim before Ledger.record_warnings(warned, _, _) {
-    last warning_lists.publish(_, published) returned _ and identical(published, warned)
+pub fn warn(state: Path, scratch: Path, audience: Audience) -> Completion {
+  // No notice begins unless the lists have been written, from this very ledger and for these
+  // people.
+  claim before Ledger.record_warnings(warned, _, told) {
+    last warning_lists.publish(_, published, readers) returned _
+      and identical(published, warned)
+      and readers == told
   }
+
+  // The lists are those that were asked for.
+  claim before warning_lists.publish(_, _, readers) { readers == audience }
 
   // The notice counts from a time that's read after that.
   claim before Ledger.record_warnings(_, now, _) { last read_clock returned now }
@@ -104,7 +111,7 @@ pub fn warn(state: Path, scratch: Path) -> Completion {
   }
 
   // The lists never drop a file whose warning is still in the saved ledger.
-  claim before warning_lists.publish(_, published) {
+  claim before warning_lists.publish(_, published, _) {
     last store.save(_, saved) returned _ and identical(saved, published)
   }
 
@@ -115,13 +122,12 @@ pub fn warn(state: Path, scratch: Path) -> Completion {
   // Withdrawn warnings are saved before the lists and new ones after them, so that a crash never
   // leaves a warning standing that's on no list.
   store.save(state, ledger)
-  notes = report.exemption_notes(ledger)
-  warning_lists.publish(state, ledger)
-  ledger.record_warnings(read_clock(ledger))
+  notes = report.exemption_notes(ledger, audience)
+  warning_lists.publish(state, ledger, audience)
+  ledger.record_warnings(read_clock(ledger), audience)
   store.save(state, ledger)
 
-  warned = ledger.datasets.count(dataset => dataset.warned() is not none)
-  Console.print("{warned.with_noun("dataset is", "datasets are")} on the warning lists")
+  Console.print(report.warning_count(ledger, audience))
   for note in notes { Console.print(note) }
   completion
 }

@@ -19,7 +19,7 @@ fn reads_to_remove(datasets: [u8]) -> Int {
 
   _ = scan("state", "scratch")
   _ = tasks.sleep(1h)
-  _ = warn("state", "scratch")
+  _ = warn("state", "scratch", :everyone)
   _ = tasks.sleep(1h)
   before = Disk.read_at_yielding.calls.size
   _ = remove("state", "scratch", false)

@@ -2,6 +2,7 @@
 import cli
 import io
 import system
+import ./audience { Audience }
 import ./commands { Completion }
 import ./exemptions { Exemption }
 import ./ledger { Ledger }
@@ -28,7 +29,7 @@ data Options {
 type Command =
   | init(scratch: cli.File, Terms)  // start a ledger for a scratch folder
   | scan(scratch: cli.File)  // record what has appeared or changed
-  | warn(scratch: cli.File)  // scan, and write the warning lists
+  | warn(scratch: cli.File, Warn)  // scan, and write the warning lists
   | remove(scratch: cli.File, Remove)  // scan, and remove the datasets whose notice has ended
   | report(dataset: Text?)  // print the datasets, or the files in one
   | set_policy(Terms, SetPolicy)  // change the terms, and withdraw all warnings
@@ -36,6 +37,10 @@ type Command =
   | exempt(scratch: cli.File, folder: Text, Exempt)  // keep a folder's data until a date
   | unexempt(folder: Text)  // end a folder's exemption
   | exemptions  // print the exemptions
+
+data Warn {
+  owner: Text?,  // write just this user's list, and start just their notice
+}
 
 data Remove {
   dry_run: Bool,  // only say what would go
@@ -57,6 +62,7 @@ data Terms {
 }
 
 Options is cli.Cli { state as "-s --state FOLDER", command as "COMMAND" }
+Warn is cli.Cli { owner as "--owner UID" }
 Remove is cli.Cli
 SetPolicy is cli.Cli
 Exempt is cli.Cli { until as "--until WHEN" }
@@ -64,12 +70,16 @@ Terms is cli.Cli
 
 fn Terms.policy(self) -> Policy { Policy { keep: @keep, notice: @notice, depth: @depth } }
 
+fn Warn.audience(self) -> Audience {
+  if @owner is some(typed) { :owner(requests.parse_owner(typed)) } else { :everyone }
+}
+
 fn run(options: Options) -> Completion {
   state = options.state.path()
   match options.command {
     :init(scratch, terms) => commands.init(state, scratch.path(), terms.policy())
     :scan(scratch) => return commands.scan(state, scratch.path())
-    :warn(scratch) => return commands.warn(state, scratch.path())
+    :warn(scratch, warn) => return commands.warn(state, scratch.path(), warn.audience())
     :remove(scratch, remove) => return commands.remove(state, scratch.path(), remove.dry_run)
     :report(dataset) => commands.print_report(state, dataset)
     :set_policy(terms, set) => commands.set_policy(state, terms.policy(), set.take_back_deadlines)

@@ -987,3 +987,130 @@ test "what's moved into an exempt folder during a removal stays" with scenarios 
     }
   })
 }
+
+test "the ticket's case of warning one owner" with scenarios {
+  with_disk(:nothing, () => {
+    write_file("scratch/astro/x", "old\n")
+    write_file("scratch/astro/run1/y", "older\n")
+    write_file("scratch/bio/z", "ab\n")
+    scanned = "scanned 3 files in 2 datasets\n"
+    nothing = "{scanned}0 datasets are on the warning list of 54321\n"
+    for (command, exit_code, printed) in [
+      ("init scratch --keep 1ms --notice 1ms --depth 1", 0, ""),
+      ("scan scratch", 0, scanned),
+      ("warn scratch --owner 54321", 0, nothing),
+      ("warn scratch --owner ann", 2, ""),
+      ("remove scratch", 0, scanned),
+      ("warn scratch", 0, "{scanned}2 datasets are on the warning lists\n"),
+      ("warn scratch --owner 54321", 0, nothing),
+      ("remove scratch", 0, "{scanned}removed astro (2 files, 10 B)\nremoved bio (1 file, 3 B)\n"),
+    ] {
+      move_clock(1ms)
+      ran = run_command("-s state {command}")
+      expect (Int(ran.exit_code), ran.stdout) == (exit_code, printed)
+    }
+  })
+}
+
+fn give(path: Str, owner: Int) {
+  in_scratch(top => file_details.set_metadata(top, path, user: owner))
+}
+
+// Starts on the day that both datasets expire. 1001 owns p/a, and 1002 owns p/b.
+fn with_two_owners(scene: fn()) {
+  with_expired_scratch(() => {
+    for (path, owner) in [("p/a/x", 1001), ("p/a/sub/y", 1001), ("p/b/z", 1002)] {
+      give(path, owner)
+    }
+
+    scene()
+  })
+}
+
+// Warns one owner, and returns what's printed after the scan's line.
+fn warn_owner(owner: Int) -> List<Text> { plain_lines(purge("warn scratch --owner {owner}"))[1..] }
+
+test "one owner gets the usual list, and just their data goes" with scenarios {
+  with_two_owners(() => {
+    expect warn_owner(1001) == ["1 dataset is on the warning list of 1001"]
+    expect main_host().run_function(() => io.list_names("state/warnings")) == ["1001.txt"]
+    list = read_file("state/warnings/1001.txt")
+
+    if each(false, true) {
+      _ = purge("warn scratch")
+      expect read_file("state/warnings/1001.txt") == list
+    } else {
+      pass_days(13)
+      expect purge("remove scratch") == "scanned 3 files in 2 datasets\n"
+      pass_days(1)
+      _ = purge("remove scratch")
+      expect files_left() == ["p/b/z"]
+    }
+  })
+}
+
+test "an owner with nothing to be warned of loses their list, and nobody else does" with scenarios {
+  with_two_owners(() => {
+    _ = purge("warn scratch")
+    other = warning_lists()[1002]
+    for path in ["p/a/x", "p/b/z"] { write_file("scratch/{path}", "new results") }
+    expect warn_owner(1001) == ["0 datasets are on the warning list of 1001"]
+    expect warning_lists() == Map.of_pairs([(1002, other)])
+  })
+}
+
+test "a shared dataset stays until each owner has had a full notice" with scenarios {
+  with_two_owners(() => {
+    give("p/a/x", 1002)
+    expect warn_owner(1001) == ["1 dataset is on the warning list of 1001"]
+    expect warning_lists()[1001] == ["p/a goes on or after 2027-05-14", "p/a/sub/y"]
+    expect statuses() == ["expired, not warned", "expired, not warned"]
+
+    pass_days(14)
+    expect purge("remove scratch") == "scanned 3 files in 2 datasets\n"
+    expect warn_owner(1002) == ["2 datasets are on the warning list of 1002"]
+    pass_days(13)
+    expect purge("remove scratch") == "scanned 3 files in 2 datasets\n"
+    pass_days(1)
+    _ = purge("remove scratch")
+    expect tree() == ["p"]
+  })
+}
+
+test "warning one owner counts just their exempt datasets, and names no exemption" with scenarios {
+  with_two_owners(() => {
+    give("p/a/x", 0)  // The dataset counts for 0 too, though that file is outside the folder.
+    in_scratch(top => top.make_folders("empty"))
+    for folder in ["p/a/sub", "empty"] { _ = exempt(folder) }
+    owner = each(0, 1001)
+    expect warn_owner(owner)
+      == ["0 datasets are on the warning list of {owner}", "1 expired dataset is exempt"]
+    expect warn_owner(1002) == ["1 dataset is on the warning list of 1002"]
+  })
+}
+
+test "an owner is a whole number that fits in 32 bits, and a refusal changes nothing"
+    with scenarios {
+  with_two_owners(() => {
+    before = read_file_bytes("state/ledger")
+    for owner in [
+      "", "ann", "-1", "-0", "+1001", "1001.0", "1e3", "0x10", "1,001", " 1001", "4294967296",
+      "18446744073709552617",
+    ] {
+      expect run_command("-s state warn scratch '--owner={owner}'")
+        == refusal("--owner must be a whole number from 0 to 4294967295")
+    }
+
+    for command in [
+      "warn scratch --owner",
+      "scan scratch --owner 1001",
+      "remove scratch --owner 1001",
+    ] {
+      expect run_command("-s state {command}").exit_code == 2
+    }
+
+    expect read_file_bytes("state/ledger") == before and warning_lists().is_empty()
+    expect warn_owner(4_294_967_295) == ["0 datasets are on the warning list of 4294967295"]
+    expect purge("warn scratch --owner 01001").ends_with("is on the warning list of 1001\n")
+  })
+}

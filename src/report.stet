@@ -1,6 +1,7 @@
 // What the ledger says, for the staff.
 import system
 import unicode
+import ./audience { Audience }
 import ./datasets { Dataset }
 import ./display
 import ./exemptions
@@ -103,12 +104,30 @@ pub fn exemption_lines(ledger: Ledger, folders: Set<Text>, now: Moment) -> List<
   })
 }
 
-// What the exemptions kept off the lists at the latest scan, and those that kept nothing.
-pub fn exemption_notes(ledger: Ledger) -> List<Text> {
+// How many datasets are on the audience's lists, once they've been warned.
+pub fn warning_count(ledger: Ledger, audience: Audience) -> Text {
+  warned = ledger.datasets.count(dataset => {
+    dataset.members.any(
+      member => member.warned is not none and audience.owns(member, ledger.records)
+    )
+  })
+
+  lists = match audience {
+    :everyone => "lists"
+    :owner(owner) => "list of {owner}"
+  }
+
+  "{warned.with_noun("dataset is", "datasets are")} on the warning {lists}"
+}
+
+// What the exemptions kept off the audience's lists at the latest scan. If that's everyone, it also
+// names those that kept nothing.
+pub fn exemption_notes(ledger: Ledger, audience: Audience) -> List<Text> {
   exempt = exemptions.folders_in_force(ledger.exemptions, ledger.updated)
   spared = ledger.datasets.count(dataset => {
     exemptions.is_covered(dataset, exempt)
       and dataset.has_expired(ledger.records, ledger.policy, ledger.updated)
+      and audience.has_a_file_in(dataset, ledger.records)
   })
 
   var notes = List<Text>()
@@ -116,6 +135,7 @@ pub fn exemption_notes(ledger: Ledger) -> List<Text> {
     notes.push("{spared.with_noun("expired dataset is", "expired datasets are")} exempt")
   }
 
+  if audience is not :everyone { return notes }
   for folder, covered in coverage(ledger, exempt) {
     if covered.is_empty() {
       notes.push("the exemption of {display.name(folder)} covers no files")

@@ -1,4 +1,4 @@
-// Reads the folder and the time of an exemption, as staff type them.
+// Reads the folder and the time of an exemption, and a user id, as staff type them.
 import error
 import time
 import ./display
@@ -17,6 +17,11 @@ pub fn parse_until(typed: Str) -> Moment {
   full = if typed.has('T') { "{typed}" } else { "{typed}T23:59:59Z" }
   if time.parse(full) is some(until) and display.moment(until) == full { return until }
   fail error.other("--until must be a date or a time, such as 2099-06-30 or 2099-06-30T12:00:00Z")
+}
+
+pub fn parse_owner(typed: Str) -> Int {
+  if typed.to_u64() is some(number) and u32.of(number) is some(owner) { return owner }
+  fail error.other("--owner must be a whole number from 0 to 4294967295")
 }
 
 test "a folder is a path below the scratch folder" {

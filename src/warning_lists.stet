@@ -1,18 +1,19 @@
 // Writes a list for each user who owns a file in an expired dataset, as warnings/UID.txt.
 import io
+import ./audience { Audience }
 import ./datasets { Member }
 import ./display
 import ./ledger { Ledger }
 
-// Makes the lists on the disk match the ledger. They're durable when this returns.
-pub fn publish(state: Path, ledger: Ledger) {
+// Makes the audience's lists on the disk match the ledger. They're durable when this returns.
+pub fn publish(state: Path, ledger: Ledger, audience: Audience) {
   claim if succeeds { io.save never failed }
 
-  // Each file of each listed dataset is on a list that was saved for its owner.
+  // Each of their files in each listed dataset is on a list that was saved for its owner.
   claim if succeeds {
     every dataset in ledger.datasets {
       every member in dataset.members {
-        if ledger.is_listed(dataset) {
+        if ledger.is_listed(dataset) and audience.owns(member, ledger.records) {
           ledger.records.get(member.inode) is some(record)
             and any save_list(_, owner, list) returned _ {
               owner == record.latest.owner and list.contains(line_for(member))
@@ -32,7 +33,14 @@ pub fn publish(state: Path, ledger: Ledger) {
       and every save_list(_, saved, _) returned _ { saved != owner }
   }
 
-  lists = compose(ledger)
+  // Nobody else's list is written or removed.
+  claim never uses io.save except [save_list]
+  claim before save_list(_, owner, _) { audience is :everyone or audience == :owner(owner) }
+  claim before io.remove(_, _) {
+    last owner_of_list returned some(owner) and (audience is :everyone or audience == :owner(owner))
+  }
+
+  lists = compose(ledger, audience)
   io.make_folders("{state}/warnings")
   for owner, list in lists {
     invariant every save_list(_, saved, _) returned _ { lists.has(saved) and not _rest.has(saved) }
@@ -44,7 +52,7 @@ pub fn publish(state: Path, ledger: Ledger) {
   }
 
   for name in io.list_names("{state}/warnings") {
-    if owner_of_list(name) is some(owner) and not lists.has(owner) {
+    if owner_of_list(name) is some(owner) and audience.includes(owner) and not lists.has(owner) {
       io.remove("{state}/warnings/{name}")
     }
   }
@@ -60,11 +68,13 @@ fn save_list(state: Path, owner: Int, list: Str) {
 
 fn owner_of_list(name: Str) -> Int? { (try name.strip_suffix(".txt")).to_int() }
 
-// Returns each owner's list. Nobody is shown the names of other people's files.
-fn compose(ledger: Ledger) -> Map<Int, Text> {
+// Returns the list of each owner in the audience. Nobody is shown the names of other people's
+// files.
+fn compose(ledger: Ledger, audience: Audience) -> Map<Int, Text> {
+  claim every owner, _ in result { audience.includes(owner) }
   claim every dataset in ledger.datasets {
     if ledger.is_listed(dataset) {
-      every member in dataset.members { is_on_its_list(member, ledger, result) }
+      every member in dataset.members { is_on_its_list(member, ledger, audience, result) }
     }
   }
 
@@ -72,25 +82,28 @@ fn compose(ledger: Ledger) -> Map<Int, Text> {
   for at, dataset in ledger.datasets {
     invariant every done in ledger.datasets[..at] {
       if ledger.is_listed(done) {
-        every member in done.members { is_on_its_list(member, ledger, lists) }
+        every member in done.members { is_on_its_list(member, ledger, audience, lists) }
       }
     }
 
     if not ledger.is_listed(dataset) { continue }
 
-    deadline = ledger.listed_deadline(dataset, :everyone)
+    deadline = ledger.listed_deadline(dataset, audience)
     title = "\n{display.name(dataset.name)} goes on or after {display.moment(deadline)}\n"
     var owners = Set<Int>()
     for index, member in dataset.members {
       invariant every done in ledger.datasets[..at] {
         if ledger.is_listed(done) {
-          every other in done.members { is_on_its_list(other, ledger, lists) }
+          every other in done.members { is_on_its_list(other, ledger, audience, lists) }
         }
       }
 
-      invariant every other in dataset.members[..index] { is_on_its_list(other, ledger, lists) }
+      invariant every other in dataset.members[..index] {
+        is_on_its_list(other, ledger, audience, lists)
+      }
 
       owner = member.record(ledger.records).latest.owner
+      if not audience.includes(owner) { continue }
       edit list = lists.get_or_insert_by(owner, () => heading(ledger))
       if not owners.has(owner) {
         owners.add(owner)
@@ -120,10 +133,17 @@ fn append(edit list: Text, part: Str) {
   list.add(part)
 }
 
-spec fn is_on_its_list(member: Member, ledger: Ledger, lists: Map<Int, Text>) -> Bool {
-  ledger.records.get(member.inode) is some(record)
-    and lists.get(record.latest.owner) is some(list)
-    and list.contains(line_for(member))
+spec fn is_on_its_list(
+  member: Member,
+  ledger: Ledger,
+  audience: Audience,
+  lists: Map<Int, Text>,
+) -> Bool {
+  if audience.owns(member, ledger.records) {
+    ledger.records.get(member.inode) is some(record)
+      and lists.get(record.latest.owner) is some(list)
+      and list.contains(line_for(member))
+  }
 }
 
 fn heading(ledger: Ledger) -> Text {
