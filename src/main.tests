@@ -683,12 +683,20 @@ fn check_report(model: Model) {
     == model.sweep_rows().sorted()
 }
 
-// Runs a command and the model side by side.
-fn check_command(edit model: Model, edit witness: Witness, command: Str) {
+// The exact text of every list but one owner's.
+fn other_lists(owner: Int) -> List<Text?> {
+  users.owners.filter(other => other != owner).map(other => read_file("state/warnings/{other}.txt"))
+}
+
+// Runs a command and the model side by side. `only` is the --owner of a `warn`.
+fn check_command(edit model: Model, edit witness: Witness, command: Str, only: Int?) {
   before = users.view_scratch()
   witness.look_at(before, model.today)
   witness.forget_exempt(before, model.exempt_folders())
-  ran = run_command("-s state {command} scratch")
+  others = only.map(other_lists)
+  option = if only is some(owner) { " --owner {owner}" } else { "" }
+  ran = run_command("-s state {command} scratch{option}")
+  expect only.map(other_lists) == others
   left = users.view_scratch()
   check_nothing_exempt_went(before, left, model.exempt_folders())
   after = paths_of_files(left)
@@ -700,9 +708,11 @@ fn check_command(edit model: Model, edit witness: Witness, command: Str) {
 
   expect ran.exit_code == if model.scan(before) { 0 } else { 1 }
   if command == "warn" {
-    witness.read_lists(warning_lists(), before, model.today)
-    expect warning_lists() == model.warn()
-    expect plain_lines(ran.stdout)[2..] == model.exemption_notes()
+    var written = warning_lists()
+    written.retain((owner, _) => only is none or only == owner)
+    witness.read_lists(written, before, model.today)
+    expect written == model.warn(only)
+    expect plain_lines(ran.stdout)[1..] == model.warning_lines(only)
   }
 
   gone = if command == "remove" { model.remove() } else { [] }
@@ -738,13 +748,22 @@ fn change_exemptions(edit model: Model, edit rng: random.Rng) {
 }
 
 // The periods are short, so that many steps fall on the very day that one ends.
-fn check_against_model(seed: u64, births: Births, has_exemptions: Bool = false) {
+fn check_against_model(
+  seed: u64,
+  births: Births,
+  has_exemptions: Bool = false,
+  warns_singly: Bool = false,
+) {
   var rng = random.stream(seed, 1), people = Users(seed), witness = Witness(births)
   var model = Model(births, model.Terms { keep: 4, notice: 3, depth: 2 })
   main_host().run_function(() => io.make_folders("scratch"))
   _ = purge("init scratch --keep 4d --notice 3d --depth 2")
   for _ in 0..50 {
-    if paths_of_files(users.view_scratch()).size < 3 { people.fill() }
+    if paths_of_files(users.view_scratch()).size < 3 {
+      people.fill()
+      if warns_singly { people.share() }
+    }
+
     for _ in 0..rng.below(4) {
       people.act()
       if has_exemptions { change_exemptions(edit model, edit rng) }
@@ -766,7 +785,13 @@ fn check_against_model(seed: u64, births: Births, has_exemptions: Bool = false) 
     pass_days(days)
     model.today += days
     command = rng.choice(["scan", "warn", "warn", "remove", "remove"]) else "scan"
-    check_command(edit model, edit witness, command)
+    is_single = warns_singly and command == "warn" and rng.chance(0.85)
+    check_command(
+      edit model,
+      edit witness,
+      command,
+      if is_single { rng.choice(users.owners) } else { none },
+    )
   }
 }
 
@@ -789,6 +814,17 @@ test "it does as a model of the spec does, on a disk with none" (seed: u64) with
 test "it does as a model of the spec does, as exemptions come and go" (seed: u64) with scenarios {
   set_time_limit(120s)
   with_disk(:everything, () => check_against_model(seed, :everything, has_exemptions: true))
+}
+
+test "it does as a model of the spec does, as owners are warned one by one" (
+  seed: u64,
+  has_exemptions: Bool,
+) with scenarios {
+  set_time_limit(120s)
+  with_disk(
+    :everything,
+    () => check_against_model(seed, :everything, has_exemptions, warns_singly: true),
+  )
 }
 
 // Exempts a folder until the end of a day, and returns the line that's printed.

@@ -163,18 +163,26 @@ pub fn Model.exemption_lines(self) -> List<Text> {
   })
 }
 
-// What `warn` prints after its count.
-pub fn Model.exemption_notes(self) -> List<Text> {
-  spared =
-    @datasets().count(dataset => @has_expired(dataset) and @exempt_until(dataset) is not none)
+// What `warn` prints after the scan's line. `only` is its --owner.
+pub fn Model.warning_lines(self, only: Int?) -> List<Text> {
+  expired = @datasets().filter(dataset => {
+    @has_expired(dataset) and not @names_for(only, dataset).is_empty()
+  })
+
+  spared = expired.count(dataset => @exempt_until(dataset) is not none)
+  listed = expired.size - spared
+  subject = if listed == 1 { "1 dataset is" } else { "{listed} datasets are" }
   count: List<Text> = match spared {
     0 => []
     1 => ["1 expired dataset is exempt"]
     else => ["{spared} expired datasets are exempt"]
   }
 
+  if only is some(owner) { return ["{subject} on the warning list of {owner}"] + count }
   unused = @exempt_folders().filter(folder => @datasets_under(folder).is_empty())
-  count + unused.map(folder => "the exemption of {folder} covers no files")
+  ["{subject} on the warning lists"]
+    + count
+    + unused.map(folder => "the exemption of {folder} covers no files")
 }
 
 fn Model.note_sweeps(edit self, files: [Entry], unchanged: Set<Int>) {
@@ -272,6 +280,11 @@ fn Model.names_in(self, dataset: Str) -> List<Name> {
   @names.filter(name => name.dataset == dataset)
 }
 
+// The same, for just one owner if there is one.
+fn Model.names_for(self, only: Int?, dataset: Str) -> List<Name> {
+  @names_in(dataset).filter(name => only is none or only == @known[name.inode].entry.owner)
+}
+
 fn Model.has_expired(self, dataset: Str) -> Bool {
   not @held.has(dataset)
     and @names_in(dataset).all(name => @today - @known[name.inode].changed >= @terms.keep)
@@ -284,19 +297,22 @@ fn Model.deadline(self, dataset: Str) -> Int? {
   (try names.filter_map(name => name.warned).max()) + @terms.notice
 }
 
-// Returns each owner's list, without its heading or any blank lines.
-pub fn Model.warn(edit self) -> Map<Int, List<Text>> {
+// Returns the lists that are written, without their headings or any blank lines.
+pub fn Model.warn(edit self, only: Int?) -> Map<Int, List<Text>> {
   var lists = Map<Int, List<Text>>()
   start = max(@today, @last_deadline - @terms.notice)
   for dataset in @datasets() {
     if not @has_expired(dataset) or @exempt_until(dataset) is not none { continue }
-    warned = @names_in(dataset).map(name => name.warned else start).max() else continue
+    listed = @names_for(only, dataset)
+    if listed.is_empty() { continue }
+    running = @names_in(dataset).filter(name => listed.has(name) or name.warned is not none)
+    warned = running.map(name => name.warned else start).max() else continue
     for edit name in @names {
-      if name.dataset == dataset { name.warned = warned }
+      if running.has(name) { name.warned = warned }
     }
 
     @last_deadline = max(@last_deadline, warned + @terms.notice)
-    for owner, names in @names_in(dataset).group_by(name => @known[name.inode].entry.owner) {
+    for owner, names in listed.group_by(name => @known[name.inode].entry.owner) {
       edit list = lists.get_or_insert(owner, [])
       list.push("{dataset} goes on or after {date(warned + @terms.notice)}")
       list.append(names.map(name => copy name.path))

@@ -75,6 +75,11 @@ pub fn Users.fill(edit self) {
   }
 }
 
+// Mixes up the owners, so that datasets are often shared.
+pub fn Users.share(edit self) {
+  for _ in 0..6 { @do(:give_away) }
+}
+
 pub fn Users.act(edit self) {
   @do(Action.all[@rng.weighted(Action.all.map(action => action.weight)) else 0])
 }
