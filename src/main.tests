@@ -3,6 +3,7 @@ import file_details
 import random
 import sim
 import system { FileTime }
+import time
 import unix { FileInfo }
 import server/scenarios {
   CommandResult, check_concurrent, main_host, move_clock, read_file, read_file_bytes, run_command,
@@ -1049,7 +1050,10 @@ test "the ticket's case of warning one owner" with scenarios {
 }
 
 fn give(path: Str, owner: Int) {
-  in_scratch(top => file_details.set_metadata(top, path, user: owner))
+  in_scratch(top => {
+    file_details.set_metadata(top, path, user: owner)
+    top.sync(path)  // Or a power cut would give it back.
+  })
 }
 
 // Starts on the day that both datasets expire. 1001 owns p/a, and 1002 owns p/b.
@@ -1149,4 +1153,99 @@ test "an owner is a whole number that fits in 32 bits, and a refusal changes not
     expect warn_owner(4_294_967_295) == ["0 datasets are on the warning list of 4294967295"]
     expect purge("warn scratch --owner 01001").ends_with("is on the warning list of 1001\n")
   })
+}
+
+// The date that the lists give each dataset, by owner, to the second.
+fn listed_dates() -> Map<(Int, Text), Text> {
+  var dates = Map<(Int, Text), Text>()
+  for owner in users.owners {
+    for line in (read_file("state/warnings/{owner}.txt") else "").lines() {
+      (dataset, date) = line.cut_text(" goes on or after ")
+      dates[(owner, copy dataset)] = date else continue
+    }
+  }
+
+  dates
+}
+
+// This knows nothing of how dates are worked out. It only remembers the latest that was given.
+fn check_no_date_comes_forward(seed: u64) {
+  var rng = random.new(seed), given = Map<Text, Text>(), read = Map<(Int, Text), Text>()
+  for dataset in ["a", "b", "c"] {
+    for owner in users.owners {
+      write_file("scratch/{dataset}/{owner}", "")
+      give("{dataset}/{owner}", owner)
+    }
+  }
+
+  _ = purge("init scratch --keep 1d --notice 5d --depth 1")
+  for _ in 0..30 {
+    pass_days(1)
+    if rng.chance(0.1) {
+      _ = purge("set-policy --keep 1d --notice {rng.between(1, 9)}d --depth 1")
+    }
+
+    option = if rng.chance(0.1) { "" } else { " --owner {rng.choice(users.owners) else 0}" }
+    if rng.chance(0.5) { _ = purge("warn scratch{option}") }
+    for (owner, dataset), deadline in listed_dates() {
+      expect deadline >= (read.get((owner, dataset)) else "")
+      read[(owner, dataset)] = deadline
+      given[dataset] = max(deadline, given.get(dataset) else "")
+    }
+
+    if rng.chance(0.3) and rng.choice(files_left()) is some(path) {
+      in_scratch(top => top.remove(path))
+    }
+
+    before = files_left()
+    _ = purge("remove scratch")
+    now = main_host().run_function(() => time.Timestamp.of(Clock.now().round_down(1s)).text())
+    for path in before.filter(path => not files_left().has(path)) {
+      (dataset, owner) = (path[..1], path[2..].to_int() else panic("it's named for its owner"))
+      expect read.has((owner, copy dataset)) and now >= given[dataset]
+    }
+  }
+}
+
+test "no shared dataset goes before a date that any of its owners was given" (seed: u64)
+    with scenarios {
+  set_time_limit(120s)
+  with_disk(:nothing, () => check_no_date_comes_forward(seed))
+}
+
+test "whatever fails while one owner is warned, the others' lists and notices stand"
+    with scenarios {
+  with_two_owners(() => {
+    _ = warn_owner(1002)
+    others = other_lists(1001)
+    pass_days(30)  // In case the simulation sets the clock back.
+    warning = simulate(() => run_command("-s state warn scratch --owner 1001"))
+    main_host().power_loss()
+    expect other_lists(1001) == others
+    was_other_examined = plain_lines(purge("report")).any(row => {
+      row.starts_with("p/b ") and not row.ends_with("held, not fully examined")
+    })
+
+    pass_days(14)
+    removed = purge("remove scratch")
+    if removed.contains("removed p/a") { expect warning_lists()[1001].has("p/a/x") }
+    if warning.exit_code == 0 { expect removed.contains("removed p/a") }
+
+    // A scan that couldn't examine p/b, or the folder above it, has withdrawn its warning.
+    expect removed.contains("removed p/b") == was_other_examined
+  })
+}
+
+test "warning one owner and another command at once act as if one ran after the other"
+    with scenarios {
+  set_time_limit(120s)
+  other = each("warn scratch --owner 1002", "warn scratch")
+  with_two_owners(
+    () => check_concurrent(
+      "-s state warn scratch --owner 1001",
+      "-s state {other}",
+      reads: ["-s state report"],
+      busy: ["another run"],
+    )
+  )
 }
