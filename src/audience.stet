@@ -13,6 +13,11 @@ pub fn Audience.includes(self, owner: Int) -> Bool {
 }
 
 pub fn Audience.owns(self, member: Member, records: Records) -> Bool {
+  claim result == match self {
+    :everyone => true
+    :owner(only) => records.get(member.inode)?.latest.owner == only
+  }
+
   self is :everyone
     or (records.get(member.inode) is some(record) and @includes(record.latest.owner))
 }

@@ -151,6 +151,16 @@ pub fn Ledger.notice_start(self, now: Moment) -> Moment {
 // The deadline that the audience's lists give for a dataset. A new notice begins once its list is
 // written, so it ends a little later than this says.
 pub fn Ledger.listed_deadline(self, dataset: Dataset, audience: Audience) -> Moment {
+  // It's no sooner than a deadline that anyone has in the dataset. If it's for a new notice, it's
+  // no sooner than any that was given.
+  claim every member in dataset.members {
+    if member.warned is some(warned) {
+      result >= warned + @policy.notice
+    } else if audience.owns(member, @records) {
+      result >= @promised
+    }
+  }
+
   start = @notice_start(@updated)
   (dataset.last_warning(audience, @records, start) else start) + @policy.notice
 }
@@ -175,6 +185,17 @@ pub fn Ledger.record_warnings(edit self, now: Moment, audience: Audience = :ever
       }
     } else {
       @datasets[index] == before
+    }
+  }
+
+  // Whoever is warned, nobody's notice is withdrawn or ends sooner, and no other owner's begins.
+  claim every index, before in old @datasets {
+    every at, member in @datasets[index].members {
+      if before.members[at].warned is some(earlier) {
+        member.warned is some(warned) and warned >= earlier
+      } else if audience is :owner(only) and member.warned is not none {
+        @records.get(member.inode)?.latest.owner == only
+      }
     }
   }
 

@@ -34,7 +34,7 @@ pub fn publish(state: Path, ledger: Ledger, audience: Audience) {
   }
 
   // Nobody else's list is written or removed.
-  claim never uses io.save except [save_list]
+  claim never uses files except [save_list, io.remove, io.make_folders, io.list_names]
   claim before save_list(_, owner, _) { audience is :everyone or audience == :owner(owner) }
   claim before io.remove(_, _) {
     last owner_of_list returned some(owner) and (audience is :everyone or audience == :owner(owner))
