@@ -29,6 +29,9 @@ time.sleep(2.1)
 purge("init scratch --keep 1s --notice 1s --depth 2")
 assert purge("scan scratch").startswith(f"scanned {FILES:,} files")
 purge("scan scratch")
+for owner, count in [(os.getuid() + 1, "0"), (os.getuid(), "1,000")]:
+    line = f"\n{count} datasets are on the warning list of {owner}\n"
+    assert purge(f"warn scratch --owner {owner}").endswith(line)
 purge("warn scratch")
 for path in PATHS:
     os.utime(path)
