@@ -32,6 +32,7 @@ This demo counts in seconds. A site would say something like `--keep 60d --notic
 | `init SCRATCH --keep T --notice T --depth N` | Starts a ledger. Each folder N levels down is a dataset. |
 | `scan SCRATCH` | Records what has appeared, changed or only been touched. |
 | `warn SCRATCH` | Scans, and writes each owner's warning list. The notice runs from then. |
+| `warn SCRATCH --owner UID` | Scans, and writes just that owner's list. Just their notice starts. |
 | `remove SCRATCH [--dry-run]` | Scans, and removes the datasets whose notice has ended. |
 | `report [DATASET]` | Prints the datasets and the sweeps, or the record of each file in a dataset. |
 | `set-policy --keep T --notice T --depth N` | Changes the terms. Ages stay, and warnings are withdrawn. |
@@ -40,6 +41,9 @@ This demo counts in seconds. A site would say something like `--keep 60d --notic
 | `exempt SCRATCH FOLDER --until WHEN --reason TEXT` | Keeps each dataset that has a file in or below FOLDER, and withdraws its warning. |
 | `unexempt FOLDER` | Ends that exemption, and takes it off the list. |
 | `exemptions` | Prints each exemption, with what it covered at the latest scan. |
+
+`warn --owner` leaves the other lists alone. A dataset that also has other people's files stays until
+they too have been warned, and goes when the last notice ends.
 
 FOLDER is a path below SCRATCH, such as `astro/run1`. WHEN is a time as `report` prints it, or a date,
 which means 23:59:59 UTC that day. Exempt data goes on aging, but however its exemption ends, it's
@@ -83,12 +87,18 @@ and hashing files, and saving and loading the ledger are only tested. The rules 
 - Removal begins only on a dataset that's fully examined, and each of whose files had expired when it
   was warned of, a full notice period ago. So each has had both periods since it was first seen.
 
-**Warnings (rule 4)**
+**Warnings (rules 4, 10 and 11)**
 - Only `warn` starts a notice. It first saves, durably, a list for each file's owner that has the
   file's name, and doesn't then replace or remove that list. The notice counts from a time that's
   read after that, and ends no sooner than the deadline that was worked out for the list. The list's
   own file name, how names and dates are printed, and that it shows nobody else's files are only
   tested.
+- `warn --owner` saves or removes no list but that owner's. It starts the notice for each of their
+  files in the listed datasets, and for nobody else's. Reading the UID, telling a list's owner from its
+  file name, removing a list that would be empty, and the lines that are printed are only tested.
+- Warning anyone withdraws no notice and ends none sooner, beyond what its scan does. The date that's
+  worked out for a list is no sooner than any deadline that stands in that dataset, and every notice
+  that's running there, whoever's it is, then ends no sooner than that date.
 - A scan leaves a file no warning but one that it had, with the same date, in the same dataset or in
   one that it has left. That takes the same contents and owner, and a dataset that has expired. If
   those hold, a file that stays in its dataset does keep its warning, unless an exemption withdraws
@@ -128,8 +138,10 @@ and hashing files, and saving and loading the ledger are only tested. The rules 
 - **Against a model of the spec.** Random users write, unpack, copy, touch, link, rename, move away,
   give away and lock files, links, pipes and folders, the policy changes and deadlines are taken back.
   The simulated disks have birth times for all, for none, or for all but links and pipes. On the first,
-  exemptions also come and go. What goes, the lists, the report, the sweeps and the list of exemptions
-  all have to match the model's.
+  exemptions also come and go, and owners are warned one by one. What goes, the lists, the report, the
+  sweeps and the list of exemptions all have to match the model's.
+- **Shared datasets.** That none goes before the latest date that any list gave it, as owners are warned
+  in any order, their files are deleted and the notice period changes.
 - **Holes.** That files have the same digest just if they have the same bytes, wherever their holes
   are, and that a scan reads little but their data.
 - **Ledgers from earlier versions,** whose links have no birth times and whose digests include zeros.
