@@ -105,8 +105,8 @@ On a disk with no birth times, rules 1, 2 and 4 have the limit that README.md gi
 - An exemption belongs to the folder's name. Data that's moved in is covered, even during a `remove`.
   Data that's moved out, or whose folder is renamed, keeps its age and needs a notice. A hard link
   into the folder protects no other dataset.
-- After its count, a plain `warn` says how many expired datasets are exempt, if any are, and then names each
-  exemption in force that covers no files. Neither changes its exit code.
+- After its count, a plain `warn` says how many expired datasets are exempt, if any are, and then
+  names each exemption in force that covers no files. Neither changes its exit code.
 - `set-policy` and `reset-clock` change no exemption. One that had ended only by the wrong clock is in
   force again after `reset-clock`.
 
