@@ -59,6 +59,7 @@ pub fn publish(state: Path, ledger: Ledger, audience: Audience) {
 }
 
 fn save_list(state: Path, owner: Int, list: Str) {
+  claim if succeeds { io.save never failed }
   claim if succeeds {
     any io.save(_, saved, is_durable) returned _ { saved == list.bytes and is_durable }
   }
