@@ -67,71 +67,83 @@ a hole is taken for zeros without being read.
 
 ## What's proved
 
-The proofs start from what a scan reports and from the ledger in memory. Walking the folders, reading
-and hashing files, and saving and loading the ledger are only tested. The rules are those in NOTES.md.
+The rules are those in NOTES.md. The proofs start from what a scan reports and from the ledger in
+memory. Reading the command line, walking the folders, reading and hashing files, and saving and
+loading the ledger are only tested.
+
+So it isn't proved that a scan finds every file, or reports each place that it missed. **Today it can
+miss a folder that's renamed or deleted while it runs, and say nothing.** The last check of a dataset
+before its removal (the "second look" below) can miss one too. A dataset whose new files are all in
+such folders can then be warned of and lose its old files (REVIEWS.md, bug 1).
 
 **Ages (rules 1 and 2)**
 - A scan never changes the age of a file that it recognizes with the same digest, whatever its name,
   times and owner. Any other file that it reads is no older than the end of that scan.
-- A file is recognized by its inode number and birth time. One with no birth time is recognized if
-  no scan missed it, if its ctime hasn't moved, or if it's back in a folder that no scan has listed
-  without it. Otherwise it starts again (see Limits). So does one that had none on record, and was
-  born after its recorded ctime. Finding a file's birth time and folder is only tested.
+- A file is recognized by its inode number and birth time.
+- If the disk or the ledger has no birth time for it, any one of these will do: no scan missed it, its
+  ctime hasn't moved, or it's back in a folder that no scan has listed without it. None of them counts
+  for a file that was born after its recorded ctime. Finding a file's birth time and folder is only
+  tested.
 - A file that's found but can't be read keeps its age, and a missing file's is remembered for the
   keep period. Telling which is which is only tested.
 - Nothing else changes an age, except that `reset-clock` moves future dates to the present.
 
 **Datasets (rule 3)**
-- After a scan, each dataset has just the names that were found in it. Each place that the scan
-  couldn't examine marks its dataset as not fully examined, and no other dataset is marked.
-- Removal begins only on a dataset that's fully examined, and each of whose files had expired when it
+- After a scan, each dataset has just the names that were found in it. It's held if the scan reports
+  a place in it that it couldn't examine, and no other dataset is held.
+- Removal begins only on a dataset that isn't held. Each file that was found in it had expired when it
   was warned of, a full notice period ago. So each has had both periods since it was first seen.
 
 **Warnings (rules 4, 10 and 11)**
-- Only `warn` starts a notice. It first saves, durably, a list for each file's owner that has the
-  file's name, and doesn't then replace or remove that list. The notice counts from a time that's
-  read after that, and ends no sooner than the deadline that was worked out for the list. The list's
-  own file name, how names and dates are printed, and that it shows nobody else's files are only
-  tested.
+
+What's proved of dates is for a `warn` that finishes. One that fails or is killed can leave a list
+with a date that isn't remembered, and data with an earlier warning can then go before that date.
+
+- Only `warn` starts a notice, and only after it has saved the file's name, durably, on its owner's
+  list. That run doesn't then replace or remove the list. The notice counts from after the save, and
+  ends no sooner than the date that was worked out for the list. The list's own file name, how names
+  and dates are printed, and that it shows nobody else's files are only tested.
 - `warn --owner` saves or removes no list but that owner's. It starts the notice for each of their
-  files in the listed datasets, and for nobody else's. Reading the UID, telling a list's owner from its
-  file name, removing a list that would be empty, and the lines that are printed are only tested.
+  files in the listed datasets, and for nobody else's. Telling a list's owner from its file name,
+  removing a list that would be empty, and the lines that are printed are only tested.
 - Warning anyone withdraws no notice and ends none sooner, beyond what its scan does. The date that's
   worked out for a list is no sooner than any deadline that stands in that dataset, and every notice
   that's running there, whoever's it is, then ends no sooner than that date.
-- A scan leaves a file no warning but one that it had, with the same date, in the same dataset or in
-  one that it has left. That takes the same contents and owner, and a dataset that has expired. If
-  those hold, a file that stays in its dataset does keep its warning, unless an exemption withdraws
-  it. That one which moves keeps it, and that a link made along with a move gets none, are only tested.
+- A scan gives no new warning, and changes no warning's date. A file loses its warning if its contents
+  or owner change, or if its dataset hasn't expired or is held. Otherwise one that stays in its dataset
+  keeps it, unless an exemption withdraws it.
+- A file can bring a warning only from a dataset that it has left. That it does bring it, and that a
+  hard link made along with a move gets none, are only tested.
 - A change of policy withdraws all warnings, and so does `reset-clock` if the clock has gone back.
 - No new notice ends before the deadline of an earlier one, whatever the policy, unless that was taken
   back. `reset-clock` keeps that deadline, unless it's further off than the longest notice given.
 - Taking back deadlines withdraws every warning, forgets every deadline and changes no age. Only
-  `set-policy` does it, and only if it's asked to. That the option does ask is only tested.
+  `set-policy` does it, and only if it's asked to.
 
 **Removal (rule 5)**
 - A file is removed only if it has the inode number of one that was judged, and only after a second
   look at the dataset and a last look at the file have matched the ledger. Those looks are checks at
-  run time. That they notice every change, look in the right folders and never leave the scratch
-  folder is only tested.
-- No file goes unless that second look found all of the dataset's files, and no others.
+  run time. It isn't proved that they notice every change. That they look in the right folders and
+  never leave the scratch folder is only tested.
+- No file goes unless that second look found the same files in the dataset as the scan did.
 - The scan before a removal is told to read each file that's due again. That it does is only tested.
 - Afterward the ledger drops just the names of the files that it's told were removed. That it's told
   the truth when a removal stops partway is only tested.
 - A dry run removes no dataset, and doesn't save the ledger.
 
 **Exemptions (rules 7 to 9)**
-- Removal never begins on a dataset that had a file in an exempt folder when the scan ended, and no
+- Removal never begins on a dataset in which the scan found a file in an exempt folder, and no
   file goes that the second look found in one. That a file stays if it's moved in later still, that
   empty folders stay, and that a list or a dry run names nothing exempt are only tested.
 - Granting withdraws the warnings of just the datasets that the ledger has under the folder, and
   remembers their deadlines. A scan leaves no warning under a folder whose exemption is in force, or
   has been in force or been taken off since the scan before.
-- No notice starts on a dataset while it's exempt, so each full notice there runs after the end.
+- No notice starts on a dataset while it's exempt. So data that a scan found under an exemption gets a
+  full notice after its end. For data that no scan found there, see Limits.
 - Granting or taking off an exemption changes no age, no other exemption and no terms, and starts no
   notice. Nothing else changes an exemption.
-- `exempt` saves only an exemption that's in force, and prints nothing until it has. Reading the
-  folder and the time, the other refusals, and the counts and words that are printed are only tested.
+- `exempt` saves only an exemption that's in force, and prints nothing until it has. Its other
+  refusals, and the counts and words that are printed, are only tested.
 
 ## What's only tested
 
