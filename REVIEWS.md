@@ -70,3 +70,108 @@ README.md or NOTES.md names or allows each of these but the last two. Each was s
   files made a scan of 9 files take 90 s, with the state folder locked.
 - **Should `remove` go on when it can't write its output?** With that on a full disk, it removed
   everything that was due, left no record of what, and exited with 101. README.md gives only 1 and 2.
+
+## 2027-01-09, a second review, of 86b36b4
+
+The code is the same, so bugs 1 and 2 stand, and the numbers go on from them. Tried the built program as
+root on ext4: jobs and renames over several scans in a row, a clock that's shifted either way, birth
+times hidden from it, and a kill or a disk error at each of the first 45 uses of nine system calls in a
+`remove`. Also a ledger from before ef11633, one of 2.3 GB, 256 file descriptors, removing 20,000 datasets
+that share hard links, other people's locked folders, an immutable file, names that aren't UTF-8 as
+arguments, and mistyped options. Not tried: mounts, and running as another user.
+
+### Bug 3: a running job's dataset is removed, though no folder comes or goes
+
+This is bug 1's harm from another input, so try both after a mend. A job saves its state in two
+permanent folders by turns, and deletes the old copy only once the new one is written:
+
+    mkdir -p scratch/run/{ckpt,input,restart}; (cd scratch/run/input; seq 200000 | xargs touch)
+    purge -s state init scratch --keep 3s --notice 1s --depth 1
+    purge -s state scan scratch; sleep 3
+    (cd scratch/run; for n in $(seq 2000); do
+      echo $n > ckpt/state; rm -f restart/state; sleep 0.1
+      echo $n > restart/state; rm ckpt/state; sleep 0.1
+      [ -d input ] || break
+    done) &
+    sleep 1; for n in $(seq 100); do
+      purge -s state warn scratch; sleep 1; purge -s state remove scratch
+      [ -d scratch/run/input ] || break
+    done; kill $!
+
+**Right:** `run` is never listed or removed. At every moment it has a file that's under a second old,
+and SPEC.md lets a dataset go only when all its files have expired (rule 3).
+
+**Got:** about one `warn` in four listed it. In two runs of three, at rounds 4 and 25, came
+`removed run (200,000 files, 0 B)`, with exit 0 and no complaint. The same job in Python lost its input
+in two runs of three as well.
+
+### Bug 4: renaming alone makes data younger
+
+    mkdir -p scratch/a scratch/run0; (cd scratch/a; seq 200000 | xargs touch)
+    echo old > scratch/run0/data
+    purge -s state init scratch --keep 3s --notice 2s --depth 1
+    purge -s state scan scratch; purge -s state report run0
+    (for n in $(seq 200); do mv scratch/run$((n - 1)) scratch/run$n; sleep 0.03; done) &
+    for n in 1 2; do sleep 0.1; purge -s state scan scratch; sleep 3; done; wait
+    purge -s state scan scratch; purge -s state report run200
+
+**Right:** `data` has the dates of the first scan, and has expired. SPEC.md: "Changing only a file's name
+or times never makes it younger" (rule 1). NOTES.md forgets a missing file after the keep period, but
+this one never left scratch, and the disk has birth times.
+
+**Got,** in three runs of three: both scans in the loop said `scanned 200,000 files in 1 dataset`, with
+exit 0. Then CHANGED and FIRST SEEN were the time of the last scan, and no sweep was reported. It's the
+same if a file is renamed and not a folder, though those scans do hold its dataset. So a user whose
+renames fall within each scan can keep data out of every report and list, and get it back as new.
+
+### Bug 5: one deep tree in a busy project hides the datasets after it, and they get younger
+
+    deep=scratch/proj/a/$(printf 'd/%.0s' $(seq 70)); mkdir -p $deep scratch/proj/b
+    (cd $deep; seq 100000 | xargs touch); echo old > scratch/proj/b/x
+    purge -s state init scratch --keep 3s --notice 2s --depth 2
+    purge -s state scan scratch; purge -s state report proj/b
+    (for n in $(seq 200); do touch scratch/proj/log$n; sleep 0.03; done) &
+    for n in 1 2; do purge -s state scan scratch; sleep 3; done; wait
+    purge -s state scan scratch; purge -s state report proj/b
+
+**Right:** each scan finds `proj/b`, which keeps its age, as it does with 50 levels in place of 70. Nothing
+was done to it, all of it can be read, and new files beside it are ordinary work.
+
+**Got,** in three runs of three: both scans in the loop said `didn't examine proj: it's busy`, with exit 1.
+`proj/b` wasn't shown as held: `report` said that there's no such dataset. After the last scan it was
+new. One such scan is also enough to withdraw the warnings of the datasets after `proj/a`.
+
+### Bug 6: `remove` takes minutes on hard links that were just touched
+
+    mkdir -p scratch/a; head -c 200M /dev/urandom > scratch/a/0
+    for n in $(seq 1000); do ln scratch/a/0 scratch/a/$n; done; sleep 2.2
+    purge -s state init scratch --keep 1ms --notice 1ms --depth 1
+    purge -s state scan scratch; purge -s state warn scratch
+    touch scratch/a/0; time purge -s state remove scratch
+
+**Right:** about 0.2 s, which is what it takes with `sleep 2.2` after the `touch`. Touching is what
+SPEC.md expects of users, and one who does it in a loop will always have just done so.
+
+**Got:** 131 s, and 64 s with 500 links. The answer was right, but the state folder was locked meanwhile.
+
+### For the owner to decide
+
+README.md or NOTES.md names or allows the first five. Each was seen.
+
+- **Should a job that starts during a removal stop it?** A new file was written in `run` with 99,542 of
+  its 100,000 input files still there. All of them went, with exit 0.
+- **Should `remove` refuse a clock that has leapt?** One run with the clock 839 days ahead removed
+  everything that had been warned of a moment before, with a notice of 14 days.
+- **Should `reset-clock` say what it will do, or ask?** Run while the clock was 3,000 days behind, it
+  silently dated every file 2018, before it was first seen. With the clock right again, day-old files
+  were warned of under `--keep 60d`. Nothing undoes it.
+- **Should fresh data be safe on a disk with no birth times?** With those hidden, a warned file that was
+  deleted and written again with the same bytes got its old inode number, and went a second later.
+- **Should copying to a new name count as a sweep?** `cp -r run0 run1; rm -r run0`, and so on between
+  scans, kept 200 files new with no work, and the report said `No sweeps of timestamp changes.`
+- **Should sweeps follow a renamed dataset?** After three sweeps, `mv run old` and real work in a new
+  `run`, the report blamed all three on `run`, which was never touched, and none on `old`.
+- **Should an exemption keep what its links point to?** The exempt `paper` held just a symbolic link to
+  `raw/x`. `raw` was warned of and removed, and nothing pointed out the link.
+- **Should a dry run leave out a dataset that's open for writing?** It said `would remove a`, and
+  `remove` then said `kept a`.
