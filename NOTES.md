@@ -1,14 +1,5 @@
 # Notes
 
-## Open questions
-- **Does `warn --owner` start the notice for a whole dataset that has other people's files too?** Taken
-  as no, by rule 4: only for that owner's files. The dataset stays until the others have been warned
-  as well, and `report` calls it "expired, not warned" until then.
-- **When a second owner of a dataset is warned later, does the first one's notice still end on its own
-  date?** Taken as no, by rule 11. It goes on, but ends on the later date, as it would after a plain
-  `warn`. Otherwise the dataset could go before the date on the second list, once that owner's files
-  had left it. The first list isn't changed, and its "on or after" stays true.
-
 ## Rules that must always hold
 1. Renaming or touching my file, or punching or filling holes in it, never makes it younger.
 2. My file's age never starts before it was first seen, whatever dates it carries, and starts again
@@ -116,6 +107,10 @@ On a disk with no birth times, rules 1, 2 and 4 have the limit that README.md gi
 - It scans everything, and then writes just that owner's list, of their files in the datasets that
   have expired and aren't exempt. If there are none, it removes their old list.
 - It starts the notice for the files on that list, and no others. Its deadlines count for `set-policy`.
+- A dataset that also has other people's files stays until they have been warned as well, and `report`
+  calls it "expired, not warned" until then.
+- When a second owner of a dataset is warned later, the first one's notice goes on, but ends on the
+  later date. The first list isn't changed, and its "on or after" stays true.
 - A dataset's date on the list is the latest of the notices that are running in it or start now, and
   all of those then end on it. So warning an owner again moves no date just because others in the
   dataset haven't been warned. As with `set-policy`, a date counts as given once its `warn` has finished.
