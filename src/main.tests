@@ -1249,3 +1249,24 @@ test "warning one owner and another command at once act as if one ran after the 
     )
   )
 }
+
+test "the ticket's case of a deep tree" with scenarios {
+  with_disk(:nothing, () => {
+    write_file("scratch/proj/a/{"d/".repeat(70)}x", "deep\n")
+    write_file("scratch/proj/a/z", "after\n")
+    write_file("scratch/proj/b/x", "old\n")
+    write_file("scratch/proj/log1", "1\n")
+    scanned = "scanned 4 files in 3 datasets\n"
+    removed = "removed proj/. (1 file, 2 B)\nremoved proj/a (2 files, 11 B)\n"
+      + "removed proj/b (1 file, 4 B)\n"
+    for (command, printed) in [
+      ("init scratch --keep 1ms --notice 1ms --depth 2", ""),
+      ("scan scratch", scanned),
+      ("warn scratch", "{scanned}3 datasets are on the warning lists\n"),
+      ("remove scratch", scanned + removed),
+    ] {
+      move_clock(1ms)
+      expect purge(command) == printed
+    }
+  })
+}

@@ -1,0 +1,75 @@
+#!/usr/bin/env python3
+"""Runs the commands on a real disk while jobs make, delete and rename things."""
+import contextlib
+import itertools
+import os
+import subprocess
+import threading
+import time
+
+
+def purge(command):
+    arguments = [os.environ["PROGRAM"], "--state", "state", *command.split()]
+    return subprocess.run(arguments, check=True, stdout=subprocess.PIPE, text=True).stdout
+
+
+def write(path):
+    os.makedirs(os.path.dirname(path), exist_ok=True)
+    with open(path, "w") as file:
+        file.write(path)
+
+
+def fill(folder):
+    """Makes enough files that a job gets several turns while they're walked."""
+    os.makedirs(folder)
+    for number in range(20_000):
+        os.mknod(f"{folder}/{number}")
+
+
+@contextlib.contextmanager
+def running(step):
+    """Calls step(1), step(2) and so on, until the block ends."""
+    stop = threading.Event()
+
+    def job():
+        for number in itertools.count(2):
+            if stop.wait(0.005):
+                return
+            step(number)
+
+    step(1)
+    thread = threading.Thread(target=job)
+    thread.start()
+    try:
+        yield
+    finally:
+        stop.set()
+        thread.join()
+
+
+def start(depth):
+    """Starts a ledger, and waits until all that's there has expired."""
+    purge(f"init scratch --keep 1s --notice 1ms --depth {depth}")
+    purge("scan scratch")
+    time.sleep(1)
+
+
+def removed():
+    lines = purge("remove scratch").splitlines()
+    return [line.split()[1] for line in lines if line.startswith("removed ")]
+
+
+def logs_beside_a_deep_tree():
+    fill("scratch/proj/a" + "/d" * 70)
+    write("scratch/proj/b/x")
+    start(depth=2)
+    purge("warn scratch")
+    with running(lambda number: write(f"scratch/proj/log{number}")):
+        purge("scan scratch")
+        assert removed() == ["proj/a", "proj/b"]
+
+
+for case in [logs_beside_a_deep_tree]:
+    os.mkdir(case.__name__)
+    with contextlib.chdir(case.__name__):
+        case()
