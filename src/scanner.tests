@@ -296,3 +296,32 @@ test "a copy of a file in an old ledger is still reported as a sweep" {
   _ = rescan(edit ledger, 61)
   expect ledger.sweeps.get("p/a")?.last_activity.copied == 1
 }
+
+// A folder on the way down a tree, which may have a side branch and a file after the next level.
+data Level { descent: u8, has_branch: Bool, has_file: Bool }
+
+test "however deep a tree is, and wherever files are made meanwhile, all that stays is found" (
+  levels: List<Level>,
+  turn: u8,
+) {
+  var folder = "p/a", folders: List<Text> = ["p"], expected = paths(scan_afresh())
+  for level in levels.first_items(6) {
+    folder.add("/d".repeat(1 + level.descent % 80))
+    folders.push(folder)
+    if level.has_branch { expected.push("{folder}/e/x") }
+    if level.has_file { expected.push("{folder}/f") }
+  }
+
+  expected.push("{folder}/bottom")
+  for path in expected { Fs.write_file("scratch/{path}", "") }
+  top = io.Folder.open_to_edit("scratch")
+  var made = Int(turn)
+  found = scan(top, new_ledger(), datasets.everything, (_, _) => {
+    made += 1
+    top.save("{folders[made % folders.size]}/log{made}", "") catch _ { panic("it's there") }
+    none
+  })
+
+  expect paths(found).filter(path => not path.contains("/log")).sorted() == expected.sorted()
+  expect found.gaps.all(gap => gap.cause is not :failed(_) and not gap.path.starts_with("p/b"))
+}
