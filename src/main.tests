@@ -392,14 +392,7 @@ test "whatever a job deletes or replaces during a scan, the other datasets are w
     in_scratch(top => file_details.make_symlink_below(top, "a/link", "file"))
 
     ran = run_during("warn", 120, () => upset(path, how))
-    if path == "a/sub" and how is not :delete and ran.exit_code == 1 {
-      // A folder that's replaced just as it's opened gives the same errors as a real fault does.
-      expect ran.stderr.strip_prefix("purge: didn't examine a/sub: ")
-        is some("it's busy\n" | "access is denied\n")
-    } else {
-      expect (ran.exit_code, ran.stderr) == (0, "")
-    }
-
+    expect (ran.exit_code, ran.stderr) == (0, "")
     expect read_file("state/warnings/0.txt")?.ends_with("  b/idle\n") == true
   })
 }
@@ -627,8 +620,7 @@ fn check_rename_during_scan(from: Str, to: Str) {
     if is_swap { expect top.swap(from, to) } else { top.rename(from, to) }
   }))
 
-  // A folder that's replaced just as it's opened is reported as busy.
-  expect ran.exit_code == if is_swap and ran.stderr.ends_with(": it's busy\n") { 1 } else { 0 }
+  expect ran.exit_code == 0
   expect purge("warn scratch")
     == "scanned 4 files in 2 datasets\n2 datasets are on the warning lists\n"
 }

@@ -1,8 +1,9 @@
 // Looks at the scratch folder. Its users may change it meanwhile, or plant things in it, so all
 // access is through open folders. No link is followed, and no other mount is entered.
+part walk
+
 import cores
 import file_details
-import file_trees
 import io
 import sha256
 import system { FsError }
@@ -25,7 +26,7 @@ const most_spans = 1 << 16
 // Longer than a tick of any disk's clock. Lustre's is a second.
 const settling_time = 2s
 
-// A file that the walk found, and that has yet to be read.
+// A file or a folder that the walk found, and that has yet to be read.
 data Unread { path: Text, metadata: Metadata }
 
 type Outcome = seen(Sighting) | unseen(Cause)
@@ -38,64 +39,26 @@ pub fn scan(
   extent: Extent,
   recall: fn(Inode, Stamp) -> Reading?,
 ) -> Survey {
-  mount = identify(top).mount
   var found = Survey {}, unread = List<Unread>(), queued = Set<Inode>()
-  var ids = Map<Text, FolderId>(), walked = Map<Text, FolderId>()
-  var subfolder: io.Folder? = none, prefix = ""
-  if not extent.folder.is_empty() {
-    can_enter = add_folder(edit found, edit ids, extent.folder, mount, () => {
-      identify(top.subfolder(extent.folder))
-    })
+  var walk = Walk { extent, home: identify(top).mount }
+  walk.enter(top, extent.folder, edit found)
+  while walk.next_file(top, edit found) is some(file) {
+    metadata = file.metadata
+    found.names.push(Member { path: file.path, inode: metadata.inode })
 
-    if not can_enter { return found }
-    subfolder = top.subfolder(extent.folder)
-    prefix = "{extent.folder}/"
+    // A link or a pipe from an earlier version's ledger is read again, for its birth time.
+    if recall(metadata.inode, stamp_of(metadata)) is some(reading)
+        and (metadata.kind is :file or not reading.is_legacy) {
+      found.files[metadata.inode] = sighting_of(metadata, reading)
+    } else if not queued.has(metadata.inode) {
+      queued.add(metadata.inode)
+      unread.push(file)
+    }
   }
 
-  file_trees.walk_in(subfolder else top, entry => {
-    path = prefix + system.decode_file_name(entry.relative_path)
-    if entry.event is :failed(reason) {
-      if entry.relative_path.is_empty() { fail top.error(extent.folder, reason) }
-      found.gaps.push(Gap { path, is_folder: true, cause: cause_of(reason) })
-    }
-
-    // The walk passes over a folder that's renamed just as it goes in, and says nothing.
-    if entry.event is :leaving(folder) and ids.get(path) is some(id) and id.inode == folder.inode {
-      walked[path] = id
-    }
-
-    :found(kind) = entry.event else return :skip
-    metadata = metadata_of_entry(entry) catch e {
-      found.gaps.push(Gap { path, is_folder: kind is :folder, cause: cause_of(e.reason) })
-      return :skip
-    }
-
-    if metadata.kind is :folder {
-      if not extent.has_subfolders { return :skip }
-      if add_folder(edit found, edit ids, path, mount, () => identify_entry(entry)) {
-        return :enter
-      }
-    } else if metadata.device != mount.device {
-      found.gaps.push(Gap { path, is_folder: false, cause: :mount_point })
-    } else {
-      found.names.push(Member { path, inode: metadata.inode })
-
-      // A link or a pipe from an earlier version's ledger is read again, for its birth time.
-      if recall(metadata.inode, stamp_of(metadata)) is some(reading)
-          and (metadata.kind is :file or not reading.is_legacy) {
-        found.files[metadata.inode] = sighting_of(metadata, reading)
-      } else if not queued.has(metadata.inode) {
-        queued.add(metadata.inode)
-        unread.push(Unread { path, metadata })
-      }
-    }
-
-    :skip
-  })
-
-  found.note_listed_folders(walked)
+  found.note_listed_folders(copy walk.ids)
   read_files(top, ledger, unread, edit found)
-  found.place_files(ids, ledger.records)
+  found.place_files(walk.ids, ledger.records)
   found
 }
 
@@ -246,39 +209,6 @@ fn identify(folder: io.Folder) -> Identity {
     mount: Mount { device: metadata.device, id: identity?.mount },
     id: identity?.created.map(born => FolderId { inode: metadata.inode, born }),
   }
-}
-
-fn metadata_of_entry(entry: file_trees.WalkEntry) -> Metadata {
-  file_trees.metadata_of(entry) else fail file_trees.error_at(entry, :missing)
-}
-
-// This opens the folder from its parent, since opening it by its path is slow in a deep tree.
-fn identify_entry(entry: file_trees.WalkEntry) -> Identity {
-  opened = file_trees.open_entry(entry) else fail file_trees.error_at(entry, :missing)
-  identify(file_details.folder_of(opened))
-}
-
-// Adds a folder to the survey, or a gap if it can't be entered. Returns whether it can.
-fn add_folder(
-  edit found: Survey,
-  edit ids: Map<Text, FolderId>,
-  path: Str,
-  home: Mount,
-  identify_it: fn() -> Identity fails io.Error,
-) -> Bool {
-  identity = identify_it() catch e {
-    found.gaps.push(Gap { path, is_folder: true, cause: cause_of(e.reason) })
-    return false
-  }
-
-  if identity.mount != home {
-    found.gaps.push(Gap { path, is_folder: true, cause: :mount_point })
-    return false
-  }
-
-  found.folders.push(path)
-  if identity.id is some(id) { ids[path] = id }
-  true
 }
 
 fn identity_of(handle: system.OpenFile, name: Str) -> unix.FileIdentity? {
