@@ -325,3 +325,40 @@ test "however deep a tree is, and wherever files are made meanwhile, all that st
   expect paths(found).filter(path => not path.contains("/log")).sorted() == expected.sorted()
   expect found.gaps.all(gap => gap.cause is not :failed(_) and not gap.path.starts_with("p/b"))
 }
+
+// Scans p/a once its input has expired. A job has a checkpoint at `from`, and replaces it with one
+// at `to` while the input is walked.
+fn scan_past_checkpoint(from: Str, to: Str, deleted: Str) -> Ledger {
+  top = io.Folder.open_to_edit("scratch")
+  Fs.write_file("scratch/p/a/input/data", "old")
+  var ledger = new_ledger()
+  ledger.record_scan(scan_afresh(), day(0))
+  Fs.write_file("scratch/{from}", "first")
+  input = top.stat("p/a/input/data")?.inode
+  found = scan(top, ledger, datasets.everything, (inode, _) => {
+    if inode == input {
+      Fs.write_file("scratch/{to}", "second")
+      top.remove_tree(deleted) catch _ { panic("it's there") }
+    }
+
+    none
+  })
+
+  ledger.record_scan(found, day(60))
+  ledger
+}
+
+fn listed(ledger: Ledger) -> List<Text> {
+  ledger.datasets.filter(dataset => ledger.is_listed(dataset)).map(dataset => copy dataset.name)
+}
+
+test "a job that makes a new folder for each checkpoint isn't listed" {
+  ledger = scan_past_checkpoint("p/a/step1/state", "p/a/step2/state", deleted: "p/a/step1")
+  expect listed(ledger) == [".", "p/b"]
+}
+
+test "a job that saves in two folders by turns isn't listed" {
+  io.make_folders("scratch/p/a/ckpt")
+  from = "p/a/restart/state"
+  expect listed(scan_past_checkpoint(from, "p/a/ckpt/state", deleted: from)) == [".", "p/b"]
+}

@@ -3,6 +3,7 @@
 import contextlib
 import itertools
 import os
+import shutil
 import subprocess
 import threading
 import time
@@ -69,7 +70,59 @@ def logs_beside_a_deep_tree():
         assert removed() == ["proj/a", "proj/b"]
 
 
-for case in [logs_beside_a_deep_tree]:
+def check_job_keeps_its_input(folder, step):
+    fill(folder)
+    write("scratch/quiet/x")
+    start(depth=1)
+    with running(step):
+        for expected in [["quiet"]] + [[]] * 9:
+            assert f"\n{len(expected)} dataset" in purge("warn scratch")
+            assert removed() == expected
+    assert len(os.listdir(folder)) >= 20_000
+
+
+def a_new_folder_for_each_checkpoint():
+    def step(number):
+        write(f"scratch/run/step{number}/state")
+        shutil.rmtree(f"scratch/run/step{number - 1}", ignore_errors=True)
+
+    check_job_keeps_its_input("scratch/run/input", step)
+
+
+def two_folders_by_turns():
+    def step(number):
+        folders = ["ckpt", "restart"]
+        write(f"scratch/run/{folders[number % 2]}/state")
+        if number > 1:
+            os.remove(f"scratch/run/{folders[1 - number % 2]}/state")
+
+    check_job_keeps_its_input("scratch/run/input", step)
+
+
+def checkpoints_among_loose_files():
+    def step(number):
+        write(f"scratch/state{number}")
+        if number > 1:
+            os.remove(f"scratch/state{number - 1}")
+
+    check_job_keeps_its_input("scratch", step)
+
+
+def new_datasets_beside_loose_files():
+    fill("scratch/proj")
+    start(depth=2)
+    with running(lambda number: write(f"scratch/proj/run{number}/state")):
+        purge("warn scratch")
+        assert removed() == ["proj/."]
+
+
+for case in [
+    logs_beside_a_deep_tree,
+    a_new_folder_for_each_checkpoint,
+    two_folders_by_turns,
+    checkpoints_among_loose_files,
+    new_datasets_beside_loose_files,
+]:
     os.mkdir(case.__name__)
     with contextlib.chdir(case.__name__):
         case()
