@@ -1,6 +1,7 @@
 import system { FakeDisk, FileTime }
 import tasks
 import ./fake_probe { FakeProbe }
+import ./jobs { Job, Move }
 import ./samples { day, sample_policy }
 import ./users { BirthTimes }
 
@@ -361,4 +362,21 @@ test "a job that saves in two folders by turns isn't listed" {
   io.make_folders("scratch/p/a/ckpt")
   from = "p/a/restart/state"
   expect listed(scan_past_checkpoint(from, "p/a/ckpt/state", deleted: from)) == [".", "p/b"]
+}
+
+test "whatever a job does during a scan, its dataset isn't listed, and the quiet ones are" (
+  seed: u64,
+  first: Move,
+  others: List<Move>,
+) {
+  top = io.Folder.open_to_edit("scratch")
+  jobs.prepare("scratch/p/a")
+  top.save("p/loose", "old")
+  var ledger = new_ledger()
+  ledger.record_scan(scan_afresh(), day(0))
+  top.save("p/a/restart/state", "new")
+  _ = tasks.sleep(each(0s, 1h))
+  var job = Job(seed, "scratch/p/a", "scratch/p/a/restart/state", [first] + others)
+  ledger.record_scan(with FileInfo = edit job { scan_afresh() }, day(60))
+  expect listed(ledger) == [".", "p/.", "p/b"]
 }
