@@ -557,6 +557,7 @@ test "a removal that's killed or meets a failing disk is finished later" with sc
   with_due_scratch(() => {
     in_scratch(top => top.save("p/b/new", "new results"))
     _ = simulate(except: [:power_loss], () => run_command("-s state remove scratch"))
+    pass_days(30)  // In case the simulation has set the clock back.
 
     // A scan that met a failing disk has withdrawn the warning, so this gives a new one.
     _ = purge("warn scratch")
@@ -574,6 +575,7 @@ test "whatever fails during a removal, live data stays and the rest goes in the 
     in_scratch(top => top.save("p/b/new", "new results"))
     _ = simulate(() => run_command("-s state remove scratch"))
     main_host().power_loss()  // So all that can come back does so before the days are counted.
+    pass_days(30)             // In case the simulation has set the clock back.
     for (command, days) in [("scan", 60), ("warn", 14), ("remove", 0)] {
       write_file("scratch/p/b/new", command)
       _ = purge("{command} scratch")
@@ -1260,5 +1262,33 @@ test "the ticket's case of a deep tree" with scenarios {
       move_clock(1ms)
       expect purge(command) == printed
     }
+  })
+}
+
+// What may go on around a dataset, and changes none of its names.
+type Bustle = new_file_above | new_dataset | new_project | touch_folders | change_modes
+
+test "what's done beside a dataset or to its folders during a scan doesn't cost it its warning"
+    with scenarios {
+  set_time_limit(120s)
+  bustle = each(Bustle.all)
+  with_scratch(() => {
+    if bustle is not :new_file_above { write_file("scratch/p/loose", "") }
+    for (command, days) in [("scan", 60), ("warn", 14)] {
+      _ = purge("{command} scratch")
+      pass_days(days)
+    }
+
+    ran = run_during("scan", 120, () => match bustle {
+      :new_file_above => write_file("scratch/p/new", "")
+      :new_dataset => write_file("scratch/p/c/new", "")
+      :new_project => write_file("scratch/q/a/new", "")
+      :touch_folders => for folder in ["p", "p/a", "p/a/sub"] { touch(folder) }
+      :change_modes => in_scratch(top => file_details.set_metadata(top, "p/a", mode: 0o700))
+    })
+
+    expect (ran.exit_code, ran.stderr) == (0, "")
+    _ = purge("remove scratch")
+    expect files_left().map(path => copy path.last_bytes(4)) is [] | ["/new"]
   })
 }

@@ -1,17 +1,19 @@
 // Looks at the scratch folder. Its users may change it meanwhile, or plant things in it, so all
 // access is through open folders. No link is followed, and no other mount is entered.
-part walk
+part changes, walk
 
 import cores
 import file_details
 import io
 import sha256
-import system { FsError }
+import system { FileTime, FsError }
+import tasks
 import unix { FileInfo, Metadata }
 import ./contents { Hasher, block_bytes }
 import ./datasets { Extent, Member }
 import ./history { Digest, FolderId, Inode, Reading, Sighting, Stamp }
 import ./ledger { Ledger }
+import ./policy { Policy }
 import ./probe { Probe, Span, Target }
 import ./survey { Cause, Gap, Survey }
 
@@ -40,7 +42,7 @@ pub fn scan(
   recall: fn(Inode, Stamp) -> Reading?,
 ) -> Survey {
   var found = Survey {}, unread = List<Unread>(), queued = Set<Inode>()
-  var walk = Walk { extent, home: identify(top).mount }
+  var walk = Walk { extent, policy: ledger.policy, home: identify(top).mount }
   walk.enter(top, extent.folder, edit found)
   while walk.next_file(top, edit found) is some(file) {
     metadata = file.metadata
@@ -56,6 +58,7 @@ pub fn scan(
     }
   }
 
+  find_changes(top, ledger.policy, take walk.looks, edit found)
   found.note_listed_folders(copy walk.ids)
   read_files(top, ledger, unread, edit found)
   found.place_files(walk.ids, ledger.records)

@@ -145,7 +145,10 @@ test "a touched file keeps its age if its folder is renamed before the scan gets
     none
   })
 
-  expect interrupted.gaps == [Gap { path: "p/a/x", is_folder: false, cause: :moved }]
+  expect interrupted.gaps == [
+    Gap { path: "p/a", is_folder: true, cause: :moved },
+    Gap { path: "p/a/x", is_folder: false, cause: :moved },
+  ]
   ledger.record_scan(interrupted, day(1))
   ledger.record_scan(scan_afresh(), day(2))
   expect ledger.datasets.map(dataset => dataset.last_change(ledger.records))
@@ -161,7 +164,10 @@ test "a file that's deleted after its folder was listed is a gap, and the scan g
   })
 
   expect paths(found) == ["p/a/x", "p/b/y", "z"]
-  expect found.gaps == [Gap { path: "p/a/y", is_folder: false, cause: :moved }]
+  expect found.gaps == [
+    Gap { path: "p/a", is_folder: true, cause: :moved },
+    Gap { path: "p/a/y", is_folder: false, cause: :moved },
+  ]
 }
 
 test "a link isn't given the target of another that has taken its name since the walk" {

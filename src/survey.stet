@@ -20,6 +20,12 @@ pub data Gap { path: Text, is_folder: Bool, cause: Cause }
 
 pub type Cause = moved | mount_point | failed(FsError)
 
+pub fn Gap.dataset_in(self, policy: Policy) -> Text {
+  claim result.bytes == @dataset(policy)
+
+  if @is_folder { policy.dataset_of_folder(@path) } else { policy.dataset_of_file(@path) }
+}
+
 // Takes in the folders that the walk went through, before any file is read. A name that the walk
 // couldn't examine may be any file's, so its folder wasn't listed in full.
 pub fn Survey.note_listed_folders(edit self, take walked: Map<Text, FolderId>) {
@@ -83,12 +89,7 @@ pub fn Survey.datasets(self, policy: Policy) -> List<Dataset> {
       by_name.has(name) or members_of(name, @names, policy).is_empty()
     }
 
-    name = if gap.is_folder {
-      policy.dataset_of_folder(gap.path)
-    } else {
-      policy.dataset_of_file(gap.path)
-    }
-
+    name = gap.dataset_in(policy)
     by_name.get_or_insert_by(name, () => Dataset { name }).is_complete = false
   }
 

@@ -7,10 +7,12 @@ const most_open_folders = 64
 
 type Walk {
   extent: Extent,
+  policy: Policy,
   home: Mount,
   trail: Trail = Trail {},
   // What has been listed and not yet visited. The next is last.
   pending: List<Unread> = [],
+  looks: List<Look> = [],
   // Of the folders that were listed, and have a birth time.
   ids: Map<Text, FolderId> = Map(),
 }
@@ -39,7 +41,9 @@ fn Walk.enter(edit self, top: io.Folder, path: Str, edit found: Survey) {
       return found.gaps.push(Gap { path, is_folder: true, cause: :mount_point })
     }
 
-    var listing = list(folder, path, @extent.has_subfolders)
+    (look, listed) = look_in(folder, path, @policy.dataset_of_folder(path), @extent.has_subfolders)
+    var listing = listed
+    @looks.push(look)
     found.folders.push(path)
     found.gaps.extend(listing.gaps)
     if identity.id is some(id) { @ids[path] = id }
