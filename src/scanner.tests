@@ -386,3 +386,36 @@ test "whatever a job does during a scan, its dataset isn't listed, and the quiet
   ledger.record_scan(with FileInfo = edit job { scan_afresh() }, day(60))
   expect listed(ledger) == [".", "p/.", "p/b"]
 }
+
+// When the file at `path` was first seen and last changed.
+fn dates_of(ledger: Ledger, path: Str) -> (Moment, Moment) {
+  stat = io.Folder.open_to_read("scratch").stat(path) else panic("{path} is there")
+  (ledger.records[stat.inode].first_seen, ledger.records[stat.inode].changed)
+}
+
+test "a file keeps its dates if a rename hides it from two scans, a keep period apart" {
+  (from, to) = each(("p/b", "p/c"), ("p/a/y", "p/a/z"), ("p/a/y/data", "p/a/z"))
+  path = if from == "p/b" { "p/b/y" } else { "p/a/y/data" }
+  Fs.write_file("scratch/p/a/y/data", "old")
+  top = io.Folder.open_to_edit("scratch")
+  var ledger = new_ledger()
+  ledger.record_scan(scan_afresh(), day(0))
+
+  // When the walk comes to p/a/x, it has listed p and p/a, and no other folder below them.
+  x = top.stat("p/a/x")?.inode
+  for today in [1, 61] {
+    found = scan(top, ledger, datasets.everything, (inode, _) => {
+      if inode == x {
+        top.rename(from, to) catch _ { panic("it's there") }
+      }
+
+      none
+    })
+
+    ledger.record_scan(found, day(today))
+    top.rename(to, from)
+  }
+
+  ledger.record_scan(scan_afresh(), day(62))
+  expect dates_of(ledger, path) == (day(0), day(0))
+}

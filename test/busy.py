@@ -116,12 +116,38 @@ def new_datasets_beside_loose_files():
         assert removed() == ["proj/."]
 
 
+def check_renaming_keeps_dates(rename):
+    fill("scratch/a")
+    write("scratch/run0/data0")
+    start(depth=1)
+    dates = purge("report run0").split()[-5:-3]
+    with running(rename):
+        for _ in range(4):
+            purge("scan scratch")
+            time.sleep(1)
+    purge("scan scratch")
+    [folder] = set(os.listdir("scratch")) - {"a"}
+    assert purge(f"report {folder}").split()[-5:-3] == dates
+
+
+def a_folder_renamed_again_and_again():
+    check_renaming_keeps_dates(lambda n: os.rename(f"scratch/run{n - 1}", f"scratch/run{n}"))
+
+
+def a_file_renamed_again_and_again():
+    check_renaming_keeps_dates(
+        lambda n: os.rename(f"scratch/run0/data{n - 1}", f"scratch/run0/data{n}")
+    )
+
+
 for case in [
     logs_beside_a_deep_tree,
     a_new_folder_for_each_checkpoint,
     two_folders_by_turns,
     checkpoints_among_loose_files,
     new_datasets_beside_loose_files,
+    a_folder_renamed_again_and_again,
+    a_file_renamed_again_and_again,
 ]:
     os.mkdir(case.__name__)
     with contextlib.chdir(case.__name__):
