@@ -6,14 +6,20 @@ import system { FileTime }
 import unix { FileControl, FileInfo, Metadata }
 
 // What a job does with its turn.
-pub type Move = save_elsewhere | save_in_new_folder | rename_file | rename_folder | swap
+pub type Move =
+  | save_elsewhere
+  | save_in_new_folder
+  | rename_file
+  | rename_folder
+  | rename_home
+  | swap
 
 // A job that always has its one file in or below `home`, and so may never be taken for idle.
 pub shared type Job {
   rng: Rng,
   moves: List<Move>,
   home: Text,
-  pub readonly file: Text,
+  file: Text,
   turns: Int = 0,
   // How often it takes a turn, and whether it then puts back its folders' times, as rsync does.
   pace: F64,
@@ -45,13 +51,15 @@ fn Job.take_turn(edit self) {
   if not @rng.chance(@pace) { return }
   @turns += 1
   move = @rng.choice(@moves) else panic("a job has moves")
+  if move is :rename_home { return @rename_home() }
+
   elsewhere = "{@home}/{@rng.choice(fixed) else "ckpt"}"
   (folder, name) = @file.cut_last('/')
   (step, is_in_step) = ("{elsewhere}/step{@turns}", folder.contains("/step"))
   to = match move {
     :save_elsewhere | :rename_file => "{elsewhere}/state"
     :save_in_new_folder | :rename_folder => "{step}/{name else ""}"
-    :swap => "{elsewhere}/x"
+    :swap | :rename_home => "{elsewhere}/x"
   }
 
   if to == @file or (move is :swap and FileInfo.stat(at(to), false) is not :ok(_)) { return }
@@ -75,6 +83,13 @@ fn Job.take_turn(edit self) {
   if @restores_times {
     for changed in fixed { set_times("{@home}/{changed}") }
   }
+}
+
+fn Job.rename_home(edit self) {
+  home = "{@home.cut_last('/').0}/run{@turns}"
+  rename(@home, home)
+  @file = home + @file[@home.size..]
+  @home = home
 }
 
 fn at(path: Str) -> system.At { :path(system.any_path(path)) }

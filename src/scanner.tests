@@ -419,3 +419,22 @@ test "a file keeps its dates if a rename hides it from two scans, a keep period 
   ledger.record_scan(scan_afresh(), day(62))
   expect dates_of(ledger, path) == (day(0), day(0))
 }
+
+test "whatever a job renames, during however many scans, no file gets younger" (
+  seed: u64,
+  choices: u8,
+) {
+  moves =
+    [Move.rename_file, :rename_folder, :rename_home].filter(move => (choices >> Int(move)) % 2 == 0)
+  jobs.prepare("scratch/p/a")
+  Fs.write_file("scratch/p/a/restart/state", "old")
+  var ledger = new_ledger()
+  var job = Job(seed, "scratch/p/a", "scratch/p/a/restart/state", moves + [:rename_file])
+  _ = rescan(edit ledger, 0)
+  for period in 0..4 {
+    _ = with FileInfo = edit job { rescan(edit ledger, 1 + 60 * period) }
+  }
+
+  _ = rescan(edit ledger, 200)
+  expect ledger.records.all((_, record) => (record.first_seen, record.changed) == (day(0), day(0)))
+}
