@@ -33,6 +33,7 @@ pub fn mark_as_gone(edit records: Records, gone: Set<Inode>, now: Moment) {
 pub spec fn are_updated(
   before: Records,
   survey: Survey,
+  hidden: Set<Inode>,
   policy: Policy,
   now: Moment,
   after: Records,
@@ -45,18 +46,20 @@ pub spec fn are_updated(
   })
     and (every inode, record in before {
       if not survey.files.has(inode) {
-        is_kept_while_unseen(inode, record, survey, policy, now, after.get(inode))
+        is_kept_while_unseen(inode, record, survey, hidden, policy, now, after.get(inode))
       }
     })
     and every inode, _ in after { before.has(inode) or survey.files.has(inode) }
 }
 
 // A file that's there but can't be read keeps its record as it is. A missing one is remembered for
-// the keep period, and its folder vouches for it until a scan has listed that folder without it.
+// the keep period, and after that while it may be `hidden`. Its folder vouches for it until a scan
+// has listed that folder without it.
 spec fn is_kept_while_unseen(
   inode: Inode,
   record: Record,
   survey: Survey,
+  hidden: Set<Inode>,
   policy: Policy,
   now: Moment,
   next: Record?,
@@ -64,27 +67,33 @@ spec fn is_kept_while_unseen(
   opaque
   if survey.unread.has(inode) { return next == record }
   since = record.missing_since else now
-  kept = next else return now - since >= policy.keep
+  kept = next else return now - since >= policy.keep and not hidden.has(inode)
   was_looked_for = record.latest.folder is some(folder) and survey.listed.has(folder)
   history.remembers(record, kept)
     and kept.missing_since == since
     and kept.latest.folder == if was_looked_for { none } else { record.latest.folder }
 }
 
-pub fn update_records(edit records: Records, survey: Survey, policy: Policy, now: Moment) {
-  claim are_updated(old records, survey, policy, now, records)
+pub fn update_records(
+  edit records: Records,
+  survey: Survey,
+  hidden: Set<Inode>,
+  policy: Policy,
+  now: Moment,
+) {
+  claim are_updated(old records, survey, hidden, policy, now, records)
 
   var next: Records = Map()
   for inode, record in records {
     invariant every other, _ in next { records.has(other) and not _rest.has(other) }
     invariant every other, known in records {
       if not _rest.has(other) and not survey.files.has(other) {
-        is_kept_while_unseen(other, known, survey, policy, now, next.get(other))
+        is_kept_while_unseen(other, known, survey, hidden, policy, now, next.get(other))
       }
     }
 
     if survey.files.has(inode) { continue }
-    if keep_unseen(inode, record, survey, policy, now) is some(kept) { next[inode] = kept }
+    if keep_unseen(inode, record, survey, hidden, policy, now) is some(kept) { next[inode] = kept }
   }
 
   spec missing = next
@@ -113,13 +122,15 @@ fn keep_unseen(
   inode: Inode,
   record: Record,
   survey: Survey,
+  hidden: Set<Inode>,
   policy: Policy,
   now: Moment,
 ) -> Record? {
-  claim is_kept_while_unseen(inode, record, survey, policy, now, result)
+  claim is_kept_while_unseen(inode, record, survey, hidden, policy, now, result)
 
   if survey.unread.has(inode) { return record }
-  if record.missing_since is some(since) and now - since >= policy.keep { return none }
+  is_long_gone = record.missing_since is some(since) and now - since >= policy.keep
+  if is_long_gone and not hidden.has(inode) { return none }
   has_left = record.latest.folder is some(folder) and survey.listed.has(folder)
   if has_left { record.left_its_folder(now) } else { record.missed(now) }
 }

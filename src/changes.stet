@@ -22,8 +22,16 @@ data Look {
   names: Digest,
 }
 
+fn has_whole_seconds(time: FileTime) -> Bool { time.subsecond_nanos == 0 }
+
 fn settling_time_of(changed: FileTime) -> Duration {
-  if changed.subsecond_nanos == 0 { settling_time } else { fine_settling_time }
+  if has_whole_seconds(changed) { settling_time } else { fine_settling_time }
+}
+
+// A ctime in whole seconds has been rounded down, and one in the future is from a wrong clock.
+fn Look.has_changed_since(self, start: Moment) -> Bool {
+  earliest = if has_whole_seconds(@changed) { start - settling_time } else { start }
+  earliest < @changed.moment() <= Clock.now()
 }
 
 // Lists a folder, and notes what will show whether it has changed.
@@ -61,7 +69,7 @@ fn find_changes(top: io.Folder, policy: Policy, take first: List<Look>, edit fou
     unsure = Set()
     var trail = Trail {}
     for edit look in looks {
-      if not look.check(top, edit trail, edit found.gaps) { unsure.add(look.dataset) }
+      if not look.check(top, edit trail, edit found) { unsure.add(look.dataset) }
     }
   }
 
@@ -76,7 +84,7 @@ fn find_changes(top: io.Folder, policy: Policy, take first: List<Look>, edit fou
 
 // Returns true if the folder can't have changed since this look. Otherwise it takes another, since
 // a touch moves the ctime too, and adds a gap if the names differ.
-fn Look.check(edit self, top: io.Folder, edit trail: Trail, edit gaps: List<Gap>) -> Bool {
+fn Look.check(edit self, top: io.Folder, edit trail: Trail, edit found: Survey) -> Bool {
   {
     trail.go_to(top, @path)
     folder = trail.end(top)
@@ -85,11 +93,12 @@ fn Look.check(edit self, top: io.Folder, edit trail: Trail, edit gaps: List<Gap>
     if @is_settled and metadata.changed == @changed { return true }
 
     (again, listing) = look_in(folder, @path, @dataset, not is_loose(@dataset))
-    gaps.extend(listing.gaps)
+    found.gaps.extend(listing.gaps)
+    if again.changed != @changed { found.stirred.add(@path) }
     if again.names != @names { fail folder.error("", :changed) }
     self = again
   } catch e {
-    gaps.push(Gap { path: @path, is_folder: true, cause: cause_of(e.reason) })
+    found.gaps.push(Gap { path: @path, is_folder: true, cause: cause_of(e.reason) })
   }
 
   false

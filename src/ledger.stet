@@ -10,6 +10,7 @@ import ./notices
 import ./policy { Policy }
 import ./survey { Survey }
 import ./sweeps { Sweeps }
+import ./whereabouts { Whereabouts }
 
 pub type Ledger {
   // The scratch folder's absolute path.
@@ -30,6 +31,7 @@ pub type Ledger {
   // The folders whose exemption has been in force, or been taken off, since the latest scan ended.
   // Warned data may have been moved into them, so the next scan withdraws the warnings there.
   pub readonly sheltered: Set<Text> = Set(),
+  last_seen: Whereabouts = Map(),
 }
   claim every folder, exemption in @exemptions {
     exemption.until <= @updated or @sheltered.has(folder)
@@ -73,7 +75,14 @@ pub fn Ledger.is_as_recorded(self, inode: Inode, seen: Sighting) -> Bool {
 
 // Takes in a survey. `now` is when it ended, so that nothing is dated before it was seen.
 pub fn Ledger.record_scan(edit self, survey: Survey, now: Moment) {
-  claim aging.are_updated(old @records, survey, @policy, now, @records)
+  claim aging.are_updated(
+    old @records,
+    survey,
+    (old self).hidden_from(survey),
+    @policy,
+    now,
+    @records,
+  )
   claim survey.is_grouped_as(@policy, @datasets)
   claim @updated == now
 
@@ -107,6 +116,7 @@ pub fn Ledger.record_scan(edit self, survey: Survey, now: Moment) {
     }
   }
 
+  hidden = @hidden_from(survey)
   var found = survey.datasets(@policy)
   notices.carry_over(@datasets, edit found, inode => {
     survey.files.get(inode) is some(seen) and @is_as_recorded(inode, seen)
@@ -115,13 +125,18 @@ pub fn Ledger.record_scan(edit self, survey: Survey, now: Moment) {
   sweeps.note(edit @sweeps, @datasets, @records, found, survey.files, now)
   @sweeps.retain((_, swept) => now - swept.last < @policy.keep)
 
-  aging.update_records(edit @records, survey, @policy, now)
+  aging.update_records(edit @records, survey, hidden, @policy, now)
+  whereabouts.update(edit @last_seen, @datasets, survey, @records)
   membership.withdraw_unless_expired(edit found, @records, @policy, now)
   in_force = exemptions.folders_in_force(@exemptions, now)
   exemptions.withdraw_warnings(edit found, @sheltered.union(in_force))
   @sheltered = in_force
   @datasets = found
   @updated = now
+}
+
+fn Ledger.hidden_from(self, survey: Survey) -> Set<Inode> {
+  whereabouts.may_be_hidden(@last_seen, @records, survey, @policy)
 }
 
 pub spec fn Ledger.has_no_warning_under(self, folders: Set<Text>) -> Bool {
@@ -309,6 +324,7 @@ pub fn Ledger.record_removals(edit self, removed: Map<Text, Set<Inode>>, now: Mo
     if membership.has_a_name(@datasets, inode) { @records.get(inode) == record }
   }
 
+  whereabouts.note_removals(edit @last_seen, @datasets, removed)
   gone = membership.drop_names(edit @datasets, removed)
   aging.mark_as_gone(edit @records, gone, now)
   spec emptied = @datasets

@@ -31,6 +31,61 @@ test "a missing file is remembered for the keep period" {
   expect ledger.last_changes() == [("p/a", day(changed))]
 }
 
+// Whether the file is still known after day 61, if the scans since day 1 have all been like
+// `missed`.
+fn Ledger.outlasts(edit self, missed: Survey) -> Bool {
+  for today in [1, 61] { @record_scan(missed, day(today)) }
+  @records.has(1)
+}
+
+test "a missing file is forgotten once all is quiet where it was, however busy the rest is" {
+  (folder, is_near) = each(
+    ("", true),
+    ("p", true),
+    ("p/a", true),
+    ("p/a/other", true),
+    ("p/ab", false),
+    ("q", false),
+    ("q/a", false),
+  )
+  gap = Gap { path: folder, is_folder: true, cause: :moved }
+  var ledger = ledger_with_one_file()
+  if each(false, true) {
+    ledger.record_removals(Map.of_pairs([("p/a", Set.of([1]))]), day(1))
+  }
+
+  expect ledger.outlasts(each(Survey { stirred: Set.of([folder]) }, Survey { gaps: [gap] }))
+    == is_near
+
+  ledger.record_scan(Survey {}, day(62))
+  expect ledger.records.is_empty() and ledger.last_seen.is_empty()
+}
+
+test "a missing file may be in a folder that can't be examined, if that's beside its dataset" {
+  (path, is_near) = each(("p/b", true), ("q", true), ("p/b/sub", false), ("q/a", false))
+  var ledger = ledger_with_one_file()
+  expect ledger.outlasts(Survey { gaps: [Gap { path, is_folder: true, cause: :mount_point }] })
+    == is_near
+}
+
+test "a file was last seen under each of its names, even if it couldn't be read" {
+  names = [("q/a/x", 1, sighting()), ("q/b/x", 1, sighting())]
+  var unread = Survey {}
+  unread.unread[1] = ["q/a/x", "q/b/x"]
+  var ledger = ledger_with_one_file()
+  ledger.record_scan(each(survey_of(names), unread), day(0))
+  folder = each("p/a", "q/a", "q/b")
+  expect ledger.outlasts(Survey { stirred: Set.of([folder]) }) == (folder != "p/a")
+}
+
+test "a file that an earlier version found missing is forgotten only when the whole disk is quiet" {
+  var ledger = ledger_with_one_file()
+  ledger.record_scan(Survey {}, day(1))
+  ledger.last_seen = Map()
+  expect ledger.outlasts(Survey { stirred: Set.of(["q/a"]) })
+  expect not ledger.outlasts(Survey {})
+}
+
 test "a gap makes just its own dataset incomplete" {
   (path, is_folder) = each(("p/a", true), ("p/a/sub", true), ("p/a/y", false))
   var found = survey_of([("p/a/x", 1, sighting()), ("p/x", 2, sighting())])

@@ -41,6 +41,8 @@ pub type Model {
   pub readonly terms: Terms,
   pub today: Int = 0,
   known: Map<Int, Known> = Map(),
+  // The paths that each file had at the last scan that came across it.
+  last_paths: Map<Int, List<Text>> = Map(),
   names: List<Name> = [],
   // The datasets that the last scan couldn't examine in full.
   held: Set<Text> = Set(),
@@ -267,9 +269,26 @@ fn Model.update_known(
     if folders.any(folder => folder.serial == known.folder) { known.folder = none }
   }
 
-  @known.retain(
-    (inode, known) => present.has(inode) or today - (known.missing_since else today) < keep
-  )
+  for inode, names in (files + gaps).group_by(entry => entry.inode) {
+    if present.has(inode) { @last_paths[inode] = names.map(name => copy name.path) }
+  }
+
+  hidden = @known.keys().filter(inode => {
+    @last_paths[inode].any(path => gaps.any(gap => @may_hide(gap, path)))
+  })
+
+  @known.retain((inode, known) => {
+    present.has(inode) or hidden.has(inode) or today - (known.missing_since else today) < keep
+  })
+}
+
+// Whether what wasn't examined is in the path's dataset, or directly in a folder above it.
+fn Model.may_hide(self, gap: Entry, path: Str) -> Bool {
+  beside = folder_above(gap.path)
+  beside.is_empty()
+    or path.starts_with("{beside}/")
+    or @dataset_of(if gap.kind is :folder { gap.path } else { beside })
+      == @dataset_of(folder_above(path))
 }
 
 fn Model.datasets(self) -> List<Text> {

@@ -42,7 +42,7 @@ pub fn scan(
   recall: fn(Inode, Stamp) -> Reading?,
 ) -> Survey {
   var found = Survey {}, unread = List<Unread>(), queued = Set<Inode>()
-  var walk = Walk { extent, policy: ledger.policy, home: identify(top).mount }
+  var walk = Walk { extent, policy: ledger.policy, started: Clock.now(), home: identify(top).mount }
   walk.enter(top, extent.folder, edit found)
   while walk.next_file(top, edit found) is some(file) {
     metadata = file.metadata
@@ -97,11 +97,11 @@ fn read_files(top: io.Folder, ledger: Ledger, unread: [Unread], edit found: Surv
   for name in found.names {
     if causes.get(name.inode) is some(cause) {
       found.gaps.push(Gap { path: name.path, is_folder: false, cause })
+      found.unread.get_or_insert(name.inode, []).push(name.path)
     }
   }
 
   found.names.retain(name => not causes.has(name.inode))
-  found.unread = Set.of(causes.keys())
 }
 
 fn try_to_read(top: io.Folder, ledger: Ledger, file: Unread) -> Outcome {

@@ -399,7 +399,7 @@ test "a file keeps its dates if a rename hides it from two scans, a keep period 
   Fs.write_file("scratch/p/a/y/data", "old")
   top = io.Folder.open_to_edit("scratch")
   var ledger = new_ledger()
-  ledger.record_scan(scan_afresh(), day(0))
+  _ = rescan(edit ledger, 0)
 
   // When the walk comes to p/a/x, it has listed p and p/a, and no other folder below them.
   x = top.stat("p/a/x")?.inode
@@ -416,7 +416,7 @@ test "a file keeps its dates if a rename hides it from two scans, a keep period 
     top.rename(to, from)
   }
 
-  ledger.record_scan(scan_afresh(), day(62))
+  _ = rescan(edit ledger, 62)
   expect dates_of(ledger, path) == (day(0), day(0))
 }
 
@@ -437,4 +437,22 @@ test "whatever a job renames, during however many scans, no file gets younger" (
 
   _ = rescan(edit ledger, 200)
   expect ledger.records.all((_, record) => (record.first_seen, record.changed) == (day(0), day(0)))
+}
+
+test "a scan notes just the folders that changed while it ran, before or after it listed them" {
+  top = io.Folder.open_to_edit("scratch")
+  expect scan_afresh().stirred.is_empty()
+  Fs.write_file("scratch/p/c/x", "")
+  (folder, y) = (each("p", "p/a", "p/c"), top.stat("p/b/y")?.inode)
+  found = scan(top, new_ledger(), datasets.everything, (inode, _) => {
+    if inode == y {
+      _ = tasks.sleep(1s)
+      top.make_folders("{folder}/brief") catch _ { panic("there's room") }
+      top.remove("{folder}/brief") catch _ { panic("it's there") }
+    }
+
+    none
+  })
+
+  expect found.stirred.keys() == [folder] and found.gaps.is_empty()
 }

@@ -9,10 +9,12 @@ pub data Survey {
   names: List<Member> = [],
   folders: List<Text> = [],  // each comes before those below it
   gaps: List<Gap> = [],
-  // The files that were there, but couldn't be read. Each of their names is a gap.
-  unread: Set<Inode> = Set(),
+  // The files that were there, but couldn't be read, with their names. Each of those is a gap.
+  unread: Map<Inode, List<Text>> = Map(),
   // The folders that were listed in full, and have a birth time.
   listed: Set<FolderId> = Set(),
+  // The folders whose ctime moved during the scan, even if their names were the same at each look.
+  stirred: Set<Text> = Set(),
 }
 
 // A place that couldn't be examined.
@@ -24,6 +26,22 @@ pub fn Gap.dataset_in(self, policy: Policy) -> Text {
   claim result.bytes == @dataset(policy)
 
   if @is_folder { policy.dataset_of_folder(@path) } else { policy.dataset_of_file(@path) }
+}
+
+pub fn Survey.has_found(self, inode: Inode) -> Bool { @files.has(inode) or @unread.has(inode) }
+
+// The datasets in which something was changing or wasn't examined. What's directly in a folder
+// above the datasets counts as its loose files do.
+pub fn Survey.restless_datasets(self, policy: Policy) -> Set<Text> {
+  var names = Set.of(@stirred.map(folder => policy.dataset_of_folder(folder)))
+  for gap in @gaps {
+    names.add(gap.dataset_in(policy))
+
+    // A folder that can't be examined may be another that has been renamed.
+    if gap.cause is not :moved { names.add(policy.dataset_of_file(gap.path)) }
+  }
+
+  names
 }
 
 // Takes in the folders that the walk went through, before any file is read. A name that the walk

@@ -8,6 +8,7 @@ const most_open_folders = 64
 type Walk {
   extent: Extent,
   policy: Policy,
+  started: Moment,
   home: Mount,
   trail: Trail = Trail {},
   // What has been listed and not yet visited. The next is last.
@@ -43,6 +44,7 @@ fn Walk.enter(edit self, top: io.Folder, path: Str, edit found: Survey) {
 
     (look, listed) = look_in(folder, path, @policy.dataset_of_folder(path), @extent.has_subfolders)
     var listing = listed
+    if look.has_changed_since(@started) { found.stirred.add(path) }
     @looks.push(look)
     found.folders.push(path)
     found.gaps.extend(listing.gaps)
