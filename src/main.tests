@@ -1292,3 +1292,64 @@ test "what's done beside a dataset or to its folders during a scan doesn't cost 
     expect files_left().map(path => copy path.last_bytes(4)) is [] | ["/new"]
   })
 }
+
+test "the ticket's case of a warning that fails" with scenarios {
+  with_disk(:nothing, () => {
+    write_file("scratch/a/x", "old\n")
+    write_file("state/warnings", "not a folder\n")
+    scanned = "scanned 1 file in 1 dataset\n"
+    for (command, exit_code, printed) in [
+      ("init scratch --keep 1ms --notice 1ms --depth 1", 0, ""),
+      ("scan scratch", 0, scanned),
+      ("warn scratch", 2, scanned),
+      ("remove scratch", 0, scanned),
+    ] {
+      move_clock(1ms)
+      ran = run_command("-s state {command}")
+      expect (Int(ran.exit_code), ran.stdout) == (exit_code, printed)
+    }
+  })
+}
+
+// Runs a plain warn that writes the lists for p/a, and then fails on that of p/b's owner.
+fn warn_and_fail() {
+  give("p/b/z", 1004)
+  write_file("state/warnings/1004.txt/in-the-way", "")
+  expect run_command("-s state warn scratch").exit_code == 2
+  main_host().run_function(() => io.remove_tree("state/warnings/1004.txt"))
+}
+
+fn check_p_a_goes_after(days: Int) {
+  pass_days(days - 1)
+  expect not purge("remove scratch").contains("removed p/a")
+  pass_days(1)
+  expect purge("remove scratch").contains("removed p/a")
+}
+
+test "a later date binds once it's on a list, though that warn then fails" with scenarios {
+  with_two_owners(() => {
+    give("p/a/x", 1003)
+    _ = warn_owner(1001)
+    pass_days(4)
+    warn_and_fail()
+    expect warning_lists()[1001][0] == "p/a goes on or after 2027-05-18"
+
+    in_scratch(top => top.remove("p/a/x"))
+    check_p_a_goes_after(14)
+  })
+}
+
+test "a warn that fails starts no notice, and a shorter one still waits for its date"
+    with scenarios {
+  with_two_owners(() => {
+    warn_and_fail()
+    expect warning_lists()[1001][0] == "p/a goes on or after 2027-05-14"
+    expect statuses() == ["expired, not warned", "expired, not warned"]
+
+    takes_back = each(false, true)
+    option = if takes_back { " --take-back-deadlines" } else { "" }
+    _ = purge("set-policy --keep 60d --notice 1d --depth 2{option}")
+    _ = purge("warn scratch")
+    check_p_a_goes_after(if takes_back { 1 } else { 14 })
+  })
+}
