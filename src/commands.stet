@@ -115,6 +115,9 @@ pub fn warn(state: Path, scratch: Path, audience: Audience) -> Completion {
     last store.save(_, saved) returned _ and identical(saved, published)
   }
 
+  // Nor do they give a date that it isn't bound by, however this run ends.
+  claim before warning_lists.publish(_, published, readers) { published.is_bound_by_lists(readers) }
+
   _lock = store.lock(state)
   var ledger = store.load(state)
   completion = refresh(edit ledger, open_scratch(state, scratch, ledger))

@@ -180,6 +180,22 @@ pub fn Ledger.listed_deadline(self, dataset: Dataset, audience: Audience) -> Mom
   (dataset.last_warning(audience, @records, start) else start) + @policy.notice
 }
 
+// Whether the dates on the audience's lists would hold, even if nothing more were saved: no notice
+// that's running in their datasets ends sooner, and no new one can.
+pub spec fn Ledger.is_bound_by_lists(self, audience: Audience) -> Bool {
+  every dataset in @datasets {
+    if @is_listed(dataset) and audience.has_a_file_in(dataset, @records) {
+      @promised >= @listed_deadline(dataset, audience)
+        and @longest_notice >= @policy.notice
+        and every member in dataset.members {
+          if member.warned is some(warned) {
+            warned + @policy.notice >= @listed_deadline(dataset, audience)
+          }
+        }
+    }
+  }
+}
+
 // Starts the audience's notice periods. `now` is a time when their lists were already on the disk.
 pub fn Ledger.record_warnings(edit self, now: Moment, audience: Audience = :everyone) {
   proved require now >= @updated

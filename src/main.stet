@@ -9,11 +9,13 @@ import ./ledger { Ledger }
 import ./policy { Depth, Period, Policy }
 import ./removal
 import ./requests
+import ./warning_lists
 
-// The claims on these functions cover every removal, every new notice, every new age, every
-// forgotten deadline and every change to an exemption.
+// The claims on these functions cover every removal, every list, every new notice, every new age,
+// every forgotten deadline and every change to an exemption.
 claim never uses removal.remove_dataset except [commands.remove]
 claim never uses Ledger.record_warnings except [commands.warn]
+claim never uses warning_lists.publish except [commands.warn]
 claim never uses Ledger.record_scan except [commands.refresh]
 claim never uses Ledger.reset_clock except [commands.reset_clock]
 claim never uses Ledger.take_back_deadlines except [commands.set_policy]

@@ -1162,8 +1162,27 @@ fn listed_dates() -> Map<(Int, Text), Text> {
   dates
 }
 
+// Runs a warn that's killed, or whose disk fails, at a drawn point. It may finish before that.
+fn interrupt_warning(option: Str, edit rng: random.Rng) {
+  command = "-s state warn scratch{option}"
+  if rng.chance(0.5) {
+    operation = rng.between(60, 160)
+    _ = sim.pause_at_file_operation(
+      operation,
+      1m,
+      () => run_command(command),
+      caller => sim.kill(caller),
+    )
+  } else {
+    changes = rng.below(30)
+    main_host().edit_disk(disk => disk.failing_changes = [changes])
+    _ = run_command(command)
+    main_host().edit_disk(disk => disk.failing_changes = [])
+  }
+}
+
 // This knows nothing of how dates are worked out. It only remembers the latest that was given.
-fn check_no_date_comes_forward(seed: u64) {
+fn check_no_date_comes_forward(seed: u64, has_interruptions: Bool = false) {
   var rng = random.new(seed), given = Map<Text, Text>(), read = Map<(Int, Text), Text>()
   for dataset in ["a", "b", "c"] {
     for owner in users.owners {
@@ -1181,6 +1200,10 @@ fn check_no_date_comes_forward(seed: u64) {
 
     option = if rng.chance(0.1) { "" } else { " --owner {rng.choice(users.owners) else 0}" }
     if rng.chance(0.5) { _ = purge("warn scratch{option}") }
+    if has_interruptions and rng.chance(0.3) {
+      interrupt_warning(if rng.chance(0.5) { "" } else { option }, edit rng)
+    }
+
     for (owner, dataset), deadline in listed_dates() {
       expect deadline >= (read.get((owner, dataset)) else "")
       read[(owner, dataset)] = deadline
@@ -1205,6 +1228,11 @@ test "no shared dataset goes before a date that any of its owners was given" (se
     with scenarios {
   set_time_limit(120s)
   with_disk(:nothing, () => check_no_date_comes_forward(seed))
+}
+
+test "no dataset goes before a date on a list, however that warn ended" (seed: u64) with scenarios {
+  set_time_limit(120s)
+  with_disk(:nothing, () => check_no_date_comes_forward(seed, has_interruptions: true))
 }
 
 test "whatever fails while one owner is warned, the others' lists and notices stand"
