@@ -122,8 +122,10 @@ pub fn warn(state: Path, scratch: Path, audience: Audience) -> Completion {
   var ledger = store.load(state)
   completion = refresh(edit ledger, open_scratch(state, scratch, ledger))
 
-  // Withdrawn warnings are saved before the lists and new ones after them, so that a crash never
-  // leaves a warning standing that's on no list.
+  // Withdrawn warnings and the lists' dates are saved before the lists, and new warnings after
+  // them. So a crash never leaves a warning standing that's on no list, or a date that doesn't
+  // hold.
+  ledger.promise_listed_dates(audience)
   store.save(state, ledger)
   notes = report.exemption_notes(ledger, audience)
   warning_lists.publish(state, ledger, audience)

@@ -125,6 +125,19 @@ pub fn Dataset.deadline(self, policy: Policy) -> Moment? { (try @warned()) + pol
 // When the last of its notices would begin if the audience were warned at `now`, or none if it
 // would have none.
 pub fn Dataset.last_warning(self, audience: Audience, records: Records, now: Moment) -> Moment? {
+  claim every member in @members {
+    if member.warned is some(warned) {
+      result is some(last) and last >= warned
+    } else if audience.owns(member, records) {
+      result is some(last) and last >= now
+    }
+  }
+
+  claim result is none or any member in @members {
+    result == member.warned
+      or (result == now and member.warned is none and audience.owns(member, records))
+  }
+
   @members
     .filter_map(member => {
       if audience.owns(member, records) { member.warned else now } else { member.warned }
@@ -162,6 +175,34 @@ pub fn Dataset.warn(edit self, audience: Audience, records: Records, now: Moment
   since = @last_warning(audience, records, now) else return
   for edit member in @members {
     if member.warned is not none or audience.owns(member, records) { member.warned = since }
+  }
+}
+
+// Gives the notices that are running the date that `warn` would, but starts none.
+pub fn Dataset.put_off(edit self, audience: Audience, records: Records, now: Moment) {
+  claim @is_put_off(old self) and @has_one_date(audience, records, now)
+  claim @last_warning(audience, records, now) == (old self).last_warning(audience, records, now)
+
+  since = @last_warning(audience, records, now) else return
+  for edit member in @members {
+    if member.warned is not none { member.warned = since }
+  }
+}
+
+pub spec fn Dataset.has_one_date(self, audience: Audience, records: Records, now: Moment) -> Bool {
+  every member in @members {
+    member.warned is none or member.warned == @last_warning(audience, records, now)
+  }
+}
+
+// Whether just the same files have warnings as before, and none of those is earlier.
+pub spec fn Dataset.is_put_off(self, before: Dataset) -> Bool {
+  @is_like(before) and every index, member in @members {
+    if before.members[index].warned is some(earlier) {
+      member.warned is some(warned) and warned >= earlier
+    } else {
+      member.warned is none
+    }
   }
 }
 

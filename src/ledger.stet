@@ -38,7 +38,7 @@ pub type Ledger {
   }
 
   // These cover any method that's added later, too.
-  claim every method except [record_warnings] {
+  claim every method except [record_warnings, promise_listed_dates] {
     datasets.has_no_new_warning(old @datasets, @datasets)
   }
   claim every method except [record_scan, reset_clock] {
@@ -192,6 +192,55 @@ pub spec fn Ledger.is_bound_by_lists(self, audience: Audience) -> Bool {
             warned + @policy.notice >= @listed_deadline(dataset, audience)
           }
         }
+    }
+  }
+}
+
+// Takes on the dates that the audience's lists are about to give. It starts no notice.
+pub fn Ledger.promise_listed_dates(edit self, audience: Audience) {
+  claim @is_bound_by_lists(audience)
+  claim @datasets.size == (old @datasets).size and @updated == old @updated
+  claim every index, before in old @datasets {
+    if (old self).is_listed(before) and audience.has_a_file_in(before, @records) {
+      @datasets[index].is_put_off(before)
+    } else {
+      @datasets[index] == before
+    }
+  }
+
+  @promise_deadlines()  // A ledger from an earlier version hasn't done so yet.
+  start = @notice_start(@updated)
+  for edit dataset in @datasets {
+    if dataset.has_expired(@records, @policy, @updated)
+        and not exemptions.is_covered(dataset, @sheltered)
+        and audience.has_a_file_in(dataset, @records) {
+      dataset.put_off(audience, @records, start)
+    }
+  }
+
+  prove every dataset in @datasets {
+    if @is_listed(dataset) and audience.has_a_file_in(dataset, @records) {
+      dataset.has_one_date(audience, @records, start)
+    }
+  }
+
+  prove every dataset in @datasets {
+    (dataset.last_warning(audience, @records, start) else start) + @policy.notice
+      <= max(@promised, start + @policy.notice)
+  }
+
+  for at, dataset in @datasets {
+    invariant @notice_start(@updated) == start
+    invariant every done in @datasets[..at] {
+      if @is_listed(done) and audience.has_a_file_in(done, @records) {
+        @promised >= (done.last_warning(audience, @records, start) else start) + @policy.notice
+          and @longest_notice >= @policy.notice
+      }
+    }
+
+    if @is_listed(dataset) and audience.has_a_file_in(dataset, @records) {
+      @promised = max(@promised, @listed_deadline(dataset, audience))
+      @longest_notice = max(@longest_notice, @policy.notice)
     }
   }
 }
