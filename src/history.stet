@@ -28,15 +28,19 @@ pub data Reading {
 // Tells a folder from all others, past and present, wherever it's moved.
 pub data FolderId { inode: Inode, born: Int }
 
+pub data Permissions { mode: u16, group: u32 }
+
 // One look at a file.
 pub data Sighting {
   owner: Int,
   stamp: Stamp,
   reading: Reading,
-  // This is the mark that `touch -a` leaves.
+  // This is the mark that `touch -a` leaves. So does a read in the same tick as another change.
   atime_equals_ctime: Bool = false,
   // The folder of a file that has no birth time, or had none on record, if that folder has one.
   folder: FolderId? = none,
+  // Earlier versions didn't record these.
+  permissions: Permissions? = none,
 }
 
 pub type Record {

@@ -11,7 +11,7 @@ import tasks
 import unix { FileInfo, Metadata }
 import ./contents { Hasher, block_bytes }
 import ./datasets { Extent, Member }
-import ./history { Digest, FolderId, Inode, Reading, Sighting, Stamp }
+import ./history { Digest, FolderId, Inode, Permissions, Reading, Sighting, Stamp }
 import ./ledger { Ledger }
 import ./policy { Policy }
 import ./probe { Probe, Span, Target }
@@ -197,6 +197,7 @@ fn sighting_of(metadata: Metadata, reading: Reading) -> Sighting {
     stamp: stamp_of(metadata),
     reading,
     atime_equals_ctime: metadata.accessed == metadata.changed,
+    permissions: Permissions { mode: u16(metadata.mode), group: u32(metadata.group) },
   }
 }
 

@@ -36,11 +36,25 @@ pub fn note(
   now: Moment,
 ) {
   replaced = digests_of_lost_files(before, records, files)
+  suspects = files.filter_map((inode, seen) => {
+    if records.get(inode) is some(record) and looks_like_touch_a(record.latest, seen) {
+      inode
+    } else {
+      none
+    }
+  })
+
+  renamed = files_with_other_names(Set.of(suspects), before, after)
   for dataset in after {
     var activity = Activity {}
     for member in dataset.members {
       seen = files.get(member.inode) else panic("a survey has a sighting for each name")
-      activity.count(records.get(member.inode), replaced.get(member.path), seen)
+      activity.count(
+        records.get(member.inode),
+        replaced.get(member.path),
+        seen,
+        renamed.has(member.inode),
+      )
     }
 
     if not activity.is_sweep() { continue }
@@ -55,9 +69,9 @@ pub fn note(
 }
 
 // `replaced` is the digest of a file that had this one's name, and is gone.
-fn Activity.count(edit self, known: Record?, replaced: Digest?, seen: Sighting) {
+fn Activity.count(edit self, known: Record?, replaced: Digest?, seen: Sighting, is_renamed: Bool) {
   if known is some(record) and record.is_unchanged(seen) {
-    if was_touched(record.latest, seen) { @touched += 1 } else { @idle += 1 }
+    if was_touched(record.latest, seen, is_renamed) { @touched += 1 } else { @idle += 1 }
   } else if replaced == seen.reading.digest {
     @copied += 1
   } else {
@@ -65,10 +79,35 @@ fn Activity.count(edit self, known: Record?, replaced: Digest?, seen: Sighting) 
   }
 }
 
-// A rename or a chmod moves only the ctime, and a read only the atime. Those aren't touches.
-fn was_touched(before: Sighting, after: Sighting) -> Bool {
-  after.stamp.modified != before.stamp.modified
-    or (after.atime_equals_ctime and after.stamp.status_changed != before.stamp.status_changed)
+// A rename or a chmod moves the ctime, and a read the atime. Together they can look like
+// `touch -a`, so that counts only if nothing else explains the ctime.
+fn was_touched(before: Sighting, after: Sighting, is_renamed: Bool) -> Bool {
+  if after.stamp.modified != before.stamp.modified { return true }
+  is_explained = is_renamed
+    or after.owner != before.owner
+    or (before.permissions is not none and after.permissions != before.permissions)
+  looks_like_touch_a(before, after) and not is_explained
+}
+
+fn looks_like_touch_a(before: Sighting, after: Sighting) -> Bool {
+  after.atime_equals_ctime and after.stamp.status_changed != before.stamp.status_changed
+}
+
+// Those of the files that have gained or lost a name.
+fn files_with_other_names(files: Set<Inode>, before: [Dataset], after: [Dataset]) -> Set<Inode> {
+  (had, has) = (names_of(files, before), names_of(files, after))
+  Set.of(had.difference(has).union(has.difference(had)).map(((inode, _)) => inode))
+}
+
+fn names_of(files: Set<Inode>, all: [Dataset]) -> Set<(Inode, Str)> {
+  var names = Set<(Inode, Str)>()
+  for dataset in all {
+    for member in dataset.members {
+      if files.has(member.inode) { names.add((member.inode, member.path)) }
+    }
+  }
+
+  names
 }
 
 fn digests_of_lost_files(

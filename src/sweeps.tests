@@ -1,11 +1,12 @@
 import file_details
 import io
 import system { FakeDisk, FileTime }
+import tasks
 import unix { FileControl, FileInfo, Metadata }
 import ./fake_probe { FakeProbe }
 import ./ledger { Ledger }
 import ./probe { Probe }
-import ./samples { day, sample_policy }
+import ./samples { day, sample_policy, sighting }
 import ./scanner
 
 with Fs, Disk, FileInfo, FileControl = FakeDisk.new()
@@ -85,6 +86,7 @@ test "no ordinary work is a sweep, and it hides only a touch of the access time"
   Fs.write_file("scratch/{path}", "input")
   top = io.Folder.open_to_edit("scratch")
   for today, (work, touch) in [(Work.nothing, Touch.nothing)] + days.first_items(20) {
+    _ = tasks.sleep(24h)
     do_work(top, edit path, work, today)
     time = FileTime.of(day(today))
     match touch {
@@ -101,4 +103,16 @@ test "no ordinary work is a sweep, and it hides only a touch of the access time"
     is_reported = ledger.sweeps.any((_, swept) => swept.last == day(today))
     expect is_reported == (touch is :modified_time or (touch is :access_time and work is :nothing))
   }
+}
+
+test "touch -a is still reported after a scan by an earlier version, which recorded no modes" {
+  before = sighting()
+  after = Sighting {
+    ..before,
+    stamp: history.Stamp { ..before.stamp, status_changed: FileTime.of(day(1)) },
+    atime_equals_ctime: true,
+    permissions: history.Permissions { mode: 0o600, group: 0 },
+  }
+
+  expect before.permissions is none and was_touched(before, after, is_renamed: false)
 }
