@@ -1,6 +1,7 @@
 import system { FakeDisk }
 import unix { FileControl, FileInfo }
 import ./fake_probe { FakeProbe }
+import ./jobs { Job, Move }
 import ./probe { Probe }
 import ./samples { day, sample_policy }
 
@@ -63,4 +64,29 @@ test "a dataset that has moved since the scan isn't removed, nor are new folders
     edit unlinked,
   ) fails Hold.changed
   expect top.exists("p/a/output") and top.exists("p/a.old/x")
+}
+
+test "nothing goes from under a job that has started since the scan, whatever it does" (
+  seed: u64,
+  first: Move,
+  others: List<Move>,
+) {
+  jobs.prepare("scratch/p/a")
+  top = io.Folder.open_to_edit("scratch")
+  ledger = due_ledger(top)
+  top.save("p/a/restart/state", "new")
+  var job = Job(seed, "scratch/p/a", "scratch/p/a/restart/state", [first] + others)
+  var removed = Removed {}, unlinked: Unlinked = Map()
+  with FileInfo = edit job {
+    expect remove_dataset(
+      top,
+      ledger,
+      ledger.datasets[0],
+      day(74),
+      edit removed,
+      edit unlinked,
+    ) fails Hold.changed
+  }
+
+  expect removed.names == 0
 }
