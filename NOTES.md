@@ -1,10 +1,22 @@
 # Notes
 
+## Open questions
+- **May a dataset be held because one of its folders is touched many times a second?** Taken as yes, by
+  rule 3. A scan can't tell that from a job that hides its changes of names. A touch or a chmod now and
+  then holds nothing.
+- **Which comes first for loose files, rule 3 or rule 12, if datasets come and go beside them without
+  a pause?** No listing of their folder is then certain. Taken as: they aren't held if nine listings
+  in a row agree. README.md gives the risk that's left.
+- **Is a folder that can't be entered "unexamined directly in" the folder that holds it?** Taken as yes,
+  since it may be a renamed dataset. So a lasting mount point at the top of scratch keeps every missing
+  file's record for as long as it's there.
+
 ## Rules that must always hold
 1. Renaming or touching my file, or punching or filling holes in it, never makes it younger.
 2. My file's age never starts before it was first seen, whatever dates it carries, and starts again
    when its contents change. Nothing that I've just made goes on an older file's age or warning.
-3. My dataset stays while any file in it hasn't expired, or any part of it can't be examined.
+3. My dataset stays while any file in it hasn't expired, whatever my job is doing during a scan, or
+   while any part of it can't be examined.
 4. Nothing of mine goes until it has been on a written warning list for the full notice period,
    even after deadlines are taken back.
 5. Only what was judged is removed: nothing that has arrived or changed since, and nothing outside
@@ -18,8 +30,12 @@
 9. An exemption changes no age, and never makes anything go sooner.
 10. Warning someone else never changes my list.
 11. A date that I've been given is never brought forward by `warn --owner`.
+12. New files beside my dataset never cost it its age or its warning.
+13. Nothing goes before a date that a list has shown me, however that `warn` ended, unless staff take
+    it back or reset the clock.
 
-On a disk with no birth times, rules 1, 2 and 4 have the limit that README.md gives.
+README.md gives the limits of rules 1 and 3, and those of rules 1, 2 and 4 on a disk with no birth
+times.
 
 ## Other rules
 - A file is dated by the end of the scan that saw it, so everything starts new at the first scan.
@@ -38,7 +54,11 @@ On a disk with no birth times, rules 1, 2 and 4 have the limit that README.md gi
 - A mount point is never entered. It's reported at each scan, and holds its dataset.
 - A missing file is remembered for the keep period, and has its old age if it comes back. One that a
   scan finds but can't read isn't missing, and keeps its age however long that lasts.
-- A name that vanishes during a scan is no error, but that scan hasn't examined all of its dataset.
+- After the keep period, a scan forgets a missing file only if nothing was changing or unexamined in
+  each dataset where it was last seen, or directly in a folder above one. A folder is changing if its
+  ctime moves during the scan. One that an earlier version found missing waits for a wholly quiet disk.
+- A dataset may be held if a name in it is made, deleted or renamed before the scan has walked the whole
+  disk, or if its own folder or one above it is renamed. That's no error, and isn't printed.
 - A scan that finds a dataset not expired, or can't examine all of it, withdraws its warning. A file
   also loses its own if a scan misses it or its owner changes.
 - A warning follows a rename, even to another dataset. So data can go under a name that no list has
@@ -47,7 +67,10 @@ On a disk with no birth times, rules 1, 2 and 4 have the limit that README.md gi
 - A new hard link in another dataset has the file's age, and needs a notice of its own. If the file
   also moved since the last scan, nothing shows which name is the link, so each new name needs one.
 - Only `warn` rewrites a list, so it may name data that has since changed or gone.
-- After `set-policy`, no notice ends before the last deadline that a finished `warn` gave under
+- A `warn` that fails or is killed starts no notice. Once it has scanned, though, the dates for all of
+  its lists count as given, written or not, and the notices that were running in those datasets end
+  then.
+- After `set-policy`, no notice ends before the last deadline that a `warn` gave under
   earlier terms, even if that warning has since been withdrawn.
 - `set-policy --take-back-deadlines` withdraws all warnings and forgets every deadline, even if the
   terms are the same. It prints nothing and changes no age. A full notice runs from the next `warn`.
@@ -62,6 +85,8 @@ On a disk with no birth times, rules 1, 2 and 4 have the limit that README.md gi
 - A sweep is a scan that finds more of a dataset's files touched or copied than really new or changed,
   if those are over half of its files or at least 100. It's reported until the dataset has had none
   for the keep period.
+- A file whose names, mode, owner or group differ from the last scan's counts as touched only if its
+  modification time changed. A mode or group that an earlier version didn't record counts as the same.
 - A run is refused while another is using the state folder. All but `set-policy` and `reset-clock` are
   also refused if the clock is behind the ledger. `report` and `exemptions` always work.
 - A ledger from an earlier version opens with every age and warning. Its links, pipes, sockets and
@@ -113,6 +138,6 @@ On a disk with no birth times, rules 1, 2 and 4 have the limit that README.md gi
   later date. The first list isn't changed, and its "on or after" stays true.
 - A dataset's date on the list is the latest of the notices that are running in it or start now, and
   all of those then end on it. So warning an owner again moves no date just because others in the
-  dataset haven't been warned. As with `set-policy`, a date counts as given once its `warn` has finished.
+  dataset haven't been warned.
 - It counts the datasets on that list, and then the expired, exempt ones in which the owner has a
   file, if there are any. It doesn't name the exemptions that cover no files.

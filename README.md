@@ -71,10 +71,9 @@ The rules are those in NOTES.md. The proofs start from what a scan reports and f
 memory. Reading the command line, walking the folders, reading and hashing files, and saving and
 loading the ledger are only tested.
 
-So it isn't proved that a scan finds every file, or reports each place that it missed. **Today it can
-miss a folder that's renamed or deleted while it runs, and say nothing.** The last check of a dataset
-before its removal (the "second look" below) can miss one too. A dataset whose new files are all in
-such folders can then be warned of and lose its old files (REVIEWS.md, bug 1).
+So it isn't proved that a scan finds every file, reports each place that it missed, or notices each
+dataset whose names change while it runs. The same goes for the last check of a dataset before its
+removal (the "second look" below).
 
 **Ages (rules 1 and 2)**
 - A scan never changes the age of a file that it recognizes with the same digest, whatever its name,
@@ -85,7 +84,8 @@ such folders can then be warned of and lose its old files (REVIEWS.md, bug 1).
   for a file that was born after its recorded ctime. Finding a file's birth time and folder is only
   tested.
 - A file that's found but can't be read keeps its age, and a missing file's is remembered for the
-  keep period. Telling which is which is only tested.
+  keep period, and after that by any scan from which it may only be hidden. Telling which is which,
+  and whether it may be hidden, are only tested.
 - Nothing else changes an age, except that `reset-clock` moves future dates to the present.
 
 **Datasets (rule 3)**
@@ -94,15 +94,15 @@ such folders can then be warned of and lose its old files (REVIEWS.md, bug 1).
 - Removal begins only on a dataset that isn't held. Each file that was found in it had expired when it
   was warned of, a full notice period ago. So each has had both periods since it was first seen.
 
-**Warnings (rules 4, 10 and 11)**
-
-What's proved of dates is for a `warn` that finishes. One that fails or is killed can leave a list
-with a date that isn't remembered, and data with an earlier warning can then go before that date.
-
+**Warnings (rules 4, 10, 11 and 13)**
 - Only `warn` starts a notice, and only after it has saved the file's name, durably, on its owner's
   list. That run doesn't then replace or remove the list. The notice counts from after the save, and
   ends no sooner than the date that was worked out for the list. The list's own file name, how names
   and dates are printed, and that it shows nobody else's files are only tested.
+- No list is written until a ledger has been saved that's bound by the dates worked out for it. No
+  notice that's running in those datasets then ends sooner, and the dates count as deadlines that were
+  given. That step starts no notice and ends none sooner. So this holds if the `warn` fails or is
+  killed.
 - `warn --owner` saves or removes no list but that owner's. It starts the notice for each of their
   files in the listed datasets, and for nobody else's. Telling a list's owner from its file name,
   removing a list that would be empty, and the lines that are printed are only tested.
@@ -153,7 +153,11 @@ with a date that isn't remembered, and data with an earlier warning can then go 
   exemptions also come and go, and owners are warned one by one. What goes, the lists, the report, the
   sweeps and the list of exemptions all have to match the model's.
 - **Shared datasets.** That none goes before the latest date that any list gave it, as owners are warned
-  in any order, their files are deleted and the notice period changes.
+  in any order, their files are deleted, the notice period changes and a `warn` fails or is killed.
+- **Running jobs (rules 1, 3 and 12).** That a job's dataset is neither listed nor removed, and no file
+  gets younger, as it saves, renames and swaps files between a scan's looks at the disk. That the quiet
+  datasets beside it keep their warnings, however deep a tree is.
+- **Sweeps.** That renames, links and changes of mode or owner aren't one, even with a read at once.
 - **Holes.** That files have the same digest just if they have the same bytes, wherever their holes
   are, and that a scan reads little but their data.
 - **Ledgers from earlier versions,** whose links have no birth times and whose digests include zeros.
@@ -173,6 +177,16 @@ with a date that isn't remembered, and data with an earlier warning can then go 
   warning, and can go at once. And one that a scan missed starts again if it was also touched or
   renamed, unless it stayed in its folder and that has a birth time. That last also goes for a link in
   an earlier version's ledger, until a scan has found it again.
+- A scan sees a change of names by its folder's ctime. So the disk has to move that and report it
+  promptly, by a clock that agrees with this machine's. If a folder has just changed, the scan waits for
+  that clock to tick: 20 ms, or 2 s if it counts whole seconds, up to eight times.
+- A dataset whose folders' times never rest that long is held, even if they're only being touched. Loose
+  files aren't, since datasets may be coming and going beside them. A new loose file could then be
+  missed, if it's replaced or renamed during each of nine listings of its folder, and none shows it.
+- A hidden file can't always be told from a deleted one. One that's missed for a keep period starts
+  again if a scan then finds all quiet in the dataset where it was last seen, and directly in the
+  folders above that. So data that's moved to another dataset, and hidden there from every scan, can
+  get younger. And a deleted file's record stays for as long as no scan finds those places quiet.
 - Files that are open for writing are noticed only on a local disk.
 - Once `remove` has scanned, it relies on timestamps to see a write. It can miss one that moves none,
   as through a memory mapping on tmpfs, if the file is closed before its turn comes.
@@ -187,8 +201,11 @@ with a date that isn't remembered, and data with an earlier warning can then go 
   had its last look.
 - Earlier versions can't open a ledger that this one has saved.
 - A sweep of access times alone is reported only if it's a plain `touch -a`, and nothing has read the
-  files since, not even a dry run. One that gives a time, as `touch -a -d` does, isn't.
+  files since, not even a dry run. One that gives a time, as `touch -a -d` does, isn't. Nor is one of
+  files whose path, mode, owner or group has also changed since the last scan.
+- A read still passes for `touch -a` if it comes in the same tick as a change that the next scan can't
+  see, such as a rename that's undone, or a new ACL.
 - Paths of over 4 KB are slow. A chain of 3,000 folders with a file in each took 150 s to remove.
 - It trusts a clock that jumps forward, so such a jump cuts a notice short.
-- The ledger is held in memory. A million small files on four cores took 850 MiB, 5 to 11 s to scan
-  and 50 to 60 s to remove (slow/large.py). For far more, keep a ledger for each project.
+- The ledger is held in memory. A million small files on four cores took 870 MiB, 3 to 11 s to scan
+  and 30 to 60 s to remove (slow/large.py). For far more, keep a ledger for each project.
