@@ -305,5 +305,6 @@ fn report_gap(gap: Gap) {
     :failed(reason) => "{reason}"
   }
 
-  io.print_error("purge: didn't examine {display.name(gap.path)}: {why}")
+  place = if gap.path.is_empty() { "." } else { display.name(gap.path) }
+  io.print_error("purge: didn't examine {place}: {why}")
 }
