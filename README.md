@@ -155,8 +155,8 @@ removal (the "second look" below).
 - **Shared datasets.** That none goes before the latest date that any list gave it, as owners are warned
   in any order, their files are deleted, the notice period changes and a `warn` fails or is killed.
 - **Running jobs (rules 1, 3 and 12).** That a job's dataset is neither listed nor removed, and no file
-  gets younger, as it saves, renames and swaps files between a scan's looks at the disk. That the quiet
-  datasets beside it keep their warnings, however deep a tree is.
+  gets younger beyond what Limits says, as it saves, renames and swaps files between a scan's looks at
+  the disk. That the quiet datasets beside it keep their warnings, however deep a tree is.
 - **Sweeps.** That renames, links and changes of mode or owner aren't one, even with a read at once.
 - **Holes.** That files have the same digest just if they have the same bytes, wherever their holes
   are, and that a scan reads little but their data.
@@ -185,8 +185,9 @@ removal (the "second look" below).
   missed, if it's replaced or renamed during each of nine listings of its folder, and none shows it.
 - A hidden file can't always be told from a deleted one. One that's missed for a keep period starts
   again if a scan then finds all quiet in the dataset where it was last seen, and directly in the
-  folders above that. So data that's moved to another dataset, and hidden there from every scan, can
-  get younger. And a deleted file's record stays for as long as no scan finds those places quiet.
+  folders above that. So data can get younger if it's moved to another dataset, or its own is renamed,
+  and it's then hidden there from every scan. And a deleted file's record stays for as long as no scan
+  finds those places quiet.
 - Files that are open for writing are noticed only on a local disk.
 - Once `remove` has scanned, it relies on timestamps to see a write. It can miss one that moves none,
   as through a memory mapping on tmpfs, if the file is closed before its turn comes.

@@ -18,7 +18,7 @@ pub type Move =
 pub shared type Job {
   rng: Rng,
   moves: List<Move>,
-  home: Text,
+  pub readonly home: Text,
   file: Text,
   turns: Int = 0,
   // How often it takes a turn, and whether it then puts back its folders' times, as rsync does.

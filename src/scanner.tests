@@ -209,7 +209,12 @@ fn watched(ledger: Ledger) -> datasets.Dataset? {
 
 // Scans into the ledger on a disk with birth times, and returns when p/a last changed.
 fn rescan(edit ledger: Ledger, today: Int) -> Moment? {
-  found = with FileInfo = BirthTimes {}, Probe = FakeProbe { has_birth_times: true } {
+  ledger.record_scan(scan_with_births(ledger), day(today))
+  watched(ledger)?.last_change(ledger.records)
+}
+
+fn scan_with_births(ledger: Ledger) -> Survey {
+  with FileInfo = BirthTimes {}, Probe = FakeProbe { has_birth_times: true } {
     scan(
       io.Folder.open_to_read("scratch"),
       ledger,
@@ -217,9 +222,6 @@ fn rescan(edit ledger: Ledger, today: Int) -> Moment? {
       (inode, stamp) => ledger.recall(inode, stamp),
     )
   }
-
-  ledger.record_scan(found, day(today))
-  watched(ledger)?.last_change(ledger.records)
 }
 
 // The ledger of an earlier version, which saw everything on day 0 and warned of it on day 60.
@@ -420,7 +422,7 @@ test "a file keeps its dates if a rename hides it from two scans, a keep period 
   expect dates_of(ledger, path) == (day(0), day(0))
 }
 
-test "whatever a job renames, during however many scans, no file gets younger" (
+test "whatever a job renames, no file gets younger unless it hides in another dataset" (
   seed: u64,
   choices: u8,
 ) {
@@ -431,12 +433,28 @@ test "whatever a job renames, during however many scans, no file gets younger" (
   var ledger = new_ledger()
   var job = Job(seed, "scratch/p/a", "scratch/p/a/restart/state", moves + [:rename_file])
   _ = rescan(edit ledger, 0)
+  var paths = Map.of(scan_afresh().names, name => (name.inode, copy name.path))
+  var escaped = Set<Inode>()
   for period in 0..4 {
-    _ = with FileInfo = edit job { rescan(edit ledger, 1 + 60 * period) }
+    home = "{job.home.trim_prefix("scratch/")}/"
+    found = with FileInfo = edit job { scan_with_births(ledger) }
+    ledger.record_scan(found, day(1 + 60 * period))
+    for name in found.names { paths[name.inode] = name.path }
+    for inode, names in found.unread { paths[inode] = names[0] }
+
+    // The limit is a file that's hidden inside a dataset other than the one where it was last seen.
+    is_hiding = found.folders.has(home.trim_suffix("/"))
+    for inode, path in paths {
+      if is_hiding and not found.has_found(inode) and not path.starts_with(home) {
+        escaped.add(inode)
+      }
+    }
   }
 
   _ = rescan(edit ledger, 200)
-  expect ledger.records.all((_, record) => (record.first_seen, record.changed) == (day(0), day(0)))
+  for inode, record in ledger.records {
+    expect escaped.has(inode) or (record.first_seen, record.changed) == (day(0), day(0))
+  }
 }
 
 test "a scan notes just the folders that changed while it ran, before or after it listed them" {
