@@ -1381,3 +1381,25 @@ test "a warn that fails starts no notice, and a shorter one still waits for its 
     check_p_a_goes_after(if takes_back { 1 } else { 14 })
   })
 }
+
+test "the ticket's case of a dataset at rest" with scenarios {
+  with_disk(:nothing, () => {
+    write_file("scratch/big/d0/x", "old\n")
+    write_file("scratch/big/d1/x", "older\n")
+    write_file("scratch/big/d1/sub/y", "ab\n")
+    write_file("scratch/small/z", "z\n")
+    scanned = "scanned 4 files in 2 datasets\n"
+    (big, small) = ("big (3 files, 13 B)\n", "small (1 file, 2 B)\n")
+    for (command, printed) in [
+      ("init scratch --keep 1ms --notice 1ms --depth 1", ""),
+      ("scan scratch", scanned),
+      ("warn scratch", "{scanned}2 datasets are on the warning lists\n"),
+      ("scan scratch", scanned),
+      ("remove scratch --dry-run", "{scanned}would remove {big}would remove {small}"),
+      ("remove scratch", "{scanned}removed {big}removed {small}"),
+    ] {
+      move_clock(1ms)
+      expect purge(command) == printed
+    }
+  })
+}
