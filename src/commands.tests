@@ -1,9 +1,12 @@
 import file_details
+import random
 import system { Disk, FakeDisk, FakeStdout }
 import tasks
 import unix { FileControl, FileInfo }
 import ./fake_probe { FakeProbe }
+import ./jobs { Job, Move, Sweep }
 import ./probe { Probe }
+import ./samples
 
 with Fs, Disk, FileInfo, FileControl = FakeDisk.new(), Stdout, Console = FakeStdout {}
 with Probe = FakeProbe {}
@@ -33,4 +36,100 @@ test "a file's other names add no reading to its removal, wherever they are" (ho
   init("state", "scratch", Policy { keep: 1h, notice: 1h, depth: 1 })
   alone = reads_to_remove([])
   expect alone > 0 and reads_to_remove(homes.map(home => home % 4)) == alone
+}
+
+fn pass_days(days: Int) { _ = tasks.sleep(24h * days) }
+
+// Ends on the day that p/a and the loose file beside it expire. 1001 owns p/a/ckpt/x, and 0 the
+// rest.
+fn start_expired() {
+  jobs.prepare("scratch/p/a")
+  Fs.write_file("scratch/p/loose", "old")
+  file_details.chown("scratch/p/a/ckpt/x", 1001, none)
+  init("state", "scratch", samples.sample_policy)
+  _ = scan("state", "scratch")
+  pass_days(60)
+}
+
+fn all_paths() -> List<Text> {
+  io.walk("scratch", _ => true).map(entry => "scratch/{entry.name}")
+}
+
+// Each owner's list, by its file name.
+fn lists() -> Map<Text, Text> {
+  Map.of(io.list_names("state/warnings"), name => {
+    (copy name, io.read_text("state/warnings/{name}"))
+  })
+}
+
+// What the report says of each dataset.
+fn statuses() -> List<Text> {
+  rows = report.overview(store.load("state"), Clock.now()).split_text("\n\n").list()[1].lines()
+  rows[1..].map(row => copy row.cut_text("Z  ").1 else "{row}")
+}
+
+// The lines that have been printed since the last call.
+fn printed() -> List<Text> {
+  replace(edit Stdout.out, []).utf8_lossy().lines().map(line => copy line)
+}
+
+type Run = scan | warn | warn_one | dry_run | remove
+
+fn Run.go(self) -> Completion {
+  match self {
+    :scan => scan("state", "scratch")
+    :warn => warn("state", "scratch", :everyone)
+    :warn_one => warn("state", "scratch", :owner(1001))
+    :dry_run => remove("state", "scratch", true)
+    :remove => remove("state", "scratch", false)
+  }
+}
+
+fn Run.go_during(self, take sweep: Sweep) {
+  expect (with FileInfo = take sweep { @go() }) is :whole
+}
+
+test "whatever sweeps overlap whichever runs, the lists stand and the data goes on their date" (
+  seed: u64,
+  runs: List<Run>,
+) {
+  set_time_limit(120s)
+  var rng = random.new(seed)
+  start_expired()
+  _ = Run.warn.go()
+  deadline =
+    store.load("state").datasets[0].deadline(samples.sample_policy) else panic("it's warned")
+  (paths, listed, warned) = (all_paths(), lists(), statuses())
+  for run in runs.first_items(4) {
+    pass_days(3)
+    run.go_during(Sweep.draw(edit rng, paths))
+    expect (all_paths(), lists(), statuses()) == (paths, listed, warned)
+  }
+
+  _ = tasks.sleep(deadline - Clock.now())
+  Run.warn.go_during(Sweep.draw(edit rng, paths))
+  expect lists() == listed and statuses() == ["due", "due"]
+  Run.remove.go_during(Sweep.draw(edit rng, paths))
+  _ = Run.remove.go()
+  expect all_paths().filter(path => Fs.files.has(path)).is_empty()
+}
+
+test "a dataset that's due stays while a job has a new file in it, whatever that job does" (
+  seed: u64,
+  first: Move,
+  others: List<Move>,
+) {
+  set_time_limit(120s)
+  start_expired()
+  _ = Run.warn.go()
+  pass_days(14)
+  Fs.write_file("scratch/p/a/restart/state", "new")
+  var job = Job(seed, "scratch/p/a", "scratch/p/a/restart/state", [first] + others)
+  for run in [Run.remove, :warn, :remove] {
+    expect (with FileInfo = edit job { run.go() }) is :whole
+    pass_days(14)
+  }
+
+  removals = printed().filter(line => line.starts_with("removed ") or line.contains("the rest of"))
+  expect removals == ["removed p/. (1 file, 3 B)"]
 }
