@@ -294,13 +294,12 @@ fn refresh(edit ledger: Ledger, top: io.Folder, read_again: Set<Inode> = Set()) 
   files = found.names.size.with_noun("file", "files")
   Console.print("scanned {files} in {ledger.datasets.size.with_noun("dataset", "datasets")}")
 
-  // Files come and go all the time on a busy disk, and that's no fault.
-  if found.gaps.all(gap => gap.cause is :moved) { :whole } else { :partial }
+  if found.gaps.all(gap => gap.is_ordinary()) { :whole } else { :partial }
 }
 
 fn report_gap(gap: Gap) {
   why = match gap.cause {
-    :moved => return
+    :moved | :unsettled => return
     :mount_point => "it's a mount point"
     :failed(reason) => "{reason}"
   }

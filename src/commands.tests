@@ -133,3 +133,66 @@ test "a dataset that's due stays while a job has a new file in it, whatever that
   removals = printed().filter(line => line.starts_with("removed ") or line.contains("the rest of"))
   expect removals == ["removed p/. (1 file, 3 B)"]
 }
+
+// Touches p/a's folders without a pause.
+fn endless_sweep() -> Sweep {
+  Sweep { paths: ["scratch/p/a", "scratch/p/a/input/sub"], has_whole_seconds: each(false, true) }
+}
+
+test "a due dataset is kept while it's swept, and goes at the next remove" {
+  start_expired()
+  _ = Run.warn.go()
+  pass_days(15)
+  _ = printed()
+  Run.remove.go_during(endless_sweep())
+  expect printed() == [
+    "scanned 5 files in 2 datasets",
+    "removed p/. (1 file, 3 B)",
+    "kept p/a: its folders' times kept moving, so a job may be running in it",
+  ]
+  expect statuses() == ["due"]
+
+  _ = Run.remove.go()
+  expect printed() == ["scanned 4 files in 1 dataset", "removed p/a (4 files, 12 B)"]
+}
+
+test "a warn during a sweep starts no notice, and moves no date that another owner has" {
+  start_expired()
+  io.remove("scratch/p/loose")
+  _ = warn("state", "scratch", :owner(each(1001, 1002)))  // 1002 has no files.
+  (listed, before) = (lists(), store.load("state").datasets[0].members)
+  pass_days(5)
+  audience: Audience = each(:everyone, :owner(0), :owner(1001))
+  expect (with FileInfo = endless_sweep() { warn("state", "scratch", audience) }) is :whole
+  expect lists() == listed and store.load("state").datasets[0].members == before
+  expect statuses() == ["expired, not warned"]
+
+  // Nor has it given a deadline that a shorter notice would have to wait for.
+  set_policy("state", Policy { ..samples.sample_policy, notice: 24h }, false)
+  _ = Run.warn.go()
+  pass_days(10)
+  _ = Run.remove.go()
+  expect all_paths() == ["scratch/p"]
+}
+
+test "a sweep doesn't save the warning of a dataset that has changed or can't all be read" {
+  start_expired()
+  _ = Run.warn.go()
+  is_locked = each(false, true)
+  if is_locked {
+    file_details.chmod("scratch/p/a/ckpt", 0)
+  } else {
+    Fs.write_file("scratch/p/a/{each("new", "ckpt/x")}", "new results")
+  }
+
+  _ = with FileInfo = endless_sweep() { Run.warn.go() }
+  expect store.load("state").datasets[1].members.all(member => member.warned is none)
+  expect lists().keys() == ["0.txt"] and not lists()["0.txt"].contains("p/a")
+}
+
+test "sweeping empty folders makes no dataset of them" {
+  io.make_folders("scratch/p/a/input/sub")
+  init("state", "scratch", samples.sample_policy)
+  Run.remove.go_during(endless_sweep())
+  expect printed() == ["scanned 0 files in 0 datasets"]
+}

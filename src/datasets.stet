@@ -14,6 +14,9 @@ pub data Dataset {
   members: List<Member> = [],
   // False if the latest scan couldn't examine some part of it.
   is_complete: Bool = true,
+  // Whether that scan also ruled out a job that hides a new file, which it can't while the folders'
+  // times keep moving. Until one does, its notices go on, but none starts and it isn't removed.
+  is_at_rest: Bool = true,
 }
 
 // Whether these are the same names of the same files, whatever their warnings.
@@ -25,7 +28,10 @@ pub spec fn same_files(some_members: [Member], others: [Member]) -> Bool {
 
 // Whether two datasets differ in nothing but their warnings.
 pub spec fn Dataset.is_like(self, other: Dataset) -> Bool {
-  @name == other.name and @is_complete == other.is_complete and same_files(@members, other.members)
+  @name == other.name
+    and @is_complete == other.is_complete
+    and @is_at_rest == other.is_at_rest
+    and same_files(@members, other.members)
 }
 
 // The same, for each dataset in two lists.
@@ -80,8 +86,8 @@ fn Member.has_expired(self, records: Records, policy: Policy, now: Moment) -> Bo
   records.get(@inode) is some(record) and now - record.changed >= policy.keep
 }
 
-// Whether the dataset may be removed. A warning counts only if its file had expired by then, so
-// one that was about earlier contents never does.
+// Whether the dataset may be removed, once it's at rest. A warning counts only if its file had
+// expired by then, so one that was about earlier contents never does.
 pub fn Dataset.is_due(self, records: Records, policy: Policy, now: Moment) -> Bool {
   claim result
     == (@is_complete and every member in @members {
@@ -128,32 +134,39 @@ pub fn Dataset.last_warning(self, audience: Audience, records: Records, now: Mom
   claim every member in @members {
     if member.warned is some(warned) {
       result is some(last) and last >= warned
-    } else if audience.owns(member, records) {
+    } else if @is_at_rest and audience.owns(member, records) {
       result is some(last) and last >= now
     }
   }
 
   claim result is none or any member in @members {
     result == member.warned
-      or (result == now and member.warned is none and audience.owns(member, records))
+      or (result == now
+        and member.warned is none
+        and @is_at_rest
+        and audience.owns(member, records))
   }
 
   @members
     .filter_map(member => {
-      if audience.owns(member, records) { member.warned else now } else { member.warned }
+      if audience.is_told_of(member, @is_at_rest, records) {
+        member.warned else now
+      } else {
+        member.warned
+      }
     })
     .max()
 }
 
-// Begins the notice for the audience's files, unless that has begun. All files that have a warning
-// get the same date, whoever owns them, so that deleting the last to be warned of can't bring the
-// deadline forward.
+// Begins the notice for the audience's files, unless that has begun or the dataset isn't at rest.
+// All files that have a warning get the same date, whoever owns them, so that deleting the last to
+// be warned of can't bring the deadline forward.
 pub fn Dataset.warn(edit self, audience: Audience, records: Records, now: Moment) {
   // No file's notice starts earlier than it did, a new one doesn't start in the past, and none
   // starts for anyone else.
   claim @is_like(old self)
   claim every index, before in old @members {
-    if audience.owns(before, records) or before.warned is not none {
+    if (@is_at_rest and audience.owns(before, records)) or before.warned is not none {
       @members[index].warned is some(warned) and warned >= (before.warned else now)
     } else {
       @members[index].warned is none
@@ -164,7 +177,10 @@ pub fn Dataset.warn(edit self, audience: Audience, records: Records, now: Moment
   claim every member in @members {
     member.warned is none or any before in old @members {
       member.warned == before.warned
-        or (member.warned == now and before.warned is none and audience.owns(before, records))
+        or (member.warned == now
+          and before.warned is none
+          and @is_at_rest
+          and audience.owns(before, records))
     }
   }
 
@@ -174,7 +190,9 @@ pub fn Dataset.warn(edit self, audience: Audience, records: Records, now: Moment
 
   since = @last_warning(audience, records, now) else return
   for edit member in @members {
-    if member.warned is not none or audience.owns(member, records) { member.warned = since }
+    if member.warned is not none or (@is_at_rest and audience.owns(member, records)) {
+      member.warned = since
+    }
   }
 }
 
@@ -203,6 +221,13 @@ pub spec fn Dataset.is_put_off(self, before: Dataset) -> Bool {
     } else {
       member.warned is none
     }
+  }
+}
+
+// The same, and each of them is one that the dataset already had.
+pub spec fn Dataset.has_no_new_date(self, before: Dataset) -> Bool {
+  @is_put_off(before) and every member in @members {
+    member.warned is none or any earlier in before.members { member.warned == earlier.warned }
   }
 }
 

@@ -104,10 +104,11 @@ pub fn Ledger.record_scan(edit self, survey: Survey, now: Moment) {
     @sheltered.has(folder) == (@exemptions.get(folder) is some(exemption) and now < exemption.until)
   }
 
-  // The other files do keep theirs, and a new hard link gets none.
+  // The other files do keep theirs, at rest or not, and a new hard link gets none.
   claim every dataset in @datasets {
     every member in dataset.members {
-      if @is_listed(dataset)
+      if dataset.has_expired(@records, @policy, now)
+          and not exemptions.is_covered(dataset, @sheltered)
           and not exemptions.is_covered(dataset, old @sheltered)
           and survey.files.get(member.inode) is some(seen)
           and aging.is_as_before(old @records, member.inode, seen) {
@@ -127,9 +128,18 @@ pub fn Ledger.record_scan(edit self, survey: Survey, now: Moment) {
 
   aging.update_records(edit @records, survey, hidden, @policy, now)
   whereabouts.update(edit @last_seen, @datasets, survey, @records)
+  spec carried = found
   membership.withdraw_unless_expired(edit found, @records, @policy, now)
   in_force = exemptions.folders_in_force(@exemptions, now)
   exemptions.withdraw_warnings(edit found, @sheltered.union(in_force))
+  prove every index, dataset in found {
+    if dataset.has_expired(@records, @policy, now)
+        and not exemptions.is_covered(dataset, @sheltered)
+        and not exemptions.is_covered(dataset, in_force) {
+      dataset == carried[index]
+    }
+  }
+
   @sheltered = in_force
   @datasets = found
   @updated = now
@@ -146,7 +156,7 @@ pub spec fn Ledger.has_no_warning_under(self, folders: Set<Text>) -> Bool {
 }
 
 // The datasets that the warning lists name: those that had expired at the latest scan, and haven't
-// been exempt since.
+// been exempt since. One that wasn't at rest has to have a notice running.
 pub fn Ledger.is_listed(self, dataset: Dataset) -> Bool {
   claim if result {
     every member in dataset.members { not exemptions.is_exempt(member.path, @exemptions, @updated) }
@@ -154,6 +164,7 @@ pub fn Ledger.is_listed(self, dataset: Dataset) -> Bool {
 
   dataset.has_expired(@records, @policy, @updated)
     and not exemptions.is_covered(dataset, @sheltered)
+    and (dataset.is_at_rest or dataset.members.any(member => member.warned is not none))
 }
 
 // When a notice that's given at `now` starts to count.
@@ -171,8 +182,15 @@ pub fn Ledger.listed_deadline(self, dataset: Dataset, audience: Audience) -> Mom
   claim every member in dataset.members {
     if member.warned is some(warned) {
       result >= warned + @policy.notice
-    } else if audience.owns(member, @records) {
+    } else if dataset.is_at_rest and audience.owns(member, @records) {
       result >= @promised
+    }
+  }
+
+  // A sweep moves no date.
+  claim if not dataset.is_at_rest and not dataset.is_unwarned() {
+    any member in dataset.members {
+      member.warned is some(warned) and result == warned + @policy.notice
     }
   }
 
@@ -184,7 +202,7 @@ pub fn Ledger.listed_deadline(self, dataset: Dataset, audience: Audience) -> Mom
 // that's running in their datasets ends sooner, and no new one can.
 pub spec fn Ledger.is_bound_by_lists(self, audience: Audience) -> Bool {
   every dataset in @datasets {
-    if @is_listed(dataset) and audience.has_a_file_in(dataset, @records) {
+    if @is_listed(dataset) and audience.is_told_of_any(dataset, @records) {
       @promised >= @listed_deadline(dataset, audience)
         and @longest_notice >= @policy.notice
         and every member in dataset.members {
@@ -201,11 +219,15 @@ pub fn Ledger.promise_listed_dates(edit self, audience: Audience) {
   claim @is_bound_by_lists(audience)
   claim @datasets.size == (old @datasets).size and @updated == old @updated
   claim every index, before in old @datasets {
-    if (old self).is_listed(before) and audience.has_a_file_in(before, @records) {
+    if (old self).is_listed(before) and audience.is_told_of_any(before, @records) {
       @datasets[index].is_put_off(before)
     } else {
       @datasets[index] == before
     }
+  }
+
+  claim every index, before in old @datasets {
+    before.is_at_rest or @datasets[index].has_no_new_date(before)
   }
 
   @promise_deadlines()  // A ledger from an earlier version hasn't done so yet.
@@ -213,13 +235,13 @@ pub fn Ledger.promise_listed_dates(edit self, audience: Audience) {
   for edit dataset in @datasets {
     if dataset.has_expired(@records, @policy, @updated)
         and not exemptions.is_covered(dataset, @sheltered)
-        and audience.has_a_file_in(dataset, @records) {
+        and audience.is_told_of_any(dataset, @records) {
       dataset.put_off(audience, @records, start)
     }
   }
 
   prove every dataset in @datasets {
-    if @is_listed(dataset) and audience.has_a_file_in(dataset, @records) {
+    if @is_listed(dataset) and audience.is_told_of_any(dataset, @records) {
       dataset.has_one_date(audience, @records, start)
     }
   }
@@ -232,13 +254,13 @@ pub fn Ledger.promise_listed_dates(edit self, audience: Audience) {
   for at, dataset in @datasets {
     invariant @notice_start(@updated) == start
     invariant every done in @datasets[..at] {
-      if @is_listed(done) and audience.has_a_file_in(done, @records) {
+      if @is_listed(done) and audience.is_told_of_any(done, @records) {
         @promised >= (done.last_warning(audience, @records, start) else start) + @policy.notice
           and @longest_notice >= @policy.notice
       }
     }
 
-    if @is_listed(dataset) and audience.has_a_file_in(dataset, @records) {
+    if @is_listed(dataset) and audience.is_told_of_any(dataset, @records) {
       @promised = max(@promised, @listed_deadline(dataset, audience))
       @longest_notice = max(@longest_notice, @policy.notice)
     }
@@ -253,9 +275,10 @@ pub fn Ledger.record_warnings(edit self, now: Moment, audience: Audience = :ever
   // Just the audience's files in the listed datasets are warned of. No notice there starts in the
   // past, or ends before the date on their lists.
   claim every index, before in old @datasets {
-    if (old self).is_listed(before) and audience.has_a_file_in(before, @records) {
+    if (old self).is_listed(before) and audience.is_told_of_any(before, @records) {
       every at, member in @datasets[index].members {
-        if audience.owns(member, @records) or before.members[at].warned is not none {
+        if (before.is_at_rest and audience.owns(member, @records))
+            or before.members[at].warned is not none {
           member.warned is some(warned)
             and warned >= (before.members[at].warned else now)
             and warned + @policy.notice >= (old self).listed_deadline(before, audience)
@@ -277,6 +300,11 @@ pub fn Ledger.record_warnings(edit self, now: Moment, audience: Audience = :ever
         @records.get(member.inode)?.latest.owner == only
       }
     }
+  }
+
+  // While a dataset isn't at rest, nobody is warned anew or given a new date.
+  claim every index, before in old @datasets {
+    before.is_at_rest or @datasets[index].has_no_new_date(before)
   }
 
   // No notice starts on a dataset until every exemption of its files is over.
@@ -301,7 +329,7 @@ pub fn Ledger.record_warnings(edit self, now: Moment, audience: Audience = :ever
   for edit dataset in @datasets {
     if dataset.has_expired(@records, @policy, @updated)
         and not exemptions.is_covered(dataset, @sheltered)
-        and audience.has_a_file_in(dataset, @records) {
+        and audience.is_told_of_any(dataset, @records) {
       dataset.warn(audience, @records, start)
     }
   }

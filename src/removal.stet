@@ -17,6 +17,7 @@ import ./survey { Survey }
 // Why a dataset that's due is left, though nothing has gone wrong.
 pub table Hold     | reason: Str {
   changed          | "it has changed since the scan"
+  not_at_rest      | "its folders' times kept moving, so a job may be running in it"
   open_for_writing | "a program has one of its files open for writing"
 }
 
@@ -38,7 +39,7 @@ pub fn remove_dataset(
   edit unlinked: Unlinked,
 ) {
   proved require dataset.is_due(ledger.records, ledger.policy, now)
-  claim before io.Folder.remove(_, _, _) { recheck returned _ }
+  claim before io.Folder.remove(_, _, _) { dataset.is_at_rest and recheck returned _ }
 
   // Only a file that was judged goes, and it's checked against its own record.
   claim never uses io.Folder.remove except [remove_if_unchanged]
@@ -56,6 +57,7 @@ pub fn remove_dataset(
     every member in dataset.members { removed.files.has(member.inode) }
   }
 
+  if not dataset.is_at_rest { fail Hold.not_at_rest }
   found = recheck(top, ledger, dataset, unlinked)
   for index, member in found.names {
     remove_file(top, ledger, member, edit unlinked) catch failure {

@@ -17,10 +17,19 @@ pub data Survey {
   stirred: Set<Text> = Set(),
 }
 
-// A place that couldn't be examined.
+// A place that couldn't be examined, or not with certainty.
 pub data Gap { path: Text, is_folder: Bool, cause: Cause }
 
-pub type Cause = moved | mount_point | failed(FsError)
+pub type Cause =
+  | moved
+  // The folder had the same names at each look, but its dataset's times never came to rest. That
+  // may be a sweep, or a job that keeps its files where the scan isn't looking.
+  | unsettled
+  | mount_point
+  | failed(FsError)
+
+// Whether it comes of the users' work. Files come and go all the time, and that's no fault.
+pub fn Gap.is_ordinary(self) -> Bool { @cause is :moved | :unsettled }
 
 pub fn Gap.dataset_in(self, policy: Policy) -> Text {
   claim result.bytes == @dataset(policy)
@@ -38,7 +47,7 @@ pub fn Survey.restless_datasets(self, policy: Policy) -> Set<Text> {
     names.add(gap.dataset_in(policy))
 
     // A folder that can't be examined may be another that has been renamed.
-    if gap.cause is not :moved { names.add(policy.dataset_of_file(gap.path)) }
+    if not gap.is_ordinary() { names.add(policy.dataset_of_file(gap.path)) }
   }
 
   names
@@ -73,6 +82,7 @@ pub fn Survey.datasets(self, policy: Policy) -> List<Dataset> {
     invariant every name, dataset in by_name {
       dataset.name == name
         and dataset.is_complete
+        and dataset.is_at_rest
         and dataset.members == members_of(name, @names[..at], policy)
     }
 
@@ -92,7 +102,8 @@ pub fn Survey.datasets(self, policy: Policy) -> List<Dataset> {
     invariant every name, dataset in by_name {
       dataset.name == name
         and dataset.members == members_of(name, @names, policy)
-        and dataset.is_complete == every done in @gaps[..at] { done.dataset(policy) != name.bytes }
+        and dataset.is_complete == leaves_complete(@gaps[..at], name, policy)
+        and dataset.is_at_rest == is_clear_of(@gaps[..at], name, policy)
     }
 
     invariant every done in @names {
@@ -100,7 +111,7 @@ pub fn Survey.datasets(self, policy: Policy) -> List<Dataset> {
     }
 
     invariant every done in @gaps[..at] {
-      any name, _ in by_name { name.bytes == done.dataset(policy) }
+      done.cause is :unsettled or any name, _ in by_name { name.bytes == done.dataset(policy) }
     }
 
     invariant every name: Text {
@@ -108,7 +119,11 @@ pub fn Survey.datasets(self, policy: Policy) -> List<Dataset> {
     }
 
     name = gap.dataset_in(policy)
-    by_name.get_or_insert_by(name, () => Dataset { name }).is_complete = false
+    if gap.cause is not :unsettled {
+      by_name.get_or_insert_by(name, () => Dataset { name }).is_complete = false
+    }
+
+    if edit by_name.get(name) is some(dataset) { dataset.is_at_rest = false }
   }
 
   var found = by_name.values()
@@ -118,20 +133,31 @@ pub fn Survey.datasets(self, policy: Policy) -> List<Dataset> {
 }
 
 // Whether each name and each gap has a dataset, and each dataset is as the survey shows it.
+// Touching empty folders makes none.
 pub spec fn Survey.is_grouped_as(self, policy: Policy, all: [Dataset]) -> Bool {
   (every dataset in all { @shows(policy, dataset) })
     and (every member in @names {
       any dataset in all { dataset.name.bytes == policy.name_for_file(member.path) }
     })
     and every gap in @gaps {
-      any dataset in all { dataset.name.bytes == gap.dataset(policy) }
+      gap.cause is :unsettled or any dataset in all { dataset.name.bytes == gap.dataset(policy) }
     }
 }
 
-// Whether the dataset has just the names that were found in it, and is complete just if no gap was.
+// Whether the dataset has just the names that were found in it. Moving times alone leave it
+// complete, but it's at rest just if it has no gap at all.
 pub spec fn Survey.shows(self, policy: Policy, dataset: Dataset) -> Bool {
   datasets.same_files(dataset.members, members_of(dataset.name, @names, policy))
-    and dataset.is_complete == every gap in @gaps { gap.dataset(policy) != dataset.name.bytes }
+    and dataset.is_complete == leaves_complete(@gaps, dataset.name, policy)
+    and dataset.is_at_rest == is_clear_of(@gaps, dataset.name, policy)
+}
+
+spec fn leaves_complete(gaps: [Gap], dataset: [u8], policy: Policy) -> Bool {
+  every gap in gaps { gap.cause is :unsettled or gap.dataset(policy) != dataset }
+}
+
+spec fn is_clear_of(gaps: [Gap], dataset: [u8], policy: Policy) -> Bool {
+  every gap in gaps { gap.dataset(policy) != dataset }
 }
 
 spec fn members_of(dataset: [u8], names: [Member], policy: Policy) -> [Member] {

@@ -1,7 +1,7 @@
 // Writes a list for each user who owns a file in an expired dataset, as warnings/UID.txt.
 import io
 import ./audience { Audience }
-import ./datasets { Member }
+import ./datasets { Dataset, Member }
 import ./display
 import ./ledger { Ledger }
 
@@ -9,11 +9,13 @@ import ./ledger { Ledger }
 pub fn publish(state: Path, ledger: Ledger, audience: Audience) {
   claim if succeeds { io.save never failed }
 
-  // Each of their files in each listed dataset is on a list that was saved for its owner.
+  // Each file that they're told of in each listed dataset is on a list that was saved for its
+  // owner.
   claim if succeeds {
     every dataset in ledger.datasets {
       every member in dataset.members {
-        if ledger.is_listed(dataset) and audience.owns(member, ledger.records) {
+        if ledger.is_listed(dataset)
+            and audience.is_told_of(member, dataset.is_at_rest, ledger.records) {
           ledger.records.get(member.inode) is some(record)
             and any save_list(_, owner, list) returned _ {
               owner == record.latest.owner and list.contains(line_for(member))
@@ -75,7 +77,7 @@ fn compose(ledger: Ledger, audience: Audience) -> Map<Int, Text> {
   claim every owner, _ in result { audience.includes(owner) }
   claim every dataset in ledger.datasets {
     if ledger.is_listed(dataset) {
-      every member in dataset.members { is_on_its_list(member, ledger, audience, result) }
+      every member in dataset.members { is_on_its_list(member, dataset, ledger, audience, result) }
     }
   }
 
@@ -83,7 +85,7 @@ fn compose(ledger: Ledger, audience: Audience) -> Map<Int, Text> {
   for at, dataset in ledger.datasets {
     invariant every done in ledger.datasets[..at] {
       if ledger.is_listed(done) {
-        every member in done.members { is_on_its_list(member, ledger, audience, lists) }
+        every member in done.members { is_on_its_list(member, done, ledger, audience, lists) }
       }
     }
 
@@ -95,16 +97,16 @@ fn compose(ledger: Ledger, audience: Audience) -> Map<Int, Text> {
     for index, member in dataset.members {
       invariant every done in ledger.datasets[..at] {
         if ledger.is_listed(done) {
-          every other in done.members { is_on_its_list(other, ledger, audience, lists) }
+          every other in done.members { is_on_its_list(other, done, ledger, audience, lists) }
         }
       }
 
       invariant every other in dataset.members[..index] {
-        is_on_its_list(other, ledger, audience, lists)
+        is_on_its_list(other, dataset, ledger, audience, lists)
       }
 
+      if not audience.is_told_of(member, dataset.is_at_rest, ledger.records) { continue }
       owner = member.record(ledger.records).latest.owner
-      if not audience.includes(owner) { continue }
       edit list = lists.get_or_insert_by(owner, () => heading(ledger))
       if not owners.has(owner) {
         owners.add(owner)
@@ -136,11 +138,12 @@ fn append(edit list: Text, part: Str) {
 
 spec fn is_on_its_list(
   member: Member,
+  dataset: Dataset,
   ledger: Ledger,
   audience: Audience,
   lists: Map<Int, Text>,
 ) -> Bool {
-  if audience.owns(member, ledger.records) {
+  if audience.is_told_of(member, dataset.is_at_rest, ledger.records) {
     ledger.records.get(member.inode) is some(record)
       and lists.get(record.latest.owner) is some(list)
       and list.contains(line_for(member))
