@@ -1,15 +1,7 @@
 # Notes
 
 ## Open questions
-- **May a dataset be held because one of its folders is touched many times a second?** Taken as yes, by
-  rule 3. A scan can't tell that from a job that hides its changes of names. A touch or a chmod now and
-  then holds nothing.
-- **Which comes first for loose files, rule 3 or rule 12, if datasets come and go beside them without
-  a pause?** No listing of their folder is then certain. Taken as: they aren't held if nine listings
-  in a row agree. README.md gives the risk that's left.
-- **Is a folder that can't be entered "unexamined directly in" the folder that holds it?** Taken as yes,
-  since it may be a renamed dataset. So a lasting mount point at the top of scratch keeps every missing
-  file's record for as long as it's there.
+None.
 
 ## Rules that must always hold
 1. Renaming or touching my file, or punching or filling holes in it, never makes it younger.
@@ -33,6 +25,7 @@
 12. New files beside my dataset never cost it its age or its warning.
 13. Nothing goes before a date that a list has shown me, however that `warn` ended, unless staff take
     it back or reset the clock.
+14. Touching my files or folders never withdraws my warning or moves its date, even during a scan.
 
 README.md gives the limits of rules 1 and 3, and those of rules 1, 2 and 4 on a disk with no birth
 times.
@@ -57,8 +50,19 @@ times.
 - After the keep period, a scan forgets a missing file only if nothing was changing or unexamined in
   each dataset where it was last seen, or directly in a folder above one. A folder is changing if its
   ctime moves during the scan. One that an earlier version found missing waits for a wholly quiet disk.
+- A folder that can't be entered counts as unexamined directly in the folder that holds it, since it
+  may be a renamed dataset. So a lasting mount point at the top of scratch keeps every missing file's
+  record for as long as it's there.
 - A dataset may be held if a name in it is made, deleted or renamed before the scan has walked the whole
   disk, or if its own folder or one above it is renamed. That's no error, and isn't printed.
+- A dataset whose names stay the same, but whose folders' times keep moving through a scan, is *not at
+  rest*. It isn't held, and `report` gives its usual status. Its running notices go on, and its files
+  that have one stay on their owners' lists with the same date. That run starts no notice in it, and
+  lists none of its other files.
+- `remove` keeps a due dataset that's not at rest, prints `kept NAME: ` and why, and that's no error. A
+  dry run names it. The next `remove` that finds it at rest and due removes it, with no new notice.
+- Datasets may come and go beside loose files without a pause. So those count as examined and at rest
+  if nine listings of their folder in a row agree. README.md gives the risk that's left.
 - A scan that finds a dataset not expired, or can't examine all of it, withdraws its warning. A file
   also loses its own if a scan misses it or its owner changes.
 - A warning follows a rename, even to another dataset. So data can go under a name that no list has
@@ -130,7 +134,8 @@ times.
 - In `warn SCRATCH --owner UID`, UID is a whole number from 0 to 4294967295, in digits alone. It needn't
   have an account or any files. Anything else is refused before the scan.
 - It scans everything, and then writes just that owner's list, of their files in the datasets that
-  have expired and aren't exempt. If there are none, it removes their old list.
+  have expired and aren't exempt. In one that's not at rest, just those with a notice running count. If
+  there are none, it removes their old list.
 - It starts the notice for the files on that list, and no others. Its deadlines count for `set-policy`.
 - A dataset that also has other people's files stays until they have been warned as well, and `report`
   calls it "expired, not warned" until then.

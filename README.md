@@ -72,8 +72,9 @@ memory. Reading the command line, walking the folders, reading and hashing files
 loading the ledger are only tested.
 
 So it isn't proved that a scan finds every file, reports each place that it missed, or notices each
-dataset whose names change while it runs. The same goes for the last check of a dataset before its
-removal (the "second look" below).
+dataset whose names change while it runs. Nor is it proved that a scan tells those from a dataset whose
+folders' times alone keep moving, which is "not at rest". The same goes for the last check of a dataset
+before its removal (the "second look" below).
 
 **Ages (rules 1 and 2)**
 - A scan never changes the age of a file that it recognizes with the same digest, whatever its name,
@@ -90,11 +91,13 @@ removal (the "second look" below).
 
 **Datasets (rule 3)**
 - After a scan, each dataset has just the names that were found in it. It's held if the scan reports
-  a place in it that it couldn't examine, and no other dataset is held.
-- Removal begins only on a dataset that isn't held. Each file that was found in it had expired when it
-  was warned of, a full notice period ago. So each has had both periods since it was first seen.
+  a place in it that it couldn't examine, and no other dataset is held. It's at rest just if the scan
+  reports neither that nor a folder whose times kept moving.
+- Files are removed only from a dataset that's at rest and isn't held. Each file that was found in it
+  had expired when it was warned of, a full notice period ago. So each has had both periods since it
+  was first seen.
 
-**Warnings (rules 4, 10, 11 and 13)**
+**Warnings (rules 4, 10, 11, 13 and 14)**
 - Only `warn` starts a notice, and only after it has saved the file's name, durably, on its owner's
   list. That run doesn't then replace or remove the list. The notice counts from after the save, and
   ends no sooner than the date that was worked out for the list. The list's own file name, how names
@@ -104,14 +107,17 @@ removal (the "second look" below).
   given. That step starts no notice and ends none sooner. So this holds if the `warn` fails or is
   killed.
 - `warn --owner` saves or removes no list but that owner's. It starts the notice for each of their
-  files in the listed datasets, and for nobody else's. Telling a list's owner from its file name,
-  removing a list that would be empty, and the lines that are printed are only tested.
+  files in the listed datasets that are at rest, and for nobody else's. Telling a list's owner from its
+  file name, removing a list that would be empty, and the lines that are printed are only tested.
 - Warning anyone withdraws no notice and ends none sooner, beyond what its scan does. The date that's
   worked out for a list is no sooner than any deadline that stands in that dataset, and every notice
   that's running there, whoever's it is, then ends no sooner than that date.
 - A scan gives no new warning, and changes no warning's date. A file loses its warning if its contents
   or owner change, or if its dataset hasn't expired or is held. Otherwise one that stays in its dataset
-  keeps it, unless an exemption withdraws it.
+  keeps it, at rest or not, unless an exemption withdraws it.
+- In a dataset that's not at rest, `warn` starts no notice, and works out no date but that of a notice
+  that's already running there. Each file with such a notice stays on its owner's list. That the other
+  files are left off is only tested.
 - A file can bring a warning only from a dataset that it has left. That it does bring it, and that a
   hard link made along with a move gets none, are only tested.
 - A change of policy withdraws all warnings, and so does `reset-clock` if the clock has gone back.
@@ -157,7 +163,11 @@ removal (the "second look" below).
 - **Running jobs (rules 1, 3 and 12).** That a job's dataset is neither listed nor removed, and no file
   gets younger beyond what Limits says, as it saves, renames and swaps files between a scan's looks at
   the disk. That the quiet datasets beside it keep their warnings, however deep a tree is.
+  That a job keeps a dataset that's already due, even if no listing ever shows its new file.
 - **Sweeps.** That renames, links and changes of mode or owner aren't one, even with a read at once.
+- **Sweeps during a run (rule 14).** That the lists and the report's dates stay the same, whichever
+  commands a sweep of times, modes or groups overlaps, and that the first `remove` to find the dataset
+  at rest and due removes it.
 - **Holes.** That files have the same digest just if they have the same bytes, wherever their holes
   are, and that a scan reads little but their data.
 - **Ledgers from earlier versions,** whose links have no birth times and whose digests include zeros.
@@ -180,9 +190,13 @@ removal (the "second look" below).
 - A scan sees a change of names by its folder's ctime. So the disk has to move that and report it
   promptly, by a clock that agrees with this machine's. If a folder has just changed, the scan waits for
   that clock to tick: 20 ms, or 2 s if it counts whole seconds, up to eight times.
-- A dataset whose folders' times never rest that long is held, even if they're only being touched. Loose
-  files aren't, since datasets may be coming and going beside them. A new loose file could then be
-  missed, if it's replaced or renamed during each of nine listings of its folder, and none shows it.
+- A sweep can't always be told from a job. A dataset whose folders' times never rest that long keeps its
+  warning, but that run starts no notice for it and doesn't remove it. So touching that overlaps every
+  `warn`, or every `remove`, still keeps data. And a job whose new file no listing shows leaves the
+  warning standing, so its dataset can go once that file has gone.
+- Loose files don't wait for their folder to rest, since datasets may be coming and going beside them.
+  A new loose file could then be missed, if it's replaced or renamed during each of nine listings of
+  its folder, and none shows it.
 - A hidden file can't always be told from a deleted one. One that's missed for a keep period starts
   again if a scan then finds all quiet in the dataset where it was last seen, and directly in the
   folders above that. So data can get younger if it's moved to another dataset, or its own is renamed,
