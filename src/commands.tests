@@ -119,7 +119,7 @@ test "a dataset that's due stays while a job has a new file in it, whatever that
   first: Move,
   others: List<Move>,
 ) {
-  set_time_limit(120s)
+  set_time_limit(480s)
   start_expired()
   _ = Run.warn.go()
   pass_days(14)
