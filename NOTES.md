@@ -21,11 +21,10 @@ None.
    settles it for what's there by then.
 9. An exemption changes no age, and never makes anything go sooner.
 10. Warning someone else never changes my list.
-11. A date that I've been given is never brought forward by `warn --owner`.
+11. A date that a list has shown me is never brought forward, and nothing of mine goes before it,
+    whoever is warned next and however a `warn` ends, unless staff take it back or reset the clock.
 12. New files beside my dataset never cost it its age or its warning.
-13. Nothing goes before a date that a list has shown me, however that `warn` ended, unless staff take
-    it back or reset the clock.
-14. Touching my files or folders never withdraws my warning or moves its date, even during a scan.
+13. Touching my files or folders never withdraws my warning or moves its date, even during a scan.
 
 README.md gives the limits of rules 1 and 3, and those of rules 1, 2 and 4 on a disk with no birth
 times.

@@ -97,7 +97,7 @@ before its removal (the "second look" below).
   had expired when it was warned of, a full notice period ago. So each has had both periods since it
   was first seen.
 
-**Warnings (rules 4, 10, 11, 13 and 14)**
+**Warnings (rules 4, 10, 11 and 13)**
 - Only `warn` starts a notice, and only after it has saved the file's name, durably, on its owner's
   list. That run doesn't then replace or remove the list. The notice counts from after the save, and
   ends no sooner than the date that was worked out for the list. The list's own file name, how names
@@ -165,7 +165,7 @@ before its removal (the "second look" below).
   the disk. That the quiet datasets beside it keep their warnings, however deep a tree is.
   That a job keeps a dataset that's already due, even if no listing ever shows its new file.
 - **Sweeps.** That renames, links and changes of mode or owner aren't one, even with a read at once.
-- **Sweeps during a run (rule 14).** That the lists and the report's dates stay the same, whichever
+- **Sweeps during a run (rule 13).** That the lists and the report's dates stay the same, whichever
   commands a sweep of times, modes or groups overlaps, and that the first `remove` to find the dataset
   at rest and due removes it.
 - **Holes.** That files have the same digest just if they have the same bytes, wherever their holes
