@@ -2,7 +2,6 @@
 import file_details
 import random
 import sim
-import system { FileTime }
 import time
 import unix { FileInfo }
 import server/scenarios {
@@ -12,11 +11,16 @@ import server/scenarios {
 import ./fake_probe { FakeProbe }
 import ./model { Births, Entry, Model, date }
 import ./probe { Probe }
+import ./scenes/site {
+  exempt, files_left, give, in_scratch, let_all_expire, let_all_fall_due, pass_days, purge, refusal,
+  run_during, touch, tree, warn_and_wait, with_due_hard_links, with_due_scratch,
+  with_expired_scratch, with_scratch, with_two_owners,
+}
 import ./users { BirthTimes, Users }
 import ./witness { Witness, check_nothing_exempt_went }
 
 // Runs main on a disk that keeps birth times for these kinds of file.
-fn with_disk(births: Births, scene: fn()) {
+pub fn with_disk(births: Births, scene: fn()) {
   match births {
     :nothing => scenarios.run(main_with_no_birth_times, autostart: false, scene)
     :files_and_folders => scenarios.run(main_with_some_birth_times, autostart: false, scene)
@@ -34,63 +38,6 @@ fn main_with_some_birth_times() -> u8 {
 
 fn main_with_birth_times() -> u8 {
   with FileInfo = BirthTimes {}, Probe = FakeProbe { has_birth_times: true } { main() }
-}
-
-// Starts with three files in two datasets, and a ledger that has yet to see them.
-fn with_scratch(scene: fn()) {
-  with_disk(:nothing, () => {
-    for path in ["p/a/x", "p/a/sub/y", "p/b/z"] { write_file("scratch/{path}", path) }
-    expect purge("init scratch --keep 60d --notice 14d --depth 2") == ""
-    scene()
-  })
-}
-
-// Runs a command that has to succeed, and returns what it printed.
-fn purge(command: Str) -> Text {
-  ran = run_command("--state state {command}")
-  expect (ran.exit_code, ran.stderr) == (0, "")
-  ran.stdout
-}
-
-fn pass_days(days: Int) { move_clock(24h * days) }
-
-// Starts on the day that both datasets expire, before any warning.
-fn with_expired_scratch(scene: fn()) {
-  with_scratch(() => {
-    _ = purge("scan scratch")
-    pass_days(60)
-    scene()
-  })
-}
-
-// Starts on the day that both datasets' notice ends.
-fn with_due_scratch(scene: fn()) {
-  with_expired_scratch(() => {
-    _ = purge("warn scratch")
-    pass_days(14)
-    scene()
-  })
-}
-
-// All the files and folders in the scratch folder.
-fn tree() -> List<Text> {
-  main_host().run_function(() => io.walk("scratch", _ => true).map(entry => copy entry.name))
-}
-
-fn in_scratch(change: fn(io.Folder) fails io.Error) {
-  main_host().run_function(() => change(io.Folder.open_to_edit("scratch")))
-}
-
-// Sets a file's times, to the present unless another is given.
-fn touch(path: Str, to: Moment? = none) {
-  in_scratch(top => {
-    time = FileTime.of(to else Clock.now())
-    file_details.set_metadata(top, path, modified: time, accessed: time)
-  })
-}
-
-fn refusal(message: Str) -> CommandResult {
-  CommandResult { exit_code: 2, stderr: "purge: {message}\n" }
 }
 
 test "a scan counts the files and datasets" with scenarios {
@@ -187,11 +134,9 @@ test "touched and renamed data goes on time, and data with ancient dates stays" 
 test "loose files go without the datasets below their folder" with scenarios {
   with_scratch(() => {
     for path in ["scratch/loose", "scratch/p/loose"] { write_file(path, "") }
-    _ = purge("scan scratch")
-    pass_days(60)
+    let_all_expire()
     write_file("scratch/p/b/z", "new results")
-    _ = purge("warn scratch")
-    pass_days(14)
+    warn_and_wait()
     _ = purge("remove scratch")
     expect tree() == ["p", "p/b", "p/b/z"]
   })
@@ -216,23 +161,6 @@ test "a dataset that can't be removed doesn't stop the others, and is finished l
     in_scratch(top => file_details.set_metadata(top, "p/a", mode: 0o700))
     _ = purge("remove scratch")
     expect tree() == ["p"]
-  })
-}
-
-// Starts when the notice ends, with a second name for a file in its dataset, and for one in
-// another.
-fn with_due_hard_links(scene: fn()) {
-  with_scratch(() => {
-    for (from, at) in [("p/a/sub/y", "p/a/y"), ("p/a/x", "p/b/x")] {
-      in_scratch(top => file_details.make_hard_link_in(top, from, at))
-    }
-
-    for (command, days) in [("scan", 60), ("warn", 14)] {
-      _ = purge("{command} scratch")
-      pass_days(days)
-    }
-
-    scene()
   })
 }
 
@@ -286,20 +214,6 @@ test "reset-clock changes nothing if the clock hasn't gone back" with scenarios 
 
 const most_file_operations = 250
 
-// Runs a command, and has a user act just before one of its file operations: each in turn.
-fn run_during(command: Str, operations: Int, act: concurrent fn()) -> CommandResult {
-  operation = each(1..=operations)
-  (ran, acted) = sim.pause_at_file_operation(
-    operation,
-    1m,
-    () => run_command("-s state {command} scratch"),
-    _ => act(),
-  )
-  if operation == operations { expect acted is none }  // So none was left out.
-  if acted is none { act() }
-  ran
-}
-
 fn remove_during(act: concurrent fn()) -> CommandResult {
   run_during("remove", most_file_operations, act)
 }
@@ -350,10 +264,7 @@ test "a folder that's swapped for a link during a removal leads nowhere" with sc
     // As a hard link, the file outside passes every check of its identity and contents.
     write_file("home/other", "")
     main_host().run_function(() => file_details.make_hard_link("scratch/p/a/x", "home/x"))
-    for (command, days) in [("scan", 60), ("warn", 14)] {
-      _ = purge("{command} scratch")
-      pass_days(days)
-    }
+    let_all_fall_due()
 
     _ = remove_during(() => in_scratch(top => {
       if top.exists("p/a") { top.rename("p/a", "p/moved") }
@@ -386,8 +297,7 @@ test "whatever a job deletes or replaces during a scan, the other datasets are w
   with_disk(:nothing, () => {
     write_file("scratch/b/idle", "")
     _ = purge("init scratch --keep 60d --notice 14d --depth 1")
-    _ = purge("scan scratch")
-    pass_days(60)
+    let_all_expire()
     for name in ["file", "sub/file"] { write_file("scratch/a/{name}", "") }
     in_scratch(top => file_details.make_symlink_below(top, "a/link", "file"))
 
@@ -560,8 +470,7 @@ test "a removal that's killed or meets a failing disk is finished later" with sc
     pass_days(30)  // In case the simulation has set the clock back.
 
     // A scan that met a failing disk has withdrawn the warning, so this gives a new one.
-    _ = purge("warn scratch")
-    pass_days(14)
+    warn_and_wait()
     _ = purge("remove scratch")
     expect files_left() == ["p/b/new", "p/b/z"]
   })
@@ -584,10 +493,6 @@ test "whatever fails during a removal, live data stays and the rest goes in the 
 
     expect files_left() == ["p/b/new", "p/b/z"]
   })
-}
-
-fn files_left() -> List<Text> {
-  tree().filter(path => read_file("scratch/{path}") is not none)
 }
 
 test "two commands at once act as if one ran after the other" with scenarios {
@@ -613,8 +518,7 @@ fn check_rename_during_scan(from: Str, to: Str) {
   }
 
   _ = purge("init scratch --keep 60d --notice 14d --depth 2")
-  _ = purge("scan scratch")
-  pass_days(60)
+  let_all_expire()
   for path in ["p/a/link", "p/a/x", "q/b/link", "q/b/x"] { touch(path) }
 
   is_swap = tree().has(to)
@@ -820,11 +724,6 @@ test "it does as a model of the spec does, as owners are warned one by one" (
     :everything,
     () => check_against_model(seed, :everything, has_exemptions, warns_singly: true),
   )
-}
-
-// Exempts a folder until the end of a day, and returns the line that's printed.
-fn exempt(folder: Str, until: Str = "2099-06-30") -> Text {
-  purge("exempt scratch {folder} --until {until} --reason paper")
 }
 
 test "exemptions are listed, replaced, ended and taken off" with scenarios {
@@ -1040,24 +939,6 @@ test "the ticket's case of warning one owner" with scenarios {
       ran = run_command("-s state {command}")
       expect (Int(ran.exit_code), ran.stdout) == (exit_code, printed)
     }
-  })
-}
-
-fn give(path: Str, owner: Int) {
-  in_scratch(top => {
-    file_details.set_metadata(top, path, user: owner)
-    top.sync(path)  // Or a power cut would give it back.
-  })
-}
-
-// Starts on the day that both datasets expire. 1001 owns p/a, and 1002 owns p/b.
-fn with_two_owners(scene: fn()) {
-  with_expired_scratch(() => {
-    for (path, owner) in [("p/a/x", 1001), ("p/a/sub/y", 1001), ("p/b/z", 1002)] {
-      give(path, owner)
-    }
-
-    scene()
   })
 }
 
@@ -1302,10 +1183,7 @@ test "what's done beside a dataset or to its folders during a scan doesn't cost 
   bustle = each(Bustle.all)
   with_scratch(() => {
     if bustle is not :new_file_above { write_file("scratch/p/loose", "") }
-    for (command, days) in [("scan", 60), ("warn", 14)] {
-      _ = purge("{command} scratch")
-      pass_days(days)
-    }
+    let_all_fall_due()
 
     ran = run_during("scan", 120, () => match bustle {
       :new_file_above => write_file("scratch/p/new", "")
