@@ -11,10 +11,11 @@ import server/scenarios {
 import ./fake_probe { FakeProbe }
 import ./model { Births, Entry, Model, date }
 import ./probe { Probe }
+import ./readers { plain_lines }
 import ./scenes/site {
-  exempt, files_left, give, in_scratch, let_all_expire, let_all_fall_due, pass_days, purge, refusal,
-  run_during, touch, tree, warn_and_wait, with_due_hard_links, with_due_scratch,
-  with_expired_scratch, with_scratch, with_two_owners,
+  lists, statuses, exempt, files_left, give, in_scratch, let_all_expire, let_all_fall_due,
+  pass_days, purge, refusal, run_during, touch, tree, warn_and_wait, with_due_hard_links,
+  with_due_scratch, with_expired_scratch, with_scratch, with_two_owners,
 }
 import ./users { BirthTimes, Users }
 import ./witness { Witness, check_nothing_exempt_went }
@@ -550,25 +551,6 @@ fn paths_of_files(disk: [Entry]) -> List<Text> {
   disk.filter(entry => entry.kind is not :folder).map(entry => copy entry.path)
 }
 
-// The lines that aren't blank, with single spaces, and with dates in place of times.
-fn plain_lines(text: Str) -> List<Text> {
-  text.lines().filter(line => not line.is_blank()).map(line => {
-    line.words().map(word => if word.ends_with("Z") { word[..10] } else { word }).join(" ")
-  })
-}
-
-// Each owner's list, without its heading.
-fn warning_lists() -> Map<Int, List<Text>> {
-  var lists = Map<Int, List<Text>>()
-  for owner in users.owners {
-    if read_file("state/warnings/{owner}.txt") is some(list) {
-      lists[owner] = plain_lines(list)[3..]
-    }
-  }
-
-  lists
-}
-
 fn check_report(model: Model) {
   (datasets, sweeps) = purge("report").cut_text("weeps of timestamp changes")
   rows = plain_lines(datasets)
@@ -582,20 +564,15 @@ fn check_report(model: Model) {
     == model.sweep_rows().sorted()
 }
 
-// The exact text of every list but one owner's.
-fn other_lists(owner: Int) -> List<Text?> {
-  users.owners.filter(other => other != owner).map(other => read_file("state/warnings/{other}.txt"))
-}
-
 // Runs a command and the model side by side. `only` is the --owner of a `warn`.
 fn check_command(edit model: Model, edit witness: Witness, command: Str, only: Int?) {
   before = users.view_scratch()
   witness.look_at(before, model.today)
   witness.forget_exempt(before, model.exempt_folders())
-  others = only.map(other_lists)
+  others = only.map(owner => lists().except(owner))
   option = if only is some(owner) { " --owner {owner}" } else { "" }
   ran = run_command("-s state {command} scratch{option}")
-  expect only.map(other_lists) == others
+  expect only.map(owner => lists().except(owner)) == others
   left = users.view_scratch()
   check_nothing_exempt_went(before, left, model.exempt_folders())
   after = paths_of_files(left)
@@ -607,7 +584,7 @@ fn check_command(edit model: Model, edit witness: Witness, command: Str, only: I
 
   expect ran.exit_code == if model.scan(before) { 0 } else { 1 }
   if command == "warn" {
-    var written = warning_lists()
+    var written = lists().lines()
     written.retain((owner, _) => only is none or only == owner)
     witness.read_lists(written, before, model.today)
     expect written == model.warn(only)
@@ -857,8 +834,6 @@ test "the ticket's case of an exemption" with scenarios {
   })
 }
 
-fn statuses() -> List<Text> { purge("report").lines()[4..6].map(row => copy row[44..]) }
-
 test "the report gives the latest time that covers a dataset, until that has come" with scenarios {
   with_due_scratch(() => {
     for (folder, until) in [("p/a/sub", "2027-05-20"), ("p", "2027-05-15")] {
@@ -948,7 +923,7 @@ fn warn_owner(owner: Int) -> List<Text> { plain_lines(purge("warn scratch --owne
 test "one owner gets the usual list, and just their data goes" with scenarios {
   with_two_owners(() => {
     expect warn_owner(1001) == ["1 dataset is on the warning list of 1001"]
-    expect main_host().run_function(() => io.list_names("state/warnings")) == ["1001.txt"]
+    expect lists().files.keys() == ["1001.txt"]
     list = read_file("state/warnings/1001.txt")
 
     if each(false, true) {
@@ -967,10 +942,10 @@ test "one owner gets the usual list, and just their data goes" with scenarios {
 test "an owner with nothing to be warned of loses their list, and nobody else does" with scenarios {
   with_two_owners(() => {
     _ = purge("warn scratch")
-    other = warning_lists()[1002]
+    other = lists().lines()[1002]
     for path in ["p/a/x", "p/b/z"] { write_file("scratch/{path}", "new results") }
     expect warn_owner(1001) == ["0 datasets are on the warning list of 1001"]
-    expect warning_lists() == Map.of_pairs([(1002, other)])
+    expect lists().lines() == Map.of_pairs([(1002, other)])
   })
 }
 
@@ -978,7 +953,7 @@ test "a shared dataset stays until each owner has had a full notice" with scenar
   with_two_owners(() => {
     give("p/a/x", 1002)
     expect warn_owner(1001) == ["1 dataset is on the warning list of 1001"]
-    expect warning_lists()[1001] == ["p/a goes on or after 2027-05-14", "p/a/sub/y"]
+    expect lists().lines()[1001] == ["p/a goes on or after 2027-05-14", "p/a/sub/y"]
     expect statuses() == ["expired, not warned", "expired, not warned"]
 
     pass_days(14)
@@ -1024,23 +999,10 @@ test "an owner is a whole number that fits in 32 bits, and a refusal changes not
       expect run_command("-s state {command}").exit_code == 2
     }
 
-    expect read_file_bytes("state/ledger") == before and warning_lists().is_empty()
+    expect read_file_bytes("state/ledger") == before and lists().files.is_empty()
     expect warn_owner(4_294_967_295) == ["0 datasets are on the warning list of 4294967295"]
     expect purge("warn scratch --owner 01001").ends_with("is on the warning list of 1001\n")
   })
-}
-
-// The date that the lists give each dataset, by owner, to the second.
-fn listed_dates() -> Map<(Int, Text), Text> {
-  var dates = Map<(Int, Text), Text>()
-  for owner in users.owners {
-    for line in (read_file("state/warnings/{owner}.txt") else "").lines() {
-      (dataset, date) = line.cut_text(" goes on or after ")
-      dates[(owner, copy dataset)] = date else continue
-    }
-  }
-
-  dates
 }
 
 // Runs a warn that's killed, or whose disk fails, at a drawn point. It may finish before that.
@@ -1085,7 +1047,7 @@ fn check_no_date_comes_forward(seed: u64, has_interruptions: Bool = false) {
       interrupt_warning(if rng.chance(0.5) { "" } else { option }, edit rng)
     }
 
-    for (owner, dataset), deadline in listed_dates() {
+    for (owner, dataset), deadline in lists().dates() {
       expect deadline >= (read.get((owner, dataset)) else "")
       read[(owner, dataset)] = deadline
       given[dataset] = max(deadline, given.get(dataset) else "")
@@ -1120,18 +1082,18 @@ test "whatever fails while one owner is warned, the others' lists and notices st
     with scenarios {
   with_two_owners(() => {
     _ = warn_owner(1002)
-    others = other_lists(1001)
+    others = lists().except(1001)
     pass_days(30)  // In case the simulation sets the clock back.
     warning = simulate(() => run_command("-s state warn scratch --owner 1001"))
     main_host().power_loss()
-    expect other_lists(1001) == others
+    expect lists().except(1001) == others
     was_other_examined = plain_lines(purge("report")).any(row => {
       row.starts_with("p/b ") and not row.ends_with("held, not fully examined")
     })
 
     pass_days(14)
     removed = purge("remove scratch")
-    if removed.contains("removed p/a") { expect warning_lists()[1001].has("p/a/x") }
+    if removed.contains("removed p/a") { expect lists().lines()[1001].has("p/a/x") }
     if warning.exit_code == 0 { expect removed.contains("removed p/a") }
 
     // A scan that couldn't examine p/b, or the folder above it, has withdrawn its warning.
@@ -1238,7 +1200,7 @@ test "a later date binds once it's on a list, though that warn then fails" with 
     _ = warn_owner(1001)
     pass_days(4)
     warn_and_fail()
-    expect warning_lists()[1001][0] == "p/a goes on or after 2027-05-18"
+    expect lists().lines()[1001][0] == "p/a goes on or after 2027-05-18"
 
     in_scratch(top => top.remove("p/a/x"))
     check_p_a_goes_after(14)
@@ -1249,7 +1211,7 @@ test "a warn that fails starts no notice, and a shorter one still waits for its 
     with scenarios {
   with_two_owners(() => {
     warn_and_fail()
-    expect warning_lists()[1001][0] == "p/a goes on or after 2027-05-14"
+    expect lists().lines()[1001][0] == "p/a goes on or after 2027-05-14"
     expect statuses() == ["expired, not warned", "expired, not warned"]
 
     takes_back = each(false, true)

@@ -6,6 +6,7 @@ import sim
 import system { FileTime }
 import server/scenarios { CommandResult, main_host, move_clock, read_file, run_command, write_file }
 import ../main { with_disk }
+import ../readers { Lists }
 
 // ## Where a scene starts
 
@@ -141,3 +142,7 @@ pub fn tree() -> List<Text> {
 pub fn files_left() -> List<Text> {
   tree().filter(path => read_file("scratch/{path}") is not none)
 }
+
+pub fn lists() -> Lists { main_host().run_function(() => readers.read_lists()) }
+
+pub fn statuses() -> List<Text> { readers.statuses_in(purge("report")) }
