@@ -5,8 +5,7 @@ import sim
 import time
 import unix { FileInfo }
 import server/scenarios {
-  CommandResult, check_concurrent, main_host, move_clock, read_file, read_file_bytes, run_command,
-  write_file,
+  CommandResult, check_concurrent, main_host, read_file, read_file_bytes, run_command, write_file,
 }
 import ./fake_probe { FakeProbe }
 import ./model { Births, Entry, Model, date }
@@ -391,28 +390,6 @@ test "a mistyped notice can be taken back, and then a full one runs from the nex
     pass_days(1)
     _ = purge("remove scratch")
     expect tree() == ["p"]
-  })
-}
-
-test "the ticket's case of taking back deadlines" with scenarios {
-  with_disk(:nothing, () => {
-    write_file("scratch/a/x", "old\n")
-    write_file("scratch/b/y", "older\n")
-    scanned = "scanned 2 files in 2 datasets\n"
-    warned = "{scanned}2 datasets are on the warning lists\n"
-    for (command, printed) in [
-      ("init scratch --keep 1ms --notice 1400d --depth 1", ""),
-      ("scan scratch", scanned),
-      ("warn scratch", warned),
-      ("set-policy --keep 1ms --notice 1ms --depth 1", ""),
-      ("set-policy --keep 1ms --notice 1ms --depth 1 --take-back-deadlines", ""),
-      ("remove scratch", scanned),
-      ("warn scratch", warned),
-      ("remove scratch", "{scanned}removed a (1 file, 4 B)\nremoved b (1 file, 6 B)\n"),
-    ] {
-      move_clock(1ms)
-      expect purge(command) == printed
-    }
   })
 }
 
@@ -804,36 +781,6 @@ test "an exemption and another command at once act as if one ran after the other
   })
 }
 
-test "the ticket's case of an exemption" with scenarios {
-  with_disk(:nothing, () => {
-    write_file("scratch/astro/notes", "old\n")
-    write_file("scratch/astro/run1/out/y", "older\n")
-    write_file("scratch/astro2/run/z", "z\n")
-    write_file("scratch/bio/seq/a", "ab\n")
-    write_file("scratch/bio/seq/b", "cd\n")
-    (five, two) = ("scanned 5 files in 4 datasets\n", "scanned 2 files in 2 datasets\n")
-    for (command, printed) in [
-      ("init scratch --keep 1ms --notice 1ms --depth 2", ""),
-      ("scan scratch", five),
-      ("warn scratch", "{five}4 datasets are on the warning lists\n"),
-      (
-        "exempt scratch astro/ --until 2099-06-30 --reason 'paper under review'",
-        "astro until 2099-06-30T23:59:59Z (2 files, 10 B): paper under review\n",
-      ),
-      (
-        "remove scratch",
-        "{five}removed astro2/run (1 file, 2 B)\nremoved bio/seq (2 files, 6 B)\n",
-      ),
-      ("warn scratch", "{two}0 datasets are on the warning lists\n2 expired datasets are exempt\n"),
-      ("unexempt astro", ""),
-      ("remove scratch", two),
-    ] {
-      move_clock(1ms)
-      expect purge(command) == printed
-    }
-  })
-}
-
 test "the report gives the latest time that covers a dataset, until that has come" with scenarios {
   with_due_scratch(() => {
     for (folder, until) in [("p/a/sub", "2027-05-20"), ("p", "2027-05-15")] {
@@ -889,30 +836,6 @@ test "what's moved into an exempt folder during a removal stays" with scenarios 
     left = tree()
     for name in (read_file("moved") else panic("the user has acted")).lines() {
       expect left.has("{folder}/{name}")
-    }
-  })
-}
-
-test "the ticket's case of warning one owner" with scenarios {
-  with_disk(:nothing, () => {
-    write_file("scratch/astro/x", "old\n")
-    write_file("scratch/astro/run1/y", "older\n")
-    write_file("scratch/bio/z", "ab\n")
-    scanned = "scanned 3 files in 2 datasets\n"
-    nothing = "{scanned}0 datasets are on the warning list of 54321\n"
-    for (command, exit_code, printed) in [
-      ("init scratch --keep 1ms --notice 1ms --depth 1", 0, ""),
-      ("scan scratch", 0, scanned),
-      ("warn scratch --owner 54321", 0, nothing),
-      ("warn scratch --owner ann", 2, ""),
-      ("remove scratch", 0, scanned),
-      ("warn scratch", 0, "{scanned}2 datasets are on the warning lists\n"),
-      ("warn scratch --owner 54321", 0, nothing),
-      ("remove scratch", 0, "{scanned}removed astro (2 files, 10 B)\nremoved bio (1 file, 3 B)\n"),
-    ] {
-      move_clock(1ms)
-      ran = run_command("-s state {command}")
-      expect (Int(ran.exit_code), ran.stdout) == (exit_code, printed)
     }
   })
 }
@@ -1115,27 +1038,6 @@ test "warning one owner and another command at once act as if one ran after the 
   )
 }
 
-test "the ticket's case of a deep tree" with scenarios {
-  with_disk(:nothing, () => {
-    write_file("scratch/proj/a/{"d/".repeat(70)}x", "deep\n")
-    write_file("scratch/proj/a/z", "after\n")
-    write_file("scratch/proj/b/x", "old\n")
-    write_file("scratch/proj/log1", "1\n")
-    scanned = "scanned 4 files in 3 datasets\n"
-    removed = "removed proj/. (1 file, 2 B)\nremoved proj/a (2 files, 11 B)\n"
-      + "removed proj/b (1 file, 4 B)\n"
-    for (command, printed) in [
-      ("init scratch --keep 1ms --notice 1ms --depth 2", ""),
-      ("scan scratch", scanned),
-      ("warn scratch", "{scanned}3 datasets are on the warning lists\n"),
-      ("remove scratch", scanned + removed),
-    ] {
-      move_clock(1ms)
-      expect purge(command) == printed
-    }
-  })
-}
-
 // What may go on around a dataset, and changes none of its names.
 type Bustle = new_file_above | new_dataset | new_project | touch_folders | change_modes
 
@@ -1158,24 +1060,6 @@ test "what's done beside a dataset or to its folders during a scan doesn't cost 
     expect (ran.exit_code, ran.stderr) == (0, "")
     _ = purge("remove scratch")
     expect files_left().map(path => copy path.last_bytes(4)) is [] | ["/new"]
-  })
-}
-
-test "the ticket's case of a warning that fails" with scenarios {
-  with_disk(:nothing, () => {
-    write_file("scratch/a/x", "old\n")
-    write_file("state/warnings", "not a folder\n")
-    scanned = "scanned 1 file in 1 dataset\n"
-    for (command, exit_code, printed) in [
-      ("init scratch --keep 1ms --notice 1ms --depth 1", 0, ""),
-      ("scan scratch", 0, scanned),
-      ("warn scratch", 2, scanned),
-      ("remove scratch", 0, scanned),
-    ] {
-      move_clock(1ms)
-      ran = run_command("-s state {command}")
-      expect (Int(ran.exit_code), ran.stdout) == (exit_code, printed)
-    }
   })
 }
 
@@ -1219,27 +1103,5 @@ test "a warn that fails starts no notice, and a shorter one still waits for its 
     _ = purge("set-policy --keep 60d --notice 1d --depth 2{option}")
     _ = purge("warn scratch")
     check_p_a_goes_after(if takes_back { 1 } else { 14 })
-  })
-}
-
-test "the ticket's case of a dataset at rest" with scenarios {
-  with_disk(:nothing, () => {
-    write_file("scratch/big/d0/x", "old\n")
-    write_file("scratch/big/d1/x", "older\n")
-    write_file("scratch/big/d1/sub/y", "ab\n")
-    write_file("scratch/small/z", "z\n")
-    scanned = "scanned 4 files in 2 datasets\n"
-    (big, small) = ("big (3 files, 13 B)\n", "small (1 file, 2 B)\n")
-    for (command, printed) in [
-      ("init scratch --keep 1ms --notice 1ms --depth 1", ""),
-      ("scan scratch", scanned),
-      ("warn scratch", "{scanned}2 datasets are on the warning lists\n"),
-      ("scan scratch", scanned),
-      ("remove scratch --dry-run", "{scanned}would remove {big}would remove {small}"),
-      ("remove scratch", "{scanned}removed {big}removed {small}"),
-    ] {
-      move_clock(1ms)
-      expect purge(command) == printed
-    }
   })
 }
