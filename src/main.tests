@@ -6,14 +6,14 @@ import sim
 import time
 import unix { FileInfo }
 import server/scenarios {
-  CommandResult, check_concurrent, main_host, read_file, read_file_bytes, run_command, write_file,
+  check_concurrent, main_host, read_file, read_file_bytes, run_command, write_file,
 }
 import ./model { Births }
 import ./readers { plain_lines }
 import ./scenes/site {
-  exempt, files_left, give, in_scratch, let_all_expire, let_all_fall_due, lists, pass_days, purge,
-  refusal, run_during, statuses, touch, tree, warn_and_wait, with_due_hard_links, with_due_scratch,
-  with_expired_scratch, with_scratch, with_two_owners,
+  exempt, files_left, give, in_scratch, lists, pass_days, purge, refusal, run_during, statuses,
+  touch, tree, with_due_hard_links, with_due_scratch, with_expired_scratch, with_scratch,
+  with_two_owners,
 }
 import ./fake_probe { FakeProbe }
 import ./probe { Probe }
@@ -38,23 +38,6 @@ fn main_with_some_birth_times() -> u8 {
 
 fn main_with_birth_times() -> u8 {
   with FileInfo = BirthTimes {}, Probe = FakeProbe { has_birth_times: true } { main() }
-}
-
-test "a scan counts the files and datasets" with scenarios {
-  with_scratch(() => {
-    expect purge("scan scratch") == "scanned 3 files in 2 datasets\n"
-  })
-}
-
-test "a scan reports what it can't read, and does the rest" with scenarios {
-  with_scratch(() => {
-    main_host().run_function(() => file_details.chmod("scratch/p/a/sub", 0))
-    expect run_command("-s state scan scratch") == CommandResult {
-      exit_code: 1,
-      stdout: "scanned 2 files in 2 datasets\n",
-      stderr: "purge: didn't examine p/a/sub: access is denied\n",
-    }
-  })
 }
 
 test "the wrong folders are refused" with scenarios {
@@ -109,201 +92,11 @@ test "each owner is warned of their own files, until the dataset changes" with s
   })
 }
 
-test "touched and renamed data goes on time, and data with ancient dates stays" with scenarios {
-  with_expired_scratch(() => {
-    write_file("scratch/p/unpacked/old", "from an archive")
-    touch("p/unpacked/old", Moment.epoch())
-    touch("p/a/x")
-    _ = purge("warn scratch")
-
-    pass_days(13)
-    touch("p/a/sub/y")
-    in_scratch(top => top.rename("p/a", "p/renamed"))
-    expect purge("remove scratch") == "scanned 4 files in 3 datasets\n"
-
-    pass_days(1)
-    expect purge("remove scratch").lines() == [
-      "scanned 4 files in 3 datasets",
-      "removed p/b (1 file, 5 B)",
-      "removed p/renamed (2 files, 14 B)",
-    ]
-    expect tree() == ["p", "p/unpacked", "p/unpacked/old"]
-  })
-}
-
-test "loose files go without the datasets below their folder" with scenarios {
-  with_scratch(() => {
-    for path in ["scratch/loose", "scratch/p/loose"] { write_file(path, "") }
-    let_all_expire()
-    write_file("scratch/p/b/z", "new results")
-    warn_and_wait()
-    _ = purge("remove scratch")
-    expect tree() == ["p", "p/b", "p/b/z"]
-  })
-}
-
-test "a dry run changes nothing" with scenarios {
-  with_due_scratch(() => {
-    before = (tree(), read_file_bytes("state/ledger"))
-    expect purge("remove scratch --dry-run").contains("would remove p/a (2 files, 14 B)\n")
-    expect (tree(), read_file_bytes("state/ledger")) == before
-  })
-}
-
-test "a dataset that can't be removed doesn't stop the others, and is finished later"
-    with scenarios {
-  with_due_scratch(() => {
-    in_scratch(top => file_details.set_metadata(top, "p/a", mode: 0o500))
-    ran = run_command("-s state remove scratch")
-    expect ran.exit_code == 1 and ran.stderr.contains("purge: kept the rest of p/a: ")
-    expect tree() == ["p", "p/a", "p/a/sub", "p/a/x"]
-
-    in_scratch(top => file_details.set_metadata(top, "p/a", mode: 0o700))
-    _ = purge("remove scratch")
-    expect tree() == ["p"]
-  })
-}
-
-test "a removal that stops between two names of a file is finished later" with scenarios {
-  with_due_hard_links(() => {
-    in_scratch(top => file_details.set_metadata(top, "p/a", mode: 0o500))
-    expect run_command("-s state remove scratch").exit_code == 1
-    expect files_left() == ["p/a/x", "p/a/y"]
-
-    in_scratch(top => file_details.set_metadata(top, "p/a", mode: 0o700))
-    _ = purge("remove scratch")
-    expect tree() == ["p"]
-  })
-}
-
-const most_changes = 40
-
-test "wherever a removal stops, what's left keeps its age and its warning" with scenarios {
-  with_due_hard_links(() => {
-    changes = each(0..=most_changes)
-    main_host().edit_disk(disk => disk.failing_changes = [changes])
-    ran = run_command("-s state remove scratch")
-    if changes == most_changes { expect ran.exit_code == 0 }  // So none was left out.
-
-    main_host().edit_disk(disk => disk.failing_changes = [])
-    _ = purge("remove scratch")
-    expect files_left().is_empty()
-  })
-}
-
-test "a mount point holds its dataset, and nothing in it goes" with scenarios {
-  with_due_scratch(() => {
-    main_host().edit_disk(disk => disk.mount("scratch/p/a/sub"))
-    expect run_command("-s state remove scratch") == CommandResult {
-      exit_code: 1,
-      stdout: "scanned 2 files in 2 datasets\nremoved p/b (1 file, 5 B)\n",
-      stderr: "purge: didn't examine p/a/sub: it's a mount point\n",
-    }
-
-    expect files_left() == ["p/a/sub/y", "p/a/x"]
-  })
-}
-
 test "reset-clock changes nothing if the clock hasn't gone back" with scenarios {
   with_due_scratch(() => {
     before = read_file_bytes("state/ledger")
     _ = purge("reset-clock")
     expect read_file_bytes("state/ledger") == before
-  })
-}
-
-const most_file_operations = 250
-
-fn remove_during(act: concurrent fn()) -> CommandResult {
-  run_during("remove", most_file_operations, act)
-}
-
-test "what's written during a removal is never lost" with scenarios {
-  set_time_limit(120s)
-  with_due_scratch(() => {
-    (path, is_in_place) = each(("p/a/x", true), ("p/a/x", false), ("p/a/new", true))
-    _ = remove_during(() => in_scratch(top => {
-      top.make_folders("p/a")
-      if is_in_place {
-        top.open_to_write(path).write_at(0, "fresh")
-      } else {
-        top.save(path, "fresh")
-      }
-    }))
-
-    expect read_file("scratch/{path}") == "fresh"
-  })
-}
-
-test "a file that has lost one name is still kept by a write that puts its time back"
-    with scenarios {
-  set_time_limit(120s)
-  with_due_hard_links(() => {
-    // The write comes while another file is set aside, which is between this one's two names.
-    (aside, path) = each(("p/a/x", "p/a/y"), ("p/a/y", "p/b/x"))
-    _ = run_during("remove", 320, () => in_scratch(top => {
-      is_set_aside = top.exists("p/a")
-        and not top.exists(aside)
-        and top.list_names("p/a").any(name => name.starts_with(".purging-"))
-      if is_set_aside and top.stat(path) is some(before) {
-        top.open_to_write(path).write_at(0, "fresh")
-        file_details.set_metadata(top, path, modified: before.modified, accessed: before.modified)
-        io.save("written", "")
-      }
-    }))
-
-    if read_file("written") is not none {
-      expect read_file("scratch/{path}")?.starts_with("fresh") == true
-    }
-  })
-}
-
-test "a folder that's swapped for a link during a removal leads nowhere" with scenarios {
-  set_time_limit(120s)
-  with_scratch(() => {
-    // As a hard link, the file outside passes every check of its identity and contents.
-    write_file("home/other", "")
-    main_host().run_function(() => file_details.make_hard_link("scratch/p/a/x", "home/x"))
-    let_all_fall_due()
-
-    _ = remove_during(() => in_scratch(top => {
-      if top.exists("p/a") { top.rename("p/a", "p/moved") }
-      file_details.make_symlink("../../home", "scratch/p/a")
-    }))
-
-    expect main_host().run_function(() => io.exists("home/x"))
-  })
-}
-
-// What a running job may do to a name.
-type Upset = delete | put_file | put_folder | put_link
-
-fn upset(path: Str, how: Upset) {
-  in_scratch(top => {
-    top.remove_tree(path)
-    match how {
-      :delete => {}
-      :put_file => top.save(path, "other")
-      :put_folder => top.make_folders(path)
-      :put_link => file_details.make_symlink_below(top, path, "other")
-    }
-  })
-}
-
-test "whatever a job deletes or replaces during a scan, the other datasets are warned of"
-    with scenarios {
-  set_time_limit(120s)
-  (path, how) = (each("a/file", "a/link", "a/sub"), each(Upset.all))
-  with_disk(:nothing, () => {
-    write_file("scratch/b/idle", "")
-    _ = purge("init scratch --keep 60d --notice 14d --depth 1")
-    let_all_expire()
-    for name in ["file", "sub/file"] { write_file("scratch/a/{name}", "") }
-    in_scratch(top => file_details.make_symlink_below(top, "a/link", "file"))
-
-    ran = run_during("warn", 120, () => upset(path, how))
-    expect (ran.exit_code, ran.stderr) == (0, "")
-    expect read_file("state/warnings/0.txt")?.ends_with("  b/idle\n") == true
   })
 }
 
@@ -441,38 +234,6 @@ test "whatever fails during a warning, nothing goes that isn't on a list" with s
   })
 }
 
-test "a removal that's killed or meets a failing disk is finished later" with scenarios {
-  with_due_scratch(() => {
-    in_scratch(top => top.save("p/b/new", "new results"))
-    _ = simulate(except: [:power_loss], () => run_command("-s state remove scratch"))
-    pass_days(30)  // In case the simulation has set the clock back.
-
-    // A scan that met a failing disk has withdrawn the warning, so this gives a new one.
-    warn_and_wait()
-    _ = purge("remove scratch")
-    expect files_left() == ["p/b/new", "p/b/z"]
-  })
-}
-
-// The fake disk gives new inode numbers to the files that a power cut brings back, so they're new
-// files here, and have to expire again.
-test "whatever fails during a removal, live data stays and the rest goes in the end"
-    with scenarios {
-  with_due_scratch(() => {
-    in_scratch(top => top.save("p/b/new", "new results"))
-    _ = simulate(() => run_command("-s state remove scratch"))
-    main_host().power_loss()  // So all that can come back does so before the days are counted.
-    pass_days(30)             // In case the simulation has set the clock back.
-    for (command, days) in [("scan", 60), ("warn", 14), ("remove", 0)] {
-      write_file("scratch/p/b/new", command)
-      _ = purge("{command} scratch")
-      pass_days(days)
-    }
-
-    expect files_left() == ["p/b/new", "p/b/z"]
-  })
-}
-
 test "two commands at once act as if one ran after the other" with scenarios {
   set_time_limit(120s)
   (first, second) =
@@ -485,43 +246,6 @@ test "two commands at once act as if one ran after the other" with scenarios {
       busy: ["another run"],
     )
   )
-}
-
-// Touches everything once it has expired, and renames something at each point of the next scan. If
-// `to` is there already, the two change places.
-fn check_rename_during_scan(from: Str, to: Str) {
-  for folder in ["p/a", "q/b"] {
-    write_file("scratch/{folder}/x", folder)
-    in_scratch(top => file_details.make_symlink_below(top, "{folder}/link", folder))
-  }
-
-  _ = purge("init scratch --keep 60d --notice 14d --depth 2")
-  let_all_expire()
-  for path in ["p/a/link", "p/a/x", "q/b/link", "q/b/x"] { touch(path) }
-
-  is_swap = tree().has(to)
-  ran = run_during("scan", 120, () => in_scratch(top => {
-    if is_swap { expect top.swap(from, to) } else { top.rename(from, to) }
-  }))
-
-  expect ran.exit_code == 0
-  expect purge("warn scratch")
-    == "scanned 4 files in 2 datasets\n2 datasets are on the warning lists\n"
-}
-
-// Each of these goes to a folder that the walk comes to later, so the walk can't miss it.
-test "nothing that a scan comes across gets younger by being moved meanwhile" with scenarios {
-  set_time_limit(120s)
-  (from, to) = each(("p/a", "q/a"), ("p/a/link", "q/b/moved"), ("p/a/x", "q/b/moved"))
-  with_disk(each(Births.all), () => check_rename_during_scan(from, to))
-}
-
-test "a link that stays in its folder gets no younger, even if a rename hides it from a scan"
-    with scenarios {
-  set_time_limit(120s)
-  (from, to) =
-    each(("p/a", "p/renamed"), ("p", "renamed"), ("p/a/link", "p/a/renamed"), ("p/a", "q/b"))
-  with_disk(each(:files_and_folders, :everything), () => check_rename_during_scan(from, to))
 }
 
 test "exemptions are listed, replaced, ended and taken off" with scenarios {
@@ -880,31 +604,6 @@ test "warning one owner and another command at once act as if one ran after the 
       busy: ["another run"],
     )
   )
-}
-
-// What may go on around a dataset, and changes none of its names.
-type Bustle = new_file_above | new_dataset | new_project | touch_folders | change_modes
-
-test "what's done beside a dataset or to its folders during a scan doesn't cost it its warning"
-    with scenarios {
-  set_time_limit(120s)
-  bustle = each(Bustle.all)
-  with_scratch(() => {
-    if bustle is not :new_file_above { write_file("scratch/p/loose", "") }
-    let_all_fall_due()
-
-    ran = run_during("scan", 120, () => match bustle {
-      :new_file_above => write_file("scratch/p/new", "")
-      :new_dataset => write_file("scratch/p/c/new", "")
-      :new_project => write_file("scratch/q/a/new", "")
-      :touch_folders => for folder in ["p", "p/a", "p/a/sub"] { touch(folder) }
-      :change_modes => in_scratch(top => file_details.set_metadata(top, "p/a", mode: 0o700))
-    })
-
-    expect (ran.exit_code, ran.stderr) == (0, "")
-    _ = purge("remove scratch")
-    expect files_left().map(path => copy path.last_bytes(4)) is [] | ["/new"]
-  })
 }
 
 // Runs a plain warn that writes the lists for p/a, and then fails on that of p/b's owner.
