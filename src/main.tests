@@ -1,19 +1,14 @@
 // These tests run the real main on a simulated machine.
 import file_details
 import io
-import random
-import sim
-import time
 import unix { FileInfo }
 import server/scenarios {
   check_concurrent, main_host, read_file, read_file_bytes, run_command, write_file,
 }
 import ./model { Births }
-import ./readers { plain_lines }
 import ./scenes/site {
-  exempt, files_left, give, in_scratch, lists, pass_days, purge, refusal, run_during, statuses,
-  touch, tree, with_due_hard_links, with_due_scratch, with_expired_scratch, with_scratch,
-  with_two_owners,
+  exempt, files_left, in_scratch, pass_days, purge, refusal, run_during, statuses, touch, tree,
+  with_due_hard_links, with_due_scratch, with_expired_scratch, with_scratch, with_two_owners,
 }
 import ./fake_probe { FakeProbe }
 import ./probe { Probe }
@@ -68,27 +63,6 @@ test "a damaged ledger is refused" (position: u16, is_cut: Bool) with scenarios 
     write_file("state/ledger", saved)
     expect run_command("-s state scan scratch")
       == refusal("the ledger is damaged, or is from a newer version")
-  })
-}
-
-test "each owner is warned of their own files, until the dataset changes" with scenarios {
-  with_expired_scratch(() => {
-    main_host().run_function(() => file_details.chown("scratch/p/a/x", 1001, none))
-    expect purge("warn scratch").ends_with("2 datasets are on the warning lists\n")
-    expect read_file("state/warnings/1001.txt") == """
-      These files of yours in /here/scratch are going to be removed.
-      Nothing in their datasets has changed its contents for 60 days.
-      Touching or renaming them won't keep them. Copy what you need to other storage.
-
-      p/a goes on or after 2027-05-14T09:00:00Z
-        p/a/x
-
-      """
-    expect read_file("state/warnings/0.txt")?.contains("p/a/x") == false
-
-    write_file("scratch/p/a/sub/y", "new results")
-    expect purge("warn scratch").ends_with("1 dataset is on the warning lists\n")
-    expect read_file("state/warnings/1001.txt") is none
   })
 }
 
@@ -149,58 +123,6 @@ test "weekly touching is reported, but not real work or renaming" with scenarios
   })
 }
 
-test "a shorter notice doesn't cut short a warning that was already given" with scenarios {
-  with_expired_scratch(() => {
-    _ = purge("warn scratch")
-    pass_days(7)
-    _ = purge("set-policy --keep 60d --notice 1d --depth 2")
-    expect not purge("remove scratch").contains("removed")
-
-    _ = purge("warn scratch")
-    pass_days(6)
-    expect not purge("remove scratch").contains("removed")
-    pass_days(1)
-    _ = purge("remove scratch")
-    expect tree() == ["p"]
-  })
-}
-
-test "a mistyped notice can be taken back, and then a full one runs from the next warning"
-    with scenarios {
-  with_expired_scratch(() => {
-    terms = "--keep 60d --notice 14d --depth 2"
-    _ = purge("set-policy --keep 60d --notice 1400d --depth 2")
-    _ = purge("warn scratch")
-    if each(false, true) { _ = purge("set-policy {terms}") }
-    expect purge("set-policy {terms} --take-back-deadlines") == ""
-
-    pass_days(20)
-    expect purge("remove scratch") == "scanned 3 files in 2 datasets\n"
-    _ = purge("warn scratch")
-    expect read_file("state/warnings/0.txt")?.contains("p/a goes on or after 2027-06-03") == true
-    pass_days(13)
-    expect purge("remove scratch") == "scanned 3 files in 2 datasets\n"
-    pass_days(1)
-    _ = purge("remove scratch")
-    expect tree() == ["p"]
-  })
-}
-
-test "no other command takes back deadlines" with scenarios {
-  with_due_scratch(() => {
-    command = each(
-      "init scratch --keep 1d --notice 1d --depth 1",
-      "scan scratch",
-      "warn scratch",
-      "remove scratch",
-      "report",
-      "reset-clock",
-    )
-    ran = run_command("-s state {command} --take-back-deadlines")
-    expect ran.exit_code == 2 and ran.stderr.contains("--take-back-deadlines")
-  })
-}
-
 test "a clock that has gone back is refused, until it's confirmed" with scenarios {
   with_expired_scratch(() => {
     write_file("scratch/p/b/z", "new results")
@@ -216,21 +138,6 @@ test "a clock that has gone back is refused, until it's confirmed" with scenario
       "p/a          2  14 B  2027-03-01T09:00:00Z  warned, goes 2027-05-14T09:00:00Z",
       "p/b          1  11 B  2027-04-30T09:00:00Z  expires 2027-06-29T09:00:00Z",
     ]
-  })
-}
-
-test "whatever fails during a warning, nothing goes that isn't on a list" with scenarios {
-  with_expired_scratch(() => {
-    pass_days(30)  // So the data has still expired if the simulation sets the clock back.
-    warning = simulate(() => run_command("-s state warn scratch"))
-    main_host().power_loss()
-    pass_days(14)
-    was_removed = purge("remove scratch").contains("removed p/a")
-    if was_removed {
-      expect read_file("state/warnings/0.txt")?.contains("  p/a/x\n") == true
-    }
-
-    if warning.exit_code == 0 { expect was_removed }
   })
 }
 
@@ -408,190 +315,6 @@ test "what's moved into an exempt folder during a removal stays" with scenarios 
   })
 }
 
-// Warns one owner, and returns what's printed after the scan's line.
-fn warn_owner(owner: Int) -> List<Text> { plain_lines(purge("warn scratch --owner {owner}"))[1..] }
-
-test "one owner gets the usual list, and just their data goes" with scenarios {
-  with_two_owners(() => {
-    expect warn_owner(1001) == ["1 dataset is on the warning list of 1001"]
-    expect lists().files.keys() == ["1001.txt"]
-    list = read_file("state/warnings/1001.txt")
-
-    if each(false, true) {
-      _ = purge("warn scratch")
-      expect read_file("state/warnings/1001.txt") == list
-    } else {
-      pass_days(13)
-      expect purge("remove scratch") == "scanned 3 files in 2 datasets\n"
-      pass_days(1)
-      _ = purge("remove scratch")
-      expect files_left() == ["p/b/z"]
-    }
-  })
-}
-
-test "an owner with nothing to be warned of loses their list, and nobody else does" with scenarios {
-  with_two_owners(() => {
-    _ = purge("warn scratch")
-    other = lists().lines()[1002]
-    for path in ["p/a/x", "p/b/z"] { write_file("scratch/{path}", "new results") }
-    expect warn_owner(1001) == ["0 datasets are on the warning list of 1001"]
-    expect lists().lines() == Map.of_pairs([(1002, other)])
-  })
-}
-
-test "a shared dataset stays until each owner has had a full notice" with scenarios {
-  with_two_owners(() => {
-    give("p/a/x", 1002)
-    expect warn_owner(1001) == ["1 dataset is on the warning list of 1001"]
-    expect lists().lines()[1001] == ["p/a goes on or after 2027-05-14", "p/a/sub/y"]
-    expect statuses() == ["expired, not warned", "expired, not warned"]
-
-    pass_days(14)
-    expect purge("remove scratch") == "scanned 3 files in 2 datasets\n"
-    expect warn_owner(1002) == ["2 datasets are on the warning list of 1002"]
-    pass_days(13)
-    expect purge("remove scratch") == "scanned 3 files in 2 datasets\n"
-    pass_days(1)
-    _ = purge("remove scratch")
-    expect tree() == ["p"]
-  })
-}
-
-test "warning one owner counts just their exempt datasets, and names no exemption" with scenarios {
-  with_two_owners(() => {
-    give("p/a/x", 0)  // The dataset counts for 0 too, though that file is outside the folder.
-    in_scratch(top => top.make_folders("empty"))
-    for folder in ["p/a/sub", "empty"] { _ = exempt(folder) }
-    owner = each(0, 1001)
-    expect warn_owner(owner)
-      == ["0 datasets are on the warning list of {owner}", "1 expired dataset is exempt"]
-    expect warn_owner(1002) == ["1 dataset is on the warning list of 1002"]
-  })
-}
-
-test "an owner is a whole number that fits in 32 bits, and a refusal changes nothing"
-    with scenarios {
-  with_two_owners(() => {
-    before = read_file_bytes("state/ledger")
-    for owner in [
-      "", "ann", "-1", "-0", "+1001", "1001.0", "1e3", "0x10", "1,001", " 1001", "4294967296",
-      "18446744073709552617",
-    ] {
-      expect run_command("-s state warn scratch '--owner={owner}'")
-        == refusal("--owner must be a whole number from 0 to 4294967295")
-    }
-
-    for command in [
-      "warn scratch --owner",
-      "scan scratch --owner 1001",
-      "remove scratch --owner 1001",
-    ] {
-      expect run_command("-s state {command}").exit_code == 2
-    }
-
-    expect read_file_bytes("state/ledger") == before and lists().files.is_empty()
-    expect warn_owner(4_294_967_295) == ["0 datasets are on the warning list of 4294967295"]
-    expect purge("warn scratch --owner 01001").ends_with("is on the warning list of 1001\n")
-  })
-}
-
-// Runs a warn that's killed, or whose disk fails, at a drawn point. It may finish before that.
-fn interrupt_warning(option: Str, edit rng: random.Rng) {
-  command = "-s state warn scratch{option}"
-  if rng.chance(0.5) {
-    operation = rng.between(60, 160)
-    _ = sim.pause_at_file_operation(
-      operation,
-      1m,
-      () => run_command(command),
-      caller => sim.kill(caller),
-    )
-  } else {
-    changes = rng.below(30)
-    main_host().edit_disk(disk => disk.failing_changes = [changes])
-    _ = run_command(command)
-    main_host().edit_disk(disk => disk.failing_changes = [])
-  }
-}
-
-// This knows nothing of how dates are worked out. It only remembers the latest that was given.
-fn check_no_date_comes_forward(seed: u64, has_interruptions: Bool = false) {
-  var rng = random.new(seed), given = Map<Text, Text>(), read = Map<(Int, Text), Text>()
-  for dataset in ["a", "b", "c"] {
-    for owner in users.owners {
-      write_file("scratch/{dataset}/{owner}", "")
-      give("{dataset}/{owner}", owner)
-    }
-  }
-
-  _ = purge("init scratch --keep 1d --notice 5d --depth 1")
-  for _ in 0..30 {
-    pass_days(1)
-    if rng.chance(0.1) {
-      _ = purge("set-policy --keep 1d --notice {rng.between(1, 9)}d --depth 1")
-    }
-
-    option = if rng.chance(0.1) { "" } else { " --owner {rng.choice(users.owners) else 0}" }
-    if rng.chance(0.5) { _ = purge("warn scratch{option}") }
-    if has_interruptions and rng.chance(0.3) {
-      interrupt_warning(if rng.chance(0.5) { "" } else { option }, edit rng)
-    }
-
-    for (owner, dataset), deadline in lists().dates() {
-      expect deadline >= (read.get((owner, dataset)) else "")
-      read[(owner, dataset)] = deadline
-      given[dataset] = max(deadline, given.get(dataset) else "")
-    }
-
-    if rng.chance(0.3) and rng.choice(files_left()) is some(path) {
-      in_scratch(top => top.remove(path))
-    }
-
-    before = files_left()
-    _ = purge("remove scratch")
-    now = main_host().run_function(() => time.Timestamp.of(Clock.now().round_down(1s)).text())
-    for path in before.filter(path => not files_left().has(path)) {
-      (dataset, owner) = (path[..1], path[2..].to_int() else panic("it's named for its owner"))
-      expect read.has((owner, copy dataset)) and now >= given[dataset]
-    }
-  }
-}
-
-test "no shared dataset goes before a date that any of its owners was given" (seed: u64)
-    with scenarios {
-  set_time_limit(120s)
-  with_disk(:nothing, () => check_no_date_comes_forward(seed))
-}
-
-test "no dataset goes before a date on a list, however that warn ended" (seed: u64) with scenarios {
-  set_time_limit(120s)
-  with_disk(:nothing, () => check_no_date_comes_forward(seed, has_interruptions: true))
-}
-
-test "whatever fails while one owner is warned, the others' lists and notices stand"
-    with scenarios {
-  with_two_owners(() => {
-    _ = warn_owner(1002)
-    others = lists().except(1001)
-    pass_days(30)  // In case the simulation sets the clock back.
-    warning = simulate(() => run_command("-s state warn scratch --owner 1001"))
-    main_host().power_loss()
-    expect lists().except(1001) == others
-    was_other_examined = plain_lines(purge("report")).any(row => {
-      row.starts_with("p/b ") and not row.ends_with("held, not fully examined")
-    })
-
-    pass_days(14)
-    removed = purge("remove scratch")
-    if removed.contains("removed p/a") { expect lists().lines()[1001].has("p/a/x") }
-    if warning.exit_code == 0 { expect removed.contains("removed p/a") }
-
-    // A scan that couldn't examine p/b, or the folder above it, has withdrawn its warning.
-    expect removed.contains("removed p/b") == was_other_examined
-  })
-}
-
 test "warning one owner and another command at once act as if one ran after the other"
     with scenarios {
   set_time_limit(120s)
@@ -604,47 +327,4 @@ test "warning one owner and another command at once act as if one ran after the 
       busy: ["another run"],
     )
   )
-}
-
-// Runs a plain warn that writes the lists for p/a, and then fails on that of p/b's owner.
-fn warn_and_fail() {
-  give("p/b/z", 1004)
-  write_file("state/warnings/1004.txt/in-the-way", "")
-  expect run_command("-s state warn scratch").exit_code == 2
-  main_host().run_function(() => io.remove_tree("state/warnings/1004.txt"))
-}
-
-fn check_p_a_goes_after(days: Int) {
-  pass_days(days - 1)
-  expect not purge("remove scratch").contains("removed p/a")
-  pass_days(1)
-  expect purge("remove scratch").contains("removed p/a")
-}
-
-test "a later date binds once it's on a list, though that warn then fails" with scenarios {
-  with_two_owners(() => {
-    give("p/a/x", 1003)
-    _ = warn_owner(1001)
-    pass_days(4)
-    warn_and_fail()
-    expect lists().lines()[1001][0] == "p/a goes on or after 2027-05-18"
-
-    in_scratch(top => top.remove("p/a/x"))
-    check_p_a_goes_after(14)
-  })
-}
-
-test "a warn that fails starts no notice, and a shorter one still waits for its date"
-    with scenarios {
-  with_two_owners(() => {
-    warn_and_fail()
-    expect lists().lines()[1001][0] == "p/a goes on or after 2027-05-14"
-    expect statuses() == ["expired, not warned", "expired, not warned"]
-
-    takes_back = each(false, true)
-    option = if takes_back { " --take-back-deadlines" } else { "" }
-    _ = purge("set-policy --keep 60d --notice 1d --depth 2{option}")
-    _ = purge("warn scratch")
-    check_p_a_goes_after(if takes_back { 1 } else { 14 })
-  })
 }

@@ -6,7 +6,7 @@ import sim
 import system { FileTime }
 import server/scenarios { CommandResult, main_host, move_clock, read_file, run_command, write_file }
 import ../main { with_disk }
-import ../readers { Lists }
+import ../readers { Lists, plain_lines }
 
 // ## Where a scene starts
 
@@ -90,6 +90,11 @@ pub fn purge(command: Str) -> Text {
 
 pub fn refusal(message: Str) -> CommandResult {
   CommandResult { exit_code: 2, stderr: "purge: {message}\n" }
+}
+
+// Warns one owner, and returns what's printed after the scan's line.
+pub fn warn_owner(owner: Int) -> List<Text> {
+  plain_lines(purge("warn scratch --owner {owner}"))[1..]
 }
 
 // Exempts a folder until the end of a day, and returns the line that's printed.
