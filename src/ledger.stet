@@ -3,10 +3,12 @@ import bytes { Bytes }
 import ./aging
 import ./audience { Audience }
 import ./datasets { Dataset, Records }
+import ./deadlines { Deadlines }
 import ./exemptions { Exemption, Exemptions }
 import ./history { Inode, Reading, Sighting, Stamp }
 import ./membership
 import ./notices
+import ./older_ledgers { LedgerV1 }
 import ./policy { Policy }
 import ./survey { Survey }
 import ./sweeps { Sweeps }
@@ -22,11 +24,8 @@ pub type Ledger {
   pub readonly datasets: List<Dataset> = [],
   // By the dataset's name at the time.
   pub readonly sweeps: Map<Text, Sweeps> = Map(),
-  // The last deadline that was given, and not taken back. No new notice ends before it, even on
-  // shorter terms.
-  promised: Moment = Moment.epoch(),
-  // The longest notice period that such a deadline was given under.
-  longest_notice: Duration = 0s,
+  // The deadlines that were given, and not taken back.
+  given: Deadlines = Deadlines {},
   pub readonly exemptions: Exemptions = Map(),
   // The folders whose exemption has been in force, or been taken off, since the latest scan ended.
   // Warned data may have been moved into them, so the next scan withdraws the warnings there.
@@ -46,14 +45,32 @@ pub type Ledger {
   }
   claim every method except [set_policy] { @policy == old @policy }
   claim every method except [reset_clock, take_back_deadlines] {
-    @promised >= old @promised and @longest_notice >= old @longest_notice
+    @given.covers(old @given.last, old @given.longest_notice)
   }
   claim every method except [exempt, unexempt] { @exemptions == old @exemptions }
   claim every method except [record_scan] {
     every folder in old @sheltered { @sheltered.has(folder) }
   }
 
-pub Ledger is Bytes { is_saved = true }
+pub Ledger is Bytes {
+  is_saved = true
+  version = 2
+
+  fn upgrade(take old: LedgerV1) -> Ledger {
+    Ledger {
+      scratch: old.scratch,
+      policy: old.policy,
+      updated: old.updated,
+      records: old.records,
+      datasets: old.datasets,
+      sweeps: old.sweeps,
+      given: Deadlines { last: old.promised, longest_notice: old.longest_notice },
+      exemptions: old.exemptions,
+      sheltered: old.sheltered,
+      last_seen: old.last_seen,
+    }
+  }
+}
 
 pub fn Ledger.new(scratch: Str, policy: Policy, now: Moment) -> Ledger {
   Ledger { scratch, policy, updated: now }
@@ -169,9 +186,9 @@ pub fn Ledger.is_listed(self, dataset: Dataset) -> Bool {
 
 // When a notice that's given at `now` starts to count.
 pub fn Ledger.notice_start(self, now: Moment) -> Moment {
-  claim result >= now and result + @policy.notice >= @promised
+  claim result >= now and result + @policy.notice >= @given.last
 
-  max(now, @promised - @policy.notice)
+  max(now, @given.last - @policy.notice)
 }
 
 // The deadline that the audience's lists give for a dataset. A new notice begins once its list is
@@ -183,7 +200,7 @@ pub fn Ledger.listed_deadline(self, dataset: Dataset, audience: Audience) -> Mom
     if member.warned is some(warned) {
       result >= warned + @policy.notice
     } else if dataset.is_at_rest and audience.owns(member, @records) {
-      result >= @promised
+      result >= @given.last
     }
   }
 
@@ -203,8 +220,7 @@ pub fn Ledger.listed_deadline(self, dataset: Dataset, audience: Audience) -> Mom
 pub spec fn Ledger.is_bound_by_lists(self, audience: Audience) -> Bool {
   every dataset in @datasets {
     if @is_listed(dataset) and audience.is_told_of_any(dataset, @records) {
-      @promised >= @listed_deadline(dataset, audience)
-        and @longest_notice >= @policy.notice
+      @given.covers(@listed_deadline(dataset, audience), @policy.notice)
         and every member in dataset.members {
           if member.warned is some(warned) {
             warned + @policy.notice >= @listed_deadline(dataset, audience)
@@ -230,7 +246,8 @@ pub fn Ledger.promise_listed_dates(edit self, audience: Audience) {
     before.is_at_rest or @datasets[index].has_no_new_date(before)
   }
 
-  @promise_deadlines()  // A ledger from an earlier version hasn't done so yet.
+  // A ledger from an earlier version hasn't done so yet.
+  @given.add_running_notices(@datasets, @policy.notice)
   start = @notice_start(@updated)
   for edit dataset in @datasets {
     if dataset.has_expired(@records, @policy, @updated)
@@ -248,21 +265,20 @@ pub fn Ledger.promise_listed_dates(edit self, audience: Audience) {
 
   prove every dataset in @datasets {
     (dataset.last_warning(audience, @records, start) else start) + @policy.notice
-      <= max(@promised, start + @policy.notice)
+      <= max(@given.last, start + @policy.notice)
   }
 
   for at, dataset in @datasets {
     invariant @notice_start(@updated) == start
     invariant every done in @datasets[..at] {
       if @is_listed(done) and audience.is_told_of_any(done, @records) {
-        @promised >= (done.last_warning(audience, @records, start) else start) + @policy.notice
-          and @longest_notice >= @policy.notice
+        @given.last >= (done.last_warning(audience, @records, start) else start) + @policy.notice
+          and @given.longest_notice >= @policy.notice
       }
     }
 
     if @is_listed(dataset) and audience.is_told_of_any(dataset, @records) {
-      @promised = max(@promised, @listed_deadline(dataset, audience))
-      @longest_notice = max(@longest_notice, @policy.notice)
+      @given.add(dataset.last_warning(audience, @records, start) else start, @policy.notice)
     }
   }
 }
@@ -318,12 +334,12 @@ pub fn Ledger.record_warnings(edit self, now: Moment, audience: Audience = :ever
   claim every index, before in old @datasets {
     every at, member in @datasets[index].members {
       if before.members[at].warned is none and member.warned is some(warned) {
-        warned + @policy.notice >= old @promised
+        warned + @policy.notice >= old @given.last
       }
     }
   }
 
-  claim @has_promised(@datasets, @policy)
+  claim @given.covers_running_notices(@datasets, @policy.notice)
 
   start = @notice_start(now)
   for edit dataset in @datasets {
@@ -334,33 +350,8 @@ pub fn Ledger.record_warnings(edit self, now: Moment, audience: Audience = :ever
     }
   }
 
-  @promise_deadlines()
+  @given.add_running_notices(@datasets, @policy.notice)
   @updated = now
-}
-
-// Remembers the deadlines of the warnings that stand, since those may yet be withdrawn.
-fn Ledger.promise_deadlines(edit self) {
-  claim @has_promised(@datasets, @policy)
-  claim identical(self, Ledger { ..old self, promised: @promised, longest_notice: @longest_notice })
-
-  for dataset in @datasets {
-    for member in dataset.members {
-      warned = member.warned else continue
-      @promised = max(@promised, warned + @policy.notice)
-      @longest_notice = max(@longest_notice, @policy.notice)
-    }
-  }
-}
-
-// Whether the ledger remembers the deadline of each of these warnings, and its notice period.
-spec fn Ledger.has_promised(self, warned_of: [Dataset], terms: Policy) -> Bool {
-  every dataset in warned_of {
-    every member in dataset.members {
-      if member.warned is some(warned) {
-        @promised >= warned + terms.notice and @longest_notice >= terms.notice
-      }
-    }
-  }
 }
 
 // The files whose notice has ended in some dataset. Only they can be due at `now`.
@@ -434,12 +425,14 @@ pub fn Ledger.set_policy(edit self, policy: Policy) {
   claim if policy == old @policy {
     identical(self, old self)
   } else {
-    @has_promised(old @datasets, old @policy)
+    @given.covers_running_notices(old @datasets, old @policy.notice)
       and every dataset in @datasets { dataset.is_unwarned() }
   }
 
   if policy == @policy { return }
-  @promise_deadlines()  // A ledger from an earlier version hasn't done so yet.
+
+  // A ledger from an earlier version hasn't done so yet.
+  @given.add_running_notices(@datasets, @policy.notice)
   for edit dataset in @datasets { dataset.withdraw_warning() }
   @policy = policy
 }
@@ -450,11 +443,10 @@ pub fn Ledger.take_back_deadlines(edit self) {
   claim every dataset in @datasets { dataset.is_unwarned() }
 
   // The ledger knows no more of deadlines than a new one does.
-  claim @promised == Moment.epoch() and @longest_notice == 0s
+  claim @given.last == Moment.epoch() and @given.longest_notice == 0s
 
   for edit dataset in @datasets { dataset.withdraw_warning() }
-  @promised = Moment.epoch()
-  @longest_notice = 0s
+  @given = Deadlines {}
 }
 
 // Grants an exemption, in place of any that the folder had.
@@ -465,7 +457,8 @@ pub fn Ledger.exempt(edit self, folder: Text, exemption: Exemption) {
   }
 
   // Just the datasets that it covers lose their warnings, and no deadline is forgotten.
-  claim datasets.are_alike(@datasets, old @datasets) and @has_promised(old @datasets, @policy)
+  claim datasets.are_alike(@datasets, old @datasets)
+    and @given.covers_running_notices(old @datasets, @policy.notice)
   claim every index, dataset in @datasets {
     if any member in dataset.members { exemptions.is_below(member.path, folder) } {
       dataset.is_unwarned()
@@ -474,7 +467,8 @@ pub fn Ledger.exempt(edit self, folder: Text, exemption: Exemption) {
     }
   }
 
-  @promise_deadlines()  // A ledger from an earlier version hasn't done so yet.
+  // A ledger from an earlier version hasn't done so yet.
+  @given.add_running_notices(@datasets, @policy.notice)
   exemptions.withdraw_warnings(edit @datasets, Set.of([folder]))
   @sheltered.add(folder)
   @exemptions[folder] = exemption
@@ -511,11 +505,13 @@ pub fn Ledger.reset_clock(edit self, now: Moment) {
   }
 
   // A deadline that a good clock could have given stands. No other holds things up for longer.
-  claim @longest_notice == old @longest_notice
-  claim if old @promised <= now + @longest_notice {
-    @promised == old @promised
+  claim @given.longest_notice == old @given.longest_notice
+  claim if old @given.last <= now + @given.longest_notice {
+    @given.last == old @given.last
   } else if now < old @updated {
-    now + @longest_notice <= @promised <= now + max(@longest_notice, old @promised - old @updated)
+    now + @given.longest_notice
+      <= @given.last
+      <= now + max(@given.longest_notice, old @given.last - old @updated)
   }
 
   if now >= @updated { return }
@@ -526,6 +522,6 @@ pub fn Ledger.reset_clock(edit self, now: Moment) {
 
   // The last deadline may be from a good clock, and then stands. But none of those is further off
   // than a whole notice. An earlier version didn't save that, so what was left of it counts too.
-  @promised = min(@promised, now + max(@longest_notice, @promised - @updated))
+  @given.last = min(@given.last, now + max(@given.longest_notice, @given.last - @updated))
   @updated = now
 }

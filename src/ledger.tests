@@ -308,7 +308,7 @@ test "a dataset whose exemption ends while the lists are written isn't warned" {
 
 test "an exemption doesn't bring forward a deadline, even one that an earlier version gave" {
   var ledger = warned_ledger()
-  if each(false, true) { ledger.promised = Moment.epoch() }
+  if each(false, true) { ledger.given.last = Moment.epoch() }
   ledger.exempt("p", until(61))
   expect ledger.deadlines_with_short_notice(62) == [day(74)]
 }

@@ -1,0 +1,27 @@
+// What it takes to go on with a ledger that an earlier version saved.
+import bytes { Bytes }
+import ./datasets { Dataset, Records }
+import ./exemptions { Exemptions }
+import ./policy { Policy }
+import ./sweeps { Sweeps }
+import ./whereabouts { Whereabouts }
+
+// A Ledger, as layouts 1 to 7 had it.
+pub type LedgerV1 {
+  pub readonly scratch: Text,
+  pub readonly policy: Policy,
+  pub readonly updated: Moment,
+  pub readonly records: Records = Map(),
+  pub readonly datasets: List<Dataset> = [],
+  pub readonly sweeps: Map<Text, Sweeps> = Map(),
+  pub readonly promised: Moment = Moment.epoch(),
+  pub readonly longest_notice: Duration = 0s,
+  pub readonly exemptions: Exemptions = Map(),
+  pub readonly sheltered: Set<Text> = Set(),
+  pub readonly last_seen: Whereabouts = Map(),
+}
+  claim every folder, exemption in @exemptions {
+    exemption.until <= @updated or @sheltered.has(folder)
+  }
+
+pub LedgerV1 is Bytes
