@@ -28,16 +28,16 @@ pub fn Audience.has_a_file_in(self, dataset: Dataset, records: Records) -> Bool 
   dataset.members.any(member => @owns(member, records))
 }
 
-// Whether their lists name this file, if its dataset is listed. One that isn't at rest stays on
+// Whether their lists name this member, if its dataset is listed. One that isn't at rest stays on
 // them for the notices that are running, and no others.
-pub fn Audience.is_told_of(self, member: Member, is_at_rest: Bool, records: Records) -> Bool {
-  claim result == (@owns(member, records) and (is_at_rest or member.warned is not none))
+pub fn Audience.is_told_of(self, member: Member, dataset: Dataset, records: Records) -> Bool {
+  claim result == (@owns(member, records) and (dataset.is_at_rest or member.warned is not none))
 
-  (is_at_rest or member.warned is not none) and @owns(member, records)
+  (dataset.is_at_rest or member.warned is not none) and @owns(member, records)
 }
 
 pub fn Audience.is_told_of_any(self, dataset: Dataset, records: Records) -> Bool {
-  claim result == any member in dataset.members { @is_told_of(member, dataset.is_at_rest, records) }
+  claim result == any member in dataset.members { @is_told_of(member, dataset, records) }
 
-  dataset.members.any(member => @is_told_of(member, dataset.is_at_rest, records))
+  dataset.members.any(member => @is_told_of(member, dataset, records))
 }

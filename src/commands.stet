@@ -125,7 +125,7 @@ pub fn warn(state: Path, scratch: Path, audience: Audience) -> Completion {
   // Withdrawn warnings and the lists' dates are saved before the lists, and new warnings after
   // them. So a crash never leaves a warning standing that's on no list, or a date that doesn't
   // hold.
-  ledger.promise_listed_dates(audience)
+  ledger.bind_to_lists(audience)
   store.save(state, ledger)
   notes = report.exemption_notes(ledger, audience)
   warning_lists.publish(state, ledger, audience)

@@ -149,7 +149,7 @@ pub fn Dataset.last_warning(self, audience: Audience, records: Records, now: Mom
 
   @members
     .filter_map(member => {
-      if audience.is_told_of(member, @is_at_rest, records) {
+      if audience.is_told_of(member, self, records) {
         member.warned else now
       } else {
         member.warned
@@ -158,9 +158,8 @@ pub fn Dataset.last_warning(self, audience: Audience, records: Records, now: Mom
     .max()
 }
 
-// Begins the notice for the audience's files, unless that has begun or the dataset isn't at rest.
-// All files that have a warning get the same date, whoever owns them, so that deleting the last to
-// be warned of can't bring the deadline forward.
+// Puts off the notices that are running, and begins one with the same date for each other file that
+// the audience is told of.
 pub fn Dataset.warn(edit self, audience: Audience, records: Records, now: Moment) {
   // No file's notice starts earlier than it did, a new one doesn't start in the past, and none
   // starts for anyone else.
@@ -188,23 +187,25 @@ pub fn Dataset.warn(edit self, audience: Audience, records: Records, now: Moment
     member.warned is none or member.warned == (old self).last_warning(audience, records, now)
   }
 
-  since = @last_warning(audience, records, now) else return
-  for edit member in @members {
-    if member.warned is not none or (@is_at_rest and audience.owns(member, records)) {
-      member.warned = since
-    }
+  since = @put_off(audience, records, now) else return
+  for at in 0..@members.size {
+    if audience.is_told_of(@members[at], self, records) { @members[at].warned = since }
   }
 }
 
-// Gives the notices that are running the date that `warn` would, but starts none.
-pub fn Dataset.put_off(edit self, audience: Audience, records: Records, now: Moment) {
+// Has each running notice count from `last_warning`, and returns that. They all get the same date,
+// whoever's they are, so that deleting the last file to be warned of can't bring it forward.
+pub fn Dataset.put_off(edit self, audience: Audience, records: Records, now: Moment) -> Moment? {
+  claim result == (old self).last_warning(audience, records, now)
   claim @is_put_off(old self) and @has_one_date(audience, records, now)
   claim @last_warning(audience, records, now) == (old self).last_warning(audience, records, now)
 
-  since = @last_warning(audience, records, now) else return
+  since = try @last_warning(audience, records, now)
   for edit member in @members {
     if member.warned is not none { member.warned = since }
   }
+
+  since
 }
 
 pub spec fn Dataset.has_one_date(self, audience: Audience, records: Records, now: Moment) -> Bool {

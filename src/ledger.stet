@@ -37,7 +37,7 @@ pub type Ledger {
   }
 
   // These cover any method that's added later, too.
-  claim every method except [record_warnings, promise_listed_dates] {
+  claim every method except [record_warnings, bind_to_lists] {
     datasets.has_no_new_warning(old @datasets, @datasets)
   }
   claim every method except [record_scan, reset_clock] {
@@ -184,6 +184,12 @@ pub fn Ledger.is_listed(self, dataset: Dataset) -> Bool {
     and (dataset.is_at_rest or dataset.members.any(member => member.warned is not none))
 }
 
+// Whether a `warn` for this audience puts the dataset on a list. It changes no date in any other,
+// since nobody would be told of the change.
+fn Ledger.is_listed_for(self, dataset: Dataset, audience: Audience) -> Bool {
+  @is_listed(dataset) and audience.is_told_of_any(dataset, @records)
+}
+
 // When a notice that's given at `now` starts to count.
 pub fn Ledger.notice_start(self, now: Moment) -> Moment {
   claim result >= now and result + @policy.notice >= @given.last
@@ -230,8 +236,9 @@ pub spec fn Ledger.is_bound_by_lists(self, audience: Audience) -> Bool {
   }
 }
 
-// Takes on the dates that the audience's lists are about to give. It starts no notice.
-pub fn Ledger.promise_listed_dates(edit self, audience: Audience) {
+// Makes the dates that the audience's lists are about to give hold, even if the `warn` then fails.
+// It starts no notice, which `record_warnings` does once the lists are written.
+pub fn Ledger.bind_to_lists(edit self, audience: Audience) {
   claim @is_bound_by_lists(audience)
   claim @datasets.size == (old @datasets).size and @updated == old @updated
   claim every index, before in old @datasets {
@@ -249,37 +256,24 @@ pub fn Ledger.promise_listed_dates(edit self, audience: Audience) {
   // A ledger from an earlier version hasn't done so yet.
   @given.add_running_notices(@datasets, @policy.notice)
   start = @notice_start(@updated)
-  for edit dataset in @datasets {
-    if dataset.has_expired(@records, @policy, @updated)
-        and not exemptions.is_covered(dataset, @sheltered)
-        and audience.is_told_of_any(dataset, @records) {
-      dataset.put_off(audience, @records, start)
-    }
-  }
-
-  prove every dataset in @datasets {
-    if @is_listed(dataset) and audience.is_told_of_any(dataset, @records) {
-      dataset.has_one_date(audience, @records, start)
-    }
-  }
-
-  prove every dataset in @datasets {
-    (dataset.last_warning(audience, @records, start) else start) + @policy.notice
-      <= max(@given.last, start + @policy.notice)
-  }
-
-  for at, dataset in @datasets {
+  for at in 0..@datasets.size {
     invariant @notice_start(@updated) == start
-    invariant every done in @datasets[..at] {
-      if @is_listed(done) and audience.is_told_of_any(done, @records) {
-        @given.last >= (done.last_warning(audience, @records, start) else start) + @policy.notice
-          and @given.longest_notice >= @policy.notice
+    invariant @given.covers_running_notices(old @datasets, @policy.notice)
+    invariant every index in at..@datasets.size { @datasets[index] == (old @datasets)[index] }
+    invariant every index in 0..at {
+      done = @datasets[index]
+      if @is_listed_for(done, audience) {
+        done.has_one_date(audience, @records, start)
+          and @given.covers(
+            (done.last_warning(audience, @records, start) else start) + @policy.notice,
+            @policy.notice,
+          )
       }
     }
 
-    if @is_listed(dataset) and audience.is_told_of_any(dataset, @records) {
-      @given.add(dataset.last_warning(audience, @records, start) else start, @policy.notice)
-    }
+    if not @is_listed_for(@datasets[at], audience) { continue }
+    since = @datasets[at].put_off(audience, @records, start)
+    @given.add(since else start, @policy.notice)
   }
 }
 
@@ -342,12 +336,8 @@ pub fn Ledger.record_warnings(edit self, now: Moment, audience: Audience = :ever
   claim @given.covers_running_notices(@datasets, @policy.notice)
 
   start = @notice_start(now)
-  for edit dataset in @datasets {
-    if dataset.has_expired(@records, @policy, @updated)
-        and not exemptions.is_covered(dataset, @sheltered)
-        and audience.is_told_of_any(dataset, @records) {
-      dataset.warn(audience, @records, start)
-    }
+  for at in 0..@datasets.size {
+    if @is_listed_for(@datasets[at], audience) { @datasets[at].warn(audience, @records, start) }
   }
 
   @given.add_running_notices(@datasets, @policy.notice)

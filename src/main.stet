@@ -15,7 +15,7 @@ import ./warning_lists
 // every forgotten deadline and every change to an exemption.
 claim never uses removal.remove_dataset except [commands.remove]
 claim never uses Ledger.record_warnings except [commands.warn]
-claim never uses Ledger.promise_listed_dates except [commands.warn]
+claim never uses Ledger.bind_to_lists except [commands.warn]
 claim never uses warning_lists.publish except [commands.warn]
 claim never uses Ledger.record_scan except [commands.refresh]
 claim never uses Ledger.reset_clock except [commands.reset_clock]

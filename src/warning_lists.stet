@@ -14,8 +14,7 @@ pub fn publish(state: Path, ledger: Ledger, audience: Audience) {
   claim if succeeds {
     every dataset in ledger.datasets {
       every member in dataset.members {
-        if ledger.is_listed(dataset)
-            and audience.is_told_of(member, dataset.is_at_rest, ledger.records) {
+        if ledger.is_listed(dataset) and audience.is_told_of(member, dataset, ledger.records) {
           ledger.records.get(member.inode) is some(record)
             and any save_list(_, owner, list) returned _ {
               owner == record.latest.owner and list.contains(line_for(member))
@@ -105,7 +104,7 @@ fn compose(ledger: Ledger, audience: Audience) -> Map<Int, Text> {
         is_on_its_list(other, dataset, ledger, audience, lists)
       }
 
-      if not audience.is_told_of(member, dataset.is_at_rest, ledger.records) { continue }
+      if not audience.is_told_of(member, dataset, ledger.records) { continue }
       owner = member.record(ledger.records).latest.owner
       edit list = lists.get_or_insert_by(owner, () => heading(ledger))
       if not owners.has(owner) {
@@ -143,7 +142,7 @@ spec fn is_on_its_list(
   audience: Audience,
   lists: Map<Int, Text>,
 ) -> Bool {
-  if audience.is_told_of(member, dataset.is_at_rest, ledger.records) {
+  if audience.is_told_of(member, dataset, ledger.records) {
     ledger.records.get(member.inode) is some(record)
       and lists.get(record.latest.owner) is some(list)
       and list.contains(line_for(member))
