@@ -31,9 +31,9 @@ pub fn Audience.has_a_file_in(self, dataset: Dataset, records: Records) -> Bool 
 // Whether their lists name this member, if its dataset is listed. One that isn't at rest stays on
 // them for the notices that are running, and no others.
 pub fn Audience.is_told_of(self, member: Member, dataset: Dataset, records: Records) -> Bool {
-  claim result == (@owns(member, records) and (dataset.is_at_rest or member.warned is not none))
+  claim result == (@owns(member, records) and (dataset.is_at_rest() or member.warned is not none))
 
-  (dataset.is_at_rest or member.warned is not none) and @owns(member, records)
+  (dataset.is_at_rest() or member.warned is not none) and @owns(member, records)
 }
 
 pub fn Audience.is_told_of_any(self, dataset: Dataset, records: Records) -> Bool {

@@ -77,7 +77,7 @@ fn find_changes(top: io.Folder, policy: Policy, take first: List<Look>, edit fou
   // beside them, so for that one folder it will do that all of its listings agreed.
   for look in looks {
     if not is_loose(look.dataset) {
-      found.gaps.push(Gap { path: look.path, is_folder: true, cause: :unsettled })
+      found.gaps.push(Gap { path: look.path, is_folder: true, cause: :not_at_rest })
     }
   }
 }

@@ -299,7 +299,7 @@ fn refresh(edit ledger: Ledger, top: io.Folder, read_again: Set<Inode> = Set()) 
 
 fn report_gap(gap: Gap) {
   why = match gap.cause {
-    :moved | :unsettled => return
+    :moved | :not_at_rest => return
     :mount_point => "it's a mount point"
     :failed(reason) => "{reason}"
   }

@@ -1,6 +1,8 @@
 // Groups of files that stay or go together, and the rule for when they go.
+import bytes { Bytes }
 import ./audience { Audience }
 import ./history { Inode, Record }
+import ./older_ledgers { DatasetV1 }
 import ./policy { Policy }
 
 pub type Records = Map<Inode, Record>
@@ -9,15 +11,30 @@ pub type Records = Map<Inode, Record>
 // another dataset gets a notice of its own.
 pub data Member { path: Text, inode: Inode, warned: Moment? = none }
 
-pub data Dataset {
-  name: Text,
-  members: List<Member> = [],
-  // False if the latest scan couldn't examine some part of it.
-  is_complete: Bool = true,
-  // Whether that scan also ruled out a job that hides a new file, which it can't while the folders'
-  // times keep moving. Until one does, its notices go on, but none starts and it isn't removed.
-  is_at_rest: Bool = true,
+// How sure the latest scan was that it found all of a dataset's files.
+pub type Certainty =
+  // It couldn't examine some part, or saw a name change. The dataset can't count as expired.
+  | held
+  // It saw no name change, but the folders' times kept moving, which may be a sweep or a job that
+  // hides a new file. The dataset's notices go on, but none starts and it isn't removed.
+  | not_at_rest
+  // It saw all of the folders with just these names at the same time.
+  | at_rest
+
+pub data Dataset { name: Text, members: List<Member> = [], certainty: Certainty = :at_rest }
+
+pub Dataset is Bytes {
+  version = 2
+
+  fn upgrade(take old: DatasetV1) -> Dataset {
+    certainty = old.certainty()
+    Dataset { name: old.name, members: old.members, certainty }
+  }
 }
+
+pub fn Dataset.is_held(self) -> Bool { @certainty is :held }
+
+pub fn Dataset.is_at_rest(self) -> Bool { @certainty is :at_rest }
 
 // Whether these are the same names of the same files, whatever their warnings.
 pub spec fn same_files(some_members: [Member], others: [Member]) -> Bool {
@@ -28,10 +45,7 @@ pub spec fn same_files(some_members: [Member], others: [Member]) -> Bool {
 
 // Whether two datasets differ in nothing but their warnings.
 pub spec fn Dataset.is_like(self, other: Dataset) -> Bool {
-  @name == other.name
-    and @is_complete == other.is_complete
-    and @is_at_rest == other.is_at_rest
-    and same_files(@members, other.members)
+  @name == other.name and @certainty == other.certainty and same_files(@members, other.members)
 }
 
 // The same, for each dataset in two lists.
@@ -75,11 +89,11 @@ pub fn Member.record(self, records: Records) -> Record {
 // Whether every file is known to have stayed the same for the whole keep period.
 pub fn Dataset.has_expired(self, records: Records, policy: Policy, now: Moment) -> Bool {
   claim result
-    == (@is_complete and every member in @members {
+    == (not @is_held() and every member in @members {
       records.get(member.inode) is some(record) and now - record.changed >= policy.keep
     })
 
-  @is_complete and @members.all(member => member.has_expired(records, policy, now))
+  not @is_held() and @members.all(member => member.has_expired(records, policy, now))
 }
 
 fn Member.has_expired(self, records: Records, policy: Policy, now: Moment) -> Bool {
@@ -90,7 +104,7 @@ fn Member.has_expired(self, records: Records, policy: Policy, now: Moment) -> Bo
 // expired by then, so one that was about earlier contents never does.
 pub fn Dataset.is_due(self, records: Records, policy: Policy, now: Moment) -> Bool {
   claim result
-    == (@is_complete and every member in @members {
+    == (not @is_held() and every member in @members {
       records.get(member.inode) is some(record)
         and member.warned is some(warned)
         and warned - record.changed >= policy.keep
@@ -107,7 +121,7 @@ pub fn Dataset.is_due(self, records: Records, policy: Policy, now: Moment) -> Bo
     }
   }
 
-  @is_complete and @members.all(member => {
+  not @is_held() and @members.all(member => {
     member.warned is some(warned)
       and member.has_expired(records, policy, warned)
       and now - warned >= policy.notice
@@ -134,7 +148,7 @@ pub fn Dataset.last_warning(self, audience: Audience, records: Records, now: Mom
   claim every member in @members {
     if member.warned is some(warned) {
       result is some(last) and last >= warned
-    } else if @is_at_rest and audience.owns(member, records) {
+    } else if @is_at_rest() and audience.owns(member, records) {
       result is some(last) and last >= now
     }
   }
@@ -143,7 +157,7 @@ pub fn Dataset.last_warning(self, audience: Audience, records: Records, now: Mom
     result == member.warned
       or (result == now
         and member.warned is none
-        and @is_at_rest
+        and @is_at_rest()
         and audience.owns(member, records))
   }
 
@@ -165,7 +179,7 @@ pub fn Dataset.warn(edit self, audience: Audience, records: Records, now: Moment
   // starts for anyone else.
   claim @is_like(old self)
   claim every index, before in old @members {
-    if (@is_at_rest and audience.owns(before, records)) or before.warned is not none {
+    if (@is_at_rest() and audience.owns(before, records)) or before.warned is not none {
       @members[index].warned is some(warned) and warned >= (before.warned else now)
     } else {
       @members[index].warned is none
@@ -178,7 +192,7 @@ pub fn Dataset.warn(edit self, audience: Audience, records: Records, now: Moment
       member.warned == before.warned
         or (member.warned == now
           and before.warned is none
-          and @is_at_rest
+          and @is_at_rest()
           and audience.owns(before, records))
     }
   }

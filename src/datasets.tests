@@ -34,7 +34,7 @@ test "a warning about earlier contents, or from the future, doesn't count" {
 
 test "a dataset that wasn't fully examined neither expires nor falls due" {
   (dataset, records) = dataset_of([(0, 60)])
-  partial = Dataset { ..dataset, is_complete: false }
+  partial = Dataset { ..dataset, certainty: :held }
   expect not partial.has_expired(records, sample_policy, day(999))
   expect not partial.is_due(records, sample_policy, day(999))
 }

@@ -181,7 +181,7 @@ pub fn Ledger.is_listed(self, dataset: Dataset) -> Bool {
 
   dataset.has_expired(@records, @policy, @updated)
     and not exemptions.is_covered(dataset, @sheltered)
-    and (dataset.is_at_rest or dataset.members.any(member => member.warned is not none))
+    and (dataset.is_at_rest() or dataset.members.any(member => member.warned is not none))
 }
 
 // Whether a `warn` for this audience puts the dataset on a list. It changes no date in any other,
@@ -205,13 +205,13 @@ pub fn Ledger.listed_deadline(self, dataset: Dataset, audience: Audience) -> Mom
   claim every member in dataset.members {
     if member.warned is some(warned) {
       result >= warned + @policy.notice
-    } else if dataset.is_at_rest and audience.owns(member, @records) {
+    } else if dataset.is_at_rest() and audience.owns(member, @records) {
       result >= @given.last
     }
   }
 
   // A sweep moves no date.
-  claim if not dataset.is_at_rest and not dataset.is_unwarned() {
+  claim if not dataset.is_at_rest() and not dataset.is_unwarned() {
     any member in dataset.members {
       member.warned is some(warned) and result == warned + @policy.notice
     }
@@ -250,7 +250,7 @@ pub fn Ledger.bind_to_lists(edit self, audience: Audience) {
   }
 
   claim every index, before in old @datasets {
-    before.is_at_rest or @datasets[index].has_no_new_date(before)
+    before.is_at_rest() or @datasets[index].has_no_new_date(before)
   }
 
   // A ledger from an earlier version hasn't done so yet.
@@ -287,7 +287,7 @@ pub fn Ledger.record_warnings(edit self, now: Moment, audience: Audience = :ever
   claim every index, before in old @datasets {
     if (old self).is_listed(before) and audience.is_told_of_any(before, @records) {
       every at, member in @datasets[index].members {
-        if (before.is_at_rest and audience.owns(member, @records))
+        if (before.is_at_rest() and audience.owns(member, @records))
             or before.members[at].warned is not none {
           member.warned is some(warned)
             and warned >= (before.members[at].warned else now)
@@ -314,7 +314,7 @@ pub fn Ledger.record_warnings(edit self, now: Moment, audience: Audience = :ever
 
   // While a dataset isn't at rest, nobody is warned anew or given a new date.
   claim every index, before in old @datasets {
-    before.is_at_rest or @datasets[index].has_no_new_date(before)
+    before.is_at_rest() or @datasets[index].has_no_new_date(before)
   }
 
   // No notice starts on a dataset until every exemption of its files is over.
@@ -370,7 +370,7 @@ pub fn Ledger.files_past_notice(self, now: Moment) -> Set<Inode> {
 // nothing that gets their inode numbers is taken for them. They aren't forgotten yet, since a
 // failing disk may bring them back.
 pub fn Ledger.record_removals(edit self, removed: Map<Text, Set<Inode>>, now: Moment) {
-  // The datasets lose just the names of those files, and stay as complete as they were.
+  // The datasets lose just the names of those files, and are as certain as they were.
   claim every dataset in @datasets {
     any before in old @datasets { membership.is_rest_of(before, removed, dataset) }
   }
@@ -402,7 +402,7 @@ pub fn Ledger.record_removals(edit self, removed: Map<Text, Set<Inode>>, now: Mo
   gone = membership.drop_names(edit @datasets, removed)
   aging.mark_as_gone(edit @records, gone, now)
   spec emptied = @datasets
-  @datasets.retain(dataset => not dataset.members.is_empty() or not dataset.is_complete)
+  @datasets.retain(dataset => not dataset.members.is_empty() or dataset.is_held())
   prove every inode: Inode {
     membership.has_a_name(@datasets, inode) == membership.has_a_name(emptied, inode)
   }

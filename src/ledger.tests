@@ -86,12 +86,12 @@ test "a file that an earlier version found missing is forgotten only when the wh
   expect not ledger.outlasts(Survey {})
 }
 
-test "a gap makes just its own dataset incomplete" {
+test "a gap holds just its own dataset" {
   (path, is_folder) = each(("p/a", true), ("p/a/sub", true), ("p/a/y", false))
   var found = survey_of([("p/a/x", 1, sighting()), ("p/x", 2, sighting())])
   found.gaps.push(Gap { path, is_folder, cause: :failed(:denied) })
-  expect found.datasets(sample_policy).map(dataset => "{dataset.name} {dataset.is_complete}")
-    == ["p/. true", "p/a false"]
+  expect found.datasets(sample_policy).map(dataset => "{dataset.name} {dataset.certainty}")
+    == ["p/. at_rest", "p/a held"]
 }
 
 // The same, warned of on day 60, so that its deadline is day 74.

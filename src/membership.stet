@@ -73,8 +73,7 @@ pub spec fn was_removed(dataset: Dataset, removed: Map<Text, Set<Inode>>, member
 
 pub spec fn is_rest_of(before: Dataset, removed: Map<Text, Set<Inode>>, after: Dataset) -> Bool {
   after.name == before.name
-    and after.is_complete == before.is_complete
-    and after.is_at_rest == before.is_at_rest
+    and after.certainty == before.certainty
     and (every member in after.members {
       before.members.has(member) and not was_removed(before, removed, member)
     })

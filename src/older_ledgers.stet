@@ -1,6 +1,6 @@
 // What it takes to go on with a ledger that an earlier version saved.
 import bytes { Bytes }
-import ./datasets { Dataset, Records }
+import ./datasets { Certainty, Dataset, Member, Records }
 import ./exemptions { Exemptions }
 import ./policy { Policy }
 import ./sweeps { Sweeps }
@@ -25,3 +25,17 @@ pub type LedgerV1 {
   }
 
 pub LedgerV1 is Bytes
+
+// A Dataset, as layouts 1 to 7 had it.
+pub data DatasetV1 {
+  name: Text,
+  members: List<Member> = [],
+  is_complete: Bool = true,
+  is_at_rest: Bool = true,
+}
+
+pub DatasetV1 is Bytes
+
+pub fn DatasetV1.certainty(self) -> Certainty {
+  if not @is_complete { :held } else if @is_at_rest { :at_rest } else { :not_at_rest }
+}

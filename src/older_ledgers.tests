@@ -17,7 +17,7 @@ fn varied_ledger() -> Ledger {
   ledger.record_scan(found, day(60))
   ledger.record_warnings(day(60))
   ledger.exempt("q", Exemption { until: day(100), reason: "paper" })
-  found.gaps.push(Gap { path: "p/swept", is_folder: true, cause: :unsettled })
+  found.gaps.push(Gap { path: "p/swept", is_folder: true, cause: :not_at_rest })
   found.gaps.push(Gap { path: "p/held", is_folder: true, cause: :moved })
   ledger.record_scan(found, day(61))
   ledger

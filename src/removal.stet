@@ -39,7 +39,7 @@ pub fn remove_dataset(
   edit unlinked: Unlinked,
 ) {
   proved require dataset.is_due(ledger.records, ledger.policy, now)
-  claim before io.Folder.remove(_, _, _) { dataset.is_at_rest and recheck returned _ }
+  claim before io.Folder.remove(_, _, _) { dataset.is_at_rest() and recheck returned _ }
 
   // Only a file that was judged goes, and it's checked against its own record.
   claim never uses io.Folder.remove except [remove_if_unchanged]
@@ -57,7 +57,7 @@ pub fn remove_dataset(
     every member in dataset.members { removed.files.has(member.inode) }
   }
 
-  if not dataset.is_at_rest { fail Hold.not_at_rest }
+  if not dataset.is_at_rest() { fail Hold.not_at_rest }
   found = recheck(top, ledger, dataset, unlinked)
   for index, member in found.names {
     remove_file(top, ledger, member, edit unlinked) catch failure {

@@ -61,7 +61,7 @@ fn status(ledger: Ledger, dataset: Dataset, exempt: Set<Text>) -> Text {
     return "expired, not warned"
   }
 
-  if dataset.is_complete and dataset.last_change(ledger.records) is some(changed) {
+  if not dataset.is_held() and dataset.last_change(ledger.records) is some(changed) {
     return "expires {display.moment(changed + ledger.policy.keep)}"
   }
 

@@ -1,6 +1,6 @@
 // What one pass over the scratch folder found. Paths are relative to that folder.
 import system { FsError }
-import ./datasets { Dataset, Member, Records }
+import ./datasets { Certainty, Dataset, Member, Records }
 import ./history { FolderId, Inode, Sighting }
 import ./policy { Policy }
 
@@ -24,12 +24,12 @@ pub type Cause =
   | moved
   // The folder had the same names at each look, but its dataset's times never came to rest. That
   // may be a sweep, or a job that keeps its files where the scan isn't looking.
-  | unsettled
+  | not_at_rest
   | mount_point
   | failed(FsError)
 
 // Whether it comes of the users' work. Files come and go all the time, and that's no fault.
-pub fn Gap.is_ordinary(self) -> Bool { @cause is :moved | :unsettled }
+pub fn Gap.is_ordinary(self) -> Bool { @cause is :moved | :not_at_rest }
 
 pub fn Gap.dataset_in(self, policy: Policy) -> Text {
   claim result.bytes == @dataset(policy)
@@ -81,8 +81,7 @@ pub fn Survey.datasets(self, policy: Policy) -> List<Dataset> {
   for at, member in @names {
     invariant every name, dataset in by_name {
       dataset.name == name
-        and dataset.is_complete
-        and dataset.is_at_rest
+        and dataset.certainty is :at_rest
         and dataset.members == members_of(name, @names[..at], policy)
     }
 
@@ -102,8 +101,7 @@ pub fn Survey.datasets(self, policy: Policy) -> List<Dataset> {
     invariant every name, dataset in by_name {
       dataset.name == name
         and dataset.members == members_of(name, @names, policy)
-        and dataset.is_complete == leaves_complete(@gaps[..at], name, policy)
-        and dataset.is_at_rest == is_clear_of(@gaps[..at], name, policy)
+        and dataset.certainty == certainty_given(@gaps[..at], name, policy)
     }
 
     invariant every done in @names {
@@ -111,7 +109,7 @@ pub fn Survey.datasets(self, policy: Policy) -> List<Dataset> {
     }
 
     invariant every done in @gaps[..at] {
-      done.cause is :unsettled or any name, _ in by_name { name.bytes == done.dataset(policy) }
+      done.cause is :not_at_rest or any name, _ in by_name { name.bytes == done.dataset(policy) }
     }
 
     invariant every name: Text {
@@ -119,11 +117,11 @@ pub fn Survey.datasets(self, policy: Policy) -> List<Dataset> {
     }
 
     name = gap.dataset_in(policy)
-    if gap.cause is not :unsettled {
-      by_name.get_or_insert_by(name, () => Dataset { name }).is_complete = false
+    if gap.cause is not :not_at_rest {
+      by_name.get_or_insert_by(name, () => Dataset { name }).certainty = :held
+    } else if edit by_name.get(name) is some(dataset) and not dataset.is_held() {
+      dataset.certainty = :not_at_rest
     }
-
-    if edit by_name.get(name) is some(dataset) { dataset.is_at_rest = false }
   }
 
   var found = by_name.values()
@@ -140,24 +138,24 @@ pub spec fn Survey.is_grouped_as(self, policy: Policy, all: [Dataset]) -> Bool {
       any dataset in all { dataset.name.bytes == policy.name_for_file(member.path) }
     })
     and every gap in @gaps {
-      gap.cause is :unsettled or any dataset in all { dataset.name.bytes == gap.dataset(policy) }
+      gap.cause is :not_at_rest or any dataset in all { dataset.name.bytes == gap.dataset(policy) }
     }
 }
 
-// Whether the dataset has just the names that were found in it. Moving times alone leave it
-// complete, but it's at rest just if it has no gap at all.
+// Whether the dataset has just the names that were found in it.
 pub spec fn Survey.shows(self, policy: Policy, dataset: Dataset) -> Bool {
   datasets.same_files(dataset.members, members_of(dataset.name, @names, policy))
-    and dataset.is_complete == leaves_complete(@gaps, dataset.name, policy)
-    and dataset.is_at_rest == is_clear_of(@gaps, dataset.name, policy)
+    and dataset.certainty == certainty_given(@gaps, dataset.name, policy)
 }
 
-spec fn leaves_complete(gaps: [Gap], dataset: [u8], policy: Policy) -> Bool {
-  every gap in gaps { gap.cause is :unsettled or gap.dataset(policy) != dataset }
-}
+// A dataset is at rest just if it has no gap at all, and moving times alone don't hold it.
+spec fn certainty_given(gaps: [Gap], dataset: [u8], policy: Policy) -> Certainty {
+  if every gap in gaps { gap.dataset(policy) != dataset } { return :at_rest }
+  if every gap in gaps { gap.cause is :not_at_rest or gap.dataset(policy) != dataset } {
+    return :not_at_rest
+  }
 
-spec fn is_clear_of(gaps: [Gap], dataset: [u8], policy: Policy) -> Bool {
-  every gap in gaps { gap.dataset(policy) != dataset }
+  :held
 }
 
 spec fn members_of(dataset: [u8], names: [Member], policy: Policy) -> [Member] {
