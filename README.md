@@ -73,8 +73,8 @@ loading the ledger are only tested.
 
 So it isn't proved that a scan finds every file, reports each place that it missed, or notices each
 dataset whose names change while it runs. Nor is it proved that a scan tells those from a dataset whose
-folders' times alone keep moving, which is "not at rest". The same goes for the last check of a dataset
-before its removal (the "second look" below).
+folders' times alone keep moving, which is "not at rest". The same goes for the recheck of a dataset
+before its removal.
 
 **Ages (rules 1 and 2)**
 - A scan never changes the age of a file that it recognizes with the same digest, whatever its name,
@@ -127,11 +127,11 @@ before its removal (the "second look" below).
   `set-policy` does it, and only if it's asked to.
 
 **Removal (rule 5)**
-- A file is removed only if it has the inode number of one that was judged, and only after a second
-  look at the dataset and a last look at the file have matched the ledger. Those looks are checks at
+- A file is removed only if it has the inode number of one that was judged, and only after a recheck
+  of the dataset and a last check of the file have matched the ledger. Those are checks at
   run time. It isn't proved that they notice every change. That they look in the right folders and
   never leave the scratch folder is only tested.
-- No file goes unless that second look found the same files in the dataset as the scan did.
+- No file goes unless that recheck found the same files in the dataset as the scan did.
 - The scan before a removal is told to read each file that's due again. That it does is only tested.
 - Afterward the ledger drops just the names of the files that it's told were removed. That it's told
   the truth when a removal stops partway is only tested.
@@ -139,7 +139,7 @@ before its removal (the "second look" below).
 
 **Exemptions (rules 7 to 9)**
 - Removal never begins on a dataset in which the scan found a file in an exempt folder, and no
-  file goes that the second look found in one. That a file stays if it's moved in later still, that
+  file goes that the recheck found in one. That a file stays if it's moved in later still, that
   empty folders stay, and that a list or a dry run names nothing exempt are only tested.
 - Granting withdraws the warnings of just the datasets that the ledger has under the folder, and
   remembers their deadlines. A scan leaves no warning under a folder whose exemption is in force, or
@@ -213,7 +213,7 @@ before its removal (the "second look" below).
 - Warned data that comes under an exemption and leaves again, all between two scans, keeps its warning.
 - A removal that's under way doesn't stop for a new file in an exempt folder, though that file stays.
   What it's just then removing still goes if it's moved into one: an empty folder, or a file that has
-  had its last look.
+  had its last check.
 - Earlier versions can't open a ledger that this one has saved.
 - A sweep of access times alone is reported only if it's a plain `touch -a`, and nothing has read the
   files since, not even a dry run. One that gives a time, as `touch -a -d` does, isn't. Nor is one of

@@ -65,10 +65,10 @@ spec fn is_kept_while_unseen(
   next: Record?,
 ) -> Bool {
   opaque
-  if survey.unread.has(inode) { return next == record }
+  if survey.unreadable.has(inode) { return next == record }
   since = record.missing_since else now
   kept = next else return now - since >= policy.keep and not hidden.has(inode)
-  was_looked_for = record.latest.folder is some(folder) and survey.listed.has(folder)
+  was_looked_for = record.latest.folder is some(folder) and survey.listed_folders.has(folder)
   history.remembers(record, kept)
     and kept.missing_since == since
     and kept.latest.folder == if was_looked_for { none } else { record.latest.folder }
@@ -128,9 +128,9 @@ fn keep_unseen(
 ) -> Record? {
   claim is_kept_while_unseen(inode, record, survey, hidden, policy, now, result)
 
-  if survey.unread.has(inode) { return record }
+  if survey.unreadable.has(inode) { return record }
   is_long_gone = record.missing_since is some(since) and now - since >= policy.keep
   if is_long_gone and not hidden.has(inode) { return none }
-  has_left = record.latest.folder is some(folder) and survey.listed.has(folder)
+  has_left = record.latest.folder is some(folder) and survey.listed_folders.has(folder)
   if has_left { record.left_its_folder(now) } else { record.missed(now) }
 }

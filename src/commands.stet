@@ -208,8 +208,8 @@ fn remove_and_report(
   removal.remove_dataset(top, ledger, dataset, now, edit removed, edit unlinked) catch failure {
     kept = "kept {if removed.names == 0 { "" } else { "the rest of " }}{display.name(dataset.name)}"
     match failure {
-      removal.Hold(hold) => {
-        Console.print("{kept}: {hold.reason}")
+      removal.KeptBecause(because) => {
+        Console.print("{kept}: {because.reason}")
         return :whole
       }
       io.Error(cause) => {

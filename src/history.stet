@@ -1,4 +1,4 @@
-// What the program remembers of one file, and how each new look at it changes that.
+// What the program remembers of one file, and how each new sighting changes that.
 //
 // A file's own timestamps are only ever compared for equality, as hints. Its age comes from this
 // program's clock and from the digest of its contents.
@@ -30,7 +30,7 @@ pub data FolderId { inode: Inode, born: Int }
 
 pub data Permissions { mode: u16, group: u32 }
 
-// One look at a file.
+// What a scan saw of a file.
 pub data Sighting {
   owner: Int,
   stamp: Stamp,
@@ -116,7 +116,7 @@ pub spec fn recognizes(record: Record, seen: Sighting) -> Bool {
   }
 }
 
-// The rule of ages: an unchanged file keeps its age, and any other is no older than this look.
+// The rule of ages: an unchanged file keeps its age, and any other is no older than this scan.
 pub spec fn follows(known: Record?, seen: Sighting, now: Moment, next: Record) -> Bool {
   if known is some(record) and recognizes(record, seen) {
     next.first_seen == record.first_seen

@@ -54,7 +54,7 @@ test "a missing file is forgotten once all is quiet where it was, however busy t
     ledger.record_removals(Map.of_pairs([("p/a", Set.of([1]))]), day(1))
   }
 
-  expect ledger.outlasts(each(Survey { stirred: Set.of([folder]) }, Survey { gaps: [gap] }))
+  expect ledger.outlasts(each(Survey { ctime_moved_in: Set.of([folder]) }, Survey { gaps: [gap] }))
     == is_near
 
   ledger.record_scan(Survey {}, day(62))
@@ -70,19 +70,19 @@ test "a missing file may be in a folder that can't be examined, if that's beside
 
 test "a file was last seen under each of its names, even if it couldn't be read" {
   names = [("q/a/x", 1, sighting()), ("q/b/x", 1, sighting())]
-  var unread = Survey {}
-  unread.unread[1] = ["q/a/x", "q/b/x"]
+  var denied = Survey {}
+  denied.unreadable[1] = ["q/a/x", "q/b/x"]
   var ledger = ledger_with_one_file()
-  ledger.record_scan(each(survey_of(names), unread), day(0))
+  ledger.record_scan(each(survey_of(names), denied), day(0))
   folder = each("p/a", "q/a", "q/b")
-  expect ledger.outlasts(Survey { stirred: Set.of([folder]) }) == (folder != "p/a")
+  expect ledger.outlasts(Survey { ctime_moved_in: Set.of([folder]) }) == (folder != "p/a")
 }
 
 test "a file that an earlier version found missing is forgotten only when the whole disk is quiet" {
   var ledger = ledger_with_one_file()
   ledger.record_scan(Survey {}, day(1))
   ledger.last_seen = Map()
-  expect ledger.outlasts(Survey { stirred: Set.of(["q/a"]) })
+  expect ledger.outlasts(Survey { ctime_moved_in: Set.of(["q/a"]) })
   expect not ledger.outlasts(Survey {})
 }
 
@@ -180,7 +180,7 @@ test "a link that left with its folder keeps its age, though it was touched" {
 }
 
 test "a link is new if its folder was seen without it, or is itself new" {
-  without_it = Survey { listed: Set.of([FolderId { inode: 9, born: 1 }]) }
+  without_it = Survey { listed_folders: Set.of([FolderId { inode: 9, born: 1 }]) }
   expect last_change_of_link(without_it, link_sighting(stamped: 2)) == day(2)
   expect last_change_of_link(Survey {}, link_sighting(stamped: 2, folder_born: 2)) == day(2)
 }

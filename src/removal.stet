@@ -1,7 +1,7 @@
 // The only code that changes the scratch folder.
 //
-// A scan can take hours, so its verdict is checked again for the whole dataset before anything
-// goes, and for each file just before that goes.
+// A scan can take hours, so its verdict is checked again: by a recheck of the whole dataset before
+// anything goes, and by a last check of each file just before that goes.
 import codec
 import file_details
 import io
@@ -15,10 +15,10 @@ import ./scanner
 import ./survey { Survey }
 
 // Why a dataset that's due is left, though nothing has gone wrong.
-pub table Hold     | reason: Str {
-  changed          | "it has changed since the scan"
-  not_at_rest      | "its folders' times kept moving, so a job may be running in it"
-  open_for_writing | "a program has one of its files open for writing"
+pub table KeptBecause | reason: Str {
+  changed             | "it has changed since the scan"
+  not_at_rest         | "its folders' times kept moving, so a job may be running in it"
+  open_for_writing    | "a program has one of its files open for writing"
 }
 
 // What has gone from a dataset: how many names, and the files that have none left in it.
@@ -57,7 +57,7 @@ pub fn remove_dataset(
     every member in dataset.members { removed.files.has(member.inode) }
   }
 
-  if not dataset.is_at_rest() { fail Hold.not_at_rest }
+  if not dataset.is_at_rest() { fail KeptBecause.not_at_rest }
   found = recheck(top, ledger, dataset, unlinked)
   for index, member in found.names {
     remove_file(top, ledger, member, edit unlinked) catch failure {
@@ -150,9 +150,9 @@ fn recheck(top: io.Folder, ledger: Ledger, dataset: Dataset, unlinked: Unlinked)
   present = Set.of(found.names.map(name => name.inode))
   is_all_there = found.names.size == dataset.members.size
     and dataset.members.all(member => present.has(member.inode))
-  if not is_as_judged or not is_all_there or not found.gaps.is_empty() { fail Hold.changed }
+  if not is_as_judged or not is_all_there or not found.gaps.is_empty() { fail KeptBecause.changed }
   for member in found.names {
-    if top.is_open_for_writing(member.path) == true { fail Hold.open_for_writing }
+    if top.is_open_for_writing(member.path) == true { fail KeptBecause.open_for_writing }
   }
 
   found
@@ -179,23 +179,26 @@ fn remove_if_unchanged(
   edit unlinked: Unlinked,
 ) {
   claim before io.Folder.remove(_, _, _) {
-    last scanner.look_at returned some(seen) and record.is_unchanged(seen)
+    last scanner.sight_file returned some(seen) and record.is_unchanged(seen)
   }
 
   claim before io.Folder.remove(_, removed, _) { last is_still(name: removed) returned true }
 
   inode = member.inode
   earlier = unlinked.swap_remove(inode) else record.latest
-  seen = scanner.look_at(parent, name, ledger, member, stamp => earlier.reading_for(stamp))
-    else fail Hold.changed
-  if not record.is_unchanged(seen) { fail Hold.changed }
+  seen = scanner.sight_file(parent, name, ledger, member, stamp => earlier.reading_for(stamp))
+    else fail KeptBecause.changed
+  if not record.is_unchanged(seen) { fail KeptBecause.changed }
 
   linked = open_if_linked(parent, name)
   aside = set_aside(parent, name)
   {
     // An open folder may have been moved into an exempt one, and its file along with it.
-    if not ledger.sheltered.is_empty() and not is_in_place(top, member, aside) { fail Hold.changed }
-    if not is_still(parent, aside, inode, seen.stamp) { fail Hold.changed }
+    if not ledger.sheltered.is_empty() and not is_in_place(top, member, aside) {
+      fail KeptBecause.changed
+    }
+
+    if not is_still(parent, aside, inode, seen.stamp) { fail KeptBecause.changed }
     parent.remove(aside, durable: false)
   } catch failure {
     if aside != name { parent.rename_new(aside, name) }

@@ -19,7 +19,7 @@ fn remove_x() {
 test "a file that's opened for writing at the last moment stays, under its own name" {
   Fs.write_file("scratch/x", "old")
   FileInfo.has_writer_in.answer_next(:yes)
-  expect remove_x() fails Hold.changed
+  expect remove_x() fails KeptBecause.changed
   expect io.list_names("scratch") == ["x"]
 }
 
@@ -62,7 +62,7 @@ test "a dataset that has moved since the scan isn't removed, nor are new folders
     day(74),
     edit removed,
     edit unlinked,
-  ) fails Hold.changed
+  ) fails KeptBecause.changed
   expect top.exists("p/a/output") and top.exists("p/a.old/x")
 }
 
@@ -85,7 +85,7 @@ test "nothing goes from under a job that has started since the scan, whatever it
       day(74),
       edit removed,
       edit unlinked,
-    ) fails Hold.changed
+    ) fails KeptBecause.changed
   }
 
   expect removed.names == 0

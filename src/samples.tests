@@ -7,7 +7,7 @@ import ./survey { Survey }
 
 pub fn day(number: Int) -> Moment { Moment.from_seconds(1_800_000_000) + 24h * number }
 
-// A look at a file whose times were all set on the day `stamped`.
+// A sighting of a file whose times were all set on the day `stamped`.
 pub fn sighting(contents: u8 = 0, stamped: Int = 0, born: Int? = 1, owner: Int = 1000) -> Sighting {
   time = FileTime.of(day(stamped))
   Sighting {
@@ -17,7 +17,7 @@ pub fn sighting(contents: u8 = 0, stamped: Int = 0, born: Int? = 1, owner: Int =
   }
 }
 
-// A look at a link in the folder that was born at `folder_born`.
+// A sighting of a link in the folder that was born at `folder_born`.
 pub fn link_sighting(stamped: Int = 0, folder_born: Int = 1) -> Sighting {
   Sighting {
     ..sighting(stamped: stamped, born: none),

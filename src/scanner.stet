@@ -1,4 +1,4 @@
-// Looks at the scratch folder. Its users may change it meanwhile, or plant things in it, so all
+// Surveys the scratch folder. Its users may change it meanwhile, or plant things in it, so all
 // access is through open folders. No link is followed, and no other mount is entered.
 part changes, walk
 
@@ -26,12 +26,12 @@ const readable_bytes = 1 << 62
 const most_spans = 1 << 16
 
 // Longer than a tick of any disk's clock. Lustre's is a second.
-const settling_time = 2s
+const longest_tick = 2s
 
-// A file or a folder that the walk found, and that has yet to be read.
-data Unread { path: Text, metadata: Metadata }
+// A name in a folder's listing, of any kind.
+data Entry { path: Text, metadata: Metadata }
 
-type Outcome = seen(Sighting) | unseen(Cause)
+type Outcome = seen(Sighting) | unreadable(Cause)
 
 // Surveys a part of the ledger's scratch folder, which is open as `top`. A file is read unless
 // `recall` has a reading for it.
@@ -41,7 +41,7 @@ pub fn scan(
   extent: Extent,
   recall: fn(Inode, Stamp) -> Reading?,
 ) -> Survey {
-  var found = Survey {}, unread = List<Unread>(), queued = Set<Inode>()
+  var found = Survey {}, to_read = List<Entry>(), queued = Set<Inode>()
   var walk = Walk { extent, policy: ledger.policy, started: Clock.now(), home: identify(top).mount }
   walk.enter(top, extent.folder, edit found)
   while walk.next_file(top, edit found) is some(file) {
@@ -54,20 +54,20 @@ pub fn scan(
       found.files[metadata.inode] = sighting_of(metadata, reading)
     } else if not queued.has(metadata.inode) {
       queued.add(metadata.inode)
-      unread.push(file)
+      to_read.push(file)
     }
   }
 
-  find_changes(top, ledger.policy, take walk.looks, edit found)
+  find_changes(top, ledger.policy, take walk.snapshots, edit found)
   found.note_listed_folders(copy walk.ids)
-  read_files(top, ledger, unread, edit found)
+  read_files(top, ledger, to_read, edit found)
   found.place_files(walk.ids, ledger.records)
   found
 }
 
-// Looks at one file, as `scan` does, by its `name` in the folder that holds it. Returns none if
+// Examines one file, as `scan` does, by its `name` in the folder that holds it. Returns none if
 // that isn't the member's any more, or if the file changes while it's read.
-pub fn look_at(
+pub fn sight_file(
   folder: io.Folder,
   name: Str,
   ledger: Ledger,
@@ -78,50 +78,50 @@ pub fn look_at(
   if metadata.inode != member.inode { return none }
   if recall(stamp_of(metadata)) is some(reading) { return sighting_of(metadata, reading) }
 
-  seen = read_file(folder, name, ledger, Unread { path: member.path, metadata })
+  seen = read_file(folder, name, ledger, Entry { path: member.path, metadata })
   afterward = try file_details.metadata_in(folder, name)
   if afterward.is_same_file(metadata) and stamp_of(afterward) == seen.stamp { seen } else { none }
 }
 
 // Adds these files to the survey. Each name of one that can't be read becomes a gap.
-fn read_files(top: io.Folder, ledger: Ledger, unread: [Unread], edit found: Survey) {
+fn read_files(top: io.Folder, ledger: Ledger, files: [Entry], edit found: Survey) {
   var causes = Map<Inode, Cause>()
-  for index, outcome in cores.map(unread, file => try_to_read(top, ledger, file)) {
-    inode = unread[index].metadata.inode
+  for index, outcome in cores.map(files, file => try_to_read(top, ledger, file)) {
+    inode = files[index].metadata.inode
     match outcome {
       :seen(sighting) => found.files[inode] = sighting
-      :unseen(cause) => causes[inode] = cause
+      :unreadable(cause) => causes[inode] = cause
     }
   }
 
   for name in found.names {
     if causes.get(name.inode) is some(cause) {
       found.gaps.push(Gap { path: name.path, is_folder: false, cause })
-      found.unread.get_or_insert(name.inode, []).push(name.path)
+      found.unreadable.get_or_insert(name.inode, []).push(name.path)
     }
   }
 
   found.names.retain(name => not causes.has(name.inode))
 }
 
-fn try_to_read(top: io.Folder, ledger: Ledger, file: Unread) -> Outcome {
-  :seen(read_file(top, file.path, ledger, file) catch e { return :unseen(cause_of(e.reason)) })
+fn try_to_read(top: io.Folder, ledger: Ledger, file: Entry) -> Outcome {
+  :seen(read_file(top, file.path, ledger, file) catch e { return :unreadable(cause_of(e.reason)) })
 }
 
 // Reads a file, which is at `path` in `folder`.
-fn read_file(folder: io.Folder, path: Str, ledger: Ledger, unread: Unread) -> Sighting {
+fn read_file(folder: io.Folder, path: Str, ledger: Ledger, entry: Entry) -> Sighting {
   started = Clock.now()
-  var metadata = unread.metadata, born: Int? = none, is_legacy = false
+  var metadata = entry.metadata, born: Int? = none, is_legacy = false
   digest = if metadata.kind is :file {
     file = folder.open(path)
 
     // The stamp is from before the read, so a write during it makes the next scan read again.
     metadata = file_details.metadata_of(file)
-    if not metadata.is_same_file(unread.metadata) { fail file.error(:changed) }
+    if not metadata.is_same_file(entry.metadata) { fail file.error(:changed) }
     born = identity_of(file.handle, file.name)?.created
     is_legacy = ledger.records.get(metadata.inode)?.needs_legacy_digest(born, metadata.size) == true
     digest_of(file, metadata.size, is_legacy, from => {
-      Probe.data_spans(unread.target(ledger), from, most_spans) catch reason {
+      Probe.data_spans(entry.target(ledger), from, most_spans) catch reason {
         fail file.error(reason)
       }
     })
@@ -130,15 +130,15 @@ fn read_file(folder: io.Folder, path: Str, ledger: Ledger, unread: Unread) -> Si
     target: List<u8> = if metadata.kind is :link { read_link(folder, path, metadata) } else { [] }
 
     // This comes second, so that a link that's made again meanwhile is seen to be new.
-    born = Probe.birth_time(unread.target(ledger)) catch reason { fail folder.error(path, reason) }
+    born = Probe.birth_time(entry.target(ledger)) catch reason { fail folder.error(path, reason) }
     sha256.sha256(concat(["{metadata.kind.name}\n", target]))
   }
 
-  is_settled = started - metadata.changed.moment() > settling_time
+  is_settled = started - metadata.changed.moment() > longest_tick
   sighting_of(metadata, Reading { born, digest, is_settled, is_legacy })
 }
 
-fn Unread.target(self, ledger: Ledger) -> Target {
+fn Entry.target(self, ledger: Ledger) -> Target {
   path = system.raw_name_bytes("{ledger.scratch}/{@path}")
   Target { path, device: @metadata.device, inode: @metadata.inode }
 }

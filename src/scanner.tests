@@ -183,7 +183,7 @@ test "a link isn't given the target of another that has taken its name since the
     none
   })
 
-  expect found.files.get(link) is none and found.unread.has(link)
+  expect found.files.get(link) is none and found.unreadable.has(link)
 }
 
 test "a pipe isn't given the birth time of another that has taken its name since the walk" {
@@ -199,7 +199,7 @@ test "a pipe isn't given the birth time of another that has taken its name since
     none
   })
 
-  expect found.files.get(pipe) is none and found.unread.has(pipe)
+  expect found.files.get(pipe) is none and found.unreadable.has(pipe)
   expect found.gaps.all(gap => gap.cause is :moved)
 }
 
@@ -440,7 +440,7 @@ test "whatever a job renames, no file gets younger unless it hides in another da
     found = with FileInfo = edit job { scan_with_births(ledger) }
     ledger.record_scan(found, day(1 + 60 * period))
     for name in found.names { paths[name.inode] = name.path }
-    for inode, names in found.unread { paths[inode] = names[0] }
+    for inode, names in found.unreadable { paths[inode] = names[0] }
 
     // The limit is a file that's hidden inside a dataset other than the one where it was last seen.
     is_hiding = found.folders.has(home.trim_suffix("/"))
@@ -459,7 +459,7 @@ test "whatever a job renames, no file gets younger unless it hides in another da
 
 test "a scan notes just the folders that changed while it ran, before or after it listed them" {
   top = io.Folder.open_to_edit("scratch")
-  expect scan_afresh().stirred.is_empty()
+  expect scan_afresh().ctime_moved_in.is_empty()
   Fs.write_file("scratch/p/c/x", "")
   (folder, y) = (each("p", "p/a", "p/c"), top.stat("p/b/y")?.inode)
   found = scan(top, new_ledger(), datasets.everything, (inode, _) => {
@@ -472,5 +472,5 @@ test "a scan notes just the folders that changed while it ran, before or after i
     none
   })
 
-  expect found.stirred.keys() == [folder] and found.gaps.is_empty()
+  expect found.ctime_moved_in.keys() == [folder] and found.gaps.is_empty()
 }

@@ -10,11 +10,11 @@ pub data Survey {
   folders: List<Text> = [],  // each comes before those below it
   gaps: List<Gap> = [],
   // The files that were there, but couldn't be read, with their names. Each of those is a gap.
-  unread: Map<Inode, List<Text>> = Map(),
+  unreadable: Map<Inode, List<Text>> = Map(),
   // The folders that were listed in full, and have a birth time.
-  listed: Set<FolderId> = Set(),
-  // The folders whose ctime moved during the scan, even if their names were the same at each look.
-  stirred: Set<Text> = Set(),
+  listed_folders: Set<FolderId> = Set(),
+  // The folders whose ctime moved during the scan, even if each listing had the same names.
+  ctime_moved_in: Set<Text> = Set(),
 }
 
 // A place that couldn't be examined, or not with certainty.
@@ -22,8 +22,8 @@ pub data Gap { path: Text, is_folder: Bool, cause: Cause }
 
 pub type Cause =
   | moved
-  // The folder had the same names at each look, but its dataset's times never came to rest. That
-  // may be a sweep, or a job that keeps its files where the scan isn't looking.
+  // Each listing of the folder had the same names, but its dataset's times never came to rest.
+  // That may be a sweep, or a job that keeps its files where the scan isn't looking.
   | not_at_rest
   | mount_point
   | failed(FsError)
@@ -37,12 +37,13 @@ pub fn Gap.dataset_in(self, policy: Policy) -> Text {
   if @is_folder { policy.dataset_of_folder(@path) } else { policy.dataset_of_file(@path) }
 }
 
-pub fn Survey.has_found(self, inode: Inode) -> Bool { @files.has(inode) or @unread.has(inode) }
+pub fn Survey.has_found(self, inode: Inode) -> Bool { @files.has(inode) or @unreadable.has(inode) }
 
-// The datasets in which something was changing or wasn't examined. What's directly in a folder
-// above the datasets counts as its loose files do.
-pub fn Survey.restless_datasets(self, policy: Policy) -> Set<Text> {
-  var names = Set.of(@stirred.map(folder => policy.dataset_of_folder(folder)))
+// The datasets in which a file may have hidden from this scan, since something was changing or
+// wasn't examined. That's more than those that aren't at rest: one moved ctime is enough. What's
+// directly in a folder above the datasets counts as its loose files do.
+pub fn Survey.hiding_places(self, policy: Policy) -> Set<Text> {
+  var names = Set.of(@ctime_moved_in.map(folder => policy.dataset_of_folder(folder)))
   for gap in @gaps {
     names.add(gap.dataset_in(policy))
 
@@ -60,7 +61,7 @@ pub fn Survey.note_listed_folders(edit self, take walked: Map<Text, FolderId>) {
     _ = walked.swap_remove(if gap.is_folder { gap.path } else { policy.folder_of(gap.path) })
   }
 
-  @listed = Set.of(walked.values())
+  @listed_folders = Set.of(walked.values())
 }
 
 // Gives each file the id of its folder, once all have been read, if it or its record has no birth

@@ -9,5 +9,5 @@ test "a link is given its folder, which counts as listed unless that failed part
   found.note_listed_folders(ids)
   found.place_files(ids, Map())
   expect found.files.values().map(seen => seen.folder) == [a, none]
-  expect found.listed == Set.of([a])
+  expect found.listed_folders == Set.of([a])
 }

@@ -12,14 +12,14 @@ type Walk {
   home: Mount,
   trail: Trail = Trail {},
   // What has been listed and not yet visited. The next is last.
-  pending: List<Unread> = [],
-  looks: List<Look> = [],
+  pending: List<Entry> = [],
+  snapshots: List<Snapshot> = [],
   // Of the folders that were listed, and have a birth time.
   ids: Map<Text, FolderId> = Map(),
 }
 
 // Returns the next name that isn't a folder's, and adds the folders and gaps on the way to `found`.
-fn Walk.next_file(edit self, top: io.Folder, edit found: Survey) -> Unread? {
+fn Walk.next_file(edit self, top: io.Folder, edit found: Survey) -> Entry? {
   loop {
     entry = try @pending.pop()
     if entry.metadata.kind is :folder {
@@ -42,10 +42,11 @@ fn Walk.enter(edit self, top: io.Folder, path: Str, edit found: Survey) {
       return found.gaps.push(Gap { path, is_folder: true, cause: :mount_point })
     }
 
-    (look, listed) = look_in(folder, path, @policy.dataset_of_folder(path), @extent.has_subfolders)
+    (snapshot, listed) =
+      list_with_snapshot(folder, path, @policy.dataset_of_folder(path), @extent.has_subfolders)
     var listing = listed
-    if look.has_changed_since(@started) { found.stirred.add(path) }
-    @looks.push(look)
+    if snapshot.has_ctime_after(@started) { found.ctime_moved_in.add(path) }
+    @snapshots.push(snapshot)
     found.folders.push(path)
     found.gaps.extend(listing.gaps)
     if identity.id is some(id) { @ids[path] = id }
@@ -57,7 +58,7 @@ fn Walk.enter(edit self, top: io.Folder, path: Str, edit found: Survey) {
 }
 
 // What's directly in a folder.
-data Listing { entries: List<Unread> = [], gaps: List<Gap> = [] }
+data Listing { entries: List<Entry> = [], gaps: List<Gap> = [] }
 
 fn list(folder: io.Folder, path: Str, has_subfolders: Bool) -> Listing {
   var names = match FileInfo.read_folder(folder.handle) {
@@ -73,7 +74,7 @@ fn list(folder: io.Folder, path: Str, has_subfolders: Bool) -> Listing {
     below = if path.is_empty() { name } else { "{path}/{name}" }
     match FileInfo.stat(folder.handle.entry(entry.name), false) {
       :ok(metadata) => if has_subfolders or metadata.kind is not :folder {
-        listing.entries.push(Unread { path: below, metadata })
+        listing.entries.push(Entry { path: below, metadata })
       }
       :failed(reason) => {
         listing.gaps.push(Gap {

@@ -25,7 +25,7 @@ pub fn update(edit places: Whereabouts, before: [Dataset], survey: Survey, recor
     }
   }
 
-  for inode, paths in survey.unread {
+  for inode, paths in survey.unreadable {
     for path in paths { note(edit places, path, inode) }
   }
 }
@@ -46,12 +46,12 @@ pub fn may_be_hidden(
   survey: Survey,
   policy: Policy,
 ) -> Set<Inode> {
-  restless = survey.restless_datasets(policy)
+  hiding_places = survey.hiding_places(policy)
   var hidden = Set<Inode>(), placed = Set<Inode>()
-  if restless.is_empty() { return hidden }
+  if hiding_places.is_empty() { return hidden }
   for folder, files in places {
     placed.add_all(files)
-    if datasets_over(folder, policy).any(name => restless.has(name)) { hidden.add_all(files) }
+    if datasets_over(folder, policy).any(name => hiding_places.has(name)) { hidden.add_all(files) }
   }
 
   // An earlier version didn't note where a file was, so that could have been anywhere.

@@ -20,7 +20,7 @@ sleep 1
 touch scratch/p/d/f
 purge warn scratch > /dev/null
 sleep 1
-touch scratch/p/d/f  # So that each of the removal's looks reads it.
+touch scratch/p/d/f  # So that the recheck and the last check read it too.
 printed=$(purge remove scratch)
 [ "$printed" = 'scanned 1 file in 1 dataset
 removed p/d (1 file, 15.0 TiB)' ] || { printf 'remove printed:\n%s\n' "$printed"; exit 1; }
