@@ -20,7 +20,7 @@ fn precision_of(time: FileTime) -> Precision {
 // What's kept of one listing of a folder, to tell later whether the folder has changed.
 data Snapshot {
   path: Text,
-  dataset: Text,
+  dataset: Extent,
   // From before the listing. Every change of a name moves the ctime, and nobody can set that.
   inode: Inode,
   ctime: FileTime,
@@ -43,7 +43,7 @@ fn Snapshot.has_ctime_after(self, start: Moment) -> Bool {
 fn list_with_snapshot(
   folder: io.Folder,
   path: Str,
-  dataset: Text,
+  dataset: Extent,
   has_subfolders: Bool,
 ) -> (Snapshot, Listing) {
   metadata = file_details.metadata_of(folder)
@@ -52,9 +52,8 @@ fn list_with_snapshot(
   listing = list(folder, path, has_subfolders)
 
   var names = sha256.Sha256.new()
-  skips_folders = is_loose(dataset)
   for entry in listing.entries {
-    if skips_folders and entry.metadata.kind is :folder { continue }
+    if dataset.is_loose and entry.metadata.kind is :folder { continue }
     names.add(entry.path[path.size..])
     names.add([0])
     names.add(u64.wrap(entry.metadata.inode).be_bytes())
@@ -86,7 +85,7 @@ fn find_changes(top: io.Folder, policy: Policy, take first: List<Snapshot>, edit
   // Other datasets that come and go keep a folder's ctime moving. The loose files beside them would
   // then never be at rest, so for that one folder it will do that all of its listings agreed.
   for snapshot in snapshots {
-    if not is_loose(snapshot.dataset) {
+    if not snapshot.dataset.is_loose {
       found.gaps.push(Gap { path: snapshot.path, is_folder: true, cause: :not_at_rest })
     }
   }
@@ -102,7 +101,7 @@ fn Snapshot.confirm(edit self, top: io.Folder, edit trail: Trail, edit found: Su
     if metadata.inode != @inode { fail folder.error("", :changed) }
     if @is_settled and metadata.changed == @ctime { return true }
 
-    (again, listing) = list_with_snapshot(folder, @path, @dataset, not is_loose(@dataset))
+    (again, listing) = list_with_snapshot(folder, @path, @dataset, not @dataset.is_loose)
     found.gaps.extend(listing.gaps)
     if again.ctime != @ctime { found.ctime_moved_in.add(@path) }
     if again.names != @names { fail folder.error("", :changed) }
@@ -112,8 +111,4 @@ fn Snapshot.confirm(edit self, top: io.Folder, edit trail: Trail, edit found: Su
   }
 
   false
-}
-
-fn is_loose(dataset: Str) -> Bool {
-  not datasets.Dataset { name: dataset }.extent().has_subfolders
 }

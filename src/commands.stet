@@ -6,6 +6,7 @@ import ./audience { Audience }
 import ./datasets { Dataset }
 import ./display
 import ./exemptions { Exemption }
+import ./extents { Extent }
 import ./history { Inode }
 import ./ledger { Ledger }
 import ./policy { Policy }
@@ -172,7 +173,7 @@ pub fn remove(state: Path, scratch: Path, is_dry_run: Bool) -> Completion {
   var completion = refresh(edit ledger, top, ledger.files_past_notice(now))
   if not is_dry_run { store.save(state, ledger) }
 
-  var removed = Map<Text, Set<Inode>>(), unlinked: Unlinked = Map()
+  var removed = Map<Extent, Set<Inode>>(), unlinked: Unlinked = Map()
   for dataset in ledger.datasets {
     if not dataset.is_due(ledger.records, ledger.policy, now) { continue }
     if is_dry_run {
@@ -183,7 +184,7 @@ pub fn remove(state: Path, scratch: Path, is_dry_run: Bool) -> Completion {
         completion = :partial
       }
 
-      removed[dataset.name] = gone.files
+      removed[dataset.extent] = gone.files
     }
   }
 
@@ -206,7 +207,8 @@ fn remove_and_report(
   proved require dataset.is_due(ledger.records, ledger.policy, now)
 
   removal.remove_dataset(top, ledger, dataset, now, edit removed, edit unlinked) catch failure {
-    kept = "kept {if removed.names == 0 { "" } else { "the rest of " }}{display.name(dataset.name)}"
+    kept =
+      "kept {if removed.names == 0 { "" } else { "the rest of " }}{display.name(dataset.name())}"
     match failure {
       removal.KeptBecause(because) => {
         Console.print("{kept}: {because.reason}")
@@ -227,13 +229,13 @@ fn remove_and_report(
 
 fn summary(ledger: Ledger, dataset: Dataset) -> Text {
   files = dataset.members.size.with_noun("file", "files")
-  "{display.name(dataset.name)} ({files}, {display.size(dataset.size(ledger.records))})"
+  "{display.name(dataset.name())} ({files}, {display.size(dataset.size(ledger.records))})"
 }
 
 pub fn print_report(state: Path, dataset_name: Str?) {
   ledger = store.load(state)
   name = dataset_name else return io.with_stdout(add => add(report.overview(ledger, Clock.now())))
-  dataset = ledger.datasets.first_where(dataset => display.name(dataset.name) == name)
+  dataset = ledger.datasets.first_where(dataset => display.name(dataset.name()) == name)
     else fail error.other("there's no dataset named {name}")
   io.with_stdout(add => add(report.files(ledger, dataset)))
 }
@@ -285,7 +287,7 @@ fn refresh(edit ledger: Ledger, top: io.Folder, read_again: Set<Inode> = Set()) 
     after scanner.scan returned _ { read_clock returned _ }
   }
 
-  found = scanner.scan(top, ledger, datasets.everything, (inode, stamp) => {
+  found = scanner.scan(top, ledger, extents.everything, (inode, stamp) => {
     if read_again.has(inode) { none } else { ledger.recall(inode, stamp) }
   })
 

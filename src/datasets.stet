@@ -1,6 +1,7 @@
 // Groups of files that stay or go together, and the rule for when they go.
 import bytes { Bytes }
 import ./audience { Audience }
+import ./extents { Extent }
 import ./history { Inode, Record }
 import ./older_ledgers { DatasetV1 }
 import ./policy { Policy }
@@ -21,16 +22,18 @@ pub type Certainty =
   // It saw all of the folders with just these names at the same time.
   | at_rest
 
-pub data Dataset { name: Text, members: List<Member> = [], certainty: Certainty = :at_rest }
+pub data Dataset { extent: Extent, members: List<Member> = [], certainty: Certainty = :at_rest }
 
 pub Dataset is Bytes {
   version = 2
 
   fn upgrade(take old: DatasetV1) -> Dataset {
-    certainty = old.certainty()
-    Dataset { name: old.name, members: old.members, certainty }
+    (extent, certainty) = (old.extent(), old.certainty())
+    Dataset { extent, members: old.members, certainty }
   }
 }
+
+pub fn Dataset.name(self) -> Text { @extent.name() }
 
 pub fn Dataset.is_held(self) -> Bool { @certainty is :held }
 
@@ -45,7 +48,7 @@ pub spec fn same_files(some_members: [Member], others: [Member]) -> Bool {
 
 // Whether two datasets differ in nothing but their warnings.
 pub spec fn Dataset.is_like(self, other: Dataset) -> Bool {
-  @name == other.name and @certainty == other.certainty and same_files(@members, other.members)
+  @extent == other.extent and @certainty == other.certainty and same_files(@members, other.members)
 }
 
 // The same, for each dataset in two lists.
@@ -69,17 +72,6 @@ pub spec fn has_no_new_warning(before: [Dataset], after: [Dataset]) -> Bool {
       member.warned is none or any source in before { source.has(member.inode, member.warned) }
     }
   }
-}
-
-// A part of the scratch folder: the files in `folder`, and perhaps all that's below it.
-pub data Extent { folder: Text, has_subfolders: Bool }
-
-pub const everything = Extent { folder: "", has_subfolders: true }
-
-// Where the dataset's files are. This undoes `Policy.dataset_of_folder`.
-pub fn Dataset.extent(self) -> Extent {
-  loose_in = if @name == "." { "" } else { @name.strip_suffix("/.") }
-  Extent { folder: loose_in else @name, has_subfolders: loose_in is none }
 }
 
 pub fn Member.record(self, records: Records) -> Record {

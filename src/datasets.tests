@@ -2,7 +2,7 @@ import ./samples { day, sample_policy, sighting }
 
 // A dataset with a file for each pair: the day that it last changed, and the day it was warned of.
 fn dataset_of(files: [(Int, Int?)]) -> (Dataset, Records) {
-  var dataset = Dataset { name: "astro/run1" }, records: Records = Map()
+  var dataset = Dataset { extent: Extent { folder: "astro/run1" } }, records: Records = Map()
   for inode, (changed, warned) in files {
     records[inode] = history.observe(none, sighting(), day(changed))
     dataset.members.push(Member { path: "astro/run1/{inode}", inode, warned: warned.map(day) })
@@ -42,7 +42,7 @@ test "a dataset that wasn't fully examined neither expires nor falls due" {
 test "hard links count once in the size" {
   (_, records) = dataset_of([(0, none)])
   members: List<Member> = [Member { path: "a", inode: 0 }, Member { path: "b", inode: 0 }]
-  expect Dataset { name: ".", members }.size(records) == 100
+  expect Dataset { extent: Extent { folder: "", is_loose: true }, members }.size(records) == 100
 }
 
 // Removal looks for a dataset's files in its extent, so a slip here would hide some or add others.
@@ -52,12 +52,12 @@ test "a dataset's extent has all of its folders, and no others" {
     "", "a", "ab", "a.", ".a", "a/a", "a/ab", "a/a.", "a/.a", "ab/a", "a/a/a", "a/a/b", "a/a/a/a",
   ]
   for folder in folders {
-    name = policy.dataset_of_folder(folder)
-    extent = Dataset { name }.extent()
+    extent = policy.dataset_of_folder(folder)
     for other in folders {
       is_inside =
-        other == extent.folder or (extent.has_subfolders and other.starts_with("{extent.folder}/"))
-      expect is_inside == (policy.dataset_of_folder(other) == name)
+        other == extent.folder or (not extent.is_loose and other.starts_with("{extent.folder}/"))
+      expect is_inside == (policy.dataset_of_folder(other) == extent)
+      expect is_inside == (policy.dataset_of_folder(other).name() == extent.name())
     }
   }
 }

@@ -5,6 +5,7 @@ import ./audience { Audience }
 import ./datasets { Dataset, Records }
 import ./deadlines { Deadlines }
 import ./exemptions { Exemption, Exemptions }
+import ./extents { Extent }
 import ./history { Inode, Reading, Sighting, Stamp }
 import ./membership
 import ./notices
@@ -129,7 +130,7 @@ pub fn Ledger.record_scan(edit self, survey: Survey, now: Moment) {
           and not exemptions.is_covered(dataset, old @sheltered)
           and survey.files.get(member.inode) is some(seen)
           and aging.is_as_before(old @records, member.inode, seen) {
-        notices.is_carried(old @datasets, @datasets, dataset.name, member.inode, member.warned)
+        notices.is_carried(old @datasets, @datasets, dataset.extent, member.inode, member.warned)
       }
     }
   }
@@ -369,7 +370,7 @@ pub fn Ledger.files_past_notice(self, now: Moment) -> Set<Inode> {
 // Takes in the files that were removed from each dataset. They count as missing at once, so that
 // nothing that gets their inode numbers is taken for them. They aren't forgotten yet, since a
 // failing disk may bring them back.
-pub fn Ledger.record_removals(edit self, removed: Map<Text, Set<Inode>>, now: Moment) {
+pub fn Ledger.record_removals(edit self, removed: Map<Extent, Set<Inode>>, now: Moment) {
   // The datasets lose just the names of those files, and are as certain as they were.
   claim every dataset in @datasets {
     any before in old @datasets { membership.is_rest_of(before, removed, dataset) }

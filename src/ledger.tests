@@ -10,7 +10,7 @@ fn ledger_with_one_file() -> Ledger {
 }
 
 fn Ledger.last_changes(self) -> List<(Text, Moment?)> {
-  @datasets.map(dataset => (copy dataset.name, dataset.last_change(@records)))
+  @datasets.map(dataset => (dataset.name(), dataset.last_change(@records)))
 }
 
 test "the age follows a renamed file, and not its old name" {
@@ -51,7 +51,7 @@ test "a missing file is forgotten once all is quiet where it was, however busy t
   gap = Gap { path: folder, is_folder: true, cause: :moved }
   var ledger = ledger_with_one_file()
   if each(false, true) {
-    ledger.record_removals(Map.of_pairs([("p/a", Set.of([1]))]), day(1))
+    ledger.record_removals(Map.of_pairs([(Extent { folder: "p/a" }, Set.of([1]))]), day(1))
   }
 
   expect ledger.outlasts(each(Survey { ctime_moved_in: Set.of([folder]) }, Survey { gaps: [gap] }))
@@ -90,7 +90,7 @@ test "a gap holds just its own dataset" {
   (path, is_folder) = each(("p/a", true), ("p/a/sub", true), ("p/a/y", false))
   var found = survey_of([("p/a/x", 1, sighting()), ("p/x", 2, sighting())])
   found.gaps.push(Gap { path, is_folder, cause: :failed(:denied) })
-  expect found.datasets(sample_policy).map(dataset => "{dataset.name} {dataset.certainty}")
+  expect found.datasets(sample_policy).map(dataset => "{dataset.name()} {dataset.certainty}")
     == ["p/. at_rest", "p/a held"]
 }
 
@@ -161,7 +161,7 @@ test "an old file that joins a warned dataset gives all of it a later deadline, 
 test "with no birth times, a file that's unpacked again after its removal is new" {
   var ledger = Ledger("/scratch", sample_policy, day(0))
   ledger.record_scan(survey_of([("p/a/x", 1, sighting(born: none))]), day(0))
-  ledger.record_removals(Map.of_pairs([("p/a", Set.of([1]))]), day(74))
+  ledger.record_removals(Map.of_pairs([(Extent { folder: "p/a" }, Set.of([1]))]), day(74))
   ledger.record_scan(survey_of([("p/a/x", 1, sighting(stamped: 75, born: none))]), day(75))
   expect ledger.last_changes() == [("p/a", day(75))]
 }
@@ -188,7 +188,10 @@ test "a link is new if its folder was seen without it, or is itself new" {
 test "a link that's made again after its removal is new, though its folder stayed" {
   var ledger = Ledger("/scratch", sample_policy, day(0))
   ledger.record_scan(survey_of([("p/link", 1, link_sighting())]), day(0))
-  ledger.record_removals(Map.of_pairs([("p/.", Set.of([1]))]), day(74))
+  ledger.record_removals(
+    Map.of_pairs([(Extent { folder: "p", is_loose: true }, Set.of([1]))]),
+    day(74),
+  )
   ledger.record_scan(survey_of([("p/link", 1, link_sighting(stamped: 75))]), day(75))
   expect ledger.last_changes() == [("p/.", day(75))]
 }

@@ -1,5 +1,6 @@
 // What a scan or a removal does to the members of all the datasets.
 import ./datasets { Dataset, Member, Records }
+import ./extents { Extent }
 import ./history { Inode }
 import ./policy { Policy }
 
@@ -20,7 +21,7 @@ pub fn withdraw_unless_expired(edit all: [Dataset], records: Records, policy: Po
 
 // Takes the removed files out of their datasets. Returns those that have no name left, since a
 // file may still have a hard link in another dataset.
-pub fn drop_names(edit all: [Dataset], removed: Map<Text, Set<Inode>>) -> Set<Inode> {
+pub fn drop_names(edit all: [Dataset], removed: Map<Extent, Set<Inode>>) -> Set<Inode> {
   claim all.size == (old all).size
   claim every index, before in old all { is_rest_of(before, removed, all[index]) }
   claim every inode in result { not has_a_name(all, inode) }
@@ -40,7 +41,7 @@ pub fn drop_names(edit all: [Dataset], removed: Map<Text, Set<Inode>>) -> Set<In
       }
     }
 
-    files = removed.get(dataset.name) else continue
+    files = removed.get(dataset.extent) else continue
     dataset.members.retain(member => not files.has(member.inode))
     gone.add_all(files)
   }
@@ -67,12 +68,16 @@ pub fn drop_names(edit all: [Dataset], removed: Map<Text, Set<Inode>>) -> Set<In
   gone
 }
 
-pub spec fn was_removed(dataset: Dataset, removed: Map<Text, Set<Inode>>, member: Member) -> Bool {
-  removed.get(dataset.name) is some(files) and files.has(member.inode)
+pub spec fn was_removed(
+  dataset: Dataset,
+  removed: Map<Extent, Set<Inode>>,
+  member: Member,
+) -> Bool {
+  removed.get(dataset.extent) is some(files) and files.has(member.inode)
 }
 
-pub spec fn is_rest_of(before: Dataset, removed: Map<Text, Set<Inode>>, after: Dataset) -> Bool {
-  after.name == before.name
+pub spec fn is_rest_of(before: Dataset, removed: Map<Extent, Set<Inode>>, after: Dataset) -> Bool {
+  after.extent == before.extent
     and after.certainty == before.certainty
     and (every member in after.members {
       before.members.has(member) and not was_removed(before, removed, member)

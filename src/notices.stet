@@ -3,10 +3,11 @@
 // A file keeps its warning while it stays in its dataset, and takes it along if it moves to
 // another. A new hard link in another dataset isn't a move, and has no warning.
 import ./datasets { Dataset }
+import ./extents { Extent }
 import ./history { Inode }
 
 // A file's presence in a dataset, under any name.
-data Place { inode: Inode, dataset: Text }
+data Place { inode: Inode, dataset: Extent }
 
 // When each was warned of.
 type Places = Map<Place, Moment?>
@@ -18,7 +19,7 @@ pub fn carry_over(before: [Dataset], edit after: [Dataset], is_as_warned: fn(Ino
   claim every dataset in after {
     every member in dataset.members {
       if is_as_warned(member.inode) {
-        is_carried(before, old after, dataset.name, member.inode, member.warned)
+        is_carried(before, old after, dataset.extent, member.inode, member.warned)
       } else {
         member.warned is none
       }
@@ -48,7 +49,7 @@ pub fn carry_over(before: [Dataset], edit after: [Dataset], is_as_warned: fn(Ino
 // The files that had a warning, where they were, and what those that moved have left behind.
 data Warnings { files: Set<Inode>, old_places: Places, left: Map<Inode, Moment?> }
 
-fn Warnings.at(self, inode: Inode, dataset: Text) -> Moment? {
+fn Warnings.at(self, inode: Inode, dataset: Extent) -> Moment? {
   if not @files.has(inode) { return none }
   match @old_places.get(Place { inode, dataset }) {
     some(warned) => warned
@@ -59,11 +60,11 @@ fn Warnings.at(self, inode: Inode, dataset: Text) -> Moment? {
 fn Warnings.give_to(self, edit dataset: Dataset) {
   claim dataset.is_like(old dataset) and @are_given_to(dataset)
 
-  for edit member in dataset.members { member.warned = @at(member.inode, dataset.name) }
+  for edit member in dataset.members { member.warned = @at(member.inode, dataset.extent) }
 }
 
 spec fn Warnings.are_given_to(self, dataset: Dataset) -> Bool {
-  every member in dataset.members { member.warned == @at(member.inode, dataset.name) }
+  every member in dataset.members { member.warned == @at(member.inode, dataset.extent) }
 }
 
 // A file that stays in a dataset has just the warning that it had there. One that joins a dataset
@@ -71,29 +72,29 @@ spec fn Warnings.are_given_to(self, dataset: Dataset) -> Bool {
 pub spec fn is_carried(
   before: [Dataset],
   after: [Dataset],
-  name: Str,
+  extent: Extent,
   inode: Inode,
   warned: Moment?,
 ) -> Bool {
-  if is_in(before, name, inode) {
-    any source in before { source.name == name and source.has(inode, warned) }
+  if is_in(before, extent, inode) {
+    any source in before { source.extent == extent and source.has(inode, warned) }
   } else {
     warned is none or any source in before {
-      source.has(inode, warned) and not is_in(after, source.name, inode)
+      source.has(inode, warned) and not is_in(after, source.extent, inode)
     }
   }
 }
 
-spec fn is_in(all: [Dataset], name: Str, inode: Inode) -> Bool {
+spec fn is_in(all: [Dataset], extent: Extent, inode: Inode) -> Bool {
   any dataset in all {
-    dataset.name == name and any member in dataset.members { member.inode == inode }
+    dataset.extent == extent and any member in dataset.members { member.inode == inode }
   }
 }
 
 fn places_of(files: Set<Inode>, all: [Dataset]) -> Places {
   claim every place, warned in result {
     any dataset in all {
-      dataset.name == place.dataset and dataset.has(place.inode, warned)
+      dataset.extent == place.dataset and dataset.has(place.inode, warned)
     }
   }
 
@@ -101,7 +102,7 @@ fn places_of(files: Set<Inode>, all: [Dataset]) -> Places {
   claim every dataset in all {
     every member in dataset.members {
       if files.has(member.inode) {
-        result.has(Place { inode: member.inode, dataset: dataset.name })
+        result.has(Place { inode: member.inode, dataset: dataset.extent })
       }
     }
   }
@@ -110,7 +111,7 @@ fn places_of(files: Set<Inode>, all: [Dataset]) -> Places {
   for dataset in all {
     for member in dataset.members {
       if files.has(member.inode) {
-        places[Place { inode: member.inode, dataset: dataset.name }] = member.warned
+        places[Place { inode: member.inode, dataset: dataset.extent }] = member.warned
       }
     }
   }

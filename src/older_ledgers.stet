@@ -2,6 +2,7 @@
 import bytes { Bytes }
 import ./datasets { Certainty, Dataset, Member, Records }
 import ./exemptions { Exemptions }
+import ./extents { Extent }
 import ./policy { Policy }
 import ./sweeps { Sweeps }
 import ./whereabouts { Whereabouts }
@@ -35,6 +36,11 @@ pub data DatasetV1 {
 }
 
 pub DatasetV1 is Bytes
+
+pub fn DatasetV1.extent(self) -> Extent {
+  loose_in = if @name == "." { "" } else { @name.strip_suffix("/.") }
+  Extent { folder: loose_in else @name, is_loose: loose_in is not none }
+}
 
 pub fn DatasetV1.certainty(self) -> Certainty {
   if not @is_complete { :held } else if @is_at_rest { :at_rest } else { :not_at_rest }

@@ -1,4 +1,5 @@
 // The site's choices: what a dataset is, and how long things take.
+import ./extents { Extent, SpecExtent }
 
 pub type Period = Duration where it > 0s, "must be longer than 0s"
 pub type Depth = Int where it >= 1, "must be at least 1"
@@ -12,18 +13,19 @@ pub data Policy {
   depth: Depth,
 }
 
-// Returns the name of the dataset that holds the files in `folder`, which is "" for the scratch
-// folder itself. The loose files of a folder above the datasets' depth form one named "FOLDER/.".
-pub fn Policy.dataset_of_folder(self, folder: Str) -> Text {
-  claim result.bytes == @name_for_folder(folder)
+// Returns the extent of the dataset that has the files in `folder`. In a folder above the datasets'
+// depth they're loose, and form a dataset of their own.
+pub fn Policy.dataset_of_folder(self, folder: Str) -> Extent {
+  claim result.as_spec() == @extent_for_folder(folder)
 
-  if folder.is_empty() { return "." }
+  if folder.is_empty() { return Extent { folder, is_loose: true } }
   names = folder.split('/').list()
-  if names.size < @depth { "{folder}/." } else { names[..@depth].join("/") }
+  if names.size < @depth { return Extent { folder, is_loose: true } }
+  Extent { folder: names[..@depth].join("/") }
 }
 
-pub fn Policy.dataset_of_file(self, path: Str) -> Text {
-  claim result.bytes == @name_for_file(path)
+pub fn Policy.dataset_of_file(self, path: Str) -> Extent {
+  claim result.as_spec() == @extent_for_file(path)
 
   @dataset_of_folder(folder_of(path))
 }
@@ -33,23 +35,23 @@ pub fn folder_of(path: Str) -> Str {
   if name is none { "" } else { folder }
 }
 
-// The same names, for claims.
-pub spec fn Policy.name_for_folder(self, folder: [u8]) -> [u8] {
+// The same extents, for claims.
+pub spec fn Policy.extent_for_folder(self, folder: [u8]) -> SpecExtent {
   opaque
-  if folder.is_empty() { return "." }
   names = folder.parts('/')
-  if names.size >= @depth { names[..@depth].join("/") } else { folder + "/." }
+  is_loose = folder.is_empty() or names.size < @depth
+  SpecExtent { folder: if is_loose { folder } else { names[..@depth].join("/") }, is_loose }
 }
 
-pub spec fn Policy.name_for_file(self, path: [u8]) -> [u8] {
+pub spec fn Policy.extent_for_file(self, path: [u8]) -> SpecExtent {
   opaque
-  @name_for_folder(path[..path.find_last('/') else 0])
+  @extent_for_folder(path[..path.find_last('/') else 0])
 }
 
 test "a file belongs to the folder at the datasets' depth, or is loose" {
   policy = Policy { keep: 1h, notice: 1h, depth: 2 }
-  expect policy.dataset_of_file("astro/run1/out/a.dat") == "astro/run1"
-  expect policy.dataset_of_file("astro/run1/a.dat") == "astro/run1"
-  expect policy.dataset_of_file("astro/a.dat") == "astro/."
-  expect policy.dataset_of_file("a.dat") == "."
+  expect policy.dataset_of_file("astro/run1/out/a.dat").name() == "astro/run1"
+  expect policy.dataset_of_file("astro/run1/a.dat").name() == "astro/run1"
+  expect policy.dataset_of_file("astro/a.dat").name() == "astro/."
+  expect policy.dataset_of_file("a.dat").name() == "."
 }

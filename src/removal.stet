@@ -71,8 +71,8 @@ pub fn remove_dataset(
   }
 
   // A power cut mustn't bring back what's reported as removed, so each folder that stays is synced.
-  extent = dataset.extent()
-  if extent.has_subfolders {
+  extent = dataset.extent
+  if not extent.is_loose {
     // An exempt folder that has no files doesn't keep its dataset, but stays itself.
     folders = found.folders[1..].filter(
       folder => not exemptions.is_below_any("{folder}/", ledger.sheltered)
@@ -131,7 +131,7 @@ fn recheck(top: io.Folder, ledger: Ledger, dataset: Dataset, unlinked: Unlinked)
     }
   }
 
-  found = scanner.scan(top, ledger, dataset.extent(), (inode, stamp) => {
+  found = scanner.scan(top, ledger, dataset.extent, (inode, stamp) => {
     unlinked.get(inode)?.reading_for(stamp) else ledger.recall(inode, stamp)
   })
 

@@ -1,5 +1,6 @@
 import system { FakeDisk }
 import unix { FileControl, FileInfo }
+import ./extents
 import ./fake_probe { FakeProbe }
 import ./jobs { Job, Move }
 import ./probe { Probe }
@@ -41,7 +42,7 @@ test "a file goes even if the disk is too full to set it aside" {
 // A ledger in which all that's in the scratch folder is due on day 74.
 fn due_ledger(top: io.Folder) -> Ledger {
   var ledger = Ledger("/here/scratch", sample_policy, day(0))
-  found = scanner.scan(top, ledger, datasets.everything, (_, _) => none)
+  found = scanner.scan(top, ledger, extents.everything, (_, _) => none)
   for scanned in [0, 60] { ledger.record_scan(found, day(scanned)) }
   ledger.record_warnings(day(60))
   ledger

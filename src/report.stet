@@ -14,7 +14,7 @@ pub fn overview(ledger: Ledger, now: Moment) -> Text {
   var rows: List<List<Text>> = [["DATASET", "FILES", "SIZE", "LAST CHANGE", "STATUS"]]
   for dataset in ledger.datasets {
     rows.push([
-      display.name(dataset.name),
+      display.name(dataset.name()),
       "{dataset.members.size}",
       display.size(dataset.size(ledger.records)),
       dataset.last_change(ledger.records).map(display.moment) else "unknown",

@@ -10,7 +10,8 @@ import system { FileTime, FsError }
 import tasks
 import unix { FileInfo, Metadata }
 import ./contents { Hasher, block_bytes }
-import ./datasets { Extent, Member }
+import ./datasets { Member }
+import ./extents { Extent }
 import ./history { Digest, FolderId, Inode, Permissions, Reading, Sighting, Stamp }
 import ./ledger { Ledger }
 import ./policy { Policy }

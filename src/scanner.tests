@@ -19,7 +19,7 @@ with Probe = FakeProbe {}
 fn new_ledger() -> Ledger { Ledger("/here/scratch", sample_policy, day(0)) }
 
 fn scan_afresh() -> Survey {
-  scan(io.Folder.open_to_read("scratch"), new_ledger(), datasets.everything, (_, _) => none)
+  scan(io.Folder.open_to_read("scratch"), new_ledger(), extents.everything, (_, _) => none)
 }
 
 fn paths(found: Survey) -> List<Text> { found.names.map(name => copy name.path) }
@@ -117,7 +117,7 @@ test "a mount point, and what can't be read, are gaps" {
 test "a file isn't read if its reading is recalled" {
   recalled = Reading { born: 7, digest: [7; 32], is_settled: true }
   expect reading_at(
-    scan(io.Folder.open_to_read("scratch"), new_ledger(), datasets.everything, (_, _) => recalled),
+    scan(io.Folder.open_to_read("scratch"), new_ledger(), extents.everything, (_, _) => recalled),
     "z",
   ) == recalled
 }
@@ -137,7 +137,7 @@ test "a touched file keeps its age if its folder is renamed before the scan gets
 
   // The walk comes to z last, and then the reading begins.
   z = top.stat("z")?.inode
-  interrupted = scan(top, new_ledger(), datasets.everything, (inode, _) => {
+  interrupted = scan(top, new_ledger(), extents.everything, (inode, _) => {
     if inode == z {
       top.rename("p/a", "p/renamed") catch _ { panic("p/a is there") }
     }
@@ -158,7 +158,7 @@ test "a touched file keeps its age if its folder is renamed before the scan gets
 test "a file that's deleted after its folder was listed is a gap, and the scan goes on" {
   Fs.write_file("scratch/p/a/y", "temporary")
   top = io.Folder.open_to_edit("scratch")
-  found = scan(top, new_ledger(), datasets.everything, (_, _) => {
+  found = scan(top, new_ledger(), extents.everything, (_, _) => {
     top.remove("p/a/y") catch _ { panic("removing what's missing succeeds") }
     none
   })
@@ -175,7 +175,7 @@ test "a link isn't given the target of another that has taken its name since the
   file_details.make_symlink_below(top, "p/a/link", "x")
   file_details.make_symlink_below(top, "p/b/link", "y")
   (link, z) = (file_details.metadata_in(top, "p/a/link")?.inode else 0, top.stat("z")?.inode)
-  found = scan(top, new_ledger(), datasets.everything, (inode, _) => {
+  found = scan(top, new_ledger(), extents.everything, (inode, _) => {
     if inode == z {
       top.rename("p/b/link", "p/a/link") catch _ { panic("p/b/link is there") }
     }
@@ -191,7 +191,7 @@ test "a pipe isn't given the birth time of another that has taken its name since
   file_details.make_pipe("scratch/p/a/pipe", 0o600)
   file_details.make_pipe("scratch/p/b/pipe", 0o600)
   (pipe, z) = (file_details.metadata_in(top, "p/a/pipe")?.inode else 0, top.stat("z")?.inode)
-  found = scan(top, new_ledger(), datasets.everything, (inode, _) => {
+  found = scan(top, new_ledger(), extents.everything, (inode, _) => {
     if inode == z {
       top.rename("p/b/pipe", "p/a/pipe") catch _ { panic("p/b/pipe is there") }
     }
@@ -204,7 +204,7 @@ test "a pipe isn't given the birth time of another that has taken its name since
 }
 
 fn watched(ledger: Ledger) -> datasets.Dataset? {
-  ledger.datasets.first_where(dataset => dataset.name == "p/a")
+  ledger.datasets.first_where(dataset => dataset.name() == "p/a")
 }
 
 // Scans into the ledger on a disk with birth times, and returns when p/a last changed.
@@ -218,7 +218,7 @@ fn scan_with_births(ledger: Ledger) -> Survey {
     scan(
       io.Folder.open_to_read("scratch"),
       ledger,
-      datasets.everything,
+      extents.everything,
       (inode, stamp) => ledger.recall(inode, stamp),
     )
   }
@@ -325,7 +325,7 @@ test "however deep a tree is, and wherever files are made meanwhile, all that st
   for path in expected { Fs.write_file("scratch/{path}", "") }
   top = io.Folder.open_to_edit("scratch")
   var made = Int(turn)
-  found = scan(top, new_ledger(), datasets.everything, (_, _) => {
+  found = scan(top, new_ledger(), extents.everything, (_, _) => {
     made += 1
     top.save("{folders[made % folders.size]}/log{made}", "") catch _ { panic("it's there") }
     none
@@ -344,7 +344,7 @@ fn scan_past_checkpoint(from: Str, to: Str, deleted: Str) -> Ledger {
   ledger.record_scan(scan_afresh(), day(0))
   Fs.write_file("scratch/{from}", "first")
   input = top.stat("p/a/input/data")?.inode
-  found = scan(top, ledger, datasets.everything, (inode, _) => {
+  found = scan(top, ledger, extents.everything, (inode, _) => {
     if inode == input {
       Fs.write_file("scratch/{to}", "second")
       top.remove_tree(deleted) catch _ { panic("it's there") }
@@ -358,7 +358,7 @@ fn scan_past_checkpoint(from: Str, to: Str, deleted: Str) -> Ledger {
 }
 
 fn listed(ledger: Ledger) -> List<Text> {
-  ledger.datasets.filter(dataset => ledger.is_listed(dataset)).map(dataset => copy dataset.name)
+  ledger.datasets.filter(dataset => ledger.is_listed(dataset)).map(dataset => dataset.name())
 }
 
 test "a job that makes a new folder for each checkpoint isn't listed" {
@@ -406,7 +406,7 @@ test "a file keeps its dates if a rename hides it from two scans, a keep period 
   // When the walk comes to p/a/x, it has listed p and p/a, and no other folder below them.
   x = top.stat("p/a/x")?.inode
   for today in [1, 61] {
-    found = scan(top, ledger, datasets.everything, (inode, _) => {
+    found = scan(top, ledger, extents.everything, (inode, _) => {
       if inode == x {
         top.rename(from, to) catch _ { panic("it's there") }
       }
@@ -462,7 +462,7 @@ test "a scan notes just the folders that changed while it ran, before or after i
   expect scan_afresh().ctime_moved_in.is_empty()
   Fs.write_file("scratch/p/c/x", "")
   (folder, y) = (each("p", "p/a", "p/c"), top.stat("p/b/y")?.inode)
-  found = scan(top, new_ledger(), datasets.everything, (inode, _) => {
+  found = scan(top, new_ledger(), extents.everything, (inode, _) => {
     if inode == y {
       _ = tasks.sleep(1s)
       top.make_folders("{folder}/brief") catch _ { panic("there's room") }

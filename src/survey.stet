@@ -1,6 +1,7 @@
 // What one pass over the scratch folder found. Paths are relative to that folder.
 import system { FsError }
 import ./datasets { Certainty, Dataset, Member, Records }
+import ./extents { Extent, SpecExtent }
 import ./history { FolderId, Inode, Sighting }
 import ./policy { Policy }
 
@@ -31,8 +32,8 @@ pub type Cause =
 // Whether it comes of the users' work. Files come and go all the time, and that's no fault.
 pub fn Gap.is_ordinary(self) -> Bool { @cause is :moved | :not_at_rest }
 
-pub fn Gap.dataset_in(self, policy: Policy) -> Text {
-  claim result.bytes == @dataset(policy)
+pub fn Gap.dataset_in(self, policy: Policy) -> Extent {
+  claim result.as_spec() == @dataset(policy)
 
   if @is_folder { policy.dataset_of_folder(@path) } else { policy.dataset_of_file(@path) }
 }
@@ -42,16 +43,16 @@ pub fn Survey.has_found(self, inode: Inode) -> Bool { @files.has(inode) or @unre
 // The datasets in which a file may have hidden from this scan, since something was changing or
 // wasn't examined. That's more than those that aren't at rest: one moved ctime is enough. What's
 // directly in a folder above the datasets counts as its loose files do.
-pub fn Survey.hiding_places(self, policy: Policy) -> Set<Text> {
-  var names = Set.of(@ctime_moved_in.map(folder => policy.dataset_of_folder(folder)))
+pub fn Survey.hiding_places(self, policy: Policy) -> Set<Extent> {
+  var places = Set.of(@ctime_moved_in.map(folder => policy.dataset_of_folder(folder)))
   for gap in @gaps {
-    names.add(gap.dataset_in(policy))
+    places.add(gap.dataset_in(policy))
 
     // A folder that can't be examined may be another that has been renamed.
-    if not gap.is_ordinary() { names.add(policy.dataset_of_file(gap.path)) }
+    if not gap.is_ordinary() { places.add(policy.dataset_of_file(gap.path)) }
   }
 
-  names
+  places
 }
 
 // Takes in the folders that the walk went through, before any file is read. A name that the walk
@@ -78,56 +79,57 @@ pub fn Survey.place_files(edit self, ids: Map<Text, FolderId>, records: Records)
 pub fn Survey.datasets(self, policy: Policy) -> List<Dataset> {
   claim @is_grouped_as(policy, result)
 
-  var by_name = Map<Text, Dataset>()
+  var by_extent = Map<Extent, Dataset>()
   for at, member in @names {
-    invariant every name, dataset in by_name {
-      dataset.name == name
+    invariant every extent, dataset in by_extent {
+      dataset.extent == extent
         and dataset.certainty is :at_rest
-        and dataset.members == members_of(name, @names[..at], policy)
+        and dataset.members == members_of(extent, @names[..at], policy)
     }
 
     invariant every done in @names[..at] {
-      any name, _ in by_name { name.bytes == policy.name_for_file(done.path) }
+      any extent, _ in by_extent { extent.as_spec() == policy.extent_for_file(done.path) }
     }
 
-    invariant every name: Text {
-      by_name.has(name) or members_of(name, @names[..at], policy).is_empty()
+    invariant every extent: Extent {
+      by_extent.has(extent) or members_of(extent, @names[..at], policy).is_empty()
     }
 
-    name = policy.dataset_of_file(member.path)
-    by_name.get_or_insert_by(name, () => Dataset { name }).members.push(member)
+    extent = policy.dataset_of_file(member.path)
+    by_extent.get_or_insert_by(extent, () => Dataset { extent }).members.push(member)
   }
 
   for at, gap in @gaps {
-    invariant every name, dataset in by_name {
-      dataset.name == name
-        and dataset.members == members_of(name, @names, policy)
-        and dataset.certainty == certainty_given(@gaps[..at], name, policy)
+    invariant every extent, dataset in by_extent {
+      dataset.extent == extent
+        and dataset.members == members_of(extent, @names, policy)
+        and dataset.certainty == certainty_given(@gaps[..at], extent, policy)
     }
 
     invariant every done in @names {
-      any name, _ in by_name { name.bytes == policy.name_for_file(done.path) }
+      any extent, _ in by_extent { extent.as_spec() == policy.extent_for_file(done.path) }
     }
 
     invariant every done in @gaps[..at] {
-      done.cause is :not_at_rest or any name, _ in by_name { name.bytes == done.dataset(policy) }
+      done.cause is :not_at_rest
+        or any extent, _ in by_extent { extent.as_spec() == done.dataset(policy) }
     }
 
-    invariant every name: Text {
-      by_name.has(name) or members_of(name, @names, policy).is_empty()
+    invariant every extent: Extent {
+      by_extent.has(extent) or members_of(extent, @names, policy).is_empty()
     }
 
-    name = gap.dataset_in(policy)
+    extent = gap.dataset_in(policy)
     if gap.cause is not :not_at_rest {
-      by_name.get_or_insert_by(name, () => Dataset { name }).certainty = :held
-    } else if edit by_name.get(name) is some(dataset) and not dataset.is_held() {
+      by_extent.get_or_insert_by(extent, () => Dataset { extent }).certainty = :held
+    } else if edit by_extent.get(extent) is some(dataset) and not dataset.is_held() {
       dataset.certainty = :not_at_rest
     }
   }
 
-  var found = by_name.values()
+  var found = by_extent.values()
   prove @is_grouped_as(policy, found)
-  found.sort_by(dataset => dataset.name[..])
+  found.sort_by(dataset => dataset.name())
   found
 }
 
@@ -136,34 +138,39 @@ pub fn Survey.datasets(self, policy: Policy) -> List<Dataset> {
 pub spec fn Survey.is_grouped_as(self, policy: Policy, all: [Dataset]) -> Bool {
   (every dataset in all { @shows(policy, dataset) })
     and (every member in @names {
-      any dataset in all { dataset.name.bytes == policy.name_for_file(member.path) }
+      any dataset in all {
+        dataset.extent.as_spec() == policy.extent_for_file(member.path)
+      }
     })
     and every gap in @gaps {
-      gap.cause is :not_at_rest or any dataset in all { dataset.name.bytes == gap.dataset(policy) }
+      gap.cause is :not_at_rest
+        or any dataset in all { dataset.extent.as_spec() == gap.dataset(policy) }
     }
 }
 
 // Whether the dataset has just the names that were found in it.
 pub spec fn Survey.shows(self, policy: Policy, dataset: Dataset) -> Bool {
-  datasets.same_files(dataset.members, members_of(dataset.name, @names, policy))
-    and dataset.certainty == certainty_given(@gaps, dataset.name, policy)
+  datasets.same_files(dataset.members, members_of(dataset.extent, @names, policy))
+    and dataset.certainty == certainty_given(@gaps, dataset.extent, policy)
 }
 
 // A dataset is at rest just if it has no gap at all, and moving times alone don't hold it.
-spec fn certainty_given(gaps: [Gap], dataset: [u8], policy: Policy) -> Certainty {
-  if every gap in gaps { gap.dataset(policy) != dataset } { return :at_rest }
-  if every gap in gaps { gap.cause is :not_at_rest or gap.dataset(policy) != dataset } {
+spec fn certainty_given(gaps: [Gap], dataset: Extent, policy: Policy) -> Certainty {
+  if every gap in gaps { gap.dataset(policy) != dataset.as_spec() } { return :at_rest }
+  if every gap in gaps {
+    gap.cause is :not_at_rest or gap.dataset(policy) != dataset.as_spec()
+  } {
     return :not_at_rest
   }
 
   :held
 }
 
-spec fn members_of(dataset: [u8], names: [Member], policy: Policy) -> [Member] {
-  names.filter(member => policy.name_for_file(member.path) == dataset)
+spec fn members_of(dataset: Extent, names: [Member], policy: Policy) -> [Member] {
+  names.filter(member => policy.extent_for_file(member.path) == dataset.as_spec())
 }
 
-// The name of the dataset that a gap is in.
-pub spec fn Gap.dataset(self, policy: Policy) -> [u8] {
-  if @is_folder { policy.name_for_folder(@path) } else { policy.name_for_file(@path) }
+// The dataset that a gap is in.
+pub spec fn Gap.dataset(self, policy: Policy) -> SpecExtent {
+  if @is_folder { policy.extent_for_folder(@path) } else { policy.extent_for_file(@path) }
 }

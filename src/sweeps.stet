@@ -58,8 +58,8 @@ pub fn note(
     }
 
     if not activity.is_sweep() { continue }
-    earlier = sweeps.get(dataset.name)
-    sweeps[dataset.name] = Sweeps {
+    earlier = sweeps.get(dataset.name())
+    sweeps[dataset.name()] = Sweeps {
       count: (earlier?.count else 0) + 1,
       first: earlier?.first else now,
       last: now,

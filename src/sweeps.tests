@@ -3,6 +3,7 @@ import io
 import system { FakeDisk, FileTime }
 import tasks
 import unix { FileControl, FileInfo, Metadata }
+import ./extents
 import ./fake_probe { FakeProbe }
 import ./ledger { Ledger }
 import ./probe { Probe }
@@ -96,7 +97,7 @@ test "no ordinary work is a sweep, and it hides only a touch of the access time"
     }
 
     found = with FileInfo = ReadAtOnce {} {
-      scanner.scan(top, ledger, datasets.everything, (_, _) => none)
+      scanner.scan(top, ledger, extents.everything, (_, _) => none)
     }
 
     ledger.record_scan(found, day(today))

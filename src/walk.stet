@@ -43,7 +43,7 @@ fn Walk.enter(edit self, top: io.Folder, path: Str, edit found: Survey) {
     }
 
     (snapshot, listed) =
-      list_with_snapshot(folder, path, @policy.dataset_of_folder(path), @extent.has_subfolders)
+      list_with_snapshot(folder, path, @policy.dataset_of_folder(path), not @extent.is_loose)
     var listing = listed
     if snapshot.has_ctime_after(@started) { found.ctime_moved_in.add(path) }
     @snapshots.push(snapshot)

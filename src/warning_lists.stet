@@ -91,7 +91,7 @@ fn compose(ledger: Ledger, audience: Audience) -> Map<Int, Text> {
     if not ledger.is_listed(dataset) { continue }
 
     deadline = ledger.listed_deadline(dataset, audience)
-    title = "\n{display.name(dataset.name)} goes on or after {display.moment(deadline)}\n"
+    title = "\n{display.name(dataset.name())} goes on or after {display.moment(deadline)}\n"
     var owners = Set<Int>()
     for index, member in dataset.members {
       invariant every done in ledger.datasets[..at] {

@@ -1,6 +1,7 @@
 // Where the files that have no name in a dataset were last seen. A rename can hide a file from a
 // scan, so one that's missing may only be forgotten if all is quiet there.
 import ./datasets { Dataset, Records }
+import ./extents { Extent }
 import ./history { Inode }
 import ./policy { Policy }
 import ./survey { Survey }
@@ -30,9 +31,9 @@ pub fn update(edit places: Whereabouts, before: [Dataset], survey: Survey, recor
   }
 }
 
-pub fn note_removals(edit places: Whereabouts, all: [Dataset], removed: Map<Text, Set<Inode>>) {
+pub fn note_removals(edit places: Whereabouts, all: [Dataset], removed: Map<Extent, Set<Inode>>) {
   for dataset in all {
-    files = removed.get(dataset.name) else continue
+    files = removed.get(dataset.extent) else continue
     for member in dataset.members {
       if files.has(member.inode) { note(edit places, member.path, member.inode) }
     }
@@ -51,7 +52,9 @@ pub fn may_be_hidden(
   if hiding_places.is_empty() { return hidden }
   for folder, files in places {
     placed.add_all(files)
-    if datasets_over(folder, policy).any(name => hiding_places.has(name)) { hidden.add_all(files) }
+    if datasets_over(folder, policy).any(dataset => hiding_places.has(dataset)) {
+      hidden.add_all(files)
+    }
   }
 
   // An earlier version didn't note where a file was, so that could have been anywhere.
@@ -63,7 +66,7 @@ pub fn may_be_hidden(
 }
 
 // A folder's dataset, and those of the loose files in each folder above that.
-fn datasets_over(folder: Str, policy: Policy) -> List<Text> {
+fn datasets_over(folder: Str, policy: Policy) -> List<Extent> {
   parts = folder.split('/').list()
   List.filled_by(min(parts.size, policy.depth) + 1, depth => {
     policy.dataset_of_folder(parts[..depth].join("/"))
@@ -72,7 +75,8 @@ fn datasets_over(folder: Str, policy: Policy) -> List<Text> {
 
 test "a folder is under its own dataset, and the loose ones above it" {
   terms = Policy { keep: 1h, notice: 1h, depth: 2 }
-  expect datasets_over(each("p/a", "p/a/sub"), terms) == [".", "p/.", "p/a"]
-  expect datasets_over("p", terms) == [".", "p/."]
-  expect datasets_over("", terms).all(name => name == ".")
+  expect datasets_over(each("p/a", "p/a/sub"), terms).map(over => over.name())
+    == [".", "p/.", "p/a"]
+  expect datasets_over("p", terms).map(over => over.name()) == [".", "p/."]
+  expect datasets_over("", terms).all(over => over.name() == ".")
 }
