@@ -6,11 +6,14 @@ import ./history { Digest }
 // This is part of the digest, whatever the disk's own blocks are. Changing it would restart ages.
 pub const block_bytes = 4096
 
-const zeros: [u8; block_bytes] = [0; block_bytes]
+const zero_block: [u8; block_bytes] = [0; block_bytes]
+
+// What's done with a block of zeros. Only a digest that's compared with an older ledger's has them
+// hashed. Both ways agree on a file that has no such block.
+pub type Zeros = left_out | hashed
 
 pub type Hasher {
-  // Earlier versions hashed the zeros too. Both ways agree on a file with no block of them.
-  is_legacy: Bool,
+  zeros: Zeros,
   blocks: Sha256,
   // Where each stretch that was left out starts and ends.
   left_out: Sha256,
@@ -18,10 +21,10 @@ pub type Hasher {
   end: Int = 0,
 }
 
-pub fn Hasher.new(is_legacy: Bool) -> Hasher {
+pub fn Hasher.new(zeros: Zeros) -> Hasher {
   var blocks = Sha256.new()
   blocks.add("file\n")
-  Hasher { is_legacy, blocks, left_out: Sha256.new() }
+  Hasher { zeros, blocks, left_out: Sha256.new() }
 }
 
 // Adds the next bytes, which start at a block. Any that are passed over count as zeros.
@@ -30,7 +33,7 @@ pub fn Hasher.add(edit self, at: Int, bytes: [u8]) {
 
   var offset = at
   for block in bytes.chunks(block_bytes) {
-    if @is_legacy or block != zeros[..block.size] {
+    if @zeros is :hashed or block != zero_block[..block.size] {
       @skip_to(offset)
       @blocks.add(block)
       @end = offset + block.size

@@ -16,11 +16,11 @@ fn Layout.bytes(self) -> List<u8> {
   bytes
 }
 
-fn Layout.digest(self, is_legacy: Bool = false) -> Digest {
-  var hash = Hasher(is_legacy), at = 0
+fn Layout.digest(self, zeros: Zeros = :left_out) -> Digest {
+  var hash = Hasher(zeros), at = 0
   bytes = @bytes()
   for block in bytes.chunks(block_bytes) {
-    if is_legacy or @blocks[at / block_bytes] is not :hole { hash.add(at, block) }
+    if zeros is :hashed or @blocks[at / block_bytes] is not :hole { hash.add(at, block) }
     at += block.size
   }
 
@@ -46,6 +46,6 @@ test "files of up to four blocks have the same digest just if they have the same
   }
 }
 
-test "a legacy digest is the one that earlier versions saved" (layout: Layout) {
-  expect layout.digest(is_legacy: true) == sha256.sha256(concat(["file\n", layout.bytes()]))
+test "a digest with its zeros hashed is the one that layouts 1 and 2 saved" (layout: Layout) {
+  expect layout.digest(:hashed) == sha256.sha256(concat(["file\n", layout.bytes()]))
 }

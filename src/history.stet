@@ -20,10 +20,12 @@ pub data Reading {
   digest: Digest,
   // False if the stamp was so recent that another write might not have moved it.
   is_settled: Bool,
-  // True if it was made as earlier versions made them, with no birth time for anything but a
-  // regular file, and with all of that file's zeros hashed. The default is for their ledgers.
-  is_legacy: Bool = true,
+  // Whether it was made as readings were before there was a probe. What that means depends on the
+  // kind of file, which isn't saved, so only older_ledgers reads this.
+  predates_probe: Bool = true,
 }
+
+pub Reading is Bytes { predates_probe as "is_legacy" }
 
 // Tells a folder from all others, past and present, wherever it's moved.
 pub data FolderId { inode: Inode, born: Int }
@@ -39,7 +41,7 @@ pub data Sighting {
   atime_equals_ctime: Bool = false,
   // The folder of a file that has no birth time, or had none on record, if that folder has one.
   folder: FolderId? = none,
-  // Earlier versions didn't record these.
+  // It's none only in older ledgers.
   permissions: Permissions? = none,
 }
 
@@ -80,13 +82,6 @@ pub fn Record.is_unchanged(self, seen: Sighting) -> Bool {
   claim result == (recognizes(self, seen) and @latest.reading.digest == seen.reading.digest)
 
   @is_same_file(seen) and @latest.reading.digest == seen.reading.digest
-}
-
-// Whether a regular file has to be hashed as earlier versions did, to be compared with this record.
-// With another birth time or size it's known to differ, and needn't be.
-pub fn Record.needs_legacy_digest(self, born: Int?, size: Int) -> Bool {
-  is_other_file = @latest.reading.born is some(one) and born is some(other) and one != other
-  @latest.reading.is_legacy and @latest.stamp.size == size and not is_other_file
 }
 
 // Returns the record of a file that has just been seen. `known` is its inode number's record.

@@ -254,8 +254,7 @@ pub fn Ledger.bind_to_lists(edit self, audience: Audience) {
     before.is_at_rest() or @datasets[index].has_no_new_date(before)
   }
 
-  // A ledger from an earlier version hasn't done so yet.
-  @given.add_running_notices(@datasets, @policy.notice)
+  older_ledgers.catch_up_on_deadlines(edit @given, @datasets, @policy.notice)
   start = @notice_start(@updated)
   for at in 0..@datasets.size {
     invariant @notice_start(@updated) == start
@@ -422,8 +421,7 @@ pub fn Ledger.set_policy(edit self, policy: Policy) {
 
   if policy == @policy { return }
 
-  // A ledger from an earlier version hasn't done so yet.
-  @given.add_running_notices(@datasets, @policy.notice)
+  older_ledgers.catch_up_on_deadlines(edit @given, @datasets, @policy.notice)
   for edit dataset in @datasets { dataset.withdraw_warning() }
   @policy = policy
 }
@@ -458,8 +456,7 @@ pub fn Ledger.exempt(edit self, folder: Text, exemption: Exemption) {
     }
   }
 
-  // A ledger from an earlier version hasn't done so yet.
-  @given.add_running_notices(@datasets, @policy.notice)
+  older_ledgers.catch_up_on_deadlines(edit @given, @datasets, @policy.notice)
   exemptions.withdraw_warnings(edit @datasets, Set.of([folder]))
   @sheltered.add(folder)
   @exemptions[folder] = exemption
@@ -512,7 +509,7 @@ pub fn Ledger.reset_clock(edit self, now: Moment) {
   @sheltered.add_all(exemptions.folders_in_force(@exemptions, now))
 
   // The last deadline may be from a good clock, and then stands. But none of those is further off
-  // than a whole notice. An earlier version didn't save that, so what was left of it counts too.
-  @given.last = min(@given.last, now + max(@given.longest_notice, @given.last - @updated))
+  // than a whole notice.
+  @given.last = min(@given.last, now + older_ledgers.longest_notice(@given, @updated))
   @updated = now
 }

@@ -78,7 +78,7 @@ test "a file was last seen under each of its names, even if it couldn't be read"
   expect ledger.outlasts(Survey { ctime_moved_in: Set.of([folder]) }) == (folder != "p/a")
 }
 
-test "a file that an earlier version found missing is forgotten only when the whole disk is quiet" {
+test "a file that layout 4 found missing is forgotten only when the whole disk is quiet" {
   var ledger = ledger_with_one_file()
   ledger.record_scan(Survey {}, day(1))
   ledger.last_seen = Map()
@@ -309,7 +309,7 @@ test "a dataset whose exemption ends while the lists are written isn't warned" {
   expect ledger.deadlines() == [none]
 }
 
-test "an exemption doesn't bring forward a deadline, even one that an earlier version gave" {
+test "an exemption doesn't bring forward a deadline, even one that layout 1 gave" {
   var ledger = warned_ledger()
   if each(false, true) { ledger.given.last = Moment.epoch() }
   ledger.exempt("p", until(61))

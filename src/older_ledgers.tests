@@ -1,4 +1,5 @@
-import bytes
+// The tests of what a scan or a warning does with an older ledger are beside that code, and have
+// its layout in their titles: `stet test --only layout`.
 import ./exemptions { Exemption }
 import ./ledger { Ledger }
 import ./samples { day, sample_policy, sighting, survey_of }

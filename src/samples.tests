@@ -13,7 +13,7 @@ pub fn sighting(contents: u8 = 0, stamped: Int = 0, born: Int? = 1, owner: Int =
   Sighting {
     owner,
     stamp: Stamp { size: 100, modified: time, status_changed: time },
-    reading: Reading { born, digest: [contents; 32], is_settled: true, is_legacy: false },
+    reading: Reading { born, digest: [contents; 32], is_settled: true, predates_probe: false },
   }
 }
 

@@ -9,11 +9,12 @@ import sha256
 import system { FileTime, FsError }
 import tasks
 import unix { FileInfo, Metadata }
-import ./contents { Hasher, block_bytes }
+import ./contents { Hasher, Zeros, block_bytes }
 import ./datasets { Member }
 import ./extents { Extent }
 import ./history { Digest, FolderId, Inode, Permissions, Reading, Sighting, Stamp }
 import ./ledger { Ledger }
+import ./older_ledgers
 import ./policy { Policy }
 import ./probe { Probe, Span, Target }
 import ./survey { Cause, Gap, Survey }
@@ -49,9 +50,8 @@ pub fn scan(
     metadata = file.metadata
     found.names.push(Member { path: file.path, inode: metadata.inode })
 
-    // A link or a pipe from an earlier version's ledger is read again, for its birth time.
     if recall(metadata.inode, stamp_of(metadata)) is some(reading)
-        and (metadata.kind is :file or not reading.is_legacy) {
+        and not older_ledgers.lacks_birth_time(reading, metadata.kind) {
       found.files[metadata.inode] = sighting_of(metadata, reading)
     } else if not queued.has(metadata.inode) {
       queued.add(metadata.inode)
@@ -112,7 +112,7 @@ fn try_to_read(top: io.Folder, ledger: Ledger, file: Entry) -> Outcome {
 // Reads a file, which is at `path` in `folder`.
 fn read_file(folder: io.Folder, path: Str, ledger: Ledger, entry: Entry) -> Sighting {
   started = Clock.now()
-  var metadata = entry.metadata, born: Int? = none, is_legacy = false
+  var metadata = entry.metadata, born: Int? = none, zeros: Zeros = :left_out
   digest = if metadata.kind is :file {
     file = folder.open(path)
 
@@ -120,8 +120,8 @@ fn read_file(folder: io.Folder, path: Str, ledger: Ledger, entry: Entry) -> Sigh
     metadata = file_details.metadata_of(file)
     if not metadata.is_same_file(entry.metadata) { fail file.error(:changed) }
     born = identity_of(file.handle, file.name)?.created
-    is_legacy = ledger.records.get(metadata.inode)?.needs_legacy_digest(born, metadata.size) == true
-    digest_of(file, metadata.size, is_legacy, from => {
+    zeros = older_ledgers.zeros_for(ledger.records.get(metadata.inode), born, metadata.size)
+    digest_of(file, metadata.size, zeros, from => {
       Probe.data_spans(entry.target(ledger), from, most_spans) catch reason {
         fail file.error(reason)
       }
@@ -136,7 +136,7 @@ fn read_file(folder: io.Folder, path: Str, ledger: Ledger, entry: Entry) -> Sigh
   }
 
   is_settled = started - metadata.changed.moment() > longest_tick
-  sighting_of(metadata, Reading { born, digest, is_settled, is_legacy })
+  sighting_of(metadata, Reading { born, digest, is_settled, predates_probe: zeros is :hashed })
 }
 
 fn Entry.target(self, ledger: Ledger) -> Target {
@@ -160,13 +160,13 @@ fn read_link(folder: io.Folder, path: Str, listed: Metadata) -> List<u8> {
 fn digest_of(
   file: io.File,
   size: Int,
-  is_legacy: Bool,
+  zeros: Zeros,
   spans_from: fn(Int) -> List<Span> fails io.Error,
 ) -> Digest {
-  var hash = Hasher(is_legacy), buffer = List.filled(min(size, read_buffer_bytes), u8(0)), at = 0
+  var hash = Hasher(zeros), buffer = List.filled(min(size, read_buffer_bytes), u8(0)), at = 0
   while at < size {
     // A file that takes just one read isn't worth asking about.
-    is_read_whole = is_legacy or size <= read_buffer_bytes
+    is_read_whole = zeros is :hashed or size <= read_buffer_bytes
     spans: List<Span> = if is_read_whole { [Span { start: 0, end: size }] } else { spans_from(at) }
     for span in spans {
       if span.start >= size { return hash.finish(size) }

@@ -51,7 +51,7 @@ data Mark { at: u16, byte: u8, before: u8, after: u8 }
 // Returns the digest of a file with these contents, whose disk reports these spans.
 fn digest_with_spans(bytes: [u8], spans: [Span]) -> Digest {
   io.save("sample", bytes)
-  digest_of(io.open("sample"), bytes.size, false, from => spans.filter(span => span.end > from))
+  digest_of(io.open("sample"), bytes.size, :left_out, from => spans.filter(span => span.end > from))
 }
 
 test "a digest is the same wherever the disk says that the holes are" (
@@ -77,7 +77,7 @@ test "a file with more spans than are held at once is read to its end" {
   var bytes = List.filled(2 * read_buffer_bytes, u8(0))
   bytes[bytes.size - 1] = 1
   io.save("sample", bytes)
-  digest = digest_of(io.open("sample"), bytes.size, false, from => {
+  digest = digest_of(io.open("sample"), bytes.size, :left_out, from => {
     if from > 0 { return [Span { start: bytes.size - 1, end: bytes.size }] }
     List.filled_by(most_spans, index => Span { start: 2 * index, end: 2 * index + 1 })
   })
@@ -87,9 +87,9 @@ test "a file with more spans than are held at once is read to its end" {
 
 test "data that's too far out to read is a failure, and a hole there isn't" {
   file = io.open("scratch/z")
-  _ = digest_of(file, Int.max_value(), false, _ => [])
+  _ = digest_of(file, Int.max_value(), :left_out, _ => [])
   far = Span { start: readable_bytes, end: readable_bytes + 1 }
-  expect digest_of(file, Int.max_value(), false, _ => [far]) fails io.Error {
+  expect digest_of(file, Int.max_value(), :left_out, _ => [far]) fails io.Error {
     reason: :too_large,
     ..,
   }
@@ -224,13 +224,13 @@ fn scan_with_births(ledger: Ledger) -> Survey {
   }
 }
 
-// The ledger of an earlier version, which saw everything on day 0 and warned of it on day 60.
-fn legacy_ledger() -> Ledger {
+// The ledger of a version with layout 2, which saw everything on day 0 and warned of it on day 60.
+fn layout_2_ledger() -> Ledger {
   _ = tasks.sleep(3s)
   var ledger = new_ledger(), found = with FileInfo = BirthTimes {} { scan_afresh() }
   for name in found.names {
     edit reading = found.files[name.inode].reading
-    reading.is_legacy = true
+    reading.predates_probe = true
     top = io.Folder.open_to_read("scratch")
     reading.digest = sha256.sha256(
       if file_details.metadata_in(top, name.path)?.kind == :link {
@@ -246,9 +246,9 @@ fn legacy_ledger() -> Ledger {
   ledger
 }
 
-test "a link in an old ledger keeps its age and warning, and then is known by its birth time" {
+test "a link from layout 2 keeps its age and warning, and then is known by its birth time" {
   file_details.make_symlink("x", "scratch/p/a/link")
-  var ledger = legacy_ledger()
+  var ledger = layout_2_ledger()
   expect rescan(edit ledger, 61) == day(0)
   expect watched(ledger)?.warned() == day(60)
 
@@ -258,11 +258,11 @@ test "a link in an old ledger keeps its age and warning, and then is known by it
   expect rescan(edit ledger, 63) == day(0)
 }
 
-test "until it's found again, a link in an old ledger has just its folder to vouch for it" {
+test "until it's found again, a link from layout 2 has just its folder to vouch for it" {
   (path, changed) = each(("scratch/p/a", 0), ("scratch/p/a/link", 62))
   top = io.Folder.open_to_edit("scratch")
   file_details.make_symlink_below(top, "p/a/link", "x")
-  var ledger = legacy_ledger()
+  var ledger = layout_2_ledger()
   io.rename(system.any_path(path), "away")
   _ = rescan(edit ledger, 61)
   io.rename("away", system.any_path(path))
@@ -270,10 +270,10 @@ test "until it's found again, a link in an old ledger has just its folder to vou
   expect rescan(edit ledger, 62) == day(changed)
 }
 
-test "a file in an old ledger keeps its age and warning when it's touched, though it has holes" {
+test "a file from layout 2 keeps its age and warning when it's touched, though it has holes" {
   top = io.Folder.open_to_edit("scratch")
   top.open_to_write("p/a/x").resize(each(4, 5, 2 * read_buffer_bytes))
-  var ledger = legacy_ledger()
+  var ledger = layout_2_ledger()
   for today in [61, 62] {
     file_details.set_metadata(top, "p/a/x", modified: FileTime.of(day(today)))
     expect rescan(edit ledger, today) == day(0)
@@ -285,9 +285,9 @@ test "a file in an old ledger keeps its age and warning when it's touched, thoug
   expect rescan(edit ledger, 63) == day(63)
 }
 
-test "a file in an old ledger is no longer read in full once it's resized or made again" {
+test "a file from layout 2 is no longer read in full once it's resized or made again" {
   top = io.Folder.open_to_edit("scratch")
-  var ledger = legacy_ledger()
+  var ledger = layout_2_ledger()
   if each(false, true) {
     top.open_to_write("p/a/x").resize(5)
   } else {
@@ -295,12 +295,12 @@ test "a file in an old ledger is no longer read in full once it's resized or mad
   }
 
   expect rescan(edit ledger, 61) == day(61)
-  expect not ledger.records[top.stat("p/a/x")?.inode else 0].latest.reading.is_legacy
+  expect not ledger.records[top.stat("p/a/x")?.inode else 0].latest.reading.predates_probe
 }
 
-test "a copy of a file in an old ledger is still reported as a sweep" {
+test "a copy of a file from layout 2 is still reported as a sweep" {
   top = io.Folder.open_to_edit("scratch")
-  var ledger = legacy_ledger()
+  var ledger = layout_2_ledger()
   top.save("p/a/x", top.read("p/a/x"))
   _ = rescan(edit ledger, 61)
   expect ledger.sweeps.get("p/a")?.last_activity.copied == 1

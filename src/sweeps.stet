@@ -2,6 +2,7 @@
 // part in what expires.
 import ./datasets { Dataset, Records }
 import ./history { Digest, Inode, Record, Sighting }
+import ./older_ledgers
 
 // So many refreshed files are a sweep, however large their dataset.
 const many_files = 100
@@ -83,9 +84,8 @@ fn Activity.count(edit self, known: Record?, replaced: Digest?, seen: Sighting, 
 // `touch -a`, so that counts only if nothing else explains the ctime.
 fn was_touched(before: Sighting, after: Sighting, is_renamed: Bool) -> Bool {
   if after.stamp.modified != before.stamp.modified { return true }
-  is_explained = is_renamed
-    or after.owner != before.owner
-    or (before.permissions is not none and after.permissions != before.permissions)
+  is_explained =
+    is_renamed or after.owner != before.owner or older_ledgers.has_other_permissions(before, after)
   looks_like_touch_a(before, after) and not is_explained
 }
 

@@ -106,7 +106,7 @@ test "no ordinary work is a sweep, and it hides only a touch of the access time"
   }
 }
 
-test "touch -a is still reported after a scan by an earlier version, which recorded no modes" {
+test "touch -a is still reported after a scan with layout 5, which recorded no modes" {
   before = sighting()
   after = Sighting {
     ..before,

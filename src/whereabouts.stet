@@ -3,6 +3,7 @@
 import ./datasets { Dataset, Records }
 import ./extents { Extent }
 import ./history { Inode }
+import ./older_ledgers
 import ./policy { Policy }
 import ./survey { Survey }
 
@@ -48,20 +49,15 @@ pub fn may_be_hidden(
   policy: Policy,
 ) -> Set<Inode> {
   hiding_places = survey.hiding_places(policy)
-  var hidden = Set<Inode>(), placed = Set<Inode>()
+  var hidden = Set<Inode>()
   if hiding_places.is_empty() { return hidden }
   for folder, files in places {
-    placed.add_all(files)
     if datasets_over(folder, policy).any(dataset => hiding_places.has(dataset)) {
       hidden.add_all(files)
     }
   }
 
-  // An earlier version didn't note where a file was, so that could have been anywhere.
-  for inode, record in records {
-    if record.missing_since is not none and not placed.has(inode) { hidden.add(inode) }
-  }
-
+  older_ledgers.add_unplaced_files(edit hidden, places, records)
   hidden
 }
 
