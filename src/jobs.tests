@@ -1,10 +1,97 @@
-// Jobs and sweeps that run during a scan on the simulated disk, and may take a turn before each
-// look at it.
+// Jobs and sweeps that run during a scan, and the simulated disk that gives them their turns.
 import file_details
 import io
 import random { Rng }
 import system { FileTime }
 import unix { FileControl, FileInfo, Metadata }
+
+// Wraps the disk, so that a job or a sweep may take a turn before each call that examines it.
+pub shared type BusyDisk {
+  actor: Actor,
+  rng: Rng,
+  // The chance of a turn at each call.
+  pace: F64,
+  // Whether its clock ticks once a second, as Lustre's does.
+  has_whole_seconds: Bool,
+}
+
+type Actor = job(Job) | sweep(Sweep)
+
+// A disk with a job that makes these moves, at some pace.
+pub fn disk_with_job(seed: u64, home: Str, file: Str, moves: [Move]) -> BusyDisk {
+  var rng = random.new(seed)
+  pace = rng.choice([0.05, 0.3, 1.0]) else 1.0
+  (restores_times, has_whole_seconds) = (rng.chance(0.5), rng.chance(0.5))
+  BusyDisk { actor: :job(Job { moves, home, file, restores_times }), rng, pace, has_whole_seconds }
+}
+
+// A disk with a sweep of some of these paths, at some pace.
+pub fn disk_with_drawn_sweep(edit rng: Rng, paths: [Text]) -> BusyDisk {
+  share = rng.choice([0.2, 1.0]) else 1.0
+  BusyDisk {
+    actor: :sweep(Sweep { paths: paths.filter(_ => rng.chance(share)) }),
+    rng: random.new(u64(rng.below(1 << 32))),
+    pace: rng.choice([0.02, 0.3, 1.0]) else 1.0,
+    has_whole_seconds: rng.chance(0.5),
+  }
+}
+
+// A disk with a sweep of all these paths, which never pauses.
+pub fn disk_with_endless_sweep(paths: [Text], has_whole_seconds: Bool) -> BusyDisk {
+  BusyDisk { actor: :sweep(Sweep { paths }), rng: random.new(0), pace: 1.0, has_whole_seconds }
+}
+
+// Where the job's folder is now.
+pub fn BusyDisk.job_home(self) -> Text {
+  if @actor is :job(job) { job.home } else { panic("this disk has no job") }
+}
+
+fn BusyDisk.offer_turn(edit self) {
+  if not @rng.chance(@pace) { return }
+  match edit @actor {
+    :job(job) => job.take_turn(edit @rng)
+    :sweep(sweep) => sweep.take_turn(edit @rng)
+  }
+}
+
+fn BusyDisk.rounded(self, metadata: Metadata) -> Metadata {
+  if not @has_whole_seconds { return metadata }
+  Metadata { ..metadata, changed: FileTime.from_seconds(metadata.changed.seconds) }
+}
+
+pub BusyDisk is FileInfo {
+  fn stat(edit self, at: system.At, follow: Bool) -> FileInfo.stat {
+    @offer_turn()
+    answer = FileInfo.stat(at, follow)
+    if answer is :ok(metadata) { :ok(@rounded(metadata)) } else { answer }
+  }
+
+  fn stat_of(edit self, file: system.OpenFile) -> FileInfo.stat_of {
+    @offer_turn()
+    answer = FileInfo.stat_of(file)
+    if answer is :ok(metadata) { :ok(@rounded(metadata)) } else { answer }
+  }
+
+  fn read_folder(edit self, folder: system.OpenFile) -> FileInfo.read_folder {
+    @offer_turn()
+    if edit @actor is :job(job) and job.moves.has(:dodge) { job.dodge(folder) }
+    FileInfo.read_folder(folder)
+  }
+
+  forward id_of,
+    open_parent,
+    read_names,
+    read_link_in,
+    disk_space,
+    get_attribute,
+    read_attributes,
+    check_access,
+    has_writer_in,
+    real_path_of,
+    take_cause,
+    forget_causes,
+    are_new_files_private
+}
 
 // What a job does with its turn.
 pub type Move =
@@ -17,17 +104,13 @@ pub type Move =
   | dodge  // Moves its file out of each folder that's about to be listed, so no listing shows it.
 
 // A job that always has its one file in or below `home`, and so may never be taken for idle.
-pub shared type Job {
-  rng: Rng,
+type Job {
   moves: List<Move>,
-  pub readonly home: Text,
+  home: Text,
   file: Text,
   turns: Int = 0,
-  // How often it takes a turn, and whether it then puts back its folders' times, as rsync does.
-  pace: F64,
+  // Whether it puts back its folders' times after each turn, as rsync does.
   restores_times: Bool,
-  // Whether its disk's clock ticks once a second, as Lustre's does.
-  has_whole_seconds: Bool,
 }
 
 // The folders below `home` that are always there. Each has an old file, x.
@@ -41,22 +124,14 @@ pub fn prepare(home: Str) {
   }
 }
 
-pub fn Job.new(seed: u64, home: Str, file: Str, moves: [Move]) -> Job {
-  var rng = random.new(seed)
-  pace = rng.choice([0.05, 0.3, 1.0]) else 1.0
-  (restores_times, has_whole_seconds) = (rng.chance(0.5), rng.chance(0.5))
-  Job { rng, moves, home, file, pace, restores_times, has_whole_seconds }
-}
-
 // A provider can't wait, so this uses the ports' own operations.
-fn Job.take_turn(edit self) {
-  if not @rng.chance(@pace) { return }
+fn Job.take_turn(edit self, edit rng: Rng) {
   @turns += 1
-  move = @rng.choice(@moves) else panic("a job has moves")
+  move = rng.choice(@moves) else panic("a job has moves")
   if move is :rename_home { return @rename_home() }
   if move is :dodge { return }
 
-  elsewhere = "{@home}/{@rng.choice(fixed) else "ckpt"}"
+  elsewhere = "{@home}/{rng.choice(fixed) else "ckpt"}"
   (folder, name) = @file.cut_last('/')
   (step, is_in_step) = ("{elsewhere}/step{@turns}", folder.contains("/step"))
   to = match move {
@@ -119,112 +194,23 @@ fn set_times(path: Str) {
 
 fn rename(from: Str, to: Str) { expect Fs.rename(at(from), at(to)) is :done }
 
-fn on_disk(metadata: Metadata, has_whole_seconds: Bool) -> Metadata {
-  if not has_whole_seconds { return metadata }
-  Metadata { ..metadata, changed: FileTime.from_seconds(metadata.changed.seconds) }
-}
-
-pub Job is FileInfo {
-  fn stat(edit self, at: system.At, follow: Bool) -> FileInfo.stat {
-    @take_turn()
-    answer = FileInfo.stat(at, follow)
-    if answer is :ok(metadata) { :ok(on_disk(metadata, @has_whole_seconds)) } else { answer }
-  }
-
-  fn stat_of(edit self, file: system.OpenFile) -> FileInfo.stat_of {
-    @take_turn()
-    answer = FileInfo.stat_of(file)
-    if answer is :ok(metadata) { :ok(on_disk(metadata, @has_whole_seconds)) } else { answer }
-  }
-
-  fn read_folder(edit self, folder: system.OpenFile) -> FileInfo.read_folder {
-    @take_turn()
-    if @moves.has(:dodge) { @dodge(folder) }
-    FileInfo.read_folder(folder)
-  }
-
-  forward id_of,
-    open_parent,
-    read_names,
-    read_link_in,
-    disk_space,
-    get_attribute,
-    read_attributes,
-    check_access,
-    has_writer_in,
-    real_path_of,
-    take_cause,
-    forget_causes,
-    are_new_files_private
-}
-
 // What a sweep does to a file or a folder. Each moves its ctime, and changes no name or contents.
 type Stroke = touch | backdate | chmod | chgrp
 
-// Goes over `paths` again and again. By default it never pauses.
-pub shared type Sweep {
-  pub paths: List<Text>,
-  pub rng: Rng = random.new(0),
-  pub pace: F64 = 1.0,
-  pub has_whole_seconds: Bool = false,
-}
+// Goes over `paths` again and again.
+type Sweep { paths: List<Text> }
 
-// A sweep of some of these paths, at some pace.
-pub fn Sweep.draw(edit rng: Rng, paths: [Text]) -> Sweep {
-  share = rng.choice([0.2, 1.0]) else 1.0
-  Sweep {
-    paths: paths.filter(_ => rng.chance(share)),
-    rng: random.new(u64(rng.below(1 << 32))),
-    pace: rng.choice([0.02, 0.3, 1.0]) else 1.0,
-    has_whole_seconds: rng.chance(0.5),
-  }
-}
-
-fn Sweep.take_turn(edit self) {
-  if not @rng.chance(@pace) { return }
-  path = system.any_path(@rng.choice(@paths) else return)
+fn Sweep.take_turn(self, edit rng: Rng) {
+  path = system.any_path(rng.choice(@paths) else return)
   now = FileTime.of(Clock.now())
   {
-    match @rng.choice(Stroke.all) else :touch {
+    match rng.choice(Stroke.all) else :touch {
       :touch => file_details.set_times(path, now, now)
       :backdate => file_details.set_times(path, FileTime.from_seconds(0), now)
-      :chmod => file_details.chmod(path, 0o700 + @rng.below(0o100))
-      :chgrp => file_details.chown(path, none, @rng.below(3))
+      :chmod => file_details.chmod(path, 0o700 + rng.below(0o100))
+      :chgrp => file_details.chown(path, none, rng.below(3))
     }
   } catch e {
     if e.reason is not :missing { panic("{e}") }
   }
-}
-
-pub Sweep is FileInfo {
-  fn stat(edit self, at: system.At, follow: Bool) -> FileInfo.stat {
-    @take_turn()
-    answer = FileInfo.stat(at, follow)
-    if answer is :ok(metadata) { :ok(on_disk(metadata, @has_whole_seconds)) } else { answer }
-  }
-
-  fn stat_of(edit self, file: system.OpenFile) -> FileInfo.stat_of {
-    @take_turn()
-    answer = FileInfo.stat_of(file)
-    if answer is :ok(metadata) { :ok(on_disk(metadata, @has_whole_seconds)) } else { answer }
-  }
-
-  fn read_folder(edit self, folder: system.OpenFile) -> FileInfo.read_folder {
-    @take_turn()
-    FileInfo.read_folder(folder)
-  }
-
-  forward id_of,
-    open_parent,
-    read_names,
-    read_link_in,
-    disk_space,
-    get_attribute,
-    read_attributes,
-    check_access,
-    has_writer_in,
-    real_path_of,
-    take_cause,
-    forget_causes,
-    are_new_files_private
 }

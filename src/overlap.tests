@@ -12,7 +12,7 @@ import unix { FileControl, FileInfo }
 import ./audience { Audience }
 import ./commands { Completion }
 import ./fake_probe { FakeProbe }
-import ./jobs { Job, Move, Sweep }
+import ./jobs { BusyDisk, Move }
 import ./policy { Policy }
 import ./probe { Probe }
 import ./readers { read_lists, statuses_in }
@@ -59,8 +59,8 @@ fn Run.go(self) -> Completion {
   }
 }
 
-fn Run.go_during(self, take sweep: Sweep) {
-  expect (with FileInfo = take sweep { @go() }) is :whole
+fn Run.go_during(self, take disk: BusyDisk) {
+  expect (with FileInfo = take disk { @go() }) is :whole
 }
 
 test "whatever sweeps overlap whichever runs, the lists stand and the data goes on their date" (
@@ -76,14 +76,14 @@ test "whatever sweeps overlap whichever runs, the lists stand and the data goes 
   (paths, listed, warned) = (all_paths(), read_lists(), statuses_in(overview()))
   for run in runs.first_items(4) {
     _ = tasks.sleep(3 * day)
-    run.go_during(Sweep.draw(edit rng, paths))
+    run.go_during(jobs.disk_with_drawn_sweep(edit rng, paths))
     expect (all_paths(), read_lists(), statuses_in(overview())) == (paths, listed, warned)
   }
 
   _ = tasks.sleep(deadline - Clock.now())
-  Run.warn.go_during(Sweep.draw(edit rng, paths))
+  Run.warn.go_during(jobs.disk_with_drawn_sweep(edit rng, paths))
   expect read_lists() == listed and statuses_in(overview()) == ["due", "due"]
-  Run.remove.go_during(Sweep.draw(edit rng, paths))
+  Run.remove.go_during(jobs.disk_with_drawn_sweep(edit rng, paths))
   _ = Run.remove.go()
   expect all_paths().filter(path => Fs.files.has(path)).is_empty()
 }
@@ -98,9 +98,9 @@ test "a dataset that's due stays while a job has a new file in it, whatever that
   _ = Run.warn.go()
   _ = tasks.sleep(14 * day)
   Fs.write_file("scratch/p/a/restart/state", "new")
-  var job = Job(seed, "scratch/p/a", "scratch/p/a/restart/state", [first] + others)
+  var disk = jobs.disk_with_job(seed, "scratch/p/a", "scratch/p/a/restart/state", [first] + others)
   for run in [Run.remove, :warn, :remove] {
-    expect (with FileInfo = edit job { run.go() }) is :whole
+    expect (with FileInfo = edit disk { run.go() }) is :whole
     _ = tasks.sleep(14 * day)
   }
 
@@ -109,8 +109,8 @@ test "a dataset that's due stays while a job has a new file in it, whatever that
 }
 
 // Touches p/a's folders without a pause.
-fn endless_sweep() -> Sweep {
-  Sweep { paths: ["scratch/p/a", "scratch/p/a/input/sub"], has_whole_seconds: each(false, true) }
+fn endless_sweep() -> BusyDisk {
+  jobs.disk_with_endless_sweep(["scratch/p/a", "scratch/p/a/input/sub"], each(false, true))
 }
 
 test "a due dataset is kept while it's swept, and goes at the next remove" {

@@ -2,7 +2,7 @@ import system { FakeDisk }
 import unix { FileControl, FileInfo }
 import ./extents
 import ./fake_probe { FakeProbe }
-import ./jobs { Job, Move }
+import ./jobs { Move }
 import ./probe { Probe }
 import ./samples { day, sample_policy }
 
@@ -76,9 +76,9 @@ test "nothing goes from under a job that has started since the scan, whatever it
   top = io.Folder.open_to_edit("scratch")
   ledger = due_ledger(top)
   top.save("p/a/restart/state", "new")
-  var job = Job(seed, "scratch/p/a", "scratch/p/a/restart/state", [first] + others)
+  var disk = jobs.disk_with_job(seed, "scratch/p/a", "scratch/p/a/restart/state", [first] + others)
   var removed = Removed {}, unlinked: Unlinked = Map()
-  with FileInfo = edit job {
+  with FileInfo = edit disk {
     expect remove_dataset(
       top,
       ledger,

@@ -1,7 +1,7 @@
 import system { FakeDisk, FileTime }
 import tasks
 import ./fake_probe { FakeProbe }
-import ./jobs { Job, Move }
+import ./jobs { Move }
 import ./samples { day, sample_policy }
 import ./users { BirthTimes }
 
@@ -384,8 +384,8 @@ test "whatever a job does during a scan, its dataset isn't listed, and the quiet
   ledger.record_scan(scan_afresh(), day(0))
   top.save("p/a/restart/state", "new")
   _ = tasks.sleep(each(0s, 1h))
-  var job = Job(seed, "scratch/p/a", "scratch/p/a/restart/state", [first] + others)
-  ledger.record_scan(with FileInfo = edit job { scan_afresh() }, day(60))
+  var disk = jobs.disk_with_job(seed, "scratch/p/a", "scratch/p/a/restart/state", [first] + others)
+  ledger.record_scan(with FileInfo = edit disk { scan_afresh() }, day(60))
   expect listed(ledger) == [".", "p/.", "p/b"]
 }
 
@@ -431,13 +431,14 @@ test "whatever a job renames, no file gets younger unless it hides in another da
   jobs.prepare("scratch/p/a")
   Fs.write_file("scratch/p/a/restart/state", "old")
   var ledger = new_ledger()
-  var job = Job(seed, "scratch/p/a", "scratch/p/a/restart/state", moves + [:rename_file])
+  var disk =
+    jobs.disk_with_job(seed, "scratch/p/a", "scratch/p/a/restart/state", moves + [:rename_file])
   _ = rescan(edit ledger, 0)
   var paths = Map.of(scan_afresh().names, name => (name.inode, copy name.path))
   var escaped = Set<Inode>()
   for period in 0..4 {
-    home = "{job.home.trim_prefix("scratch/")}/"
-    found = with FileInfo = edit job { scan_with_births(ledger) }
+    home = "{disk.job_home().trim_prefix("scratch/")}/"
+    found = with FileInfo = edit disk { scan_with_births(ledger) }
     ledger.record_scan(found, day(1 + 60 * period))
     for name in found.names { paths[name.inode] = name.path }
     for inode, names in found.unreadable { paths[inode] = names[0] }
