@@ -22,6 +22,22 @@ fn scan_afresh() -> Survey {
   scan(io.Folder.open_to_read("scratch"), new_ledger(), extents.everything, (_, _) => none)
 }
 
+// Scans afresh, and has a user act whenever the walk comes to a file. `recall` serves as the hook,
+// since the scan calls it at just that point: after it has listed the file's folder, and before it
+// lists a later one or reads any file. So a race falls in the same place in every run.
+fn scan_acting_at_each_file(ledger: Ledger, act: fn(Inode) fails io.Error) -> Survey {
+  scan(io.Folder.open_to_read("scratch"), ledger, extents.everything, (inode, _) => {
+    act(inode) catch e { panic("{e}") }
+    none
+  })
+}
+
+// The same, for just the file that's now at `path`.
+fn scan_acting_at(path: Str, ledger: Ledger, act: fn() fails io.Error) -> Survey {
+  file = io.Folder.open_to_read("scratch").stat(path) else panic("{path} is there")
+  scan_acting_at_each_file(ledger, inode => if inode == file.inode { act() })
+}
+
 fn paths(found: Survey) -> List<Text> { found.names.map(name => copy name.path) }
 
 fn reading_at(found: Survey, path: Str) -> Reading? {
@@ -136,14 +152,7 @@ test "a touched file keeps its age if its folder is renamed before the scan gets
   file_details.set_metadata(top, "p/a/x", modified: FileTime.of(Clock.now()))
 
   // The walk comes to z last, and then the reading begins.
-  z = top.stat("z")?.inode
-  interrupted = scan(top, new_ledger(), extents.everything, (inode, _) => {
-    if inode == z {
-      top.rename("p/a", "p/renamed") catch _ { panic("p/a is there") }
-    }
-
-    none
-  })
+  interrupted = scan_acting_at("z", new_ledger(), () => top.rename("p/a", "p/renamed"))
 
   expect interrupted.gaps == [
     Gap { path: "p/a", is_folder: true, cause: :moved },
@@ -158,10 +167,7 @@ test "a touched file keeps its age if its folder is renamed before the scan gets
 test "a file that's deleted after its folder was listed is a gap, and the scan goes on" {
   Fs.write_file("scratch/p/a/y", "temporary")
   top = io.Folder.open_to_edit("scratch")
-  found = scan(top, new_ledger(), extents.everything, (_, _) => {
-    top.remove("p/a/y") catch _ { panic("removing what's missing succeeds") }
-    none
-  })
+  found = scan_acting_at_each_file(new_ledger(), _ => top.remove("p/a/y"))
 
   expect paths(found) == ["p/a/x", "p/b/y", "z"]
   expect found.gaps == [
@@ -174,14 +180,8 @@ test "a link isn't given the target of another that has taken its name since the
   top = io.Folder.open_to_edit("scratch")
   file_details.make_symlink_below(top, "p/a/link", "x")
   file_details.make_symlink_below(top, "p/b/link", "y")
-  (link, z) = (file_details.metadata_in(top, "p/a/link")?.inode else 0, top.stat("z")?.inode)
-  found = scan(top, new_ledger(), extents.everything, (inode, _) => {
-    if inode == z {
-      top.rename("p/b/link", "p/a/link") catch _ { panic("p/b/link is there") }
-    }
-
-    none
-  })
+  link = file_details.metadata_in(top, "p/a/link")?.inode else 0
+  found = scan_acting_at("z", new_ledger(), () => top.rename("p/b/link", "p/a/link"))
 
   expect found.files.get(link) is none and found.unreadable.has(link)
 }
@@ -190,14 +190,8 @@ test "a pipe isn't given the birth time of another that has taken its name since
   top = io.Folder.open_to_edit("scratch")
   file_details.make_pipe("scratch/p/a/pipe", 0o600)
   file_details.make_pipe("scratch/p/b/pipe", 0o600)
-  (pipe, z) = (file_details.metadata_in(top, "p/a/pipe")?.inode else 0, top.stat("z")?.inode)
-  found = scan(top, new_ledger(), extents.everything, (inode, _) => {
-    if inode == z {
-      top.rename("p/b/pipe", "p/a/pipe") catch _ { panic("p/b/pipe is there") }
-    }
-
-    none
-  })
+  pipe = file_details.metadata_in(top, "p/a/pipe")?.inode else 0
+  found = scan_acting_at("z", new_ledger(), () => top.rename("p/b/pipe", "p/a/pipe"))
 
   expect found.files.get(pipe) is none and found.unreadable.has(pipe)
   expect found.gaps.all(gap => gap.cause is :moved)
@@ -325,10 +319,9 @@ test "however deep a tree is, and wherever files are made meanwhile, all that st
   for path in expected { Fs.write_file("scratch/{path}", "") }
   top = io.Folder.open_to_edit("scratch")
   var made = Int(turn)
-  found = scan(top, new_ledger(), extents.everything, (_, _) => {
+  found = scan_acting_at_each_file(new_ledger(), _ => {
     made += 1
-    top.save("{folders[made % folders.size]}/log{made}", "") catch _ { panic("it's there") }
-    none
+    top.save("{folders[made % folders.size]}/log{made}", "")
   })
 
   expect paths(found).filter(path => not path.contains("/log")).sorted() == expected.sorted()
@@ -343,14 +336,9 @@ fn scan_past_checkpoint(from: Str, to: Str, deleted: Str) -> Ledger {
   var ledger = new_ledger()
   ledger.record_scan(scan_afresh(), day(0))
   Fs.write_file("scratch/{from}", "first")
-  input = top.stat("p/a/input/data")?.inode
-  found = scan(top, ledger, extents.everything, (inode, _) => {
-    if inode == input {
-      Fs.write_file("scratch/{to}", "second")
-      top.remove_tree(deleted) catch _ { panic("it's there") }
-    }
-
-    none
+  found = scan_acting_at("p/a/input/data", ledger, () => {
+    Fs.write_file("scratch/{to}", "second")
+    top.remove_tree(deleted)
   })
 
   ledger.record_scan(found, day(60))
@@ -404,15 +392,8 @@ test "a file keeps its dates if a rename hides it from two scans, a keep period 
   _ = rescan(edit ledger, 0)
 
   // When the walk comes to p/a/x, it has listed p and p/a, and no other folder below them.
-  x = top.stat("p/a/x")?.inode
   for today in [1, 61] {
-    found = scan(top, ledger, extents.everything, (inode, _) => {
-      if inode == x {
-        top.rename(from, to) catch _ { panic("it's there") }
-      }
-
-      none
-    })
+    found = scan_acting_at("p/a/x", ledger, () => top.rename(from, to))
 
     ledger.record_scan(found, day(today))
     top.rename(to, from)
@@ -462,15 +443,11 @@ test "a scan notes just the folders that changed while it ran, before or after i
   top = io.Folder.open_to_edit("scratch")
   expect scan_afresh().ctime_moved_in.is_empty()
   Fs.write_file("scratch/p/c/x", "")
-  (folder, y) = (each("p", "p/a", "p/c"), top.stat("p/b/y")?.inode)
-  found = scan(top, new_ledger(), extents.everything, (inode, _) => {
-    if inode == y {
-      _ = tasks.sleep(1s)
-      top.make_folders("{folder}/brief") catch _ { panic("there's room") }
-      top.remove("{folder}/brief") catch _ { panic("it's there") }
-    }
-
-    none
+  folder = each("p", "p/a", "p/c")
+  found = scan_acting_at("p/b/y", new_ledger(), () => {
+    _ = tasks.sleep(1s)
+    top.make_folders("{folder}/brief")
+    top.remove("{folder}/brief")
   })
 
   expect found.ctime_moved_in.keys() == [folder] and found.gaps.is_empty()
