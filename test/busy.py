@@ -4,14 +4,10 @@ import contextlib
 import itertools
 import os
 import shutil
-import subprocess
 import threading
 import time
 
-
-def purge(command):
-    arguments = [os.environ["PROGRAM"], "--state", "state", *command.split()]
-    return subprocess.run(arguments, check=True, stdout=subprocess.PIPE, text=True).stdout
+from helpers import purge
 
 
 def write(path):

@@ -1,12 +1,7 @@
 #!/bin/sh
 # Exempts folders with odd names on a real disk, and lets an exemption lapse by the real clock.
 set -eu
-
-purge() { "$PROGRAM" --state state "$@"; }
-
-expect_same() {
-  [ "$1" = "$2" ] || { printf 'expected:\n%s\nbut got:\n%s\n' "$2" "$1"; exit 1; }
-}
+. "$(dirname "$0")/helpers.sh"
 
 # The byte \200 isn't UTF-8, and comes before the first of é.
 invalid=$(printf '\200')

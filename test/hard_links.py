@@ -1,28 +1,12 @@
 #!/usr/bin/env python3
 """A file that's linked into many datasets is read once when they all go, and not once for each."""
 import os
-import subprocess
 import time
+
+from helpers import bytes_read, purge
 
 SIZE = 4 << 20
 DATASETS = 20
-
-
-def purge(command):
-    arguments = [os.environ["PROGRAM"], "--state", "state", *command.split()]
-    subprocess.run(arguments, check=True, stdout=subprocess.DEVNULL)
-
-
-def bytes_read():
-    """By this process, and by its children that have ended."""
-    with open("/proc/self/io") as counts:
-        return int(counts.readline().removeprefix("rchar:"))
-
-
-if not os.path.exists("/proc/self/io"):
-    with open(os.environ["SKIP_FILE"], "w") as reason:
-        reason.write("this kernel doesn't count reads")
-    raise SystemExit
 
 with open("reference", "wb") as file:
     file.write(b"x" * SIZE)

@@ -3,23 +3,13 @@
 import ctypes
 import os
 import random
-import subprocess
 import time
+
+from helpers import bytes_read, listed_files, purge, skip
 
 BLOCK = 4096
 FILES = 60
 rng = random.Random(1)
-
-
-def purge(command):
-    arguments = [os.environ["PROGRAM"], "--state", "state", *command.split()]
-    return subprocess.run(arguments, check=True, stdout=subprocess.PIPE, text=True).stdout
-
-
-def bytes_read():
-    """By this process, and by its children that have ended."""
-    with open("/proc/self/io") as counts:
-        return int(counts.readline().removeprefix("rchar:"))
 
 
 def allocate(file, at, size, punch):
@@ -63,10 +53,8 @@ def change_the_length(file, size, _):
 
 with open("trial", "wb") as trial:
     trial.truncate(BLOCK)
-    if not os.path.exists("/proc/self/io") or not allocate(trial.fileno(), 0, BLOCK, punch=True):
-        with open(os.environ["SKIP_FILE"], "w") as reason:
-            reason.write("this kernel doesn't count reads, or this disk has no holes")
-        raise SystemExit
+    if not allocate(trial.fileno(), 0, BLOCK, punch=True):
+        skip("this disk has no holes")
 
 files = {}
 for name in map(str, range(FILES)):
@@ -94,9 +82,8 @@ for name, (file, size, marks) in files.items():
     if change:
         change(file, size, marks)
     else:
-        unchanged.add(f"  {name}/data\n")
+        unchanged.add(f"{name}/data")
 
 purge("warn scratch")
-with open(f"state/warnings/{os.getuid()}.txt") as lines:
-    listed = {line for line in lines if line.startswith("  ")}
+listed = listed_files()
 assert listed == unchanged, sorted(listed ^ unchanged)

@@ -5,11 +5,7 @@ import stat
 import subprocess
 import time
 
-
-def purge(command):
-    arguments = [os.environ["PROGRAM"], "--state", "state", *command.split()]
-    return subprocess.run(arguments, check=True, stdout=subprocess.PIPE, text=True).stdout
-
+from helpers import purge, skip
 
 KINDS = {
     "file": lambda path: os.mknod(path, stat.S_IFREG | 0o600),
@@ -25,9 +21,7 @@ except PermissionError:
     del KINDS["device"]
 
 if subprocess.check_output(["stat", "-c", "%W", "."]).strip() == b"0":
-    with open(os.environ["SKIP_FILE"], "w") as reason:
-        reason.write("this disk has no birth times")
-    raise SystemExit
+    skip("this disk has no birth times")
 
 # The scratch folder is named through a link, and neither it nor its files have names in UTF-8.
 NAME = os.fsdecode(b"x\xff")

@@ -1,8 +1,7 @@
 #!/bin/sh
 # A symbolic link that's away with its folder keeps its age, and one that's made again doesn't.
 set -eu
-
-purge() { "$PROGRAM" --state state "$@"; }
+. "$(dirname "$0")/helpers.sh"
 
 mkdir -p scratch/travels/sub scratch/remade
 if [ "$(stat -c %W scratch)" = 0 ]; then

@@ -2,14 +2,9 @@
 """A write through a memory mapping keeps a dataset, though it may move no timestamp."""
 import mmap
 import os
-import subprocess
 import time
 
-
-def purge(command):
-    arguments = [os.environ["PROGRAM"], "--state", "state", *command.split()]
-    return subprocess.run(arguments, check=True, stdout=subprocess.PIPE, text=True).stdout
-
+from helpers import purge
 
 os.makedirs("scratch/run")
 purge("init scratch --keep 1s --notice 1s --depth 1")

@@ -7,12 +7,9 @@ import signal
 import subprocess
 import time
 
+from helpers import purge, warning_list
+
 SWEEPS = ["touch", "chmod g+r", f"chgrp {os.getgid()}"]
-
-
-def purge(command):
-    arguments = [os.environ["PROGRAM"], "--state", "state", *command.split()]
-    return subprocess.run(arguments, check=True, stdout=subprocess.PIPE, text=True).stdout
 
 
 @contextlib.contextmanager
@@ -29,10 +26,6 @@ def sweeping(command):
 
 def status():
     return purge("report").splitlines()[4].split("Z  ")[1]
-
-
-def warning_list():
-    return pathlib.Path(f"state/warnings/{os.getuid()}.txt").read_text()
 
 
 for folder in range(500):

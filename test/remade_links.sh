@@ -1,12 +1,7 @@
 #!/bin/sh
 # Links that are made again are new, and one that's moved out and back isn't.
 set -eu
-
-purge() { "$PROGRAM" --state state "$@"; }
-
-expect_same() {
-  [ "$1" = "$2" ] || { printf 'expected:\n%s\nbut got:\n%s\n' "$2" "$1"; exit 1; }
-}
+. "$(dirname "$0")/helpers.sh"
 
 build_links() {
   mkdir -p scratch/p/in

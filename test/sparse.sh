@@ -1,8 +1,8 @@
 #!/bin/sh
 # A huge sparse file is scanned and removed in the time that its data takes.
 set -eu
-
-purge() { timeout 20 "$PROGRAM" --state state "$@"; }
+. "$(dirname "$0")/helpers.sh"
+seconds_allowed=20
 
 mkdir -p scratch/p/d
 if ! truncate -s 15T scratch/p/d/f; then
@@ -22,5 +22,5 @@ purge warn scratch > /dev/null
 sleep 1
 touch scratch/p/d/f  # So that the recheck and the last check read it too.
 printed=$(purge remove scratch)
-[ "$printed" = 'scanned 1 file in 1 dataset
-removed p/d (1 file, 15.0 TiB)' ] || { printf 'remove printed:\n%s\n' "$printed"; exit 1; }
+expect_same "$printed" 'scanned 1 file in 1 dataset
+removed p/d (1 file, 15.0 TiB)'

@@ -5,10 +5,7 @@ import pathlib
 import subprocess
 import time
 
-
-def purge(command):
-    arguments = [os.environ["PROGRAM"], "--state", "state", *command.split()]
-    return subprocess.run(arguments, check=True, stdout=subprocess.PIPE, text=True).stdout
+from helpers import purge
 
 
 def report_after_scan():

@@ -1,12 +1,8 @@
 #!/bin/sh
-# Tries the built program, $PROGRAM, on a real disk. It runs in an empty folder.
+# Goes from init to remove on a real disk, with odd names and kinds of file, forged times, an unpacked
+# archive and a file that's open for writing.
 set -eu
-
-purge() { "$PROGRAM" --state state "$@"; }
-
-expect_same() {
-  [ "$1" = "$2" ] || { printf 'expected:\n%s\nbut got:\n%s\n' "$2" "$1"; exit 1; }
-}
+. "$(dirname "$0")/helpers.sh"
 
 # Names and kinds of file that could trip a scan, and a path that's longer than PATH_MAX.
 mkdir -p scratch/p/odd/empty/a/b scratch/p/odd/empty/c scratch/p/odd/empty-too home
