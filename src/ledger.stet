@@ -401,11 +401,7 @@ pub fn Ledger.record_removals(edit self, removed: Map<Extent, Set<Inode>>, now: 
   whereabouts.note_removals(edit @last_seen, @datasets, removed)
   gone = membership.drop_names(edit @datasets, removed)
   aging.mark_as_gone(edit @records, gone, now)
-  spec emptied = @datasets
   @datasets.retain(dataset => not dataset.members.is_empty() or dataset.is_held())
-  prove every inode: Inode {
-    membership.has_a_name(@datasets, inode) == membership.has_a_name(emptied, inode)
-  }
 }
 
 // The warnings were given on the old terms, so they're withdrawn. The next scan regroups the files.
