@@ -35,9 +35,17 @@ pub Dataset is Bytes {
 
 pub fn Dataset.name(self) -> Text { @extent.name() }
 
-pub fn Dataset.is_held(self) -> Bool { @certainty is :held }
+pub fn Dataset.is_held(self) -> Bool {
+  claim result == (@certainty == :held)
 
-pub fn Dataset.is_at_rest(self) -> Bool { @certainty is :at_rest }
+  @certainty is :held
+}
+
+pub fn Dataset.is_at_rest(self) -> Bool {
+  claim result == (@certainty == :at_rest)
+
+  @certainty is :at_rest
+}
 
 // Whether these are the same names of the same files, whatever their warnings.
 pub spec fn same_files(some_members: [Member], others: [Member]) -> Bool {
