@@ -45,9 +45,11 @@ These are the ones that neither SPEC.md nor README.md gives.
   disk.
 
 ### Warnings and deadlines
-- Besides what README.md lists as withdrawing a warning, a file loses its own if a scan misses it.
-  And taking an exemption off withdraws those under its folder at the next scan, even if it ended
-  long ago. So tidying the list of exemptions restarts a notice that began after the end.
+- A file loses its warning if a scan misses it, or finds new contents or a new owner. A dataset
+  loses all of its warnings if a scan finds it held or not expired, if an exemption is granted over
+  it, or if a scan finds it under one that's in force, or has lapsed or been taken off since the
+  scan before. So taking off one that ended long ago restarts a notice. Every warning goes with a
+  change of terms, with taking back deadlines, and with `reset-clock` if the clock has gone back.
 - A warning follows a rename, even to another dataset. So data can go under a name that no list has
   shown. A new hard link in another dataset has the file's age and no warning. If the file also
   moved since the last scan, nothing shows which name is the link, so each new name needs a notice.
