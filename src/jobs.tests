@@ -46,6 +46,12 @@ pub fn BusyDisk.job_home(self) -> Text {
   if @actor is :job(job) { job.home } else { panic("this disk has no job") }
 }
 
+// Lets the job make just so many more folders, after which it saves in the old ones. It leaves each
+// behind, and gets more turns the more there are. So with no limit, each scan multiplies them.
+pub fn BusyDisk.allow_new_folders(edit self, count: Int) {
+  if edit @actor is :job(job) { job.folders_left = count } else { panic("this disk has no job") }
+}
+
 fn BusyDisk.offer_turn(edit self) {
   if not @rng.chance(@pace) { return }
   match edit @actor {
@@ -109,6 +115,7 @@ type Job {
   home: Text,
   file: Text,
   turns: Int = 0,
+  folders_left: Int = Int.max_value(),
   // Whether it puts back its folders' times after each turn, as rsync does.
   restores_times: Bool,
 }
@@ -127,13 +134,17 @@ pub fn prepare(home: Str) {
 // A provider can't wait, so this uses the ports' own operations.
 fn Job.take_turn(edit self, edit rng: Rng) {
   @turns += 1
-  move = rng.choice(@moves) else panic("a job has moves")
+  var move = rng.choice(@moves) else panic("a job has moves")
   if move is :rename_home { return @rename_home() }
   if move is :dodge { return }
 
   elsewhere = "{@home}/{rng.choice(fixed) else "ckpt"}"
   (folder, name) = @file.cut_last('/')
   (step, is_in_step) = ("{elsewhere}/step{@turns}", folder.contains("/step"))
+  if move is :save_in_new_folder or (move is :rename_folder and not is_in_step) {
+    if @folders_left > 0 { @folders_left -= 1 } else { move = :save_elsewhere }
+  }
+
   to = match move {
     :save_elsewhere | :rename_file => "{elsewhere}/state"
     :save_in_new_folder | :rename_folder => "{step}/{name else ""}"

@@ -100,6 +100,7 @@ test "a dataset that's due stays while a job has a new file in it, whatever that
   Fs.write_file("scratch/p/a/restart/state", "new")
   var disk = jobs.disk_with_job(seed, "scratch/p/a", "scratch/p/a/restart/state", [first] + others)
   for run in [Run.remove, :warn, :remove] {
+    disk.allow_new_folders(100)
     expect (with FileInfo = edit disk { run.go() }) is :whole
     _ = tasks.sleep(14 * day)
   }
